@@ -9,6 +9,24 @@ pub data Settings {
   hold_time: Duration = 400ms,
   // The second breath of a double has to begin in less than this time after the first ends.
   double_gap: Duration = 200ms,
+  // The least time that a button stays down, so that a game that polls once a frame sees it.
+  min_press: Duration = 40ms,
+  // After this long without a sample, everything is released. It has to be longer than the time
+  // between samples.
+  signal_timeout: Duration = 100ms,
 }
 
-pub fn Settings.is_valid(self) -> Bool { 0s < @decision_window < @hold_time and @double_gap > 0s }
+export fn Settings.defaults() -> Settings { Settings {} }
+
+pub fn Settings.is_valid(self) -> Bool {
+  0s < @decision_window < @hold_time
+    and @double_gap > 0s
+    and @min_press > 0s
+    and @signal_timeout > 0s
+}
+
+// Whether a sample at `now` carries on from one at `previous`. It doesn't if it comes too late, or
+// if the clock has gone back.
+pub fn Settings.is_continuous(self, previous: Duration, now: Duration) -> Bool {
+  previous <= now < previous + @signal_timeout
+}

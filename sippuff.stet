@@ -1,3 +1,120 @@
 // Turns a mouth tube's pressure samples into game button presses. The caller keeps the sensor, the
-// clock and the virtual controller.
+// clock and the virtual controller. A time is a Duration since any fixed start, such as boot.
 pub module
+
+// A crash could leave a button down, and the player can't reach over to restart anything.
+must not panic
+
+import ./bindings
+import ./effort
+import ./gestures { Recognizer }
+import ./pad { Pad }
+import ./profile
+import ./settings
+import ./tube { Tube }
+
+pub type Action = pad.Action
+pub type Bindings = bindings.Bindings
+pub type Button = pad.Button
+pub type Buttons = bindings.Buttons
+pub type Direction = bindings.Direction
+pub type Event = pad.Event
+pub type Pressure = profile.Pressure
+pub type Profile = profile.Profile
+pub type Settings = settings.Settings
+pub type Strength = profile.Strength
+pub type Thresholds = effort.Thresholds
+
+pub type BadSetup =
+  | bad_settings
+  | bad_profile
+  | not_calibrated(Direction)  // A gesture is bound that needs a breath that wasn't measured.
+
+pub type Decoder {
+  tube: Tube,
+  recognizer: Recognizer,
+  pad: Pad,
+  // When the latest sample was taken, or none if there's been none since everything was released.
+  last_sample: Duration? = none,
+}
+  // **No button sticks.** There's always a deadline while one is down.
+  claim if @last_sample is none {
+    every button: Button { not @pad.down.has(button) }
+  }
+
+export fn Decoder.new(profile: Profile, bindings: Bindings, settings: Settings) -> Decoder
+    fails BadSetup {
+  claim if succeeds { result.pad.history == [] }
+
+  if not settings.is_valid() { fail :bad_settings }
+  tube = Tube.from_profile(profile) else fail :bad_profile
+  for direction in Direction.all {
+    if not profile.covers(direction, bindings.of(direction)) { fail :not_calibrated(direction) }
+  }
+
+  Decoder { tube, recognizer: Recognizer(bindings, settings), pad: Pad() }
+}
+
+// Takes the sample that was read at `now`, and returns the events to send, in order. If it comes
+// after the deadline or before the previous sample, it first does what `release_all` does.
+export fn Decoder.push(edit self, now: Duration, pressure: Pressure) -> List<Event> {
+  claim @pad.history == old @pad.history + result
+  claim @deadline() == now + @recognizer.settings.signal_timeout
+
+  var events = List<Event>()
+  if @last_sample is some(previous) and not @recognizer.settings.is_continuous(previous, now) {
+    events = @release_all()
+  }
+
+  @last_sample = now
+  presses = @recognizer.step(now, @tube.read(pressure))
+  events.append(@pad.release_due(now, @recognizer.held_button()))
+
+  until = now + @recognizer.settings.min_press
+  if presses.tap is some(button) { events.append(@pad.press(button, until)) }
+  if presses.hold is some(button) { events.append(@pad.press(button, until)) }
+  events
+}
+
+// Returns when to call `tick` if no sample has come by then, or none if there's no need to.
+export fn Decoder.deadline(self) -> Duration? {
+  claim if result is none {
+    every button: Button { not pad.leaves_down(@pad.history, button) }
+  }
+
+  (try @last_sample) + @recognizer.settings.signal_timeout
+}
+
+// Call this when no sample has come. From the deadline on, it does what `release_all` does, and
+// before then it does nothing, so you can also call it on a timer.
+export fn Decoder.tick(edit self, now: Duration) -> List<Event> {
+  claim @pad.history == old @pad.history + result
+  claim every event in result { event.action == :release }
+  claim if (old self).deadline() is some(deadline) and now >= deadline { @deadline() is none }
+
+  previous = @last_sample else return []
+  timeout = @recognizer.settings.signal_timeout
+
+  // A time that's long before the sample means that the clock was set back, and that the deadline
+  // may never come.
+  if previous - timeout < now < previous + timeout { [] } else { @release_all() }
+}
+
+// Releases every button, and drops any gesture that's undecided. Call it before you free the
+// decoder. If you push more samples, they press nothing until the tube has been at rest.
+export fn Decoder.release_all(edit self) -> List<Event> {
+  claim @pad.history == old @pad.history + result
+  claim every event in result { event.action == :release }
+  claim @deadline() is none
+
+  @tube.unsettle()
+  @recognizer.cancel()
+  @last_sample = none
+  @pad.release_all()
+}
+
+export fn Decoder.resting_pressure(self) -> Pressure { @tube.resting }
+
+export fn Decoder.thresholds(self, direction: Direction) -> Thresholds {
+  @tube.thresholds(direction)
+}

@@ -1,0 +1,56 @@
+// A simulated player, who breathes into a decoder and keeps what it returns.
+import ./sippuff { Bindings, Buttons, Decoder, Event, Profile, Settings, Strength }
+
+// A soft puff begins at 100, ends below 50 and is hard from 350. For a sip, it's 80, 40 and 280.
+pub const fresh = Profile {
+  resting: 2000,
+  noise: 4,
+  sip: Strength { soft: 160, hard: 400 },
+  puff: Strength { soft: 200, hard: 500 },
+}
+
+pub const soft_only = Bindings { puff: Buttons { soft: 1 }, sip: Buttons { soft: 5 } }
+
+pub const soft_and_hard = Bindings {
+  puff: Buttons { soft: 1, hard: 2 },
+  sip: Buttons { soft: 5, hard: 6 },
+}
+
+pub data Player {
+  decoder: Decoder,
+  // What the sensor really reads at rest.
+  resting: Int = 2000,
+  now: Duration = 0s,
+  log: List<Text> = [],
+}
+
+// The decoder has seen one sample at rest, and the next is at 0 ms.
+pub fn Player.new(bindings: Bindings, settings: Settings = Settings {}) -> Player {
+  var decoder = Decoder(fresh, bindings, settings)
+  _ = decoder.push(-10ms, 2000)
+  Player { decoder }
+}
+
+// Keeps the pressure this far from rest, with a sample every 10 ms. A sip is negative.
+pub fn Player.blow(edit self, offset: Int, length: Duration) {
+  for _ in 0..length / 10ms {
+    @record(@decoder.push(@now, i32(@resting + offset)))
+    @now += 10ms
+  }
+}
+
+pub fn Player.rest(edit self, length: Duration) { @blow(0, length) }
+
+pub fn Player.tick(edit self, now: Duration) {
+  @now = now
+  @record(@decoder.tick(now))
+}
+
+fn Player.record(edit self, events: [Event]) {
+  for event in events {
+    @log.push("{if event.action == :press { "+" } else { "-" }}{event.button}@{@now.ms()}")
+  }
+}
+
+// Returns the events since the last call. "+1@20 -1@60" has button 1 down from 20 ms to 60 ms.
+pub fn Player.events(edit self) -> Text { replace(edit @log, []).join(" ") }

@@ -1,0 +1,54 @@
+// What calibration learns about a player and a sensor. It's plain data, so the caller can save it.
+must not panic
+
+import ./bindings { Buttons, Direction }
+
+// A reading in the sensor's own units, whatever they are. A puff has to raise it.
+pub type Pressure = i32
+
+// How far a pressure is from the resting one, in the same units.
+pub type Force = u32
+
+// The peaks of the player's breaths in one direction. A soft one has to be at least 8 times the
+// noise, and a hard one at least 1.5 times a soft one.
+pub data Strength { soft: Force, hard: Force? }
+
+pub data Profile {
+  resting: Pressure,
+  // The furthest that a reading strays at rest. It's at least 1.
+  noise: Force,
+  // A direction is none if it wasn't measured. At least one has to be.
+  sip: Strength?,
+  puff: Strength?,
+}
+
+// Returns the weakest soft breath that can be told from this much noise.
+pub fn weakest_soft(noise: Force) -> Int { 8 * Int(noise) }
+
+// Returns the weakest hard breath that can be told from this soft one.
+pub fn weakest_hard(soft: Force) -> Int { Int(soft) + soft.ceil_div(2) }
+
+pub fn Strength.is_usable(self, noise: Force) -> Bool {
+  if @hard is some(hard) and hard < weakest_hard(@soft) { return false }
+  noise >= 1 and @soft >= weakest_soft(noise)
+}
+
+pub fn Profile.measured(self, direction: Direction) -> Strength? {
+  match direction {
+    :sip => @sip
+    :puff => @puff
+  }
+}
+
+// Returns the strength to judge a direction by, or none if the profile is unusable. One that wasn't
+// measured goes by the other, since a breath that presses nothing still mustn't be taken for rest.
+pub fn Profile.strength(self, direction: Direction) -> Strength? {
+  strength = try (@measured(direction) else @sip else @puff)
+  if strength.is_usable(@noise) { strength } else { none }
+}
+
+// Whether everything that these buttons need was measured.
+pub fn Profile.covers(self, direction: Direction, buttons: Buttons) -> Bool {
+  strength = @measured(direction) else return buttons == Buttons {}
+  buttons.hard is none or strength.hard is not none
+}

@@ -1,0 +1,60 @@
+// Finds the breaths in a stream of pressures.
+must not panic
+
+import ./bindings { Direction }
+import ./effort { Effort, Thresholds }
+import ./gestures { Airflow }
+import ./profile { Pressure, Profile }
+
+pub type State =
+  | unsettled  // The tube hasn't been seen at rest since the samples began.
+  | between_breaths
+  | breathing(Direction)
+
+pub type Tube {
+  pub readonly resting: Pressure,
+  pub readonly sip: Effort,
+  pub readonly puff: Effort,
+  pub readonly state: State = :unsettled,
+}
+
+// Returns none if the profile is unusable.
+pub fn Tube.from_profile(profile: Profile) -> Tube? {
+  Tube {
+    resting: profile.resting,
+    sip: Effort(try profile.strength(:sip), profile.noise),
+    puff: Effort(try profile.strength(:puff), profile.noise),
+  }
+}
+
+pub fn Tube.effort(self, direction: Direction) -> Effort {
+  match direction {
+    :sip => @sip
+    :puff => @puff
+  }
+}
+
+pub fn Tube.thresholds(self, direction: Direction) -> Thresholds { @effort(direction).thresholds() }
+
+// Takes the next sample, and returns the breath that it's part of.
+pub fn Tube.read(edit self, pressure: Pressure) -> Airflow? {
+  offset = Int(pressure) - @resting
+  direction: Direction = if offset < 0 { :sip } else { :puff }
+  force = offset.abs()
+  thresholds = @thresholds(direction)
+  is_quiet = force < thresholds.end
+
+  match @state {
+    // The start of this breath wasn't seen, so it could be the tail of a hard one.
+    :unsettled => if is_quiet { @state = :between_breaths }
+    :breathing(current) => if is_quiet or current != direction { @state = :between_breaths }
+    :between_breaths => {}
+  }
+
+  if @state is :between_breaths and force >= thresholds.begin { @state = :breathing(direction) }
+  if @state is not :breathing(_) { return none }
+  Airflow { direction, is_hard: thresholds.hard is some(hard) and force >= hard }
+}
+
+// Forgets the breath in progress, and finds no other until the tube has been at rest.
+pub fn Tube.unsettle(edit self) { @state = :unsettled }
