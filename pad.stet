@@ -39,6 +39,11 @@ pub fn Pad.new() -> Pad { Pad {} }
 // first, so that the game sees a second press.
 pub fn Pad.press(edit self, button: Button, until: Duration) -> List<Event> {
   claim @history == old @history + result
+  claim result.has(Event { action: :press, button })
+  claim every event in result { event.button == button }
+  claim every other: Button {
+    @down.get(other) == if other == button { some(until) } else { (old @down).get(other) }
+  }
 
   var events = List<Event>()
   if @down.has(button) { events.push(@release(button)) }
@@ -59,6 +64,8 @@ pub fn Pad.release_due(edit self, now: Duration, held: Button?) -> List<Event> {
       == ((old @down).get(button) is some(until) and (now < until or held == button))
   }
 
+  claim every button, until in @down { (old @down).get(button) == until }
+
   var events = List<Event>()
   spec before = @down
   due = @down.filter((button, until) => now >= until and held != button)
@@ -66,6 +73,8 @@ pub fn Pad.release_due(edit self, now: Duration, held: Button?) -> List<Event> {
     invariant every other: Button {
       @down.has(other) == (before.has(other) and (_rest.has(other) or not due.has(other)))
     }
+
+    invariant every other, until in @down { before.get(other) == until }
 
     events.push(@release(button))
   }

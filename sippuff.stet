@@ -5,6 +5,8 @@ pub module
 // A crash could leave a button down, and the player can't reach over to restart anything.
 must not panic
 
+part proved
+
 import ./bindings
 import ./effort
 import ./gestures { Recognizer }
@@ -41,6 +43,11 @@ pub type Decoder {
   claim if @last_sample is none {
     every button: Button { not @pad.down.has(button) }
   }
+  // A button that a breath has pressed is down for as long as that breath lasts.
+  claim if @recognizer.phase is :pressing(direction, button) {
+    @tube.state is :breathing(current) and current == direction and @pad.down.has(button)
+  }
+  claim @recognizer.settings.is_valid()
 
 export fn Decoder.new(profile: Profile, bindings: Bindings, settings: Settings) -> Decoder
     fails BadSetup {
@@ -60,6 +67,15 @@ export fn Decoder.new(profile: Profile, bindings: Bindings, settings: Settings) 
 export fn Decoder.push(edit self, now: Duration, pressure: Pressure) -> List<Event> {
   claim @pad.history == old @pad.history + result
   claim @deadline() == now + @recognizer.settings.signal_timeout
+
+  // **No button sticks.** One that no breath holds is only down until its shortest press is over.
+  claim every button, until in @pad.down {
+    if result.has(Event { action: :press, button }) {
+      until == now + @recognizer.settings.min_press
+    } else {
+      (old @pad.down).get(button) == until and (now < until or @recognizer.held_button() == button)
+    }
+  }
 
   var events = List<Event>()
   if @last_sample is some(previous) and not @recognizer.settings.is_continuous(previous, now) {

@@ -113,3 +113,17 @@ test "only the breaths that are bound have to be measured" {
     Settings {},
   ) fails :not_calibrated(:puff)
 }
+
+// A rule whose conditions nothing could meet would be proved too.
+test "the rules in proved.stet apply to an ordinary puff" {
+  samples = [2120, 2250, 2400, 2500, 2200, 2000, 2000, 2200]
+  timed = List.filled_by(samples.size, i => Sample { at: i * 10ms, pressure: i32(samples[i]) })
+  expect hard_breath_presses_only_hard(
+    Player(soft_and_hard).decoder,
+    :puff,
+    2,
+    timed[..3],
+    timed[3..],
+  )
+  expect lone_button_is_pressed_at_once(Player(soft_only).decoder, :puff, 1, timed[0])
+}
