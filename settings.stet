@@ -14,6 +14,9 @@ pub data Settings {
   // After this long without a sample, everything is released. It has to be longer than the time
   // between samples.
   signal_timeout: Duration = 100ms,
+  // How fast the resting pressure may move, as a percentage of a soft breath in each second. It's
+  // at most 100, and 0 turns tracking off.
+  drift_percent_per_second: u8 = 3,
 }
 
 export fn Settings.defaults() -> Settings { Settings {} }
@@ -23,6 +26,7 @@ pub fn Settings.is_valid(self) -> Bool {
     and @double_gap > 0s
     and @min_press > 0s
     and @signal_timeout > 0s
+    and @drift_percent_per_second <= 100
 }
 
 // Whether a sample at `now` carries on from one at `previous`. It doesn't if it comes too late, or

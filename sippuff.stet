@@ -54,7 +54,7 @@ export fn Decoder.new(profile: Profile, bindings: Bindings, settings: Settings) 
   claim if succeeds { result.pad.history == [] }
 
   if not settings.is_valid() { fail :bad_settings }
-  tube = Tube.from_profile(profile) else fail :bad_profile
+  tube = Tube.from_profile(profile, settings) else fail :bad_profile
   for direction in Direction.all {
     if not profile.covers(direction, bindings.of(direction)) { fail :not_calibrated(direction) }
   }
@@ -77,13 +77,27 @@ export fn Decoder.push(edit self, now: Duration, pressure: Pressure) -> List<Eve
     }
   }
 
+  // **A held breath isn't taken for rest.** The resting pressure stays put at any sample that's far
+  // enough from it to keep a breath going, and so whenever there's a breath or a held button.
+  spec resting = old @resting_pressure()
+
+  claim every direction: Direction {
+    if (old self).force(direction, pressure) >= (old self).thresholds(direction).end {
+      @resting_pressure() == resting
+    }
+  }
+
+  claim if @tube.state is :breathing(_) or @recognizer.held_button() is not none {
+    @resting_pressure() == resting
+  }
+
   var events = List<Event>()
   if @last_sample is some(previous) and not @recognizer.settings.is_continuous(previous, now) {
     events = @release_all()
   }
 
   @last_sample = now
-  presses = @recognizer.step(now, @tube.read(pressure))
+  presses = @recognizer.step(now, @tube.read(now, pressure))
   events.append(@pad.release_due(now, @recognizer.held_button()))
 
   until = now + @recognizer.settings.min_press
@@ -106,6 +120,7 @@ export fn Decoder.deadline(self) -> Duration? {
 export fn Decoder.tick(edit self, now: Duration) -> List<Event> {
   claim @pad.history == old @pad.history + result
   claim every event in result { event.action == :release }
+  claim @resting_pressure() == (old self).resting_pressure()
   claim if (old self).deadline() is some(deadline) and now >= deadline { @deadline() is none }
 
   previous = @last_sample else return []
@@ -121,6 +136,7 @@ export fn Decoder.tick(edit self, now: Duration) -> List<Event> {
 export fn Decoder.release_all(edit self) -> List<Event> {
   claim @pad.history == old @pad.history + result
   claim every event in result { event.action == :release }
+  claim @resting_pressure() == (old self).resting_pressure()
   claim @deadline() is none
 
   @tube.unsettle()
@@ -129,7 +145,8 @@ export fn Decoder.release_all(edit self) -> List<Event> {
   @pad.release_all()
 }
 
-export fn Decoder.resting_pressure(self) -> Pressure { @tube.resting }
+// Returns the current estimate of what the sensor reads when nobody is breathing into it.
+export fn Decoder.resting_pressure(self) -> Pressure { @tube.baseline.pressure() }
 
 export fn Decoder.thresholds(self, direction: Direction) -> Thresholds {
   @tube.thresholds(direction)

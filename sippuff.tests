@@ -87,6 +87,7 @@ test "settings that make no sense are refused" {
     Settings { double_gap: 0s },
     Settings { min_press: -1ms },
     Settings { signal_timeout: 0s },
+    Settings { drift_percent_per_second: 101 },
   )
 
   expect Decoder(fresh, soft_only, bad) fails :bad_settings

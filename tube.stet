@@ -1,10 +1,12 @@
 // Finds the breaths in a stream of pressures.
 must not panic
 
+import ./baseline { Baseline }
 import ./bindings { Direction }
 import ./effort { Effort, Thresholds }
 import ./gestures { Airflow }
 import ./profile { Pressure, Profile }
+import ./settings { Settings }
 
 pub type State =
   | unsettled  // The tube hasn't been seen at rest since the samples began.
@@ -12,18 +14,24 @@ pub type State =
   | breathing(Direction)
 
 pub type Tube {
-  pub readonly resting: Pressure,
+  pub readonly baseline: Baseline,
   pub readonly sip: Effort,
   pub readonly puff: Effort,
   pub readonly state: State = :unsettled,
 }
 
 // Returns none if the profile is unusable.
-pub fn Tube.from_profile(profile: Profile) -> Tube? {
+pub fn Tube.from_profile(profile: Profile, settings: Settings) -> Tube? {
+  sip = try profile.strength(:sip)
+  puff = try profile.strength(:puff)
   Tube {
-    resting: profile.resting,
-    sip: Effort(try profile.strength(:sip), profile.noise),
-    puff: Effort(try profile.strength(:puff), profile.noise),
+    baseline: Baseline(
+      profile.resting,
+      min(sip.soft, puff.soft),
+      settings.drift_percent_per_second,
+    ),
+    sip: Effort(sip, profile.noise),
+    puff: Effort(puff, profile.noise),
   }
 }
 
@@ -37,8 +45,8 @@ pub fn Tube.effort(self, direction: Direction) -> Effort {
 pub fn Tube.thresholds(self, direction: Direction) -> Thresholds { @effort(direction).thresholds() }
 
 // Takes the next sample, and returns the breath that it's part of.
-pub fn Tube.read(edit self, pressure: Pressure) -> Airflow? {
-  offset = Int(pressure) - @resting
+pub fn Tube.read(edit self, now: Duration, pressure: Pressure) -> Airflow? {
+  offset = Int(pressure) - @baseline.pressure()
   direction: Direction = if offset < 0 { :sip } else { :puff }
   force = offset.abs()
   thresholds = @thresholds(direction)
@@ -51,10 +59,16 @@ pub fn Tube.read(edit self, pressure: Pressure) -> Airflow? {
     :between_breaths => {}
   }
 
+  // A pressure between the two thresholds may be a weak breath, so that isn't learned either.
+  if is_quiet { @baseline.observe(now, pressure) } else { @baseline.disturb() }
+
   if @state is :between_breaths and force >= thresholds.begin { @state = :breathing(direction) }
   if @state is not :breathing(_) { return none }
   Airflow { direction, is_hard: thresholds.hard is some(hard) and force >= hard }
 }
 
 // Forgets the breath in progress, and finds no other until the tube has been at rest.
-pub fn Tube.unsettle(edit self) { @state = :unsettled }
+pub fn Tube.unsettle(edit self) {
+  @state = :unsettled
+  @baseline.disturb()
+}

@@ -1,0 +1,71 @@
+// Follows the resting pressure as the sensor drifts.
+//
+// A breath's first and last moments are too weak to detect, and mustn't be learned either. So quiet
+// time is cut into blocks, and a block only counts if the ones before and after it were quiet too.
+must not panic
+
+import ./profile { Pressure }
+import ./spread { Spread }
+
+const block_length = 150ms
+
+// The estimate is kept in fractions of the sensor's unit, so that a coarse sensor can move slowly.
+const parts_per_unit = 1024
+
+type Parts = Int
+  where Int(i32.min_value()) * parts_per_unit <= it <= Int(i32.max_value()) * parts_per_unit
+
+// The most that one block moves the estimate, in parts.
+pub type Step = Int where 0 <= it <= 1 << 48
+
+type Block { began: Duration, spread: Spread }
+
+// A run of quiet samples.
+type Lull {
+  current: Block,
+  // The middle of the block before, unless that was the first.
+  candidate: Pressure? = none,
+  is_first_block: Bool = true,
+}
+
+pub type Baseline { estimate: Parts, max_step: Step, lull: Lull? = none }
+
+// The estimate moves by at most `percent_per_second` of `soft`, which is the player's soft breath.
+pub fn Baseline.new(resting: Pressure, soft: u32, percent_per_second: u8) -> Baseline {
+  claim result.pressure() == resting
+
+  per_second = Int(soft) * parts_per_unit * percent_per_second / 100
+  Baseline {
+    estimate: Int(resting) * parts_per_unit,
+    max_step: per_second * block_length.ms() / 1000,
+  }
+}
+
+pub fn Baseline.pressure(self) -> Pressure {
+  i32((@estimate + parts_per_unit / 2).floor_div(parts_per_unit))
+}
+
+// Takes a sample that's part of no breath.
+pub fn Baseline.observe(edit self, now: Duration, pressure: Pressure) {
+  block = Block { began: now, spread: Spread(pressure) }
+  var lull = @lull else Lull { current: block }
+  if now - lull.current.began < block_length {
+    lull.current.spread.add(pressure)
+    @lull = lull
+    return
+  }
+
+  if lull.candidate is some(target) {
+    @estimate += (Int(target) * parts_per_unit - @estimate).clamp(-@max_step, @max_step)
+  }
+
+  candidate = if lull.is_first_block { none } else { some(lull.current.spread.middle()) }
+  @lull = Lull { current: block, candidate, is_first_block: false }
+}
+
+// Throws away what hasn't been learned yet, since it may be the start of a breath.
+pub fn Baseline.disturb(edit self) {
+  claim @pressure() == (old self).pressure()
+
+  @lull = none
+}

@@ -1,0 +1,14 @@
+// The range of some readings. Its middle stands in for their mean, and needs no count or total.
+must not panic
+
+import ./profile { Pressure }
+
+pub type Spread { low: Pressure, high: Pressure } where low <= high
+
+pub fn Spread.new(pressure: Pressure) -> Spread { Spread { low: pressure, high: pressure } }
+
+pub fn Spread.add(edit self, pressure: Pressure) {
+  self = Spread { low: min(@low, pressure), high: max(@high, pressure) }
+}
+
+pub fn Spread.middle(self) -> Pressure { i32((Int(@low) + @high).floor_div(2)) }
