@@ -1,7 +1,7 @@
-// Sets the thresholds for one direction from the player's strength.
+// Sets the thresholds for one direction from the player's strength, and eases them as it fades.
 must not panic
 
-import ./profile { Force, Strength }
+import ./profile { Force, Strength, weakest_soft }
 
 // Distances from the resting pressure, in the sensor's units.
 pub data Thresholds {
@@ -13,26 +13,81 @@ pub data Thresholds {
   hard: Int?,
 }
 
-pub type Effort { pub readonly strength: Strength, pub readonly noise: Force }
-  claim @strength.is_usable(@noise)
+const full_vigor = 1000
 
-pub fn Effort.new(strength: Strength, noise: Force) -> Effort {
-  proved require strength.is_usable(noise)
+// Each breath closes one part in this many of the gap between the vigor and what that breath shows.
+const smoothing = 8
 
-  Effort { strength, noise }
+// What easing has to stay within.
+pub data Limits { strength: Strength, noise: Force, floor_percent: u8 }
+
+pub type Effort {
+  pub readonly limits: Limits,
+  // How much of the calibrated strength the player has now, in thousandths.
+  vigor: Int where 0 <= it <= full_vigor = full_vigor,
+}
+  claim @limits.strength.is_usable(@limits.noise)
+  claim @vigor >= 10 * Int(@limits.floor_percent)
+
+pub fn Effort.new(strength: Strength, noise: Force, floor_percent: u8) -> Effort {
+  proved require strength.is_usable(noise) and floor_percent <= 100
+
+  Effort { limits: Limits { strength, noise, floor_percent } }
 }
 
 pub fn Effort.thresholds(self) -> Thresholds {
-  // Noise neither begins a breath nor keeps one going.
-  claim @noise < result.end < result.begin
+  spec strength = @limits.strength
 
-  // The calibrated breaths mean what they did.
-  claim result.begin <= @strength.soft
-  claim (result.hard is none) == (@strength.hard is none)
-  claim if result.hard is some(threshold) and @strength.hard is some(hard) {
-    @strength.soft < threshold <= hard
+  // **Easing stays within its limits.** No threshold rises, or falls below the player's floor.
+  claim is_eased(result.begin, strength.soft / 2, @limits.floor_percent)
+  claim is_eased(result.end, strength.soft / 4, @limits.floor_percent)
+  claim if result.hard is some(threshold) and strength.hard is some(hard) {
+    is_eased(threshold, (Int(strength.soft) + hard) / 2, @limits.floor_percent)
   }
 
-  soft = Int(@strength.soft)
-  Thresholds { begin: soft / 2, end: soft / 4, hard: @strength.hard.map(hard => (soft + hard) / 2) }
+  // Noise neither begins a breath nor keeps one going.
+  claim @limits.noise < result.end < result.begin
+
+  // The calibrated breaths mean what they did.
+  claim result.begin <= strength.soft
+  claim (result.hard is none) == (strength.hard is none)
+  claim if result.hard is some(threshold) and strength.hard is some(hard) {
+    strength.soft < threshold <= hard
+  }
+
+  soft = @limits.strength.soft
+  soft_now = max(@ease(soft), weakest_soft(@limits.noise))
+
+  // This stays above a fresh soft breath. Otherwise the soft breaths of a player who has recovered
+  // would look like weak hard ones, and keep the thresholds low for good.
+  hard = @limits.strength.hard.map(peak => {
+    gap = peak - soft
+    max(@ease(soft + gap / 2), Int(soft) + gap.ceil_div(4))
+  })
+
+  Thresholds { begin: soft_now / 2, end: soft_now / 4, hard }
 }
+
+// Whether a threshold is between its first value and that percentage of it, rounded down.
+spec fn is_eased(threshold: Int, first: Int, percent: Int) -> Bool {
+  first * percent / 100 <= threshold <= first
+}
+
+// Learns from the peak of a breath that has ended.
+pub fn Effort.adapt(edit self, peak: Force) {
+  intended = @intended_peak(peak) else return
+  shown = (Int(peak) * full_vigor / intended).clamp(10 * Int(@limits.floor_percent), full_vigor)
+  gap = shown - @vigor
+  @vigor += gap.sign() * gap.abs().ceil_div(smoothing)
+}
+
+// Returns the calibrated peak that a breath was aiming for. It's none for one that's too strong to
+// be soft, since that may be a hard one that fell short, which is no sign of recovery.
+fn Effort.intended_peak(self, peak: Force) -> Force? {
+  soft = @limits.strength.soft
+  hard = @limits.strength.hard else return soft
+  if @thresholds().hard is some(threshold) and peak >= threshold { return hard }
+  if peak <= soft + (hard - soft) / 8 { soft } else { none }
+}
+
+fn Effort.ease(self, force: Force) -> Int { Int(force) * @vigor / full_vigor }

@@ -67,7 +67,7 @@ fn hard_breath_presses_only_hard(
     invariant if i == 0 { decoder.is_ready(rise[0].at) and not has_pressed }
     invariant if i > 0 { decoder.last_sample == rise[i - 1].at }
     invariant if i > 0 {
-      decoder.tube.state is :breathing(current) and current == direction
+      decoder.tube.state is :breathing(current, _) and current == direction
     }
 
     invariant if has_pressed {
@@ -81,7 +81,7 @@ fn hard_breath_presses_only_hard(
     invariant if i == rise.size { has_pressed }
 
     events = decoder.push(sample.at, sample.pressure)
-    prove decoder.tube.state is :breathing(current) and current == direction
+    prove decoder.tube.state is :breathing(current, _) and current == direction
     prove decoder.recognizer.phase == :pressing(direction, hard_button)
       or decoder.recognizer.phase == :undecided(direction, rise[0].at)
     prove every event in events { event.action == :release or event.button == hard_button }
@@ -95,7 +95,7 @@ fn hard_breath_presses_only_hard(
       == if is_over { :idle } else { :pressing(direction, hard_button) }
 
     events = decoder.push(sample.at, sample.pressure)
-    if decoder.tube.state is :breathing(current) {
+    if decoder.tube.state is :breathing(current, _) {
       if is_over or current != direction { break }
     } else {
       is_over = true

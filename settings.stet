@@ -17,6 +17,9 @@ pub data Settings {
   // How fast the resting pressure may move, as a percentage of a soft breath in each second. It's
   // at most 100, and 0 turns tracking off.
   drift_percent_per_second: u8 = 3,
+  // How low the thresholds may go as the player tires, as a percentage of the calibrated ones. It's
+  // at most 100, which turns easing off.
+  ease_floor_percent: u8 = 60,
 }
 
 export fn Settings.defaults() -> Settings { Settings {} }
@@ -27,6 +30,7 @@ pub fn Settings.is_valid(self) -> Bool {
     and @min_press > 0s
     and @signal_timeout > 0s
     and @drift_percent_per_second <= 100
+    and @ease_floor_percent <= 100
 }
 
 // Whether a sample at `now` carries on from one at `previous`. It doesn't if it comes too late, or

@@ -45,13 +45,35 @@ pub type Decoder {
   }
   // A button that a breath has pressed is down for as long as that breath lasts.
   claim if @recognizer.phase is :pressing(direction, button) {
-    @tube.state is :breathing(current) and current == direction and @pad.down.has(button)
+    @tube.state is :breathing(current, _) and current == direction and @pad.down.has(button)
   }
   claim @recognizer.settings.is_valid()
+  // The player's choices and limits stay what they were given as.
+  claim every method {
+    @recognizer.bindings == old @recognizer.bindings
+      and @recognizer.settings == old @recognizer.settings
+      and @tube.sip.limits == old @tube.sip.limits
+      and @tube.puff.limits == old @tube.puff.limits
+  }
 
 export fn Decoder.new(profile: Profile, bindings: Bindings, settings: Settings) -> Decoder
     fails BadSetup {
   claim if succeeds { result.pad.history == [] }
+  claim if succeeds {
+    result.recognizer.bindings == bindings and result.recognizer.settings == settings
+  }
+
+  claim if succeeds {
+    every direction: Direction {
+      if profile.measured(direction) is some(strength) {
+        result.tube.effort(direction).limits == effort.Limits {
+          strength,
+          noise: profile.noise,
+          floor_percent: settings.ease_floor_percent,
+        }
+      }
+    }
+  }
 
   if not settings.is_valid() { fail :bad_settings }
   tube = Tube.from_profile(profile, settings) else fail :bad_profile
@@ -87,7 +109,7 @@ export fn Decoder.push(edit self, now: Duration, pressure: Pressure) -> List<Eve
     }
   }
 
-  claim if @tube.state is :breathing(_) or @recognizer.held_button() is not none {
+  claim if @tube.state is :breathing(_, _) or @recognizer.held_button() is not none {
     @resting_pressure() == resting
   }
 
@@ -148,6 +170,7 @@ export fn Decoder.release_all(edit self) -> List<Event> {
 // Returns the current estimate of what the sensor reads when nobody is breathing into it.
 export fn Decoder.resting_pressure(self) -> Pressure { @tube.baseline.pressure() }
 
+// Returns the thresholds as they are now, after any easing.
 export fn Decoder.thresholds(self, direction: Direction) -> Thresholds {
   @tube.thresholds(direction)
 }

@@ -9,7 +9,7 @@ test "a button is down for as long as the breath lasts" {
 }
 
 test "a breath begins at one threshold and ends below a lower one" {
-  var player = Player(soft_only)
+  var player = Player(soft_only, Settings { ease_floor_percent: 100 })
   for offset in [99, 100, 50, 120, 49, 99] { player.blow(offset, 100ms) }
   expect player.events() == "+1@100 -1@400"
 }
@@ -88,6 +88,7 @@ test "settings that make no sense are refused" {
     Settings { min_press: -1ms },
     Settings { signal_timeout: 0s },
     Settings { drift_percent_per_second: 101 },
+    Settings { ease_floor_percent: 101 },
   )
 
   expect Decoder(fresh, soft_only, bad) fails :bad_settings

@@ -5,13 +5,13 @@ import ./baseline { Baseline }
 import ./bindings { Direction }
 import ./effort { Effort, Thresholds }
 import ./gestures { Airflow }
-import ./profile { Pressure, Profile }
+import ./profile { Force, Pressure, Profile }
 import ./settings { Settings }
 
 pub type State =
   | unsettled  // The tube hasn't been seen at rest since the samples began.
   | between_breaths
-  | breathing(Direction)
+  | breathing(Direction, Force)  // This has the breath's peak so far.
 
 pub type Tube {
   pub readonly baseline: Baseline,
@@ -22,6 +22,8 @@ pub type Tube {
 
 // Returns none if the profile is unusable.
 pub fn Tube.from_profile(profile: Profile, settings: Settings) -> Tube? {
+  proved require settings.is_valid()
+
   sip = try profile.strength(:sip)
   puff = try profile.strength(:puff)
   Tube {
@@ -30,8 +32,8 @@ pub fn Tube.from_profile(profile: Profile, settings: Settings) -> Tube? {
       min(sip.soft, puff.soft),
       settings.drift_percent_per_second,
     ),
-    sip: Effort(sip, profile.noise),
-    puff: Effort(puff, profile.noise),
+    sip: Effort(sip, profile.noise, settings.ease_floor_percent),
+    puff: Effort(puff, profile.noise, settings.ease_floor_percent),
   }
 }
 
@@ -48,23 +50,40 @@ pub fn Tube.thresholds(self, direction: Direction) -> Thresholds { @effort(direc
 pub fn Tube.read(edit self, now: Duration, pressure: Pressure) -> Airflow? {
   offset = Int(pressure) - @baseline.pressure()
   direction: Direction = if offset < 0 { :sip } else { :puff }
-  force = offset.abs()
+  force = u32(offset.abs())
   thresholds = @thresholds(direction)
   is_quiet = force < thresholds.end
 
   match @state {
     // The start of this breath wasn't seen, so it could be the tail of a hard one.
     :unsettled => if is_quiet { @state = :between_breaths }
-    :breathing(current) => if is_quiet or current != direction { @state = :between_breaths }
+    :breathing(current, peak) => if is_quiet or current != direction {
+      @end_breath(current, peak)
+    } else {
+      @state = :breathing(current, max(peak, force))
+    }
     :between_breaths => {}
   }
 
   // A pressure between the two thresholds may be a weak breath, so that isn't learned either.
   if is_quiet { @baseline.observe(now, pressure) } else { @baseline.disturb() }
 
-  if @state is :between_breaths and force >= thresholds.begin { @state = :breathing(direction) }
-  if @state is not :breathing(_) { return none }
+  if @state is :between_breaths and force >= thresholds.begin {
+    @state = :breathing(direction, force)
+  }
+
+  if @state is not :breathing(_, _) { return none }
   Airflow { direction, is_hard: thresholds.hard is some(hard) and force >= hard }
+}
+
+// Thresholds only move here, so that they're steady during a breath.
+fn Tube.end_breath(edit self, direction: Direction, peak: Force) {
+  match direction {
+    :sip => @sip.adapt(peak)
+    :puff => @puff.adapt(peak)
+  }
+
+  @state = :between_breaths
 }
 
 // Forgets the breath in progress, and finds no other until the tube has been at rest.

@@ -1,0 +1,81 @@
+import ./player { Player, soft_and_hard }
+import ./sippuff { Settings }
+
+const calibrated = Thresholds { begin: 100, end: 50, hard: 350 }
+
+// Gives one breath, and returns the button that it pressed.
+fn button_for(edit player: Player, offset: Int) -> Text {
+  player.blow(offset, 200ms)
+  player.rest(100ms)
+  player.events().cut('@').0
+}
+
+// Alternates soft and hard puffs at each strength in turn, and returns how many were misread.
+fn misread(edit player: Player, percents: [Int]) -> Int {
+  var count = 0
+  for percent in percents {
+    if button_for(edit player, 2 * percent) != "+1" { count += 1 }
+    if button_for(edit player, 5 * percent) != "+2" { count += 1 }
+  }
+
+  count
+}
+
+const tiring = List.filled_by(45, i => 100 - i)
+
+test "a player who tires is still understood, and wouldn't be without easing" {
+  var eased = Player(soft_and_hard)
+  expect misread(edit eased, tiring) == 0
+  expect eased.decoder.thresholds(:sip) == Thresholds { begin: 80, end: 40, hard: 280 }
+
+  var fixed = Player(soft_and_hard, Settings { ease_floor_percent: 100 })
+  expect misread(edit fixed, tiring) == 14
+  expect fixed.decoder.thresholds(:puff) == calibrated
+}
+
+test "a player who comes back rested is understood at once, and the thresholds recover" {
+  var player = Player(soft_and_hard)
+  _ = misread(edit player, tiring)
+  expect misread(edit player, List.filled(25, 100)) == 0
+  expect player.decoder.thresholds(:puff) == calibrated
+}
+
+test "ever weaker breaths stop at the floor" {
+  var player = Player(soft_and_hard)
+  for _ in 0..60 {
+    _ = button_for(edit player, -player.decoder.thresholds(:sip).begin)
+  }
+
+  expect player.decoder.thresholds(:sip) == Thresholds { begin: 48, end: 24, hard: 220 }
+}
+
+test "with no floor, the thresholds stop above the noise" {
+  var player = Player(soft_and_hard, Settings { ease_floor_percent: 0 })
+  for _ in 0..60 {
+    _ = button_for(edit player, player.decoder.thresholds(:puff).begin)
+  }
+
+  expect player.decoder.thresholds(:puff) == Thresholds { begin: 16, end: 8, hard: 275 }
+}
+
+test "a hard puff that falls short doesn't raise the thresholds" {
+  var player = Player(soft_and_hard)
+  _ = misread(edit player, tiring)
+  before = player.decoder.thresholds(:puff)
+  for _ in 0..10 { expect button_for(edit player, 270) == "+1" }
+  expect player.decoder.thresholds(:puff) == before
+}
+
+test "a breath is judged by its peak, and not by its start or its end" {
+  var player = Player(soft_and_hard)
+  for offset in [110, 200, 60, 0] { player.blow(offset, 200ms) }
+  expect player.decoder.thresholds(:puff) == calibrated
+}
+
+test "a breath that a loss of samples cuts short teaches nothing" {
+  var player = Player(soft_and_hard)
+  player.blow(110, 20ms)
+  player.tick(1s)
+  player.rest(100ms)
+  expect player.decoder.thresholds(:puff) == calibrated
+}
