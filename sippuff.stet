@@ -8,6 +8,7 @@ must not panic
 part proved
 
 import ./bindings
+import ./calibration
 import ./effort
 import ./gestures { Recognizer }
 import ./pad { Pad }
@@ -19,10 +20,14 @@ pub type Action = pad.Action
 pub type Bindings = bindings.Bindings
 pub type Button = pad.Button
 pub type Buttons = bindings.Buttons
+pub type Calibration = calibration.Calibration
+pub type CalibrationProblem = calibration.CalibrationProblem
 pub type Direction = bindings.Direction
 pub type Event = pad.Event
 pub type Pressure = profile.Pressure
 pub type Profile = profile.Profile
+pub type Progress = calibration.Progress
+pub type Request = calibration.Request
 pub type Settings = settings.Settings
 pub type Strength = profile.Strength
 pub type Thresholds = effort.Thresholds

@@ -1,7 +1,7 @@
 // The range of some readings. Its middle stands in for their mean, and needs no count or total.
 must not panic
 
-import ./profile { Pressure }
+import ./profile { Force, Pressure }
 
 pub type Spread { low: Pressure, high: Pressure } where low <= high
 
@@ -12,3 +12,6 @@ pub fn Spread.add(edit self, pressure: Pressure) {
 }
 
 pub fn Spread.middle(self) -> Pressure { i32((Int(@low) + @high).floor_div(2)) }
+
+// Returns how far the furthest reading is from the middle.
+pub fn Spread.radius(self) -> Force { u32(Int(@high) - @middle()) }

@@ -1,0 +1,160 @@
+// Measures the resting pressure, and then each kind of breath that the bindings need. It moves on
+// by itself, since the player has no hand free for a Next button.
+must not panic
+
+import ./bindings { Bindings, Direction }
+import ./peaks { PeakFinder }
+import ./profile { Force, Pressure, Profile, Strength, weakest_hard, weakest_soft }
+import ./settings { Settings }
+import ./spread { Spread }
+
+const rest_time = 2s
+const breaths_per_request = 3
+
+// Without this, a calibration whose rest was spoiled by a breath would wait forever, since no
+// later breath would stand out from that much noise.
+const patience = 15s
+
+// The breath to ask the player for.
+pub data Request { direction: Direction, is_hard: Bool, breaths_left: Int }
+
+pub type CalibrationProblem =
+  | nothing_bound
+  | bad_settings
+  | no_breath(Direction)      // None stood out from the noise for 15 seconds.
+  | hard_too_weak(Direction)  // The hard breaths weren't 1.5 times as strong as the soft ones.
+
+pub type Progress =
+  | rest  // Ask the player not to sip or puff.
+  | breathe(Request)
+  | done(Profile)
+  | failed(CalibrationProblem)  // Tell the player why, and begin a new calibration.
+
+// The measuring of one kind of breath. It's the hard one if the profile has that direction's soft.
+type Trial {
+  profile: Profile,
+  direction: Direction,
+  peaks: List<Force> = [],
+  finder: PeakFinder = :starting,
+  waiting_since: Duration,
+}
+
+type Stage =
+  | starting
+  | resting(Duration, Spread)  // The rest began at this time.
+  | measuring(Trial)
+  | done(Profile)
+  | failed(CalibrationProblem)
+
+pub type Calibration {
+  pub readonly bindings: Bindings,
+  settings: Settings,
+  stage: Stage,
+  last_sample: Duration? = none,
+}
+
+export fn Calibration.new(bindings: Bindings, settings: Settings) -> Calibration {
+  stage: Stage = if not settings.is_valid() {
+    :failed(:bad_settings)
+  } else if bindings == Bindings {} {
+    :failed(:nothing_bound)
+  } else {
+    :starting
+  }
+
+  Calibration { bindings, settings, stage }
+}
+
+// Takes the sample that was read at `now`, and returns what to show the player. Once that's `done`
+// or `failed`, it stays so.
+export fn Calibration.push(edit self, now: Duration, pressure: Pressure) -> Progress {
+  if @last_sample is some(previous) and not @settings.is_continuous(previous, now) { @resume(now) }
+  @last_sample = now
+
+  match @stage {
+    :starting => @stage = :resting(now, Spread(pressure))
+    :resting(began, spread) => @stage = rest(began, spread, now, pressure, @bindings)
+    :measuring(trial) => @stage = measure(trial, now, pressure, @bindings)
+    :done(_) | :failed(_) => {}
+  }
+
+  match @stage {
+    :starting | :resting(_, _) => :rest
+    :measuring(trial) => :breathe(trial.request())
+    :done(profile) => :done(profile)
+    :failed(problem) => :failed(problem)
+  }
+}
+
+// Drops the rest or the breath that a break in the samples cut into.
+fn Calibration.resume(edit self, now: Duration) {
+  match @stage {
+    :resting(_, _) => @stage = :starting
+    :measuring(trial) =>
+      @stage = :measuring(Trial { ..trial, finder: :starting, waiting_since: now })
+    :starting | :done(_) | :failed(_) => {}
+  }
+}
+
+fn rest(
+  began: Duration,
+  take spread: Spread,
+  now: Duration,
+  pressure: Pressure,
+  bindings: Bindings,
+) -> Stage {
+  spread.add(pressure)
+  if now - began < rest_time { return :resting(began, spread) }
+
+  // A sensor that seems perfectly steady can still flicker by one unit.
+  noise = max(spread.radius(), 1)
+  next_stage(Profile { resting: spread.middle(), noise, sip: none, puff: none }, bindings, now)
+}
+
+fn next_stage(profile: Profile, bindings: Bindings, now: Duration) -> Stage {
+  for direction in [Direction.puff, :sip] {
+    if not profile.covers(direction, bindings.of(direction)) {
+      return :measuring(Trial { profile, direction, waiting_since: now })
+    }
+  }
+
+  :done(profile)
+}
+
+fn measure(take trial: Trial, now: Duration, pressure: Pressure, bindings: Bindings) -> Stage {
+  if trial.finder.push(now, trial.force(pressure), weakest_soft(trial.profile.noise))
+      is some(peak) {
+    trial.peaks.push(peak)
+    trial.waiting_since = now
+  }
+
+  if now - trial.waiting_since >= patience { return :failed(:no_breath(trial.direction)) }
+  [first, second, third] = trial.peaks else return :measuring(trial)
+
+  // One slip in three doesn't spoil the median.
+  peak = max(min(first, second), min(max(first, second), third))
+  strength = match trial.profile.measured(trial.direction) {
+    some(earlier) => Strength { ..earlier, hard: peak }
+    none => Strength { soft: peak, hard: none }
+  }
+
+  if strength.hard is some(hard) and hard < weakest_hard(strength.soft) {
+    return :failed(:hard_too_weak(trial.direction))
+  }
+
+  next_stage(trial.profile.with_strength(trial.direction, strength), bindings, now)
+}
+
+// Returns how far a pressure is from rest, or 0 if it's in the other direction.
+fn Trial.force(self, pressure: Pressure) -> Force {
+  offset = Int(pressure) - @profile.resting
+  u32(max(if @direction == :puff { offset } else { -offset }, 0))
+}
+
+fn Trial.request(self) -> Request {
+  Request {
+    direction: @direction,
+    is_hard: @profile.measured(@direction) is not none,
+    breaths_left: breaths_per_request - @peaks.size,
+  }
+}

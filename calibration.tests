@@ -1,0 +1,133 @@
+import ./bindings { Buttons }
+import ./player { fresh, soft_and_hard, soft_only }
+import ./sippuff { Decoder }
+
+const soft_puff = Bindings { puff: Buttons { soft: 1 } }
+
+// A sensor that rests at 2000, and alternately reads `noise` too high and too low.
+type Session { calibration: Calibration, noise: Int = 0, now: Duration = 0s }
+
+fn Session.blow(edit self, offset: Int, length: Duration) -> Progress {
+  var progress = Progress.rest
+  for i in 0..length / 10ms {
+    progress =
+      @calibration.push(@now, i32(2000 + offset + if i % 2 == 0 { @noise } else { -@noise }))
+    @now += 10ms
+  }
+
+  progress
+}
+
+fn Session.breathe(edit self, peaks: [Int]) -> Progress {
+  for peak in peaks {
+    for offset in [0, peak / 2, peak, peak / 2, peak / 5] { _ = @blow(offset, 100ms) }
+  }
+
+  @blow(0, 100ms)
+}
+
+fn rested(bindings: Bindings, noise: Int = 0) -> Session {
+  var session = Session { calibration: Calibration(bindings, Settings {}), noise }
+  expect session.blow(0, 2s) == :rest
+  expect session.blow(0, 20ms) is :breathe(_)
+  session
+}
+
+fn asks(direction: Direction, is_hard: Bool, breaths_left: Int) -> Progress {
+  :breathe(Request { direction, is_hard, breaths_left })
+}
+
+fn soft_puff_of(soft: Force) -> Progress {
+  :done(Profile { resting: 2000, noise: 1, sip: none, puff: Strength { soft, hard: none } })
+}
+
+test "it asks for three of each breath, and keeps each median" {
+  var session = rested(soft_and_hard, noise: 4)
+  expect session.breathe([196]) == asks(:puff, false, 2)
+  expect session.breathe([900, 150]) == asks(:puff, true, 3)
+  expect session.breathe([100, 520, 496]) == asks(:sip, false, 3)
+  expect session.breathe([-170, -156, -140]) == asks(:sip, true, 3)
+  expect session.breathe([-396, -396, -396]) == :done(fresh)
+  expect session.breathe([300]) == :done(fresh)
+}
+
+test "it asks only for what's bound" {
+  var session = rested(Bindings { sip: Buttons { held: 1 } })
+  expect session.breathe([-90, -90, -90]) == :done(Profile {
+    resting: 2000,
+    noise: 1,
+    sip: Strength { soft: 90, hard: none },
+    puff: none,
+  })
+}
+
+test "a knock, a breath the wrong way and one that's lost in the noise don't count" {
+  var session = rested(soft_puff, noise: 4)
+  _ = session.blow(900, 40ms)
+  expect session.breathe([-300, 27]) == asks(:puff, false, 3)
+}
+
+test "a little drift after the rest doesn't stop it" {
+  var session = rested(soft_puff)
+  for offset in [20, 200, 20, 200, 20, 200] { _ = session.blow(offset, 300ms) }
+  expect session.blow(20, 10ms) == soft_puff_of(200)
+}
+
+test "hard breaths that are too like the soft ones are refused" {
+  var session = rested(soft_and_hard)
+  expect session.breathe([200, 200, 200, 299, 299, 299]) == :failed(:hard_too_weak(:puff))
+}
+
+test "it gives up when no breath comes, or one never ends" {
+  var session = rested(soft_only)
+  _ = session.breathe([200, 200, 200])
+  offset = each(0, -200)
+  expect session.blow(offset, 14s) == asks(:sip, false, 3)
+  expect session.blow(offset, 1s) == :failed(:no_breath(:sip))
+}
+
+test "a breath during the rest ends in a failure, and not in a bad profile" {
+  var session = Session { calibration: Calibration(soft_puff, Settings {}) }
+  expect session.breathe(List.filled(40, 200)) == :failed(:no_breath(:puff))
+}
+
+test "a break in the samples starts the rest again" {
+  var session = Session { calibration: Calibration(soft_puff, Settings {}) }
+  _ = session.blow(500, 1s)
+  session.now += each(5s, -5s)
+  expect session.blow(0, 2s) == :rest
+  expect session.breathe([200, 200, 200]) == soft_puff_of(200)
+}
+
+test "a break in the samples drops only the breath that it cuts into" {
+  var session = rested(soft_puff)
+  _ = session.breathe([200])
+  _ = session.blow(200, 100ms)
+  session.now += 1m
+  _ = session.blow(200, 100ms)
+  expect session.blow(0, 100ms) == asks(:puff, false, 2)
+}
+
+test "it fails at once with nothing to measure, or with bad settings" {
+  var unbound = Calibration(Bindings {}, Settings {})
+  expect unbound.push(0s, 0) == :failed(:nothing_bound)
+  var untimed = Calibration(soft_puff, Settings { signal_timeout: 0s })
+  expect untimed.push(0s, 0) == :failed(:bad_settings)
+}
+
+test "whatever the player does, a finished profile makes a decoder" (
+  bindings: Bindings,
+  peaks: [i16; 4],
+) {
+  if bindings == Bindings {} { return }
+  var session = rested(bindings)
+  for _ in 0..3 {
+    for peak in peaks {
+      _ = session.breathe([peak, peak, peak, -Int(peak), -Int(peak), -Int(peak)])
+    }
+  }
+
+  if session.blow(0, 10ms) is :done(profile) {
+    expect Decoder(profile, bindings, Settings {}) succeeds
+  }
+}

@@ -1,0 +1,34 @@
+// Finds the peaks of breaths during calibration, when there are no thresholds yet.
+must not panic
+
+import ./profile { Force }
+
+// Anything briefer is a knock on the tube or a bad reading.
+const shortest_breath = 50ms
+
+pub type PeakFinder =
+  | starting
+  | waiting(Force)           // This is the lowest force since the last breath.
+  | rising(Duration, Force)  // A breath began at this time, and has reached this peak.
+
+// Takes the next sample, and returns a breath's peak once that breath is over. A breath has to rise
+// by `min_rise` from a trough, so that the tail of one isn't counted as another, and it's over at a
+// quarter of its peak, so that a little drift can't keep it going.
+pub fn PeakFinder.push(edit self, now: Duration, force: Force, min_rise: Int) -> Force? {
+  match self {
+    :starting => self = :waiting(force)
+    :waiting(trough) => if Int(force) - trough >= min_rise {
+      self = :rising(now, force)
+    } else {
+      self = :waiting(min(trough, force))
+    }
+    :rising(began, peak) => if force >= peak / 4 {
+      self = :rising(began, max(peak, force))
+    } else {
+      self = :waiting(force)
+      if now - began >= shortest_breath { return peak }
+    }
+  }
+
+  none
+}
