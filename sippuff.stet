@@ -172,6 +172,11 @@ export fn Decoder.release_all(edit self) -> List<Event> {
   @pad.release_all()
 }
 
+// Whether breaths are being ignored because the tube hasn't been at rest since the samples began,
+// or since everything was released. If that lasts, the sensor has probably moved, so calibrate
+// again.
+export fn Decoder.is_waiting_for_rest(self) -> Bool { @tube.state is :unsettled }
+
 // Returns the current estimate of what the sensor reads when nobody is breathing into it.
 export fn Decoder.resting_pressure(self) -> Pressure { @tube.baseline.pressure() }
 

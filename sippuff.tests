@@ -80,6 +80,16 @@ test "a breath that's under way at the first sample presses nothing" {
   expect decoder.push(20ms, 2200) == [Event { action: :press, button: 1 }]
 }
 
+test "a saved profile whose resting pressure is out of date can be noticed" {
+  var decoder = Decoder(fresh, soft_only, Settings {})
+  for i in 0..100 {
+    expect decoder.push(i * 10ms, 2300).is_empty() and decoder.is_waiting_for_rest()
+  }
+
+  decoder = Decoder(Profile { ..fresh, resting: 2300 }, soft_only, Settings {})
+  expect decoder.push(1s, 2300).is_empty() and not decoder.is_waiting_for_rest()
+}
+
 test "settings that make no sense are refused" {
   bad = each(
     Settings { decision_window: 0s },
