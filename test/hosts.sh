@@ -8,8 +8,12 @@ trap 'rm -rf "$work"' EXIT
 stet build --lib c sippuff.stet -o "$work/c"
 
 compile() {
-  cc -O2 -Wall -Wextra -Werror -iquote "$work/c" "hosts/c/$1.c" "$work/c/libsippuff.a" -pthread -o "$work/$1"
+  cc -O2 -Wall -Wextra -Werror -iquote "$work/c" "hosts/c/$1.c" "$work/c/libsippuff.a" -pthread -lm -o "$work/$1"
 }
 
 compile api_test
 "$work/api_test"
+
+compile daemon
+compile fake_sensor
+python3 -B hosts/c/daemon_test.py "$work"

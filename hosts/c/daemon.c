@@ -1,0 +1,163 @@
+// A small daemon to start from. Its sensor is standard input, with a line "MICROSECONDS PRESSURE" for
+// each sample, and its controller is standard output. It calibrates, and then plays until input ends.
+#include <errno.h>
+#include <poll.h>
+#include <signal.h>
+#include <stdio.h>
+#include <stdlib.h>
+#include <unistd.h>
+#include "sippuff.h"
+
+enum { JUMP, FIRE, RUN, RELOAD, CROUCH, MENU };
+static const char *const button_names[] = {"jump", "fire", "run", "reload", "crouch", "menu"};
+static const char *const direction_names[] = {[sippuff_Direction_sip] = "sip", [sippuff_Direction_puff] = "puff"};
+
+static const sippuff_Bindings bindings = {
+  .puff = {.soft = {true, JUMP}, .hard = {true, FIRE}, .held = {true, RUN}, .doubled = {true, RELOAD}},
+  .sip = {.soft = {true, CROUCH}, .hard = {true, MENU}},
+};
+
+// ---- The sensor ----
+
+typedef struct {
+  sippuff_Duration at;
+  int32_t pressure;
+} Sample;
+
+typedef enum { SAMPLED, TIMED_OUT, ENDED, BROKEN } Reading;
+
+static volatile sig_atomic_t is_stopping;
+
+static void stop(int signal_number) {
+  (void)signal_number;
+  is_stopping = 1;
+}
+
+static Reading parse_sample(const char *line, Sample *sample) {
+  char *middle, *end;
+  long long at = strtoll(line, &middle, 10), pressure = strtoll(middle, &end, 10);
+
+  // The library stops the process if it's given a time that's outside the range of a Duration.
+  if (end == middle || *end || at < 0 || at > 1LL << 60 || pressure < INT32_MIN || pressure > INT32_MAX) return BROKEN;
+  *sample = (Sample){at, (int32_t)pressure};
+  return SAMPLED;
+}
+
+// Waits up to `timeout_ms` for a sample, or forever if that's negative.
+static Reading read_sample(Sample *sample, int timeout_ms) {
+  static char buffer[4096], line[64];
+  static size_t next, filled, length;
+
+  while (!is_stopping) {
+    while (next < filled) {
+      char byte = buffer[next++];
+      if (length == sizeof line) return BROKEN;
+      line[length++] = byte == '\n' ? '\0' : byte;
+      if (byte == '\n') {
+        length = 0;
+        return parse_sample(line, sample);
+      }
+    }
+
+    int ready = poll(&(struct pollfd){.fd = STDIN_FILENO, .events = POLLIN}, 1, timeout_ms);
+    if (ready == 0) return TIMED_OUT;
+    ssize_t count = ready < 0 ? -1 : read(STDIN_FILENO, buffer, sizeof buffer);
+    if (count < 0 && errno == EINTR) continue;
+    if (count <= 0) return count == 0 && length == 0 ? ENDED : BROKEN;
+    next = 0;
+    filled = (size_t)count;
+  }
+  return ENDED;
+}
+
+// ---- The controller ----
+
+// Sends the events, and frees their list.
+static void send_events(sippuff_Duration now, sippuff_EventList events) {
+  for (size_t i = 0; i < events.size; i++) {
+    sippuff_Event event = events.data[i];
+    printf("%.3f %s %s\n", now / 1e6, event.action == sippuff_Action_press ? "press" : "release", button_names[event.button]);
+  }
+  sippuff_drop_EventList(&events);
+}
+
+// ---- Calibrating and playing ----
+
+static void explain(sippuff_CalibrationProblem problem) {
+  if (problem.kind == sippuff_CalibrationProblem_no_breath) {
+    fprintf(stderr, "No %s came through.\n", direction_names[problem.no_breath]);
+  } else if (problem.kind == sippuff_CalibrationProblem_hard_too_weak) {
+    fprintf(stderr, "The hard %ss were too like the soft ones.\n", direction_names[problem.hard_too_weak]);
+  } else {
+    fprintf(stderr, "The bindings or the settings are wrong.\n");
+    exit(1);
+  }
+}
+
+// Starts again after each failure. Returns SAMPLED once there's a profile, or else why input stopped.
+static Reading calibrate(const sippuff_Settings *settings, sippuff_Profile *profile) {
+  sippuff_Calibration calibration;
+  sippuff_Calibration_new(&bindings, settings, &calibration);
+  fprintf(stderr, "Rest, with the tube in your mouth.\n");
+
+  Sample sample;
+  Reading reading;
+  int64_t breaths_left = 0;
+  while ((reading = read_sample(&sample, -1)) == SAMPLED) {
+    sippuff_Progress progress = sippuff_Calibration_push(&calibration, sample.at, sample.pressure);
+    if (progress.kind == sippuff_Progress_done) {
+      *profile = progress.done;
+      break;
+    } else if (progress.kind == sippuff_Progress_breathe) {
+      sippuff_Request request = progress.breathe;
+      if (request.breaths_left > breaths_left) {
+        fprintf(stderr, "Give %d %s %ss.\n", (int)request.breaths_left, request.is_hard ? "hard" : "soft", direction_names[request.direction]);
+      }
+      breaths_left = request.breaths_left;
+    } else if (progress.kind == sippuff_Progress_failed) {
+      explain(progress.failed);
+      fprintf(stderr, "Rest, and we'll start again.\n");
+      sippuff_drop_Calibration(&calibration);
+      sippuff_Calibration_new(&bindings, settings, &calibration);
+      breaths_left = 0;
+    }
+  }
+
+  sippuff_drop_Calibration(&calibration);
+  return reading;
+}
+
+// Returns why input stopped. Every button is up by then.
+static Reading play(const sippuff_Settings *settings, const sippuff_Profile *profile) {
+  sippuff_DecoderOrBadSetup made = sippuff_Decoder_new(profile, &bindings, settings);
+  if (made.kind != sippuff_DecoderOrBadSetup_ok) abort();  // The profile was just made for these bindings.
+  sippuff_Decoder *decoder = &made.ok;
+  fprintf(stderr, "Ready.\n");
+
+  Sample sample = {0};
+  Reading reading;
+  do {
+    // With a real sensor, wait until your own clock reaches the deadline.
+    sippuff_DurationOrNone deadline = sippuff_Decoder_deadline(decoder);
+    reading = read_sample(&sample, deadline.is_some ? (int)((deadline.value - sample.at + 999) / 1000) : -1);
+    if (reading == SAMPLED) send_events(sample.at, sippuff_Decoder_push(decoder, sample.at, sample.pressure));
+    if (reading == TIMED_OUT) send_events(deadline.value, sippuff_Decoder_tick(decoder, deadline.value));
+  } while (reading == SAMPLED || reading == TIMED_OUT);
+
+  send_events(sample.at, sippuff_Decoder_release_all(decoder));
+  sippuff_drop_Decoder(decoder);
+  return reading;
+}
+
+int main(void) {
+  setvbuf(stdout, NULL, _IOLBF, 0);
+  sigaction(SIGINT, &(struct sigaction){.sa_handler = stop}, NULL);
+  sigaction(SIGTERM, &(struct sigaction){.sa_handler = stop}, NULL);
+
+  sippuff_Settings settings = sippuff_Settings_defaults();
+  sippuff_Profile profile;
+  Reading reading = calibrate(&settings, &profile);
+  if (reading == SAMPLED) reading = play(&settings, &profile);
+  if (reading == BROKEN) fprintf(stderr, "Couldn't read a sample.\n");
+  return reading == BROKEN;
+}

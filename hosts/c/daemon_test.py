@@ -1,0 +1,83 @@
+"""Runs the built daemon on the fake sensor's samples. Its argument is the folder that has both."""
+import signal
+import subprocess
+import sys
+import tempfile
+import unittest
+
+BUILT = sys.argv.pop(1)
+BUTTONS = {
+    "puff": "jump", "hard-puff": "fire", "held-puff": "run", "double-puff": "reload",
+    "sip": "crouch", "hard-sip": "menu",
+}
+
+
+def samples(*gestures):
+    return subprocess.check_output([f"{BUILT}/fake_sensor", *gestures], text=True)
+
+
+def samples_until_mid_breath():
+    """The last of these is well into a held puff."""
+    return "".join(samples("held-puff").splitlines(keepends=True)[:-240])
+
+
+def events(output):
+    return [line.split(" ", 1)[1] for line in output.splitlines()]
+
+
+def as_file(text):
+    """A pipe could run dry on a busy machine, which the daemon would rightly take as a lost sensor."""
+    file = tempfile.TemporaryFile("w+")
+    file.write(text)
+    file.seek(0)
+    return file
+
+
+def run(text):
+    with as_file(text) as file:
+        return subprocess.run([f"{BUILT}/daemon"], stdin=file, capture_output=True, text=True, timeout=120)
+
+
+class DaemonTest(unittest.TestCase):
+    def test_two_hours_of_drift_and_tiring(self):
+        gestures = list(BUTTONS) * 1050
+        result = run(samples(*gestures))
+        expected = [f"{action} {BUTTONS[each]}" for each in gestures for action in ("press", "release")]
+        self.assertEqual(result.returncode, 0)
+        self.assertTrue(events(result.stdout) == expected, "a gesture was misread")
+        self.assertGreater(float(result.stdout.splitlines()[-1].split()[0]), 7200)
+
+    def test_a_failed_calibration_starts_again(self):
+        silence = "".join(f"{i * 5000} 2000\n" for i in range(3500))
+        result = run(silence + samples("hard-sip"))
+        self.assertEqual(result.stderr.splitlines(), [
+            "Rest, with the tube in your mouth.", "Give 3 soft puffs.", "No puff came through.",
+            "Rest, and we'll start again.", "Give 3 soft puffs.", "Give 3 hard puffs.",
+            "Give 3 soft sips.", "Give 3 hard sips.", "Ready.",
+        ])
+        self.assertEqual(events(result.stdout), ["press menu", "release menu"])
+
+    def test_the_end_of_input_or_a_bad_line_releases(self):
+        for tail, code in [("", 0), ("oops\n", 1), ("5\n", 1), ("5 6", 1), ("9" * 30 + " 0\n", 1), ("0" * 99, 1)]:
+            result = run(samples_until_mid_breath() + tail)
+            self.assertEqual((events(result.stdout), result.returncode), (["press run", "release run"], code))
+
+    def test_a_sensor_that_goes_silent_releases(self):
+        # These fit in a pipe's buffer, so they're all written before the daemon has to wait.
+        text = samples_until_mid_breath()
+        self.assertLess(len(text), 65536)
+        last_time = int(text.splitlines()[-1].split()[0]) / 1e6
+
+        signal.alarm(60)
+        pipes = dict(stdin=subprocess.PIPE, stdout=subprocess.PIPE, stderr=subprocess.DEVNULL)
+        with subprocess.Popen([f"{BUILT}/daemon"], text=True, **pipes) as daemon:
+            daemon.stdin.write(text)
+            daemon.stdin.flush()
+            self.assertEqual(events(daemon.stdout.readline()), ["press run"])
+            self.assertEqual(daemon.stdout.readline(), f"{last_time + 0.1:.3f} release run\n")
+            daemon.stdin.close()
+            self.assertEqual((daemon.stdout.read(), daemon.wait()), ("", 0))
+        signal.alarm(0)
+
+
+unittest.main()
