@@ -58,6 +58,14 @@ test "with no floor, the thresholds stop above the noise" {
   expect player.decoder.thresholds(:puff) == Thresholds { begin: 16, end: 8, hard: 275 }
 }
 
+test "a player with no hard breath is eased too, and a strong breath counts as a fresh one" {
+  var effort = Effort(Strength { soft: 200, hard: none }, 4, 60)
+  for _ in 0..50 { effort.adapt(140) }
+  expect effort.thresholds() == Thresholds { begin: 70, end: 35, hard: none }
+  for _ in 0..50 { effort.adapt(900) }
+  expect effort.thresholds() == Thresholds { begin: 100, end: 50, hard: none }
+}
+
 test "a hard puff that falls short doesn't raise the thresholds" {
   var player = Player(soft_and_hard)
   _ = misread(edit player, tiring)

@@ -104,6 +104,12 @@ export fn Decoder.push(edit self, now: Duration, pressure: Pressure) -> List<Eve
     }
   }
 
+  // And no breath holds one once the pressure is back near rest.
+  claim if (old self).force(:puff, pressure) < (old self).thresholds(:puff).end
+      and (old self).force(:sip, pressure) < (old self).thresholds(:sip).end {
+    @recognizer.held_button() is none and @tube.state is :between_breaths
+  }
+
   // **A held breath isn't taken for rest.** The resting pressure stays put at any sample that's far
   // enough from it to keep a breath going, and so whenever there's a breath or a held button.
   spec resting = old @resting_pressure()
@@ -149,6 +155,7 @@ export fn Decoder.tick(edit self, now: Duration) -> List<Event> {
   claim every event in result { event.action == :release }
   claim @resting_pressure() == (old self).resting_pressure()
   claim if (old self).deadline() is some(deadline) and now >= deadline { @deadline() is none }
+  claim @deadline() is none or (result.is_empty() and @deadline() == old @deadline())
 
   previous = @last_sample else return []
   timeout = @recognizer.settings.signal_timeout
