@@ -70,3 +70,85 @@ test "an estimate that's below zero or at the sensor's limit is exact" {
   for i in 0..100 { baseline.observe(i * 10ms, pressure) }
   expect baseline.pressure() == pressure
 }
+
+// Does what `blow` does, and expects the resting pressure to be right at every sample.
+fn blow_unlearned(edit player: Player, offset: Int, length: Duration) {
+  for _ in 0..length / 10ms {
+    player.blow(offset, 10ms)
+    expect player.decoder.resting_pressure() == player.resting
+  }
+}
+
+test "letting go of a puff that has faded doesn't press the sip's button" {
+  var player = Player.with_strengths(sip: 100, puff: 300)
+  for (offset, length) in [(0, 1s), (300, 2s), (60, 20s), (0, 60s)] {
+    blow_unlearned(edit player, offset, length)
+  }
+
+  expect player.events() == "+1@1000 -1@3000"
+}
+
+test "letting go of a sip that has faded doesn't press the puff's button" {
+  var player = Player.with_strengths(sip: 300, puff: 100)
+  for (offset, length) in [(0, 1s), (-300, 2s), (-60, 20s), (0, 60s)] {
+    blow_unlearned(edit player, offset, length)
+  }
+
+  expect player.events() == "+5@1000 -5@3000"
+}
+
+test "a sip's button comes up after a faint, steady puff" {
+  var player = Player.with_strengths(sip: 160, puff: 200)
+  for (offset, length) in [(0, 1s), (45, 20s), (0, 60s), (-160, 200ms), (0, 60s)] {
+    player.blow(offset, length)
+  }
+
+  expect player.events() == "+5@81000 -5@81200"
+}
+
+test "a pressure that's just inside both end thresholds is learned, and so is the way back" {
+  var player = Player.with_strengths(sip: 100, puff: 300)
+  player.rest(1s)
+  player.blow(24, 20s)
+  expect player.decoder.resting_pressure() == 2024
+  player.rest(20s)
+  expect player.decoder.resting_pressure() == 2000 and player.events().is_empty()
+}
+
+test "a pressure that's as far off as the other direction's end threshold isn't learned" {
+  var player = Player.with_strengths(sip: 100, puff: 300)
+  for (offset, length) in [(0, 1s), (25, 20s), (0, 20s)] {
+    blow_unlearned(edit player, offset, length)
+  }
+
+  expect player.events().is_empty()
+}
+
+test "easing narrows what's learned as rest" {
+  var player = Player.with_strengths(sip: 200, puff: 200)
+  blow_unlearned(edit player, 0, 1s)
+  for second in 1..=60 {
+    blow_unlearned(edit player, -120, 200ms)
+    blow_unlearned(edit player, 0, 800ms)
+    expect player.events() == "+5@{second * 1000} -5@{second * 1000 + 200}"
+  }
+
+  expect player.decoder.thresholds(:sip).end == 30
+  for (offset, length) in [(40, 20s), (0, 10s), (-120, 200ms), (0, 10s)] {
+    blow_unlearned(edit player, offset, length)
+  }
+
+  expect player.events() == "+5@91000 -5@91200"
+}
+
+test "slow drift is followed both ways when puffs are stronger than sips" {
+  slope = each(1, -1)
+  var player = Player.with_strengths(sip: 100, puff: 300)
+  for drift in 0..=300 { player.blow(drift * slope, 1s) }
+  player.resting += 300 * slope
+  player.rest(2s)
+  player.blow(300, 200ms)
+  player.rest(1s)
+  expect player.events() == "+1@303000 -1@303200"
+  expect player.decoder.resting_pressure() == player.resting
+}

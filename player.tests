@@ -31,6 +31,17 @@ pub fn Player.new(bindings: Bindings, settings: Settings = Settings {}) -> Playe
   Player { decoder }
 }
 
+// Has only soft breaths, of these strengths. The decoder's first sample is at 0 ms.
+pub fn Player.with_strengths(sip: u32, puff: u32, settings: Settings = Settings {}) -> Player {
+  profile = Profile {
+    ..fresh,
+    sip: Strength { soft: sip, hard: none },
+    puff: Strength { soft: puff, hard: none },
+  }
+
+  Player { decoder: Decoder(profile, soft_only, settings) }
+}
+
 // Keeps the pressure this far from rest, with a sample every 10 ms. A sip is negative.
 pub fn Player.blow(edit self, offset: Int, length: Duration) {
   for _ in 0..length / 10ms {
