@@ -45,6 +45,15 @@ pub fn Baseline.pressure(self) -> Pressure {
   i32((@estimate + parts_per_unit / 2).floor_div(parts_per_unit))
 }
 
+// Whether the estimate is in this range, along with every sample that's still to be learned.
+pub spec fn Baseline.is_within(self, low: Pressure, high: Pressure) -> Bool {
+  low <= @pressure() <= high
+    and if @lull is some(lull) {
+      lull.current.spread.is_within(low, high)
+        and if lull.candidate is some(target) { low <= target <= high }
+    }
+}
+
 // Takes a sample that's part of no breath.
 pub fn Baseline.observe(edit self, now: Duration, pressure: Pressure) {
   block = Block { began: now, spread: Spread(pressure) }

@@ -1,5 +1,5 @@
 import ./player { Player, soft_and_hard, soft_only }
-import ./sippuff { Settings }
+import ./sippuff { Direction, Settings }
 
 test "play goes on while the sensor drifts by more than a hard breath" {
   slope = each(-1, 1)
@@ -151,4 +151,62 @@ test "slow drift is followed both ways when puffs are stronger than sips" {
   player.rest(1s)
   expect player.events() == "+1@303000 -1@303200"
   expect player.decoder.resting_pressure() == player.resting
+}
+
+type Soft = u32 where 32 <= it <= 1000
+type Percent = u8 where it <= 100
+type Count = Int where 0 <= it <= 20
+
+// One direction of a player, who has tired by giving some breaths that only just registered.
+type Side { soft: Soft, weak_breaths: Count }
+
+fn tired_player(sip: Side, puff: Side, settings: Settings) -> Player {
+  var player = Player.with_strengths(sip.soft, puff.soft, settings)
+  player.rest(10ms)
+  for (direction, side) in [(Direction.sip, sip), (Direction.puff, puff)] {
+    for _ in 0..side.weak_breaths {
+      player.blow(sign(direction) * player.decoder.thresholds(direction).begin, 50ms)
+      player.rest(50ms)
+    }
+  }
+
+  _ = player.events()
+  player
+}
+
+fn sign(direction: Direction) -> Int {
+  if direction == :puff { 1 } else { -1 }
+}
+
+fn button(direction: Direction) -> Int {
+  if direction == :puff { 1 } else { 5 }
+}
+
+test "whatever my strengths, a faint, steady pressure presses nothing and leaves nothing stuck" (
+  sip: Side,
+  puff: Side,
+  drift_percent_per_second: Percent,
+  seconds: Count,
+  pause: Count,
+) {
+  rested = tired_player(sip, puff, Settings { drift_percent_per_second })
+  for direction in Direction.all {
+    // These are each side of every threshold that a faint pressure can reach.
+    begin = rested.decoder.thresholds(direction).begin
+    ends = Direction.all.map(other => rested.decoder.thresholds(other).end)
+    for faint in [ends[0] - 1, ends[0], ends[1] - 1, ends[1], begin - 1].filter(it => it < begin) {
+      var lulled = copy rested
+      lulled.blow(sign(direction) * faint, seconds * 1s)
+      lulled.rest(pause * 50ms)
+      expect lulled.events().is_empty()
+
+      for next in Direction.all {
+        var player = copy lulled
+        began = player.now.ms()
+        player.blow(sign(next) * if next == :puff { puff.soft } else { sip.soft }, 200ms)
+        player.rest(1s)
+        expect player.events() == "+{button(next)}@{began} -{button(next)}@{began + 200}"
+      }
+    }
+  }
 }

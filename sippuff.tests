@@ -139,3 +139,16 @@ test "the rules in proved.stet apply to an ordinary puff" {
   )
   expect lone_button_is_pressed_at_once(Player(soft_only).decoder, :puff, 1, timed[0])
 }
+
+test "the rule on faint pressures applies to a player who has been resting" {
+  var player = Player(soft_only)
+  player.rest(1s)
+  faint = i32(each(2039, 2045, 2099, 1961, 1921))
+  lull = List.filled_by(1000, i => Sample {
+    at: 1s + i * 10ms,
+    pressure: if i < 990 { faint } else { 2000 },
+  })
+
+  sip = List.filled_by(20, i => Sample { at: 11s + i * 10ms, pressure: 1840 })
+  expect faint_pressure_leaves_nothing_stuck(player.decoder, faint, lull, :sip, sip, 11.2s)
+}
