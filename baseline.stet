@@ -54,7 +54,7 @@ pub spec fn Baseline.is_within(self, low: Pressure, high: Pressure) -> Bool {
     }
 }
 
-// Takes a sample that's part of no breath.
+// Takes a sample that's near enough to the estimate to learn from.
 pub fn Baseline.observe(edit self, now: Duration, pressure: Pressure) {
   block = Block { began: now, spread: Spread(pressure) }
   var lull = @lull else Lull { current: block }

@@ -25,7 +25,7 @@ test "a breath that's held for ten minutes isn't learned, even as it sags" {
 
 test "a breath that's too weak to press anything isn't learned" {
   var player = Player(soft_only)
-  player.blow(each(50, 99, -40, -79), 1m)
+  player.blow(each(40, 49, 50, 99, -40, -79), 1m)
   expect player.decoder.resting_pressure() == 2000 and player.events().is_empty()
 }
 
@@ -40,9 +40,12 @@ test "a breath that's held across a loss of samples isn't learned" {
 test "the faint start and end of a breath aren't learned" {
   var player = Player(soft_only, Settings { drift_percent_per_second: 100 })
   player.rest(1s + each(0..15) * 10ms)
-  player.blow(45, 150ms)
+
+  // Only its being brief keeps 39 from being learned.
+  faint = each(39, 45)
+  player.blow(faint, 150ms)
   player.blow(200, 1s)
-  player.blow(45, 150ms)
+  player.blow(faint, 150ms)
   for _ in 0..100 {
     expect player.decoder.resting_pressure() == 2000
     player.rest(10ms)

@@ -110,13 +110,13 @@ export fn Decoder.push(edit self, now: Duration, pressure: Pressure) -> List<Eve
     @recognizer.held_button() is none and @tube.state is :between_breaths
   }
 
-  // **A held breath isn't taken for rest.** The resting pressure stays put at any sample that's far
-  // enough from it to keep a breath going, and so whenever there's a breath or a held button.
+  // **A held breath isn't taken for rest.** A sample teaches nothing, now or later, unless it's
+  // nearer to the resting pressure than both end thresholds, whichever side it's on.
   spec resting = old @resting_pressure()
 
   claim every direction: Direction {
-    if (old self).force(direction, pressure) >= (old self).thresholds(direction).end {
-      @resting_pressure() == resting
+    if (Int(pressure) - resting).abs() >= (old self).thresholds(direction).end {
+      @resting_pressure() == resting and @tube.baseline.is_within(resting, resting)
     }
   }
 

@@ -80,6 +80,15 @@ test "a breath that's under way at the first sample presses nothing" {
   expect decoder.push(20ms, 2200) == [Event { action: :press, button: 1 }]
 }
 
+test "the tube counts as at rest below its own side's end threshold, even where that isn't learned" {
+  var player = Player(soft_only)
+  player.tick(1s)
+  player.blow(50, 1s)
+  expect player.decoder.is_waiting_for_rest()
+  player.blow(49, 1s)
+  expect not player.decoder.is_waiting_for_rest() and player.decoder.resting_pressure() == 2000
+}
+
 test "a saved profile whose resting pressure is out of date can be noticed" {
   var decoder = Decoder(fresh, soft_only, Settings {})
   for i in 0..100 {

@@ -54,6 +54,10 @@ pub fn Tube.read(edit self, now: Duration, pressure: Pressure) -> Airflow? {
   thresholds = @thresholds(direction)
   is_quiet = force < thresholds.end
 
+  // Anything further off may be a faint breath. If that were learned, the real rest could be far
+  // enough the other way to keep a breath going, so both directions' thresholds count.
+  is_near_rest = force < min(@thresholds(:sip).end, @thresholds(:puff).end)
+
   match @state {
     // The start of this breath wasn't seen, so it could be the tail of a hard one.
     :unsettled => if is_quiet { @state = :between_breaths }
@@ -65,8 +69,7 @@ pub fn Tube.read(edit self, now: Duration, pressure: Pressure) -> Airflow? {
     :between_breaths => {}
   }
 
-  // A pressure between the two thresholds may be a weak breath, so that isn't learned either.
-  if is_quiet { @baseline.observe(now, pressure) } else { @baseline.disturb() }
+  if is_near_rest { @baseline.observe(now, pressure) } else { @baseline.disturb() }
 
   if @state is :between_breaths and force >= thresholds.begin {
     @state = :breathing(direction, force)
