@@ -1,5 +1,5 @@
 import ./player { Player, soft_and_hard, soft_only }
-import ./sippuff { Direction, Settings }
+import ./sippuff { Direction, Event, Settings }
 
 test "play goes on while the sensor drifts by more than a hard breath" {
   slope = each(-1, 1)
@@ -212,4 +212,44 @@ test "whatever my strengths, a faint, steady pressure presses nothing and leaves
       }
     }
   }
+}
+
+// The rest of these are the limits that README.md gives.
+
+test "a held breath that fades below both end thresholds counts as rest" {
+  var player = Player.with_strengths(sip: 100, puff: 300)
+  for (offset, length) in [(0, 1s), (300, 2s), (24, 20s)] { player.blow(offset, length) }
+  expect player.decoder.resting_pressure() == 2024
+  player.rest(20s)
+  expect player.decoder.resting_pressure() == 2000 and player.events() == "+1@1000 -1@3000"
+}
+
+test "a puff that rises by small steps is taken for drift, and letting go looks like a sip" {
+  (step, after_letting_go, after_a_sip) = each((10, "", "+5@90000"), (20, "+5@30000", ""))
+  var player = Player.with_strengths(sip: 100, puff: 300)
+  for steps in 1..=3 { player.blow(steps * step, 10s) }
+  player.rest(1m)
+  expect player.events() == after_letting_go
+  player.blow(-100, 200ms)
+  player.rest(1m)
+  expect player.events() == after_a_sip
+
+  expect player.decoder.release_all() == [Event { action: :release, button: 5 }]
+  player.rest(1m)
+  expect player.decoder.is_waiting_for_rest()
+}
+
+test "easing can strand a faint pressure that was learned, unless I pause after letting go" {
+  (pause, expected) = each((0s, "+5@30000"), (1s, "+5@31000 -5@31200"))
+  var player = Player.with_strengths(sip: 160, puff: 200)
+  player.blow(39, 20s)
+  player.rest(pause)
+  began = player.now.ms()
+  player.blow(-100, 200ms)
+  player.rest(9800ms)
+  expect player.events() == "+5@{began} -5@{began + 200}"
+
+  player.blow(-160, 200ms)
+  player.rest(1m)
+  expect player.events() == expected
 }
