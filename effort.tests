@@ -87,3 +87,9 @@ test "a breath that a loss of samples cuts short teaches nothing" {
   player.rest(100ms)
   expect player.decoder.thresholds(:puff) == calibrated
 }
+
+test "a breath that's too weak to register eases nothing" {
+  var player = Player(soft_and_hard)
+  for _ in 0..20 { expect button_for(edit player, 99).is_empty() }
+  expect player.decoder.thresholds(:puff) == calibrated
+}
