@@ -48,6 +48,22 @@ A pressure is any 32-bit number that a puff raises. Times are microseconds on on
 A button stays down until its breath ends, and for at least `min_press` (40 ms). Everything is
 released after `signal_timeout` (100 ms) without a sample. [NOTES.md](NOTES.md) has the finer rules.
 
+## Faint breaths and drift
+The samples can't always tell a faint breath from a drifting sensor. So rest is learned only from
+pressures that are nearer to it than the end thresholds of both directions. That's a quarter of your
+weaker soft breath, and less as you tire. For a player, the limits are:
+
+- **A held breath that has faded below both end thresholds counts as rest.** Its button has come up by
+  then. When you let go, nothing is pressed, and the real rest is learned again within seconds.
+- **If you blow or sip harder very slowly, or in several small steps, that looks like drift.** It
+  presses nothing, and becomes the new rest. When you let go, the tube seems to be breathing the other
+  way. If you had crept as far as it takes to begin a breath that way, its button goes down and stays
+  down. If you had only crept past its end threshold, your next breath that way keeps its button down.
+- **After a long, faint breath, rest for a few seconds.** Weak breaths straight after it can ease the
+  thresholds before the real rest is learned again, and a later breath's button can then stay down.
+
+To get out of either of the last two, the daemon has to call `release_all` and calibrate again.
+
 ## What's proved
 These hold for any samples, times, bindings and settings, provided that C calls as its header says.
 - Each button's presses and releases alternate. While one is down there's a deadline, `signal_timeout`
@@ -56,8 +72,11 @@ These hold for any samples, times, bindings and settings, provided that C calls 
 - If hard is bound, a *fresh* breath that reaches the hard threshold inside the decision window presses
   the hard button, and nothing else is pressed from its start until the next breath. A breath is fresh
   if it starts from rest, with no earlier one still waiting to become a double.
-- The resting pressure doesn't change at any sample that's far enough from it to keep a breath going,
-  or while a breath holds a button.
+- A sample that's as far from the resting pressure as either end threshold, on either side, doesn't
+  change it and isn't kept to be learned later. Nor does it change while a breath holds a button.
+- If you go from rest to one steady pressure that's too faint to begin a breath, for however long, and
+  let go, nothing is pressed. Your next breath holds no button once the tube is back at that rest. This
+  is for exact readings, with no noise or drift, and for that one breath.
 - If a direction has only a soft button, a fresh breath's first sample presses it. With other bindings,
   a soft breath that's been detected only waits while a gesture with another effect is still possible.
 - A threshold never goes above its calibrated value or below `ease_floor_percent` of it, apart from
@@ -69,6 +88,7 @@ These hold for any samples, times, bindings and settings, provided that C calls 
 - Which button every other breath presses, and when. Those are compared with a plain model.
 - Calibration, and that drift and tiring are really followed.
 - That the faint start and end of a breath, below the thresholds, aren't learned as rest.
+- The three limits under "Faint breaths and drift".
 - The C daemon, with two simulated hours of play and with a sensor that goes silent.
 
 All of the samples are simulated. The defaults haven't been tried with a real sensor or player.
