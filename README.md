@@ -76,7 +76,7 @@ These hold for any samples, times, bindings and settings, provided that C calls 
   change it and isn't kept to be learned later. Nor does it change while a breath holds a button.
 - If you go from rest to one steady pressure that's too faint to begin a breath, for however long, and
   let go, nothing is pressed. Your next breath holds no button once the tube is back at that rest. This
-  is for exact readings, with no noise or drift, and for that one breath.
+  is for exact readings, with no noise or drift, and for that one breath, if its first sample begins it.
 - If a direction has only a soft button, a fresh breath's first sample presses it. With other bindings,
   a soft breath that's been detected only waits while a gesture with another effect is still possible.
 - A threshold never goes above its calibrated value or below `ease_floor_percent` of it, apart from
