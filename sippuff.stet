@@ -37,7 +37,11 @@ pub type BadSetup =
   | bad_profile
   | not_calibrated(Direction)  // A gesture is bound that needs a breath that wasn't measured.
 
+// What a decoder was made from.
+data Setup { profile: Profile, bindings: Bindings, settings: Settings }
+
 pub type Decoder {
+  given: ProofOnly<Setup>,
   tube: Tube,
   recognizer: Recognizer,
   pad: Pad,
@@ -53,16 +57,14 @@ pub type Decoder {
     @tube.state is :breathing(current, _) and current == direction and @pad.down.has(button)
   }
   claim @recognizer.settings.is_valid()
-  // The player's choices and limits stay what they were given as.
-  claim every method {
-    @recognizer.bindings == old @recognizer.bindings
-      and @recognizer.settings == old @recognizer.settings
-      and @tube.sip.limits == old @tube.sip.limits
-      and @tube.puff.limits == old @tube.puff.limits
-  }
+  // The player's choices and limits stay what they were given as. `claim every method` could say
+  // that too, but the C header lists such a claim as not proved.
+  claim @recognizer.bindings == @given.bindings and @recognizer.settings == @given.settings
+  claim @tube.is_made_from(@given.profile, @given.settings)
 
 export fn Decoder.new(profile: Profile, bindings: Bindings, settings: Settings) -> Decoder
     fails BadSetup {
+  claim if succeeds { result.given == Setup { profile, bindings, settings } }
   claim if succeeds { result.pad.history == [] }
   claim if succeeds {
     result.recognizer.bindings == bindings and result.recognizer.settings == settings
@@ -86,12 +88,18 @@ export fn Decoder.new(profile: Profile, bindings: Bindings, settings: Settings) 
     if not profile.covers(direction, bindings.of(direction)) { fail :not_calibrated(direction) }
   }
 
-  Decoder { tube, recognizer: Recognizer(bindings, settings), pad: Pad() }
+  Decoder {
+    given: proof_only(Setup { profile, bindings, settings }),
+    tube,
+    recognizer: Recognizer(bindings, settings),
+    pad: Pad(),
+  }
 }
 
 // Takes the sample that was read at `now`, and returns the events to send, in order. If it comes
 // after the deadline or before the previous sample, it first does what `release_all` does.
 export fn Decoder.push(edit self, now: Duration, pressure: Pressure) -> List<Event> {
+  claim @given == old @given
   claim @pad.history == old @pad.history + result
   claim @deadline() == now + @recognizer.settings.signal_timeout
 
@@ -151,6 +159,7 @@ export fn Decoder.deadline(self) -> Duration? {
 // Call this when no sample has come. From the deadline on, it does what `release_all` does, and
 // before then it does nothing, so you can also call it on a timer.
 export fn Decoder.tick(edit self, now: Duration) -> List<Event> {
+  claim @given == old @given
   claim @pad.history == old @pad.history + result
   claim every event in result { event.action == :release }
   claim @resting_pressure() == (old self).resting_pressure()
@@ -168,6 +177,7 @@ export fn Decoder.tick(edit self, now: Duration) -> List<Event> {
 // Releases every button, and drops any gesture that's undecided. Call it before you free the
 // decoder. If you push more samples, they press nothing until the tube has been at rest.
 export fn Decoder.release_all(edit self) -> List<Event> {
+  claim @given == old @given
   claim @pad.history == old @pad.history + result
   claim every event in result { event.action == :release }
   claim @resting_pressure() == (old self).resting_pressure()

@@ -20,6 +20,14 @@ pub type Tube {
   pub readonly state: State = :unsettled,
 }
 
+// Whether its limits are those of this player. A direction that wasn't measured goes by the other.
+pub spec fn Tube.is_made_from(self, profile: Profile, settings: Settings) -> Bool {
+  (profile.sip else profile.puff) == @sip.limits.strength
+    and (profile.puff else profile.sip) == @puff.limits.strength
+    and @sip.limits.noise == @puff.limits.noise == profile.noise
+    and @sip.limits.floor_percent == @puff.limits.floor_percent == settings.ease_floor_percent
+}
+
 // Returns none if the profile is unusable.
 pub fn Tube.from_profile(profile: Profile, settings: Settings) -> Tube? {
   proved require settings.is_valid()
