@@ -48,12 +48,25 @@ type Stage =
 
 pub type Calibration {
   pub readonly bindings: Bindings,
-  settings: Settings,
+  pub readonly settings: Settings,
   stage: Stage,
   last_sample: Duration? = none,
 }
+  claim if @stage is not :failed(_) { @settings.is_valid() and @bindings != Bindings {} }
+  claim if @stage is :measuring(trial) { trial.is_sound() }
+  claim if @stage is :done(profile) { profile.suits(@bindings) }
+
+// Whether all that it has measured, and the breath that it's measuring, stand out from the noise.
+spec fn Trial.is_sound(self) -> Bool {
+  least = 8 * @profile.noise
+  @profile.is_clear()
+    and (every peak in @peaks { peak >= least })
+    and if @finder is :rising(_, peak) { peak >= least }
+}
 
 export fn Calibration.new(bindings: Bindings, settings: Settings) -> Calibration {
+  claim result.bindings == bindings and result.settings == settings
+
   stage: Stage = if not settings.is_valid() {
     :failed(:bad_settings)
   } else if bindings == Bindings {} {
@@ -68,6 +81,11 @@ export fn Calibration.new(bindings: Bindings, settings: Settings) -> Calibration
 // Takes the sample that was read at `now`, and returns what to show the player. Once that's `done`
 // or `failed`, it stays so.
 export fn Calibration.push(edit self, now: Duration, pressure: Pressure) -> Progress {
+  claim @bindings == old @bindings and @settings == old @settings
+
+  // That's all that `Decoder.new` asks for.
+  claim if result is :done(profile) { @settings.is_valid() and profile.suits(@bindings) }
+
   if @last_sample is some(previous) and not @settings.is_continuous(previous, now) { @resume(now) }
   @last_sample = now
 

@@ -1,7 +1,7 @@
 // What calibration learns about a player and a sensor. It's plain data, so the caller can save it.
 must not panic
 
-import ./bindings { Buttons, Direction }
+import ./bindings { Bindings, Buttons, Direction }
 
 // A reading in the sensor's own units, whatever they are. A puff has to raise it.
 pub type Pressure = i32
@@ -58,4 +58,27 @@ pub fn Profile.strength(self, direction: Direction) -> Strength? {
 pub fn Profile.covers(self, direction: Direction, buttons: Buttons) -> Bool {
   strength = @measured(direction) else return buttons == Buttons {}
   buttons.hard is none or strength.hard is not none
+}
+
+// Whether each breath that has been measured can be told from the noise and from the others.
+pub spec fn Profile.is_clear(self) -> Bool {
+  @noise >= 1 and stands_out(@sip, @noise) and stands_out(@puff, @noise)
+}
+
+spec fn stands_out(measured: Strength?, noise: Force) -> Bool {
+  strength = measured else return true
+  strength.soft >= 8 * noise and if strength.hard is some(hard) { 2 * hard >= 3 * strength.soft }
+}
+
+// Whether it's all that a decoder with these bindings needs.
+pub spec fn Profile.suits(self, bindings: Bindings) -> Bool {
+  @is_clear()
+    and (@sip is not none or @puff is not none)
+    and is_enough(@sip, bindings.sip)
+    and is_enough(@puff, bindings.puff)
+}
+
+spec fn is_enough(measured: Strength?, buttons: Buttons) -> Bool {
+  strength = measured else return buttons == Buttons {}
+  if buttons.hard is not none { strength.hard is not none }
 }

@@ -184,3 +184,21 @@ fn faint_pressure_leaves_nothing_stuck(
   _ = decoder.push(breath_end, rest)
   decoder.recognizer.held_button() is none
 }
+
+// **A finished calibration makes a decoder,** whatever the samples were.
+fn finished_calibration_makes_a_decoder(
+  bindings: Bindings,
+  settings: Settings,
+  samples: [Sample],
+) -> Bool {
+  claim result
+
+  var session = Calibration(bindings, settings)
+  for sample in samples {
+    if session.push(sample.at, sample.pressure) is :done(measured) {
+      _ = Decoder(measured, bindings, settings) catch _ { return false }
+    }
+  }
+
+  true
+}

@@ -64,6 +64,7 @@ pub type Decoder {
 
 export fn Decoder.new(profile: Profile, bindings: Bindings, settings: Settings) -> Decoder
     fails BadSetup {
+  claim succeeds == (settings.is_valid() and profile.suits(bindings))
   claim if succeeds { result.given == Setup { profile, bindings, settings } }
   claim if succeeds { result.pad.history == [] }
   claim if succeeds {

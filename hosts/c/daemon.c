@@ -130,7 +130,7 @@ static Reading calibrate(const sippuff_Settings *settings, sippuff_Profile *prof
 // Returns why input stopped. Every button is up by then.
 static Reading play(const sippuff_Settings *settings, const sippuff_Profile *profile) {
   sippuff_DecoderOrBadSetup made = sippuff_Decoder_new(profile, &bindings, settings);
-  if (made.kind != sippuff_DecoderOrBadSetup_ok) abort();  // The profile was just made for these bindings.
+  if (made.kind != sippuff_DecoderOrBadSetup_ok) abort();  // A finished calibration is proved to make a decoder.
   sippuff_Decoder *decoder = &made.ok;
   fprintf(stderr, "Ready.\n");
 
