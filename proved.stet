@@ -10,13 +10,16 @@ spec fn Decoder.force(self, direction: Direction, pressure: Pressure) -> Int {
   if direction == :puff { offset } else { -offset }
 }
 
+// Whether a sample at `now` carries on from the latest one.
+spec fn Decoder.is_in_time(self, now: Duration) -> Bool {
+  @last_sample is some(previous)
+    and previous <= now < previous + @recognizer.settings.signal_timeout
+}
+
 // Whether the tube is at rest and no earlier breath is waiting, so that a sample at `now` can begin
 // a new gesture.
 spec fn Decoder.is_ready(self, now: Duration) -> Bool {
-  @tube.state is :between_breaths
-    and @recognizer.phase is :idle
-    and @last_sample is some(previous)
-    and previous <= now < previous + @recognizer.settings.signal_timeout
+  @tube.state is :between_breaths and @recognizer.phase is :idle and @is_in_time(now)
 }
 
 // Whether the samples are the start of one unbroken breath.

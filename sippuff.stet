@@ -119,6 +119,22 @@ export fn Decoder.push(edit self, now: Duration, pressure: Pressure) -> List<Eve
     @recognizer.held_button() is none and @tube.state is :between_breaths
   }
 
+  // While samples come in time, no button comes up early. One that a breath holds is left alone
+  // until that breath ends, and any other until its shortest press is over or it's pressed again.
+  spec is_in_time = (old self).is_in_time(now)
+
+  claim if is_in_time
+      and (old self).recognizer.phase is :pressing(direction, button)
+      and (old self).force(direction, pressure) >= (old self).thresholds(direction).end {
+    @recognizer.phase == old @recognizer.phase and every event in result { event.button != button }
+  }
+
+  claim if is_in_time {
+    every button, until in old @pad.down {
+      if now < until { @pad.down.has(button) }
+    }
+  }
+
   // **A held breath isn't taken for rest.** A sample teaches nothing, now or later, unless it's
   // nearer to the resting pressure than both end thresholds, whichever side it's on.
   spec resting = old @resting_pressure()
@@ -200,5 +216,22 @@ export fn Decoder.resting_pressure(self) -> Pressure { @tube.baseline.pressure()
 
 // Returns the thresholds as they are now, after any easing.
 export fn Decoder.thresholds(self, direction: Direction) -> Thresholds {
+  // **Easing stays within its limits,** which are those of the profile that the caller gave.
+  spec measured = if direction == :sip { @given.profile.sip } else { @given.profile.puff }
+  spec floor = @given.settings.ease_floor_percent
+
+  claim @given.profile.noise < result.end < result.begin
+  claim if measured is some(strength) {
+    strength.soft / 2 * floor / 100 <= result.begin <= strength.soft / 2
+      and strength.soft / 4 * floor / 100 <= result.end <= strength.soft / 4
+  }
+
+  claim if measured is some(strength) and strength.hard is some(hard) {
+    halfway = (strength.soft + hard) / 2
+    result.hard is some(threshold)
+      and halfway * floor / 100 <= threshold <= halfway
+      and strength.soft < threshold
+  }
+
   @tube.thresholds(direction)
 }
