@@ -22,6 +22,11 @@ pub data Presses {
   hold: Button?,
 }
 
+pub spec fn Presses.buttons(self) -> [Button] {
+  (if @tap is some(button) { [button] } else { [] })
+    + if @hold is some(button) { [button] } else { [] }
+}
+
 pub type Recognizer {
   pub readonly bindings: Bindings,
   pub readonly settings: Settings,

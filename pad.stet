@@ -23,6 +23,11 @@ pub spec fn alternates(events: [Event]) -> Bool {
   alternates(earlier) and (last.action == :release) == leaves_down(earlier, last.button)
 }
 
+// Returns the buttons that `events` press, in order.
+pub spec fn pressed(events: [Event]) -> [Button] {
+  events.filter(event => event.action == :press).map(event => event.button)
+}
+
 pub type Pad {
   // The buttons that are down, each with the earliest time at which it may come up.
   pub readonly down: Map<Button, Duration> = Map(),
@@ -40,6 +45,7 @@ pub fn Pad.new() -> Pad { Pad {} }
 pub fn Pad.press(edit self, button: Button, until: Duration) -> List<Event> {
   claim @history == old @history + result
   claim result.has(Event { action: :press, button })
+  claim pressed(result) == [button]
   claim every event in result { event.button == button }
   claim every other: Button {
     @down.get(other) == if other == button { some(until) } else { (old @down).get(other) }

@@ -2,112 +2,130 @@
 // returns whether the rule held.
 part of sippuff
 
-data Sample { at: Duration, pressure: Pressure }
-
-// How far a pressure is from rest in this direction. It's negative if it's the other way.
-spec fn Decoder.force(self, direction: Direction, pressure: Pressure) -> Int {
-  offset = Int(pressure) - @resting_pressure()
-  if direction == :puff { offset } else { -offset }
-}
-
-// Whether a sample at `now` carries on from the latest one.
-spec fn Decoder.is_in_time(self, now: Duration) -> Bool {
-  @last_sample is some(previous)
-    and previous <= now < previous + @recognizer.settings.signal_timeout
-}
-
-// Whether the tube is at rest and no earlier breath is waiting, so that a sample at `now` can begin
-// a new gesture.
-spec fn Decoder.is_ready(self, now: Duration) -> Bool {
-  @tube.state is :between_breaths and @recognizer.phase is :idle and @is_in_time(now)
-}
-
-// Whether the samples are the start of one unbroken breath.
+// Whether the samples are the start of one unbroken breath. It can come from rest, or straight from
+// a breath the other way.
 spec fn Decoder.is_breath(self, direction: Direction, samples: [Sample]) -> Bool {
   thresholds = @thresholds(direction)
-  samples.size > 0
-    and @is_ready(samples[0].at)
+  is_new = match @tube.state {
+    :between_breaths => true
+    :breathing(current, _) => current != direction
+    :unsettled => false
+  }
+
+  is_new
+    and @is_unbroken(samples)
     and @force(direction, samples[0].pressure) >= thresholds.begin
-    and every i in 1..samples.size {
-      samples[i - 1].at <= samples[i].at < samples[i - 1].at + @recognizer.settings.signal_timeout
-        and @force(direction, samples[i].pressure) >= thresholds.end
-    }
+    and every sample in samples { @force(direction, sample.pressure) >= thresholds.end }
 }
 
-fn presses(events: [Event], button: Button) -> Bool { events.has(Event { action: :press, button }) }
+// Whether a breath that begins at `now` is the second of a double.
+fn Decoder.completes_double(self, direction: Direction, now: Duration) -> Bool {
+  @recognizer.phase is :between(first, ended)
+    and first == direction
+    and now - ended < @recognizer.settings.double_gap
+}
 
-fn presses_only(events: [Event], button: Button?) -> Bool {
-  events.all(event => event.action == :release or button == event.button)
+// Returns the soft button of an earlier breath that's still waiting. The next breath's first sample
+// taps that, unless the two make a double.
+fn Decoder.owed(self) -> List<Button> {
+  :undecided(direction, _) | :between(direction, _) = @recognizer.phase else return []
+  if @recognizer.bindings.of(direction).soft is some(button) { [button] } else { [] }
 }
 
 // **A hard puff isn't also a soft one.** A breath whose `rise` reaches the hard threshold inside
-// the decision window has pressed the hard button by then, and no other. Whatever samples come
-// `after` that, nothing more is pressed until the next breath begins.
+// the decision window has pressed the hard button by then, once, and no other. If it completes a
+// double, that's the doubled button. Only the tap that an `earlier` breath is owed comes before it.
+// Whatever samples and ticks come `after`, nothing more is pressed until the next breath begins.
 fn hard_breath_presses_only_hard(
   take decoder: Decoder,
   direction: Direction,
-  hard_button: Button,
   rise: [Sample],
   after: [Sample],
 ) -> Bool {
   proved require decoder.is_breath(direction, rise)
-  proved require decoder.recognizer.bindings.of(direction).hard == hard_button
-  proved require every sample in rise {
-    sample.at - rise[0].at < decoder.recognizer.settings.decision_window
+  proved require decoder.recognizer.bindings.of(direction).hard is not none
+  proved require every i in 0..rise.size - 1 {
+    rise[i].at - rise[0].at < decoder.recognizer.settings.decision_window
   }
 
   proved require decoder.thresholds(direction).hard is some(hard)
     and decoder.force(direction, rise[rise.size - 1].pressure) >= hard
   claim result
 
+  buttons = decoder.recognizer.bindings.of(direction)
+  first = rise.first() else return false
+  is_double = decoder.completes_double(direction, first.at)
+  button = (if is_double { buttons.doubled } else { buttons.hard }) else return false
+  earlier: List<Button> = if is_double { [] } else { decoder.owed() }
+
   spec start = decoder
-  var has_pressed = false
-  for i, sample in rise {
-    invariant decoder.recognizer.bindings == start.recognizer.bindings
-    invariant decoder.recognizer.settings == start.recognizer.settings
+  var presses = decoder.play(first)
+  prove decoder.resting_pressure() == start.resting_pressure()
+  prove decoder.tube.effort(direction) == start.tube.effort(direction)
+  prove decoder.recognizer.phase == :pressing(direction, button)
+    or (decoder.recognizer.phase == :undecided(direction, first.at)
+      and not is_double
+      and 1 < rise.size)
+  prove presses
+    == if decoder.recognizer.phase is :pressing(_, _) { earlier + [button] } else { earlier }
+  for i in 1..rise.size {
+    invariant decoder.given == start.given
     invariant decoder.resting_pressure() == start.resting_pressure()
     invariant decoder.tube.effort(direction) == start.tube.effort(direction)
-    invariant if i == 0 { decoder.is_ready(rise[0].at) and not has_pressed }
-    invariant if i > 0 { decoder.last_sample == rise[i - 1].at }
-    invariant if i > 0 {
-      decoder.tube.state is :breathing(current, _) and current == direction
-    }
+    invariant decoder.last_sample == rise[i - 1].at
+    invariant decoder.recognizer.phase == :pressing(direction, button)
+      or (decoder.recognizer.phase == :undecided(direction, first.at)
+        and not is_double
+        and i < rise.size)
+    invariant presses
+      == if decoder.recognizer.phase is :pressing(_, _) { earlier + [button] } else { earlier }
 
-    invariant if has_pressed {
-      decoder.recognizer.phase == :pressing(direction, hard_button)
-    }
-
-    invariant if i > 0 and not has_pressed {
-      decoder.recognizer.phase == :undecided(direction, rise[0].at)
-    }
-
-    invariant if i == rise.size { has_pressed }
-
-    events = decoder.push(sample.at, sample.pressure)
-    prove decoder.tube.state is :breathing(current, _) and current == direction
-    prove decoder.recognizer.phase == :pressing(direction, hard_button)
-      or decoder.recognizer.phase == :undecided(direction, rise[0].at)
-    prove every event in events { event.action == :release or event.button == hard_button }
-    if not presses_only(events, hard_button) { return false }
-    if presses(events, hard_button) { has_pressed = true }
+    presses.append(decoder.play(rise[i]))
   }
+
+  if presses != earlier + [button] { return false }
 
   var is_over = false
   for sample in after {
-    invariant decoder.recognizer.phase
-      == if is_over { :idle } else { :pressing(direction, hard_button) }
+    invariant decoder.recognizer.phase == if is_over { :idle } else { :pressing(direction, button) }
 
-    events = decoder.push(sample.at, sample.pressure)
+    later = decoder.play(sample)
     if decoder.tube.state is :breathing(current, _) {
       if is_over or current != direction { break }
     } else {
       is_over = true
     }
 
-    if not presses_only(events, none) { return false }
+    if not later.is_empty() { return false }
   }
 
-  has_pressed
+  true
+}
+
+// If samples were lost, however briefly, the rest of that breath presses nothing. It could be the
+// tail of a hard one.
+fn broken_breath_presses_nothing(
+  take decoder: Decoder,
+  direction: Direction,
+  tail: [Sample],
+) -> Bool {
+  proved require tail.size > 0
+    and decoder.last_sample is some(previous)
+    and not tail[0].follows(previous, decoder.recognizer.settings)
+  proved require every sample in tail {
+    decoder.force(direction, sample.pressure) >= decoder.thresholds(direction).end
+  }
+
+  claim result
+
+  spec start = decoder
+  for i, sample in tail {
+    invariant if i == 0 { identical(decoder, start) } else { decoder.tube == unsettled(start.tube) }
+
+    if not decoder.play(sample).is_empty() { return false }
+  }
+
+  true
 }
 
 // **No needless wait.** If a direction has only a soft button, a breath's first sample presses it.
@@ -117,12 +135,12 @@ fn lone_button_is_pressed_at_once(
   button: Button,
   sample: Sample,
 ) -> Bool {
-  proved require decoder.is_ready(sample.at)
-  proved require decoder.force(direction, sample.pressure) >= decoder.thresholds(direction).begin
+  proved require decoder.is_breath(direction, [sample])
   proved require decoder.recognizer.bindings.of(direction) == Buttons { soft: button }
   claim result
 
-  presses(decoder.push(sample.at, sample.pressure), button)
+  expected = decoder.owed() + [button]
+  decoder.play(sample) == expected
 }
 
 // Whether no gesture is under way, and the latest samples have all read exactly the resting
@@ -170,7 +188,7 @@ fn faint_pressure_leaves_nothing_stuck(
     invariant decoder.tube.state is not :breathing(_, _) and decoder.recognizer.phase is :idle
     invariant decoder.tube.baseline.is_within(low, high)
 
-    if not presses_only(decoder.push(sample.at, sample.pressure), none) { return false }
+    if not decoder.play(sample).is_empty() { return false }
   }
 
   for sample in breath {
@@ -178,7 +196,7 @@ fn faint_pressure_leaves_nothing_stuck(
     invariant low <= decoder.resting_pressure() <= high
     invariant if decoder.tube.state is :breathing(current, _) { current == direction }
 
-    _ = decoder.push(sample.at, sample.pressure)
+    _ = decoder.play(sample)
 
     // A breath that's over before the tube is back at rest can't stick.
     if not (decoder.tube.state is :breathing(current, _) and current == direction) { return true }

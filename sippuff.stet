@@ -5,7 +5,7 @@ pub module
 // A crash could leave a button down, and the player can't reach over to restart anything.
 must not panic
 
-part proved
+part playing, proved
 
 import ./bindings
 import ./calibration
@@ -55,6 +55,15 @@ pub type Decoder {
   // A button that a breath has pressed is down for as long as that breath lasts.
   claim if @recognizer.phase is :pressing(direction, button) {
     @tube.state is :breathing(current, _) and current == direction and @pad.down.has(button)
+  }
+  // The recognizer is following a breath just when the tube has one, and waits for no double after
+  // a loss of samples.
+  claim match @tube.state {
+    :breathing(current, _) => @recognizer.phase is :undecided(direction, _)
+        | :pressing(direction, _)
+      and direction == current
+    :between_breaths => @recognizer.phase is :idle | :between(_, _)
+    :unsettled => @recognizer.phase is :idle
   }
   claim @recognizer.settings.is_valid()
   // The player's choices and limits stay what they were given as. `claim every method` could say
@@ -149,6 +158,11 @@ export fn Decoder.push(edit self, now: Duration, pressure: Pressure) -> List<Eve
     @resting_pressure() == resting
   }
 
+  // The rules in proved.stet build on this.
+  spec is_lost = old @last_sample is not none and not is_in_time
+
+  claim (old self).outcome(now, pressure, is_lost).describes(self, pad.pressed(result))
+
   var events = List<Event>()
   if @last_sample is some(previous) and not @recognizer.settings.is_continuous(previous, now) {
     events = @release_all()
@@ -158,9 +172,13 @@ export fn Decoder.push(edit self, now: Duration, pressure: Pressure) -> List<Eve
   presses = @recognizer.step(now, @tube.read(now, pressure))
   events.append(@pad.release_due(now, @recognizer.held_button()))
 
+  prove pad.pressed(events) == []
+
   until = now + @recognizer.settings.min_press
   if presses.tap is some(button) { events.append(@pad.press(button, until)) }
+  prove pad.pressed(events) == gestures.Presses { tap: presses.tap, hold: none }.buttons()
   if presses.hold is some(button) { events.append(@pad.press(button, until)) }
+  prove pad.pressed(events) == presses.buttons()
   events
 }
 
@@ -181,6 +199,10 @@ export fn Decoder.tick(edit self, now: Duration) -> List<Event> {
   claim every event in result { event.action == :release }
   claim @resting_pressure() == (old self).resting_pressure()
   claim if (old self).deadline() is some(deadline) and now >= deadline { @deadline() is none }
+  claim if old @last_sample is some(previous) and is_early(now, previous, @recognizer.settings) {
+    identical(self, old self)
+  }
+
   claim @deadline() is none or (result.is_empty() and @deadline() == old @deadline())
 
   previous = @last_sample else return []

@@ -135,18 +135,54 @@ test "only the breaths that are bound have to be measured" {
   ) fails :not_calibrated(:puff)
 }
 
+// Returns a player's next samples, which are these distances from rest and 10 ms apart. A timer
+// ticks between them.
+fn next_samples(player: Player, offsets: [Int]) -> List<Sample> {
+  List.filled_by(offsets.size, i => Sample {
+    at: player.now + i * 10ms,
+    pressure: i32(player.resting + offsets[i]),
+    ticks: [player.now + i * 10ms - 5ms],
+  })
+}
+
+const every_gesture = Bindings {
+  puff: Buttons { soft: 1, hard: 2, held: 3, doubled: 4 },
+  sip: Buttons { soft: 5, hard: 6, held: 7, doubled: 8 },
+}
+
 // A rule whose conditions nothing could meet would be proved too.
 test "the rules in proved.stet apply to an ordinary puff" {
   samples = [2120, 2250, 2400, 2500, 2200, 2000, 2000, 2200]
   timed = List.filled_by(samples.size, i => Sample { at: i * 10ms, pressure: i32(samples[i]) })
-  expect hard_breath_presses_only_hard(
-    Player(soft_and_hard).decoder,
-    :puff,
-    2,
-    timed[..3],
-    timed[3..],
-  )
+  expect hard_breath_presses_only_hard(Player(soft_and_hard).decoder, :puff, timed[..3], timed[3..])
   expect lone_button_is_pressed_at_once(Player(soft_only).decoder, :puff, 1, timed[0])
+}
+
+test "the hard rule applies whatever came just before" {
+  (offset, pause, expected) = each(
+    (-400, 0ms, "+6@0 -6@50 +2@70"),  // A sip holds its button.
+    (-160, 0ms, "+5@50 +2@70"),       // A sip is undecided.
+    (-160, 50ms, "+5@100 +2@120"),    // A sip waits for its double.
+    (200, 200ms, "+1@250 +2@270"),    // A puff's wait runs out just as the hard one begins.
+    (200, 190ms, "+4@240"),           // The hard puff completes a double.
+  )
+
+  var player = Player(every_gesture)
+  player.blow(offset, 50ms)
+  player.rest(pause)
+  samples = next_samples(player, [120, 250, 400, 500, 200, 0, 0, 200])
+  expect hard_breath_presses_only_hard(player.decoder, :puff, samples[..3], samples[3..])
+
+  for rising in [120, 250, 400] { player.blow(rising, 10ms) }
+  expect player.events() == expected
+}
+
+test "the rule on a broken breath applies after a tick that found the deadline passed" {
+  var player = Player(soft_and_hard)
+  player.blow(200, 20ms)
+  var tail = next_samples(player, [250, 500, 200, 60])
+  tail[0].ticks = [110ms]
+  expect broken_breath_presses_nothing(player.decoder, :puff, tail)
 }
 
 test "the rule on faint pressures applies to a player who has been resting" {

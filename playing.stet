@@ -1,0 +1,103 @@
+// Plays samples and ticks through the real decoder for the rules in proved.stet, and has the words
+// that those share.
+part of sippuff
+
+// A sample, with the times of any ticks since the one before.
+data Sample { at: Duration, pressure: Pressure, ticks: List<Duration> = [] }
+
+// Makes the sample's calls, and returns the buttons that they press, in order.
+fn Decoder.play(edit self, sample: Sample) -> List<Button> {
+  spec is_lost =
+    old @last_sample is some(previous) and not sample.follows(previous, old @recognizer.settings)
+
+  claim @given == old @given and @last_sample == sample.at
+  claim (old self).outcome(sample.at, sample.pressure, is_lost).describes(self, result)
+
+  @tick_at(sample.ticks)
+  pressed_by(@push(sample.at, sample.pressure))
+}
+
+// Their events are left out, since `tick` claims that it only releases.
+fn Decoder.tick_at(edit self, times: [Duration]) {
+  claim @given == old @given
+  claim if old @last_sample is some(previous)
+      and any time in times { not is_early(time, previous, old @recognizer.settings) } {
+    @tube == unsettled(old @tube) and @last_sample is none
+  } else {
+    identical(self, old self)
+  }
+
+  spec start = self
+  for i, time in times {
+    invariant if start.last_sample is some(previous) and any earlier in times[..i] {
+      not is_early(earlier, previous, start.recognizer.settings)
+    } {
+      @tube == unsettled(start.tube) and @last_sample is none
+    } else {
+      identical(self, start)
+    }
+
+    _ = @tick(time)
+  }
+}
+
+fn pressed_by(events: [Event]) -> List<Button> {
+  claim result == pad.pressed(events)
+
+  events.filter(event => event.action == :press).map(event => event.button)
+}
+
+// What a sample does, leaving out the pad. `push` is proved to agree with it, which spares each
+// rule's proof from following the pad's lists.
+data Outcome { tube: Tube, recognizer: Recognizer, presses: gestures.Presses }
+
+fn Decoder.outcome(self, now: Duration, pressure: Pressure, is_lost: Bool) -> Outcome {
+  var tube = copy @tube, recognizer = copy @recognizer
+  if is_lost {
+    tube.unsettle()
+    recognizer.cancel()
+  }
+
+  presses = recognizer.step(now, tube.read(now, pressure))
+  Outcome { tube, recognizer, presses }
+}
+
+spec fn Outcome.describes(self, decoder: Decoder, pressed: [Button]) -> Bool {
+  decoder.tube == @tube and decoder.recognizer == @recognizer and pressed == @presses.buttons()
+}
+
+fn unsettled(take tube: Tube) -> Tube {
+  tube.unsettle()
+  tube
+}
+
+// Whether a tick at this time is too early to count as a loss of samples.
+spec fn is_early(time: Duration, previous: Duration, settings: Settings) -> Bool {
+  previous - settings.signal_timeout < time < previous + settings.signal_timeout
+}
+
+// Whether it carries on from one at `previous`, with no loss of samples.
+spec fn Sample.follows(self, previous: Duration, settings: Settings) -> Bool {
+  previous <= @at < previous + settings.signal_timeout
+    and every time in @ticks { is_early(time, previous, settings) }
+}
+
+// How far a pressure is from rest in this direction. It's negative if it's the other way.
+spec fn Decoder.force(self, direction: Direction, pressure: Pressure) -> Int {
+  offset = Int(pressure) - @resting_pressure()
+  if direction == :puff { offset } else { -offset }
+}
+
+// Whether a sample at `now` carries on from the latest one.
+spec fn Decoder.is_in_time(self, now: Duration) -> Bool {
+  @last_sample is some(previous)
+    and previous <= now < previous + @recognizer.settings.signal_timeout
+}
+
+// Whether these can be its next samples, with none lost.
+spec fn Decoder.is_unbroken(self, samples: [Sample]) -> Bool {
+  samples.size > 0
+    and @last_sample is some(previous)
+    and samples[0].follows(previous, @recognizer.settings)
+    and every i in 1..samples.size { samples[i].follows(samples[i - 1].at, @recognizer.settings) }
+}
