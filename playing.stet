@@ -94,10 +94,9 @@ spec fn Decoder.is_in_time(self, now: Duration) -> Bool {
     and previous <= now < previous + @recognizer.settings.signal_timeout
 }
 
-// Whether these can be its next samples, with none lost.
-spec fn Decoder.is_unbroken(self, samples: [Sample]) -> Bool {
+// Whether there are samples, and none is lost between one at `previous` and the last of them.
+spec fn is_unbroken(samples: [Sample], previous: Duration, settings: Settings) -> Bool {
   samples.size > 0
-    and @last_sample is some(previous)
-    and samples[0].follows(previous, @recognizer.settings)
-    and every i in 1..samples.size { samples[i].follows(samples[i - 1].at, @recognizer.settings) }
+    and samples[0].follows(previous, settings)
+    and every i in 1..samples.size { samples[i].follows(samples[i - 1].at, settings) }
 }

@@ -13,7 +13,8 @@ spec fn Decoder.is_breath(self, direction: Direction, samples: [Sample]) -> Bool
   }
 
   is_new
-    and @is_unbroken(samples)
+    and @last_sample is some(previous)
+    and is_unbroken(samples, previous, @recognizer.settings)
     and @force(direction, samples[0].pressure) >= thresholds.begin
     and every sample in samples { @force(direction, sample.pressure) >= thresholds.end }
 }
@@ -141,6 +142,87 @@ fn lone_button_is_pressed_at_once(
 
   expected = decoder.owed() + [button]
   decoder.play(sample) == expected
+}
+
+// **A soft breath that had to wait isn't lost.** A `breath` that's neither hard nor held has
+// pressed the soft button, once, as soon as the `pause` after it rules out a double. If a second
+// breath does make a double, that button is pressed instead.
+fn soft_breath_is_pressed_in_the_end(
+  take decoder: Decoder,
+  direction: Direction,
+  breath: [Sample],
+  pause: [Sample],
+) -> Bool {
+  spec bound = (old decoder).recognizer.bindings.of(direction)
+
+  proved require decoder.is_breath(direction, breath)
+  proved require bound.soft is not none and not decoder.completes_double(direction, breath[0].at)
+  proved require if bound.hard is not none and decoder.thresholds(direction).hard is some(hard) {
+    every sample in breath { decoder.force(direction, sample.pressure) < hard }
+  }
+
+  proved require if bound.held is not none {
+    every sample in breath {
+      sample.at - breath[0].at < decoder.recognizer.settings.hold_time
+    }
+  }
+
+  proved require is_unbroken(pause, breath[breath.size - 1].at, decoder.recognizer.settings)
+  proved require decoder.force(direction, pause[0].pressure) < decoder.thresholds(direction).end
+  claim result
+
+  buttons = decoder.recognizer.bindings.of(direction)
+  settings = decoder.recognizer.settings
+  soft = buttons.soft else return false
+  first = breath.first() else return false
+  end = pause.first() else return false
+  earlier = decoder.owed()
+  with_soft = earlier + [soft]
+  doubled = if end.at - first.at < settings.hold_time { buttons.doubled } else { none }
+
+  spec start = decoder
+  var presses = decoder.play(first)
+  for i in 1..breath.size {
+    invariant decoder.given == start.given and decoder.last_sample == breath[i - 1].at
+    invariant decoder.resting_pressure() == start.resting_pressure()
+    invariant decoder.tube.effort(direction) == start.tube.effort(direction)
+    invariant decoder.recognizer.phase == :undecided(direction, first.at)
+      or (decoder.recognizer.phase == :pressing(direction, soft)
+        and if buttons.doubled is not none { breath[i - 1].at - first.at >= settings.hold_time })
+    invariant presses
+      == if decoder.recognizer.phase is :pressing(_, _) { with_soft } else { earlier }
+
+    presses.append(decoder.play(breath[i]))
+  }
+
+  spec at_end = decoder
+  spec presses_at_end = presses
+  for i, sample in pause {
+    invariant decoder.given == start.given
+    invariant if i == 0 { identical(decoder, at_end) and presses == presses_at_end }
+    invariant if i > 0 { decoder.last_sample == pause[i - 1].at }
+    invariant if i > 0 {
+      if doubled is not none and pause[i - 1].at - end.at < settings.double_gap {
+        decoder.recognizer.phase == :between(direction, end.at) and presses == earlier
+      } else {
+        decoder.recognizer.phase == :idle and presses == with_soft
+      }
+    }
+
+    presses.append(decoder.play(sample))
+    awaited = if sample.at - end.at < settings.double_gap { doubled } else { none }
+    if decoder.tube.state is :breathing(next, _) {
+      if next == direction and awaited is some(button) { return presses == earlier + [button] }
+
+      // The next breath may have pressed its own button too.
+      return presses.first_items(with_soft.size) == with_soft
+    }
+
+    is_right = if awaited is none { presses == with_soft } else { presses == earlier }
+    if not is_right { return false }
+  }
+
+  true
 }
 
 // Whether no gesture is under way, and the latest samples have all read exactly the resting

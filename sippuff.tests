@@ -185,6 +185,19 @@ test "the rule on a broken breath applies after a tick that found the deadline p
   expect broken_breath_presses_nothing(player.decoder, :puff, tail)
 }
 
+test "the rule on a soft breath applies whatever follows it" {
+  player = Player(each(soft_only, soft_and_hard, every_gesture))
+  length = each(3, 20, 40)
+  next = List.filled(each(1, 19, 20), 0) + [each(0, 200, -160)]
+  samples = next_samples(player, List.filled(length, 200) + next)
+  expect soft_breath_is_pressed_in_the_end(
+    player.decoder,
+    :puff,
+    samples[..length],
+    samples[length..],
+  )
+}
+
 test "the rule on faint pressures applies to a player who has been resting" {
   var player = Player(soft_only)
   player.rest(1s)
