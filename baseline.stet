@@ -28,7 +28,7 @@ type Lull {
   is_first_block: Bool = true,
 }
 
-pub type Baseline { estimate: Parts, max_step: Step, lull: Lull? = none }
+pub type Baseline { pub readonly estimate: Parts, pub readonly max_step: Step, lull: Lull? = none }
 
 // The estimate moves by at most `percent_per_second` of `soft`, which is the player's soft breath.
 pub fn Baseline.new(resting: Pressure, soft: u32, percent_per_second: u8) -> Baseline {
@@ -53,6 +53,9 @@ pub spec fn Baseline.is_within(self, low: Pressure, high: Pressure) -> Bool {
         and if lull.candidate is some(target) { low <= target <= high }
     }
 }
+
+// When the current block began, if there is one. The estimate can't move until that block is over.
+pub spec fn Baseline.block_start(self) -> Duration? { @lull?.current.began }
 
 // Takes a sample that's near enough to the estimate to learn from.
 pub fn Baseline.observe(edit self, now: Duration, pressure: Pressure) {

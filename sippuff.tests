@@ -210,3 +210,9 @@ test "the rule on faint pressures applies to a player who has been resting" {
   sip = List.filled_by(20, i => Sample { at: 11s + i * 10ms, pressure: 1840 })
   expect faint_pressure_leaves_nothing_stuck(player.decoder, faint, lull, :sip, sip, 11.2s)
 }
+
+test "the limit on rest's speed applies to a pressure that pulls it all the way" {
+  var player = Player(soft_only)
+  rest_moves_within_its_limit(edit player.decoder, next_samples(player, List.filled(500, 39)))
+  expect player.decoder.resting_pressure() == 2022
+}

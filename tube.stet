@@ -26,6 +26,13 @@ pub spec fn Tube.is_made_from(self, profile: Profile, settings: Settings) -> Boo
     and (profile.puff else profile.sip) == @puff.limits.strength
     and @sip.limits.noise == @puff.limits.noise == profile.noise
     and @sip.limits.floor_percent == @puff.limits.floor_percent == settings.ease_floor_percent
+    and 0 <= @allowed_step(settings) - @baseline.max_step <= 2
+}
+
+// How far the settings let the resting pressure move in 150 ms, in 1024ths of the sensor's unit.
+pub spec fn Tube.allowed_step(self, settings: Settings) -> Int {
+  weaker = min(@sip.limits.strength.soft, @puff.limits.strength.soft)
+  weaker * settings.drift_percent_per_second * 1024 * 150 / (100 * 1000)
 }
 
 // Returns none if the profile is unusable.
