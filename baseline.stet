@@ -4,6 +4,8 @@
 // time is cut into blocks, and a block only counts if the ones before and after it were quiet too.
 must not panic
 
+part baseline_lemmas
+
 import ./profile { Pressure }
 import ./spread { Spread }
 
@@ -27,6 +29,7 @@ type Lull {
   candidate: Pressure? = none,
   is_first_block: Bool = true,
 }
+  claim if @is_first_block { @candidate is none }
 
 pub type Baseline { pub readonly estimate: Parts, pub readonly max_step: Step, lull: Lull? = none }
 
@@ -56,6 +59,8 @@ pub spec fn Baseline.is_within(self, low: Pressure, high: Pressure) -> Bool {
 
 // When the current block began, if there is one. The estimate can't move until that block is over.
 pub spec fn Baseline.block_start(self) -> Duration? { @lull?.current.began }
+
+pub spec fn distance(a: Int, b: Int) -> Int { max(a - b, b - a) }
 
 // Takes a sample that's near enough to the estimate to learn from.
 pub fn Baseline.observe(edit self, now: Duration, pressure: Pressure) {

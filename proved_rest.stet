@@ -1,7 +1,7 @@
 // Rules about the resting pressure that take several samples to state.
 part of sippuff
 
-spec fn distance(a: Int, b: Int) -> Int { max(a - b, b - a) }
+spec fn Sample.micros_since(self, earlier: Sample) -> Int { @at.micros() - earlier.at.micros() }
 
 // **Rest moves no faster than its limit,** whatever is blown and however samples are lost. It moves
 // in steps, so it can be ahead by 150 ms, and by one unit of rounding.
@@ -12,7 +12,7 @@ fn rest_moves_within_its_limit(edit decoder: Decoder, samples: [Sample]) {
   spec tube = old decoder.tube
   spec weaker = min(tube.sip.limits.strength.soft, tube.puff.limits.strength.soft)
   spec percent = old decoder.recognizer.settings.drift_percent_per_second
-  spec span = samples[samples.size - 1].at.micros() - samples[0].at.micros() + 150_000
+  spec span = samples[samples.size - 1].micros_since(samples[0]) + 150_000
 
   claim distance(decoder.resting_pressure(), old decoder.resting_pressure()) * 1_000_000 * 100
     <= weaker * percent * span + 1_000_000 * 100
@@ -40,4 +40,119 @@ fn rest_moves_within_its_limit(edit decoder: Decoder, samples: [Sample]) {
   prove step * 100_000 <= weaker * percent * 1024 * 150
   prove moves * 150_000 <= span
   prove (moves * 150_000) * (step * 100_000) <= span * (weaker * percent * 1024 * 150)
+}
+
+// Whether no gesture is under way, and the latest samples have all read within this range.
+spec fn Decoder.is_resting_at(self, low: Pressure, high: Pressure) -> Bool {
+  @tube.state is not :breathing(_, _)
+    and @recognizer.phase is :idle
+    and @tube.baseline.is_within(low, high)
+}
+
+// A sensor that drifts while nobody breathes into it. Its pressures are in 1024ths of its unit.
+data Drift {
+  samples: List<Sample>,
+  // Where it truly rests as each sample is read.
+  levels: List<Int>,
+  // The furthest that a reading is from that.
+  noise: Int,
+  // The longest time between samples.
+  period: Duration,
+  // The furthest that it drifts in 150 ms and one period.
+  step: Int,
+}
+
+spec fn Drift.is_as_described(self) -> Bool {
+  @levels.size == @samples.size
+    and @step >= 0
+    and (every i, sample in @samples { distance(sample.pressure * 1024, @levels[i]) <= @noise })
+    and (every i in 1..@samples.size {
+      @samples[i].micros_since(@samples[i - 1]) <= @period.micros()
+    })
+    and every last in 0..@samples.size {
+      every first in 0..last {
+        if @samples[last].micros_since(@samples[first]) < 150_000 + @period.micros() {
+          distance(@levels[last], @levels[first]) <= @step
+        }
+      }
+    }
+}
+
+// **Slow drift is followed,** however far it goes and however often it turns. If a resting sensor
+// drifts no faster than rest may move, nothing is pressed, and the estimate is never further off
+// than the noise, four steps of the drift and one unit. That has to leave room for the noise inside
+// both end thresholds.
+fn slow_drift_is_followed(
+  edit decoder: Decoder,
+  drift: Drift,
+  low: Pressure,
+  high: Pressure,
+) -> Bool {
+  spec error = drift.noise + 4 * drift.step + 1024
+
+  proved require drift.is_as_described()
+  proved require decoder.last_sample is some(previous)
+    and is_unbroken(drift.samples, previous, decoder.recognizer.settings)
+  proved require decoder.is_resting_at(low, high)
+  proved require distance(low * 1024, drift.levels[0]) <= drift.noise
+    and distance(high * 1024, drift.levels[0]) <= drift.noise
+  proved require drift.step <= decoder.tube.allowed_step(decoder.recognizer.settings) - 2
+  proved require error + drift.noise
+    < 1024 * min(decoder.thresholds(:sip).end, decoder.thresholds(:puff).end)
+  claim result
+  claim distance(decoder.resting_pressure() * 1024, drift.levels[drift.levels.size - 1]) <= error
+
+  spec start = decoder
+  spec var block = 0
+  for i, sample in drift.samples {
+    invariant decoder.given == start.given
+    invariant decoder.tube.sip == start.tube.sip and decoder.tube.puff == start.tube.puff
+    invariant decoder.tube.state is not :breathing(_, _) and decoder.recognizer.phase is :idle
+    invariant if i == 0 {
+      identical(decoder, start)
+    } else {
+      decoder.last_sample == drift.samples[i - 1].at
+    }
+
+    invariant 0 <= block <= max(i - 1, 0)
+    invariant if i > 0 {
+      decoder.tube.baseline.block_start() is some(began)
+        and began <= drift.samples[block].at
+        and drift.samples[i - 1].at - began < 150ms
+    }
+
+    invariant decoder.tube.baseline.keeps_up(drift.levels[block], drift.noise + 512, drift.step)
+
+    prove if block < i {
+      drift.samples[i].micros_since(drift.samples[i - 1]) <= drift.period.micros()
+    }
+
+    prove if block < i {
+      drift.samples[i].micros_since(drift.samples[block]) < 150_000 + drift.period.micros()
+    }
+
+    prove distance(drift.levels[i], drift.levels[block]) <= drift.step
+    prove distance(decoder.resting_pressure() * 1024, drift.levels[i]) <= error
+    prove distance(sample.pressure * 1024, drift.levels[i]) <= drift.noise
+    prove decoder.last_sample is some(previous)
+      and sample.follows(previous, decoder.recognizer.settings)
+    prove distance(sample.pressure, decoder.resting_pressure())
+      < min(decoder.thresholds(:sip).end, decoder.thresholds(:puff).end)
+    spec before = decoder.tube.baseline
+    spec began = before.block_start()
+    proof baseline.goes_on_keeping_up(
+      before,
+      sample.at,
+      sample.pressure,
+      drift.levels[block],
+      drift.levels[i],
+      drift.noise + 512,
+      drift.step,
+    )
+    if not decoder.play(sample).is_empty() { return false }
+    prove decoder.tube.baseline == before.after(sample.at, sample.pressure)
+    spec block = if decoder.tube.baseline.block_start() == began { block } else { i }
+  }
+
+  true
 }

@@ -7,6 +7,7 @@ must not panic
 
 part playing, proved, proved_rest
 
+import ./baseline { distance }
 import ./bindings
 import ./calibration
 import ./effort
@@ -64,6 +65,10 @@ pub type Decoder {
       and direction == current
     :between_breaths => @recognizer.phase is :idle | :between(_, _)
     :unsettled => @recognizer.phase is :idle
+  }
+  // Nothing that's waiting to be learned as rest outlasts a loss of samples.
+  claim if @tube.baseline.block_start() is some(began) {
+    @last_sample is some(latest) and began <= latest
   }
   claim @recognizer.settings.is_valid()
   // The player's choices and limits stay what they were given as. `claim every method` could say

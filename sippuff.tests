@@ -216,3 +216,15 @@ test "the limit on rest's speed applies to a pressure that pulls it all the way"
   rest_moves_within_its_limit(edit player.decoder, next_samples(player, List.filled(500, 39)))
   expect player.decoder.resting_pressure() == 2022
 }
+
+test "the rule on drift applies to a noisy sensor that drifts at 99% of the limit" {
+  // The limit is 4.8 units a second, and this is 49/1024 of a unit every 10 ms.
+  slope = each(49, -49)
+  var player = Player(soft_only)
+  levels = List.filled_by(1200, i => 2000 * 1024 + i * slope)
+  offsets = List.filled_by(1200, i => i * slope / 1024 + i * 5 % 7 - 3)
+  samples = next_samples(player, offsets)
+  drift = Drift { samples, levels, noise: 4 * 1024, period: 10ms, step: 15 * 49 }
+  expect slow_drift_is_followed(edit player.decoder, drift, 2000, 2000)
+  expect (player.decoder.resting_pressure() - 2000).abs() > 50
+}

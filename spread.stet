@@ -3,7 +3,7 @@ must not panic
 
 import ./profile { Force, Pressure }
 
-pub type Spread { low: Pressure, high: Pressure } where low <= high
+pub type Spread { pub readonly low: Pressure, pub readonly high: Pressure } where low <= high
 
 pub fn Spread.new(pressure: Pressure) -> Spread { Spread { low: pressure, high: pressure } }
 

@@ -1,0 +1,48 @@
+// What the proofs in proved_rest.stet need to know about a baseline's private fields.
+part of baseline
+
+// Whether it's keeping up with a sensor that truly rested at `level` as the current block began,
+// and that drifts by up to `step` in each block. Those and the readings' `error` are all in parts.
+pub spec fn Baseline.keeps_up(self, level: Int, error: Int, step: Int) -> Bool {
+  lull = @lull else return distance(@estimate, level) <= error
+
+  // The first two blocks of a lull move nothing, so it falls behind before it starts to follow.
+  lag = if lull.is_first_block { 0 } else if lull.candidate is none { step } else { 3 * step }
+  distance(@estimate, level) <= error + lag
+    and distance(lull.current.spread.low * parts_per_unit, level) <= error + step
+    and distance(lull.current.spread.high * parts_per_unit, level) <= error + step
+    and if lull.candidate is some(target) {
+      distance(target * parts_per_unit, level) <= error + 2 * step
+    }
+}
+
+// Returns what `observe` would make of it.
+pub fn Baseline.after(self, now: Duration, pressure: Pressure) -> Baseline {
+  var next = copy self
+  next.observe(now, pressure)
+  next
+}
+
+// A baseline that has kept up still has after one more sample, read when the sensor rests at
+// `level_now`.
+pub proof fn goes_on_keeping_up(
+  baseline: Baseline,
+  now: Duration,
+  pressure: Pressure,
+  level: Int,
+  level_now: Int,
+  error: Int,
+  step: Int,
+) {
+  require baseline.keeps_up(level, error, step) and 0 <= step <= baseline.max_step
+  require distance(level_now, level) <= step
+    and distance(pressure * parts_per_unit, level_now) <= error
+  require if baseline.block_start() is none { level_now == level }
+
+  spec next = baseline.after(now, pressure)
+  claim next.keeps_up(
+    if next.block_start() == baseline.block_start() { level } else { level_now },
+    error,
+    step,
+  )
+}
