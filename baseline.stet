@@ -48,11 +48,12 @@ pub fn Baseline.pressure(self) -> Pressure {
   i32((@estimate + parts_per_unit / 2).floor_div(parts_per_unit))
 }
 
-// Whether the estimate is in this range, along with every sample that's still to be learned.
-pub spec fn Baseline.is_within(self, low: Pressure, high: Pressure) -> Bool {
+// Whether the estimate is in this range, along with every sample that's still to be learned. A
+// lull's first block never is.
+pub spec fn Baseline.is_within(self, low: Int, high: Int) -> Bool {
   low <= @pressure() <= high
     and if @lull is some(lull) {
-      lull.current.spread.is_within(low, high)
+      (lull.is_first_block or lull.current.spread.is_within(low, high))
         and if lull.candidate is some(target) { low <= target <= high }
     }
 }

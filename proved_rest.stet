@@ -42,6 +42,67 @@ fn rest_moves_within_its_limit(edit decoder: Decoder, samples: [Sample]) {
   prove (moves * 150_000) * (step * 100_000) <= span * (weaker * percent * 1024 * 150)
 }
 
+// Whether they all come in the 150 ms from the first.
+spec fn is_brief(samples: [Sample]) -> Bool {
+  every sample in samples { 0 <= sample.micros_since(samples[0]) < 150_000 }
+}
+
+// **My held breath isn't taken for rest,** and nor are its edges. The tube rests between `low` and
+// `high`, before and `after`. The `breath` can last for any time, and its `start` and `end` for
+// 150 ms each, at any pressures. The resting pressure never leaves that range.
+fn edges_of_a_breath_are_not_learned(
+  take decoder: Decoder,
+  low: Pressure,
+  high: Pressure,
+  start: [Sample],
+  breath: [Sample],
+  end: [Sample],
+  after: [Sample],
+) -> Bool {
+  proved require decoder.tube.baseline.is_within(low, high)
+  proved require is_brief(start) and breath.size > 0 and is_brief(end)
+  proved require every sample in after { low <= sample.pressure <= high }
+  claim result
+
+  for sample in start {
+    invariant low <= decoder.resting_pressure() <= high
+    invariant if start.size > 0 {
+      decoder.tube.baseline.is_within_for_now(low, high, start[0].at)
+    }
+
+    _ = decoder.play(sample)
+    if not (low <= decoder.resting_pressure() <= high) { return false }
+  }
+
+  for i, sample in breath {
+    invariant low <= decoder.resting_pressure() <= high
+    invariant if i > 0 { decoder.tube.baseline.block_start() is none }
+
+    _ = decoder.play(sample)
+
+    // The rule is only about samples that really are a breath.
+    if decoder.tube.state is not :breathing(_, _) { return true }
+    if not (low <= decoder.resting_pressure() <= high) { return false }
+  }
+
+  for sample in end {
+    invariant decoder.tube.baseline.is_within(low, high)
+    invariant if end.size > 0 { decoder.tube.baseline.is_starting(end[0].at) }
+
+    _ = decoder.play(sample)
+    if not (low <= decoder.resting_pressure() <= high) { return false }
+  }
+
+  for sample in after {
+    invariant decoder.tube.baseline.is_within(low, high)
+
+    _ = decoder.play(sample)
+    if not (low <= decoder.resting_pressure() <= high) { return false }
+  }
+
+  true
+}
+
 // Whether no gesture is under way, and the latest samples have all read within this range.
 spec fn Decoder.is_resting_at(self, low: Pressure, high: Pressure) -> Bool {
   @tube.state is not :breathing(_, _)

@@ -155,7 +155,7 @@ export fn Decoder.push(edit self, now: Duration, pressure: Pressure) -> List<Eve
 
   claim every direction: Direction {
     if (Int(pressure) - resting).abs() >= (old self).thresholds(direction).end {
-      @resting_pressure() == resting and @tube.baseline.is_within(resting, resting)
+      @resting_pressure() == resting and @tube.baseline.block_start() is none
     }
   }
 

@@ -228,3 +228,19 @@ test "the rule on drift applies to a noisy sensor that drifts at 99% of the limi
   expect slow_drift_is_followed(edit player.decoder, drift, 2000, 2000)
   expect (player.decoder.resting_pressure() - 2000).abs() > 50
 }
+
+test "the rule on a breath's edges applies to a puff that's faint for 150 ms at each end" {
+  var player = Player(soft_only)
+  player.rest(1s)
+  faint = List.filled(15, 39)
+  samples = next_samples(player, faint + List.filled(20, 200) + faint + List.filled(100, 0))
+  expect edges_of_a_breath_are_not_learned(
+    player.decoder,
+    2000,
+    2000,
+    samples[..15],
+    samples[15..35],
+    samples[35..50],
+    samples[50..],
+  )
+}

@@ -16,6 +16,4 @@ pub fn Spread.middle(self) -> Pressure { i32((Int(@low) + @high).floor_div(2)) }
 // Returns how far the furthest reading is from the middle.
 pub fn Spread.radius(self) -> Force { u32(Int(@high) - @middle()) }
 
-pub spec fn Spread.is_within(self, low: Pressure, high: Pressure) -> Bool {
-  low <= @low and @high <= high
-}
+pub spec fn Spread.is_within(self, low: Int, high: Int) -> Bool { low <= @low and @high <= high }
