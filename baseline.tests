@@ -253,3 +253,14 @@ test "easing can strand a faint pressure that was learned, unless I pause after 
   player.rest(1m)
   expect player.events() == expected
 }
+
+test "noise can carry a faint pressure across the end threshold, and then my next breath sticks" {
+  // Both readings are within 1 of a steady pressure of 39, and the sip's end threshold is 40.
+  (later, expected) = each((39, "+5@81000 -5@81200"), (40, "+5@81000"))
+  var player = Player.with_strengths(sip: 160, puff: 200)
+  for (offset, length) in [(0, 1s), (39, 10s), (later, 10s), (0, 1m), (-160, 200ms), (0, 1m)] {
+    player.blow(offset, length)
+  }
+
+  expect player.events() == expected
+}

@@ -100,3 +100,17 @@ spec fn is_unbroken(samples: [Sample], previous: Duration, settings: Settings) -
     and samples[0].follows(previous, settings)
     and every i in 1..samples.size { samples[i].follows(samples[i - 1].at, settings) }
 }
+
+// Whether no gesture is under way, and the latest samples have all read within this range.
+spec fn Decoder.is_resting_at(self, low: Int, high: Int) -> Bool {
+  @tube.state is not :breathing(_, _)
+    and @recognizer.phase is :idle
+    and @tube.baseline.is_within(low, high)
+}
+
+// How near to the resting pressure a sample has to be, to be learned.
+spec fn Decoder.nearer_end(self) -> Int { min(@thresholds(:sip).end, @thresholds(:puff).end) }
+
+spec fn Decoder.has_thresholds_of(self, other: Decoder) -> Bool {
+  @tube.sip == other.tube.sip and @tube.puff == other.tube.puff
+}

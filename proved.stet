@@ -225,69 +225,6 @@ fn soft_breath_is_pressed_in_the_end(
   true
 }
 
-// Whether no gesture is under way, and the latest samples have all read exactly the resting
-// pressure.
-spec fn Decoder.is_at_rest(self) -> Bool {
-  @tube.state is not :breathing(_, _)
-    and @recognizer.phase is :idle
-    and @tube.baseline.is_within(@resting_pressure(), @resting_pressure())
-}
-
-// **A faint breath leaves nothing stuck.** In the `lull`, the player goes from rest to a pressure
-// that's too `faint` to begin a breath, and lets go, however late and however often. That presses
-// nothing. Their next `breath` then holds no button once the tube is back at its real rest.
-fn faint_pressure_leaves_nothing_stuck(
-  take decoder: Decoder,
-  faint: Pressure,
-  lull: [Sample],
-  direction: Direction,
-  breath: [Sample],
-  breath_end: Duration,
-) -> Bool {
-  proved require decoder.is_at_rest()
-  proved require decoder.force(:sip, faint) < decoder.thresholds(:sip).begin
-  proved require decoder.force(:puff, faint) < decoder.thresholds(:puff).begin
-  proved require every sample in lull {
-    sample.pressure == faint or sample.pressure == decoder.resting_pressure()
-  }
-
-  claim result
-
-  rest = decoder.resting_pressure()
-  spec start = decoder
-  spec distance = (Int(faint) - rest).abs()
-  spec furthest = if distance < start.thresholds(:sip).end
-      and distance < start.thresholds(:puff).end {
-    faint
-  } else {
-    rest
-  }
-
-  spec low = min(rest, furthest)
-  spec high = max(rest, furthest)
-  for sample in lull {
-    invariant decoder.tube.sip == start.tube.sip and decoder.tube.puff == start.tube.puff
-    invariant decoder.tube.state is not :breathing(_, _) and decoder.recognizer.phase is :idle
-    invariant decoder.tube.baseline.is_within(low, high)
-
-    if not decoder.play(sample).is_empty() { return false }
-  }
-
-  for sample in breath {
-    invariant decoder.tube.sip == start.tube.sip and decoder.tube.puff == start.tube.puff
-    invariant low <= decoder.resting_pressure() <= high
-    invariant if decoder.tube.state is :breathing(current, _) { current == direction }
-
-    _ = decoder.play(sample)
-
-    // A breath that's over before the tube is back at rest can't stick.
-    if not (decoder.tube.state is :breathing(current, _) and current == direction) { return true }
-  }
-
-  _ = decoder.push(breath_end, rest)
-  decoder.recognizer.held_button() is none
-}
-
 // **A finished calibration makes a decoder,** whatever the samples were.
 fn finished_calibration_makes_a_decoder(
   bindings: Bindings,

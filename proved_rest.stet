@@ -103,13 +103,6 @@ fn edges_of_a_breath_are_not_learned(
   true
 }
 
-// Whether no gesture is under way, and the latest samples have all read within this range.
-spec fn Decoder.is_resting_at(self, low: Pressure, high: Pressure) -> Bool {
-  @tube.state is not :breathing(_, _)
-    and @recognizer.phase is :idle
-    and @tube.baseline.is_within(low, high)
-}
-
 // A sensor that drifts while nobody breathes into it. Its pressures are in 1024ths of its unit.
 data Drift {
   samples: List<Sample>,
@@ -158,8 +151,7 @@ fn slow_drift_is_followed(
   proved require distance(low * 1024, drift.levels[0]) <= drift.noise
     and distance(high * 1024, drift.levels[0]) <= drift.noise
   proved require drift.step <= decoder.tube.allowed_step(decoder.recognizer.settings) - 2
-  proved require error + drift.noise
-    < 1024 * min(decoder.thresholds(:sip).end, decoder.thresholds(:puff).end)
+  proved require error + drift.noise < 1024 * decoder.nearer_end()
   claim result
   claim distance(decoder.resting_pressure() * 1024, drift.levels[drift.levels.size - 1]) <= error
 
@@ -167,7 +159,7 @@ fn slow_drift_is_followed(
   spec var block = 0
   for i, sample in drift.samples {
     invariant decoder.given == start.given
-    invariant decoder.tube.sip == start.tube.sip and decoder.tube.puff == start.tube.puff
+    invariant decoder.has_thresholds_of(start)
     invariant decoder.tube.state is not :breathing(_, _) and decoder.recognizer.phase is :idle
     invariant if i == 0 {
       identical(decoder, start)
@@ -197,8 +189,7 @@ fn slow_drift_is_followed(
     prove distance(sample.pressure * 1024, drift.levels[i]) <= drift.noise
     prove decoder.last_sample is some(previous)
       and sample.follows(previous, decoder.recognizer.settings)
-    prove distance(sample.pressure, decoder.resting_pressure())
-      < min(decoder.thresholds(:sip).end, decoder.thresholds(:puff).end)
+    prove distance(sample.pressure, decoder.resting_pressure()) < decoder.nearer_end()
     spec before = decoder.tube.baseline
     spec began = before.block_start()
     proof baseline.goes_on_keeping_up(

@@ -5,7 +5,7 @@ pub module
 // A crash could leave a button down, and the player can't reach over to restart anything.
 must not panic
 
-part playing, proved, proved_rest
+part playing, proved, proved_faint, proved_rest
 
 import ./baseline { distance }
 import ./bindings

@@ -199,16 +199,49 @@ test "the rule on a soft breath applies whatever follows it" {
 }
 
 test "the rule on faint pressures applies to a player who has been resting" {
+  (offset, noise) = each(
+    (39, 0),
+    (45, 0),
+    (99, 0),
+    (-39, 0),
+    (-79, 0),
+    (31, 4),
+    (48, 4),
+    (91, 4),
+    (-31, 4),
+    (-71, 4),
+  )
+
   var player = Player(soft_only)
   player.rest(1s)
-  faint = i32(each(2039, 2045, 2099, 1961, 1921))
-  lull = List.filled_by(1000, i => Sample {
-    at: 1s + i * 10ms,
-    pressure: if i < 990 { faint } else { 2000 },
-  })
+  build_up = each(0, 15, 400)
+  stretches = [
+    List.filled_by(15, i => offset * i / 14),
+    List.filled(990, offset),
+    List.filled_by(15, i => offset * (14 - i) / 14),
+    List.filled(10, 0),
+    List.filled_by(build_up, i => -30 * i / build_up),
+    List.filled(20, -160),
+    [0],
+  ]
 
-  sip = List.filled_by(20, i => Sample { at: 11s + i * 10ms, pressure: 1840 })
-  expect faint_pressure_leaves_nothing_stuck(player.decoder, faint, lull, :sip, sip, 11.2s)
+  var played = List<List<Sample>>()
+  for offsets in stretches {
+    noisy = List.filled_by(offsets.size, i => offsets[i] + noise * (i % 3 - 1))
+    played.push(next_samples(player, noisy))
+    player.now += offsets.size * 10ms
+  }
+
+  faint = Faint { rest: 2000, pressure: i32(2000 + offset), noise: u32(noise) }
+  expect faint_pressure_leaves_nothing_stuck(
+    player.decoder,
+    faint,
+    played[..4],
+    :sip,
+    played[4],
+    played[5],
+    played[6][0],
+  )
 }
 
 test "the limit on rest's speed applies to a pressure that pulls it all the way" {
