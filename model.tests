@@ -1,17 +1,13 @@
-// Compares the decoder with a plain model. The decoder has to decide as each sample arrives, but
-// the model sees whole breaths, and calls none of the decoder's code.
-import ./sippuff { Bindings, Button, Buttons, Decoder, Event, Profile, Settings, Strength }
-
-// Times are counted in samples, which are 40 ms apart.
-const period = 40ms
-const window = 3
-const hold = 10
-const gap = 5
+// Compares the decoder with the plain model in game.tests, for breaths that a player meant to make.
+import ./game { Game, Span }
+import ./sippuff { Bindings, Button, Buttons, Decoder, Profile, Settings, Strength }
 
 type Samples = Int where 1 <= it <= 13
+type Pause = Int where 0 <= it <= 13
 
-// It's hard from its sample number `hard_from` on, counting from 1, if it lasts that long.
-type Breath { is_sip: Bool, length: Samples, hard_from: Samples, pause_after: Samples }
+// It's hard from its sample number `hard_from` on, counting from 1, if it lasts that long. With no
+// pause, it runs straight into a breath the other way.
+type Breath { is_sip: Bool, length: Samples, hard_from: Samples, pause_after: Pause }
 type Breaths = List<Breath> where it.size <= 12
 
 // With so few buttons, gestures often share one.
@@ -31,98 +27,139 @@ fn Choices.buttons(self) -> Buttons {
   }
 }
 
-// Returns what a breath presses while it lasts, and how many samples into it.
-fn press_during(breath: Breath, buttons: Buttons) -> (Int, Button)? {
-  var soft_at = 0
-  if buttons.hard is not none and buttons.hard != buttons.soft { soft_at = window }
-  if buttons.held is not none and buttons.held != buttons.soft { soft_at = hold }
-  if buttons.doubled is not none { soft_at = hold }
+type Microseconds = Int where 1 <= it <= 50_000
+type Units = Int where 1 <= it <= 12
+type Period = Int where 1 <= it <= 3
 
-  // The earliest wins, and on a tie the first of these.
-  candidates = [(breath.hard_from - 1, buttons.hard), (hold, buttons.held), (soft_at, buttons.soft)]
-  possible = candidates.filter_map(((at, button)) => if at < breath.length {
-    some((at, try button))
+// Every time is a small number of one unit, so that a sample often falls exactly on a limit.
+type Timing {
+  unit: Microseconds,
+  window: Units,
+  hold_after_window: Units,
+  gap: Units,
+  min_press: Units,
+  timeout_after_period: Units,
+  periods: [Period; 5],
+}
+
+fn Timing.of(self, units: Int) -> Duration { units * @unit * 1us }
+
+fn Timing.settings(self) -> Settings {
+  Settings {
+    decision_window: @of(@window),
+    hold_time: @of(@window + @hold_after_window),
+    double_gap: @of(@gap),
+    min_press: @of(@min_press),
+    signal_timeout: @of((@periods.max() else 0) + @timeout_after_period),
+  }
+}
+
+type Soft = u32 where 200 <= it <= 2000
+type HardPercent = u32 where 150 <= it <= 400
+type Lungs { soft: Soft, hard_percent: HardPercent }
+
+fn Lungs.strength(self) -> Strength {
+  Strength { soft: @soft, hard: (@soft * @hard_percent).ceil_div(100) }
+}
+
+// What a player does, as each sample's distance from rest, and the breaths that they mean by it.
+type Script { offsets: List<Int> = [0], breaths: List<Span> = [] }
+
+fn Script.breathe(edit self, breath: Breath, strength: Strength) {
+  if @breaths.last() is some(last) and last.end == @offsets.size and last.is_sip == breath.is_sip {
+    @rest(1)
+  }
+
+  first = @offsets.size
+  hard_at = if breath.hard_from <= breath.length {
+    some(first + breath.hard_from - 1)
   } else {
     none
-  })
-
-  possible.sorted_by(press => press.0).first()
-}
-
-fn expected_presses(breaths: [Breath], bindings: Bindings) -> List<(Int, Button)> {
-  var presses = List<(Int, Button)>(), start = 0, is_second = false
-  for i, breath in breaths {
-    buttons = if breath.is_sip { bindings.sip } else { bindings.puff }
-    end = start + breath.length
-    next_start = end + breath.pause_after
-    if is_second {
-      is_second = false
-    } else if press_during(breath, buttons) is some((at, button)) {
-      presses.push((start + at, button))
-    } else if buttons.doubled is some(doubled) and breath.length < hold {
-      is_followed = i + 1 < breaths.size and breath.pause_after < gap
-      is_second = is_followed and breaths[i + 1].is_sip == breath.is_sip
-      if is_second {
-        presses.push((next_start, doubled))
-      } else if buttons.soft is some(soft) {
-        presses.push((if is_followed { next_start } else { end + gap }, soft))
-      }
-    } else if buttons.soft is some(soft) {
-      presses.push((end, soft))
-    }
-
-    start = next_start
   }
 
-  presses
+  @breaths.push(Span { is_sip: breath.is_sip, first, hard_at, end: first + breath.length })
+  for i in 1..=breath.length {
+    force: Int = if i >= breath.hard_from { strength.hard else 0 } else { strength.soft }
+    @offsets.push(if breath.is_sip { -force } else { force })
+  }
+
+  @rest(breath.pause_after)
 }
 
-const strength = Strength { soft: 200, hard: 500 }
-const profile = Profile { resting: 0, noise: 4, sip: strength, puff: strength }
+fn Script.rest(edit self, samples: Int) { @offsets.grow_by(samples, 0) }
 
-fn pressures(breaths: [Breath]) -> List<Int> {
-  var result = List<Int>()
+fn script_of(breaths: [Breath], sip: Strength, puff: Strength) -> Script {
+  var script = Script {}
   for breath in breaths {
-    for i in 1..=breath.length {
-      force = if i >= breath.hard_from { 500 } else { 200 }
-      result.push(if breath.is_sip { -force } else { force })
-    }
-
-    result.grow_by(breath.pause_after, 0)
+    script.breathe(breath, if breath.is_sip { sip } else { puff })
   }
 
-  result.grow_by(gap + 2, 0)
-  result
+  script
 }
 
-// Plays the game's part, which expects each button's presses and releases to alternate.
-fn apply(edit down: Set<Button>, events: [Event]) {
-  for event in events {
-    expect down.has(event.button) == (event.action == :release)
-    if event.action == :press { down.add(event.button) } else { _ = down.swap_remove(event.button) }
+// Plays a script through a noisy sensor, with a timer ticking between the samples, which come at
+// each of the `periods` in turn. Then the sensor goes silent.
+fn compare(
+  script: Script,
+  periods: [Duration],
+  profile: Profile,
+  bindings: Bindings,
+  settings: Settings,
+) {
+  var decoder = Decoder(profile, bindings, settings)
+  var game = Game {}, times = List<Duration>(), now = 0s
+  for at, offset in script.offsets {
+    period = periods[at % periods.size]
+    noise = at * 5 % 9 - 4
+    times.push(now)
+    game.receive(at, decoder.push(now, i32(profile.resting + offset + noise)))
+    expect decoder.tick(now + period / 2).is_empty()
+    now += period
   }
+
+  game.receive(times.size, decoder.tick(now + settings.signal_timeout))
+  expect game == Game.expected(script.breaths, times, bindings, settings)
 }
 
-test "each press is the model's, at the model's time" (
+const usual_period = 40ms
+const usual = Strength { soft: 200, hard: 500 }
+const even = Profile { resting: 0, noise: 4, sip: usual, puff: usual }
+
+test "with the default settings, each press and release is the model's, at the model's time" (
   sip: Choices,
   puff: Choices,
   breaths: Breaths,
 ) {
-  bindings = Bindings { sip: sip.buttons(), puff: puff.buttons() }
-  var decoder = Decoder(profile, bindings, Settings {})
-  var presses = List<(Int, Button)>(), down = Set<Button>()
-  _ = decoder.push(-period, 0)
-  for at, pressure in pressures(breaths) {
-    noise = at * 5 % 9 - 4
-    events = decoder.push(at * period, i32(pressure + noise))
-    apply(edit down, events)
-    for event in events {
-      if event.action == :press { presses.push((at, event.button)) }
-    }
-  }
+  var script = script_of(breaths, usual, usual)
+  script.rest(7)
+  compare(
+    script,
+    [usual_period],
+    even,
+    Bindings { sip: sip.buttons(), puff: puff.buttons() },
+    Settings {},
+  )
+}
 
-  expect presses == expected_presses(breaths, bindings)
-  expect down.is_empty()
+test "so is each with any timing and strengths, however soon the sensor goes silent" (
+  sip: Choices,
+  puff: Choices,
+  breaths: Breaths,
+  timing: Timing,
+  lungs: [Lungs; 2],
+  resting: i16,
+  last_rest: Pause,
+) {
+  (sips, puffs) = (lungs[0].strength(), lungs[1].strength())
+  var script = script_of(breaths, sips, puffs)
+  script.rest(2 * last_rest)
+  compare(
+    script,
+    timing.periods.map(units => timing.of(units)),
+    Profile { resting, noise: 4, sip: sips, puff: puffs },
+    Bindings { sip: sip.buttons(), puff: puff.buttons() },
+    timing.settings(),
+  )
 }
 
 type Jump = Int where -150 <= it <= 150
@@ -140,12 +177,12 @@ test "presses and releases alternate, whatever the daemon does" (
   puff: Choices,
   calls: List<Call>,
 ) {
-  var decoder = Decoder(profile, Bindings { sip: sip.buttons(), puff: puff.buttons() }, Settings {})
-  var down = Set<Button>(), now = 0s
+  var decoder = Decoder(even, Bindings { sip: sip.buttons(), puff: puff.buttons() }, Settings {})
+  var game = Game {}, now = 0s
   _ = decoder.push(now, 0)
   for call in calls {
     now = match call {
-      :sample(_) => now + period
+      :sample(_) => now + usual_period
       :late_sample(jump, _) | :tick(jump) => now + jump * 1ms
       :wild_sample(at, _) => at
       :release_all => now
@@ -158,9 +195,9 @@ test "presses and releases alternate, whatever the daemon does" (
       :release_all => decoder.release_all()
     }
 
-    apply(edit down, events)
+    game.receive(0, events)
   }
 
-  if decoder.deadline() is some(deadline) { apply(edit down, decoder.tick(deadline)) }
-  expect down.is_empty()
+  if decoder.deadline() is some(deadline) { game.receive(0, decoder.tick(deadline)) }
+  expect game.releases.size == game.presses.size
 }
