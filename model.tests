@@ -162,6 +162,57 @@ test "so is each with any timing and strengths, however soon the sensor goes sil
   )
 }
 
+type Slope = Int where -20 <= it <= 20
+type Speed = u8 where 3 <= it <= 100
+type Floor = u8 where it <= 60
+type SomeBreaths = List<Breath> where 1 <= it.size <= 6
+type FirmPercent = u32 where 250 <= it <= 400
+
+// The strength of a player who loses 1% with each breath, down to 60%.
+fn tired(fresh: Strength, breaths: Int) -> Strength {
+  percent = u32(max(100 - breaths, 60))
+  Strength { soft: fresh.soft * percent / 100, hard: fresh.hard.map(hard => hard * percent / 100) }
+}
+
+// By the end, a hard breath is below the calibrated hard threshold, and a steep drift has gone past
+// the end thresholds, so this only passes if both are followed.
+test "and so is each through a long session, while the sensor drifts and the player tires" (
+  sip: Choices,
+  puff: Choices,
+  round: SomeBreaths,
+  soft: [Soft; 2],
+  hard_percent: FirmPercent,
+  slope: Slope,
+  drift_percent_per_second: Speed,
+  ease_floor_percent: Floor,
+) {
+  sips = Strength { soft: soft[0], hard: soft[0] * hard_percent / 100 }
+  puffs = Strength { soft: soft[1], hard: soft[1] * hard_percent / 100 }
+  var script = Script {}
+  while script.breaths.size < 100 or script.offsets.size * usual_period < 4m {
+    for breath in round {
+      earlier = script.breaths.count(it => it.is_sip == breath.is_sip)
+      script.breathe(breath, tired(if breath.is_sip { sips } else { puffs }, earlier))
+    }
+
+    script.rest(2s / usual_period)
+  }
+
+  // The slope is in ten-thousandths of the weaker soft breath in each second.
+  weaker = min(soft[0], soft[1])
+  for at, edit offset in script.offsets {
+    offset += weaker * slope * (at * usual_period).ms() / (10_000 * 1000)
+  }
+
+  compare(
+    script,
+    [usual_period],
+    Profile { resting: 0, noise: 4, sip: sips, puff: puffs },
+    Bindings { sip: sip.buttons(), puff: puff.buttons() },
+    Settings { drift_percent_per_second, ease_floor_percent },
+  )
+}
+
 type Jump = Int where -150 <= it <= 150
 type Level = Int where -6 <= it <= 6
 
