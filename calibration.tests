@@ -78,6 +78,42 @@ test "hard breaths that are too like the soft ones are refused" {
   expect session.breathe([200, 200, 200, 299, 299, 299]) == :failed(:hard_too_weak(:puff))
 }
 
+test "hard breaths of exactly 1.5 times the soft ones will do" {
+  bindings = Bindings { puff: Buttons { soft: 1, hard: 2 } }
+  var session = rested(bindings)
+  expect session.breathe([200, 200, 200, 300, 300, 300]) is :done(profile)
+    and profile.puff == Strength { soft: 200, hard: 300 }
+}
+
+test "a breath counts if it lasts 50 ms and rises by 8 times the noise" {
+  (peak, length, left) = each((8, 50ms, 2), (7, 50ms, 3), (8, 40ms, 3))
+  var session = rested(soft_puff)
+  _ = session.blow(0, 10ms)
+  _ = session.blow(peak, length)
+  expect session.blow(0, 10ms) == asks(:puff, false, left)
+}
+
+test "a breath isn't over until it's below a quarter of its peak" {
+  var session = rested(soft_puff)
+  _ = session.blow(200, 100ms)
+  expect session.blow(50, 100ms) == asks(:puff, false, 3)
+  expect session.blow(49, 10ms) == asks(:puff, false, 2)
+}
+
+test "the rest takes 2 s, and then each breath has 15 s of its own" {
+  var session = Session { calibration: Calibration(soft_puff, Settings {}) }
+  expect session.blow(0, 2s) == :rest and session.blow(0, 10ms) == asks(:puff, false, 3)
+  for left in [2, 1] {
+    _ = session.blow(0, 14s)
+    _ = session.blow(200, 100ms)
+    expect session.blow(0, 10ms) == asks(:puff, false, left)
+  }
+
+  expect session.blow(0, 14990ms) == asks(:puff, false, 1)
+  expect session.blow(0, 10ms) == :failed(:no_breath(:puff))
+  expect session.breathe([200]) == :failed(:no_breath(:puff))
+}
+
 test "it gives up when no breath comes, or one never ends" {
   var session = rested(soft_only)
   _ = session.breathe([200, 200, 200])

@@ -55,6 +55,14 @@ test "a clock that's set back releases the button, and play goes on" {
   expect player.events() == "+1@0 -1@-5000 +1@-4900"
 }
 
+test "a tick that's a whole timeout before the latest sample counts as a loss" {
+  (now, expected) = each((-59ms, "+1@0"), (-60ms, "+1@0 -1@-60"))
+  var player = Player(soft_only)
+  player.blow(200, 50ms)
+  player.tick(now)
+  expect player.events() == expected
+}
+
 test "the tail of a hard puff isn't soft when samples come back" {
   var player = Player(soft_and_hard)
   player.blow(500, 50ms)
@@ -99,12 +107,25 @@ test "a saved profile whose resting pressure is out of date can be noticed" {
   expect decoder.push(1s, 2300).is_empty() and not decoder.is_waiting_for_rest()
 }
 
+test "the defaults are the ones that README.md and NOTES.md give" {
+  expect Settings.defaults() == Settings {
+    decision_window: 120ms,
+    hold_time: 400ms,
+    double_gap: 200ms,
+    min_press: 40ms,
+    signal_timeout: 100ms,
+    drift_percent_per_second: 3,
+    ease_floor_percent: 60,
+  }
+}
+
 test "settings that make no sense are refused" {
   bad = each(
     Settings { decision_window: 0s },
     Settings { hold_time: 120ms },
     Settings { double_gap: 0s },
     Settings { min_press: -1ms },
+    Settings { min_press: 0s },
     Settings { signal_timeout: 0s },
     Settings { drift_percent_per_second: 101 },
     Settings { ease_floor_percent: 101 },
