@@ -64,7 +64,7 @@ pub fn Pad.press(edit self, button: Button, until: Duration) -> List<Event> {
 // Releases each button that has been down for long enough, apart from the one that a breath holds.
 pub fn Pad.release_due(edit self, now: Duration, held: Button?) -> List<Event> {
   claim @history == old @history + result
-  claim every event in result { event.action == :release }
+  claim every event in result { event.action == :release and held != event.button }
   claim every button: Button {
     @down.has(button)
       == ((old @down).get(button) is some(until) and (now < until or held == button))
