@@ -1,5 +1,5 @@
-// Plays samples and ticks through the real decoder for the rules in proved.stet, and has the words
-// that those share.
+// Plays samples and ticks through the real decoder for the rules in the proved*.stet files, and has
+// the words that those share.
 part of sippuff
 
 // A sample, with the times of any ticks since the one before.

@@ -12,11 +12,14 @@ fn rest_moves_within_its_limit(edit decoder: Decoder, samples: [Sample]) {
   spec tube = old decoder.tube
   spec weaker = min(tube.sip.limits.strength.soft, tube.puff.limits.strength.soft)
   spec percent = old decoder.recognizer.settings.drift_percent_per_second
+
+  // This is in microseconds.
   spec span = samples[samples.size - 1].micros_since(samples[0]) + 150_000
 
   claim distance(decoder.resting_pressure(), old decoder.resting_pressure()) * 1_000_000 * 100
     <= weaker * percent * span + 1_000_000 * 100
 
+  // Each move is at most one step, and comes at least 150 ms after the one before.
   spec start = decoder
   spec step = start.tube.baseline.max_step
   spec var moves = 0
@@ -156,7 +159,7 @@ fn slow_drift_is_followed(
   claim distance(decoder.resting_pressure() * 1024, drift.levels[drift.levels.size - 1]) <= error
 
   spec start = decoder
-  spec var block = 0
+  spec var block = 0  // The first sample of the current block.
   for i, sample in drift.samples {
     invariant decoder.given == start.given
     invariant decoder.has_thresholds_of(start)
@@ -176,20 +179,14 @@ fn slow_drift_is_followed(
 
     invariant decoder.tube.baseline.keeps_up(drift.levels[block], drift.noise + 512, drift.step)
 
-    prove if block < i {
-      drift.samples[i].micros_since(drift.samples[i - 1]) <= drift.period.micros()
-    }
-
+    // The sensor hasn't drifted far since this block began, so the sample is near enough to learn.
     prove if block < i {
       drift.samples[i].micros_since(drift.samples[block]) < 150_000 + drift.period.micros()
     }
 
     prove distance(drift.levels[i], drift.levels[block]) <= drift.step
-    prove distance(decoder.resting_pressure() * 1024, drift.levels[i]) <= error
-    prove distance(sample.pressure * 1024, drift.levels[i]) <= drift.noise
-    prove decoder.last_sample is some(previous)
-      and sample.follows(previous, decoder.recognizer.settings)
     prove distance(sample.pressure, decoder.resting_pressure()) < decoder.nearer_end()
+
     spec before = decoder.tube.baseline
     spec began = before.block_start()
     proof baseline.goes_on_keeping_up(
