@@ -1,6 +1,13 @@
 # Notes
 
 ## Open questions
+- **Should learning leave a margin for noise?** Here it doesn't, so noise can break rule 6. A steady
+  pressure just inside the nearer end threshold is learned, and its noise can then carry rest across
+  that threshold. With a soft sip of 160 and a soft puff of 200, readings of +39 for 10 s and then +40
+  for 10 s are enough: the next sip's button sticks, even after a minute's rest. It takes a pressure
+  within twice the noise of that threshold. Learning only from nearer pressures would move where that
+  happens to where it's harmless, but would change the rule on what's learned, and leave the noisiest
+  sensors no room to follow drift. So it's the owner's to choose.
 - **Should easing wait while rest may be out of date?** Here it doesn't. A faint pressure just inside
   both end thresholds is learned. If the player lets go and at once gives a weak breath, that breath's
   button comes up, but easing can then bring an end threshold inside the real rest, which is never

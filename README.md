@@ -61,34 +61,66 @@ weaker soft breath, and less as you tire. For a player, the limits are:
   down. If you had only crept past its end threshold, your next breath that way keeps its button down.
 - **After a long, faint breath, rest for a few seconds.** Weak breaths straight after it can ease the
   thresholds before the real rest is learned again, and a later breath's button can then stay down.
+- **Noise blurs the edges.** A faint pressure whose readings fall on both sides of the nearer end
+  threshold can be learned a little too far, and your next breath the other way then keeps its button
+  down. One whose readings reach the begin threshold is a breath.
 
-To get out of either of the last two, the daemon has to call `release_all` and calibrate again.
+To get out of any of the last three, the daemon has to call `release_all` and calibrate again.
 
 ## What's proved
-These hold for any samples, times, bindings and settings, provided that C calls as its header says.
+These hold for any profile, bindings and settings, provided that C calls as its header says. Ticks
+can come between any two samples. The rules that take several samples to state are in proved*.stet.
+
+**Buttons**
 - Each button's presses and releases alternate. While one is down there's a deadline, `signal_timeout`
-  after the latest sample, and a tick from then on leaves none down. Nor does `release_all`. While
-  samples come, a button comes up once the pressure is back near rest and `min_press` is over.
-- If hard is bound, a *fresh* breath that reaches the hard threshold inside the decision window presses
-  the hard button, and nothing else is pressed from its start until the next breath. A breath is fresh
-  if it starts from rest, with no earlier one still waiting to become a double.
+  after the latest sample, and a tick from then on leaves none down. Nor does `release_all`.
+- While samples come in time, a button comes up once the pressure is back near rest and `min_press` is
+  over. It doesn't come up while its breath lasts, nor before `min_press` unless it's pressed again.
+
+**Gestures.** These are for a breath that starts from rest or straight from one the other way, with
+no samples lost. An earlier breath that was still waiting gets its soft tap first.
+- If hard is bound, a breath that reaches the hard threshold inside the decision window presses the hard
+  button once, and nothing else until the next breath. If it completes a double, it presses only that.
+- A breath that's neither hard nor held presses the soft button once, no later than the first sample
+  that shows it's over and can't be a double. If a second breath makes a double, that's pressed instead.
+- If a direction has only a soft button, a breath's first sample presses it. With other bindings, a soft
+  breath only waits while a gesture with another effect is still possible.
+- If samples are lost during a breath, the rest of that breath presses nothing.
+
+**Rest**
 - A sample that's as far from the resting pressure as either end threshold, on either side, doesn't
-  change it and isn't kept to be learned later. Nor does it change while a breath holds a button.
-- If you go from rest to one steady pressure that's too faint to begin a breath, for however long, and
-  let go, nothing is pressed. Your next breath holds no button once the tube is back at that rest. This
-  is for exact readings, with no noise or drift, and for that one breath, if its first sample begins it.
-- If a direction has only a soft button, a fresh breath's first sample presses it. With other bindings,
-  a soft breath that's been detected only waits while a gesture with another effect is still possible.
+  change it and isn't kept to be learned later. Nor does it change during a breath, and a faint start
+  or end that takes under 150 ms isn't learned.
+- It moves no faster than `drift_percent_per_second`, give or take one 150 ms step and rounding.
+- A resting sensor's drift is followed, however far it goes, and presses nothing. That's if it drifts
+  by less than one step in any 150 ms plus a sample period, with no samples lost. The estimate then
+  stays within the noise, four such steps and one unit of the truth. That error and the noise together
+  have to be less than both end thresholds. Drift between breaths is only tested.
+- If you go from rest to one faint, steady pressure, for however long, and let go, nothing is pressed.
+  Your next breath is then over once the tube is back at that rest, however slowly it built up. If it
+  took under 150 ms to begin, no button is held at all. This is for a sensor that's noisy but doesn't
+  drift, for a faint pressure that rises and falls in under 150 ms, and for that one next breath. The
+  faint pressure has to be clear, by twice the noise, of its begin threshold and of the nearer end
+  threshold, and the noise has to be under half of that end threshold.
+
+**Setup and limits**
+- A calibration that finishes always makes a decoder, for the same bindings and settings. A decoder is
+  refused only for bad settings, or a profile that's unclear or lacks a breath that's bound.
+- A decoder keeps the bindings, settings and calibrated limits that it was given.
 - A threshold never goes above its calibrated value or below `ease_floor_percent` of it, apart from
   rounding. All of them stay above the calibrated noise, and the hard one stays above the calibrated
   soft breath and no higher than the calibrated hard one.
 - The library doesn't panic. Running out of memory would still abort.
 
 ## What's only tested
-- Which button every other breath presses, and when. Those are compared with a plain model.
-- Calibration, and that drift and tiring are really followed.
-- That the faint start and end of a breath, below the thresholds, aren't learned as rest.
-- The three limits under "Faint breaths and drift".
+- Held breaths, breaths that turn hard late, that a soft breath isn't pressed sooner than the table
+  says, and how far each breath eases the thresholds. Every press and release is compared with a plain
+  model, for generated bindings, timings, strengths and sample periods, and through minutes of drift
+  and tiring. A second model checks rest and the thresholds at each sample.
+- That calibration finishes, and what it measures.
+- The four limits under "Faint breaths and drift".
 - The C daemon, with two simulated hours of play and with a sensor that goes silent.
+
+The only checks at run time are on the arguments that C passes, such as a time's range.
 
 All of the samples are simulated. The defaults haven't been tried with a real sensor or player.
