@@ -81,8 +81,9 @@ can come between any two samples. The rules that take several samples to state a
 no samples lost. An earlier breath that was still waiting gets its soft tap first.
 - If hard is bound, a breath that reaches the hard threshold inside the decision window presses the hard
   button once, and nothing else until the next breath. If it completes a double, it presses only that.
-- A breath that's neither hard nor held presses the soft button once, no later than the first sample
-  that shows it's over and can't be a double. If a second breath makes a double, that's pressed instead.
+- If soft is bound, a breath that isn't hard, held or the second of a double presses it once, no later
+  than the first sample that shows it's over and can't begin a double. If a second breath does make a
+  double, that's pressed instead.
 - If a direction has only a soft button, a breath's first sample presses it. With other bindings, a soft
   breath only waits while a gesture with another effect is still possible.
 - If samples are lost during a breath, the rest of that breath presses nothing.
@@ -91,11 +92,12 @@ no samples lost. An earlier breath that was still waiting gets its soft tap firs
 - A sample that's as far from the resting pressure as either end threshold, on either side, doesn't
   change it and isn't kept to be learned later. Nor does it change during a breath, and a faint start
   or end that takes under 150 ms isn't learned.
-- It moves no faster than `drift_percent_per_second`, give or take one 150 ms step and rounding.
+- While the clock runs forward, it moves no faster than `drift_percent_per_second` of the weaker soft
+  breath, give or take one 150 ms step and rounding.
 - A resting sensor's drift is followed, however far it goes, and presses nothing. That's if it drifts
-  by less than one step in any 150 ms plus a sample period, with no samples lost. The estimate then
-  stays within the noise, four such steps and one unit of the truth. That error and the noise together
-  have to be less than both end thresholds. Drift between breaths is only tested.
+  by less than one step in any 150 ms plus a sample period, with no samples lost. An estimate that
+  starts within the noise of the truth then stays within the noise, four such steps and one unit. That
+  error and the noise together have to be less than both end thresholds. Drift during play is only tested.
 - If you go from rest to one faint, steady pressure, for however long, and let go, nothing is pressed.
   Your next breath is then over once the tube is back at that rest, however slowly it built up. If it
   took under 150 ms to begin, no button is held at all. This is for a sensor that's noisy but doesn't
