@@ -1,17 +1,20 @@
 import ./bindings { Buttons }
-import ./player { fresh, soft_and_hard, soft_only }
+import ./player { Player, fresh, soft_and_hard, soft_only }
 import ./sippuff { Decoder }
 
 const soft_puff = Bindings { puff: Buttons { soft: 1 } }
 
-// A sensor that rests at 2000, and alternately reads `noise` too high and too low.
-type Session { calibration: Calibration, noise: Int = 0, now: Duration = 0s }
+// A sensor that starts at 2000, and alternately reads `noise` too high and too low. Its `slope` is
+// how far it drifts in 1000 s.
+type Session { calibration: Calibration, noise: Int = 0, slope: Int = 0, now: Duration = 0s }
+
+fn Session.resting(self) -> Int { 2000 + @slope * @now.ms() / 1_000_000 }
 
 fn Session.blow(edit self, offset: Int, length: Duration) -> Progress {
   var progress = Progress.rest
   for i in 0..length / 10ms {
     progress =
-      @calibration.push(@now, i32(2000 + offset + if i % 2 == 0 { @noise } else { -@noise }))
+      @calibration.push(@now, i32(@resting() + offset + if i % 2 == 0 { @noise } else { -@noise }))
     @now += 10ms
   }
 
@@ -166,4 +169,37 @@ test "whatever the player does, a finished profile makes a decoder" (
   if session.blow(0, 10ms) is :done(profile) {
     expect Decoder(profile, bindings, Settings {}) succeeds
   }
+}
+
+// Gives three of each breath, with a pause before each.
+fn Session.give(edit self, peaks: [Int], pause: Duration, length: Duration) -> Progress {
+  for peak in peaks {
+    for _ in 0..3 {
+      _ = @blow(0, pause)
+      _ = @blow(peak, length)
+    }
+  }
+
+  @blow(0, 10ms)
+}
+
+// Has the player rest while the sensor goes on drifting.
+fn Session.rest_in_play(self, edit player: Player, length: Duration) {
+  for _ in 0..length / 10ms {
+    player.resting = Session { ..self, now: player.now }.resting()
+    player.rest(10ms)
+  }
+}
+
+test "my sip works after a calibration in which the sensor drifted by a unit each second" {
+  pause = each(2s, 2500ms)
+  var session = Session { calibration: Calibration(soft_and_hard, Settings {}), slope: -1000 }
+  _ = session.blow(0, 2s)
+  :done(measured) = session.give([300, 700, -100, -300], pause, 400ms) else panic("unfinished")
+
+  var player = Player { decoder: Decoder(measured, soft_and_hard, Settings {}), now: session.now }
+  session.rest_in_play(edit player, 1m - player.now)
+  player.blow(-100, 200ms)
+  session.rest_in_play(edit player, 1m)
+  expect player.events() == "+5@60120 -5@60200"
 }
