@@ -203,3 +203,56 @@ test "my sip works after a calibration in which the sensor drifted by a unit eac
   session.rest_in_play(edit player, 1m)
   expect player.events() == "+5@60120 -5@60200"
 }
+
+type Soft = Int where 100 <= it <= 2000
+type HardPercent = Int where 220 <= it <= 400
+type Noise = Int where 0 <= it <= 2
+type Slope = Int where -10 <= it <= 10
+type Seconds = Int where 0 <= it <= 7
+type PauseTenths = Int where 15 <= it <= 50
+type LengthTenths = Int where 1 <= it <= 6
+
+test "whatever my strengths and pace, the profile is true of a drifting sensor as it is at the end" (
+  sip: Soft,
+  puff: Soft,
+  hard_percent: HardPercent,
+  noise: Noise,
+  slope: Slope,
+  first_wait: Seconds,
+  pause: PauseTenths,
+  length: LengthTenths,
+) {
+  // The slope is in thousandths of the weaker soft breath in each second.
+  weaker = min(sip, puff)
+  calibration = Calibration(soft_and_hard, Settings {})
+  var session = Session { calibration, noise, slope: weaker * slope }
+  _ = session.blow(0, 2s + first_wait * 1s)
+  peaks = [puff, puff * hard_percent / 100, -sip, -sip * hard_percent / 100]
+  progress = session.give(peaks, pause * 100ms, length * 100ms)
+  :done(measured) = progress else panic("it ended with {progress}")
+
+  // A breath ends within a quarter of the soft strength, so this leaves room to spare.
+  expect (measured.resting - session.resting()).abs() <= weaker / 10
+  found = [measured.puff?.soft, measured.puff?.hard, measured.sip?.soft, measured.sip?.hard]
+  for i, peak in peaks {
+    expect found[i] is some(force) and (force - peak.abs()).abs() <= peak.abs() / 6
+  }
+}
+
+test "a breath that I hold during calibration isn't taken for rest, whichever way it goes" (
+  sip: Soft,
+  puff: Soft,
+  noise: Noise,
+) {
+  var session = rested(soft_only, noise)
+  _ = session.give([puff], 1s, 10s)
+
+  // This isn't the way that was asked for.
+  _ = session.blow(puff, 3s)
+  expect session.give([-sip], 1s, 10s) == :done(Profile {
+    resting: 2000,
+    noise: u32(max(noise, 1)),
+    sip: Strength { soft: u32(sip + noise), hard: none },
+    puff: Strength { soft: u32(puff + noise), hard: none },
+  })
+}
