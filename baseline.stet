@@ -33,15 +33,17 @@ type Lull {
 
 pub type Baseline { pub readonly estimate: Parts, pub readonly max_step: Step, lull: Lull? = none }
 
-// The estimate moves by at most `percent_per_second` of `soft`, which is the player's soft breath.
-pub fn Baseline.new(resting: Pressure, soft: u32, percent_per_second: u8) -> Baseline {
+// The estimate stays where it is until it's given a speed.
+pub fn Baseline.new(resting: Pressure) -> Baseline {
   claim result.pressure() == resting
 
+  Baseline { estimate: Int(resting) * parts_per_unit, max_step: 0 }
+}
+
+// Lets the estimate move by `percent_per_second` of `soft`, which is the player's soft breath.
+pub fn Baseline.set_speed(edit self, soft: u32, percent_per_second: u8) {
   per_second = Int(soft) * parts_per_unit * percent_per_second / 100
-  Baseline {
-    estimate: Int(resting) * parts_per_unit,
-    max_step: per_second * block_length.ms() / 1000,
-  }
+  @max_step = per_second * block_length.ms() / 1000
 }
 
 pub fn Baseline.pressure(self) -> Pressure {

@@ -69,7 +69,8 @@ test "the resting pressure moves no faster than its limit" {
 
 test "an estimate that's below zero or at the sensor's limit is exact" {
   pressure = each(i32.min_value(), i32(-7), i32.max_value())
-  var baseline = Baseline(pressure, 200, 3)
+  var baseline = Baseline(pressure)
+  baseline.set_speed(200, 3)
   for i in 0..100 { baseline.observe(i * 10ms, pressure) }
   expect baseline.pressure() == pressure
 }

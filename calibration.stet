@@ -2,6 +2,7 @@
 // by itself, since the player has no hand free for a Next button.
 must not panic
 
+import ./baseline { Baseline }
 import ./bindings { Bindings, Direction }
 import ./peaks { PeakFinder }
 import ./profile { Force, Pressure, Profile, Strength, weakest_hard, weakest_soft }
@@ -33,6 +34,8 @@ pub type Progress =
 // The measuring of one kind of breath. It's the hard one if the profile has that direction's soft.
 type Trial {
   profile: Profile,
+  // This keeps the profile's resting pressure up to date.
+  baseline: Baseline,
   direction: Direction,
   peaks: List<Force> = [],
   finder: PeakFinder = :starting,
@@ -92,7 +95,7 @@ export fn Calibration.push(edit self, now: Duration, pressure: Pressure) -> Prog
   match @stage {
     :starting => @stage = :resting(now, Spread(pressure))
     :resting(began, spread) => @stage = rest(began, spread, now, pressure, @bindings)
-    :measuring(trial) => @stage = measure(trial, now, pressure, @bindings)
+    :measuring(trial) => @stage = measure(trial, now, pressure, @bindings, @settings)
     :done(_) | :failed(_) => {}
   }
 
@@ -108,8 +111,11 @@ export fn Calibration.push(edit self, now: Duration, pressure: Pressure) -> Prog
 fn Calibration.resume(edit self, now: Duration) {
   match @stage {
     :resting(_, _) => @stage = :starting
-    :measuring(trial) =>
-      @stage = :measuring(Trial { ..trial, finder: :starting, waiting_since: now })
+    :measuring(trial) => {
+      var resumed = Trial { ..trial, finder: :starting, waiting_since: now }
+      resumed.baseline.disturb()
+      @stage = :measuring(resumed)
+    }
     :starting | :done(_) | :failed(_) => {}
   }
 }
@@ -126,25 +132,34 @@ fn rest(
 
   // A sensor that seems perfectly steady can still flicker by one unit.
   noise = max(spread.radius(), 1)
-  next_stage(Profile { resting: spread.middle(), noise, sip: none, puff: none }, bindings, now)
+  profile = Profile { resting: spread.middle(), noise, sip: none, puff: none }
+  next_stage(profile, Baseline(profile.resting), bindings, now)
 }
 
-fn next_stage(profile: Profile, bindings: Bindings, now: Duration) -> Stage {
+fn next_stage(profile: Profile, baseline: Baseline, bindings: Bindings, now: Duration) -> Stage {
   for direction in [Direction.puff, :sip] {
     if not profile.covers(direction, bindings.of(direction)) {
-      return :measuring(Trial { profile, direction, waiting_since: now })
+      return :measuring(Trial { profile, baseline, direction, waiting_since: now })
     }
   }
 
   :done(profile)
 }
 
-fn measure(take trial: Trial, now: Duration, pressure: Pressure, bindings: Bindings) -> Stage {
+fn measure(
+  take trial: Trial,
+  now: Duration,
+  pressure: Pressure,
+  bindings: Bindings,
+  settings: Settings,
+) -> Stage {
   if trial.finder.push(now, trial.force(pressure), weakest_soft(trial.profile.noise))
       is some(peak) {
     trial.peaks.push(peak)
     trial.waiting_since = now
   }
+
+  trial.follow_drift(now, pressure, settings.drift_percent_per_second)
 
   if now - trial.waiting_since >= patience { return :failed(:no_breath(trial.direction)) }
   [first, second, third] = trial.peaks else return :measuring(trial)
@@ -160,7 +175,28 @@ fn measure(take trial: Trial, now: Duration, pressure: Pressure, bindings: Bindi
     return :failed(:hard_too_weak(trial.direction))
   }
 
-  next_stage(trial.profile.with_strength(trial.direction, strength), bindings, now)
+  next_stage(trial.profile.with_strength(trial.direction, strength), trial.baseline, bindings, now)
+}
+
+// Learns rest between breaths as a decoder does, since the sensor doesn't wait to start drifting.
+fn Trial.follow_drift(edit self, now: Duration, pressure: Pressure, percent_per_second: u8) {
+  // **A held breath isn't taken for rest.**
+  claim if @finder is :rising(_, _) { @profile == old @profile }
+
+  soft = @weakest_breath() else return
+  if @finder is :rising(_, _) or (Int(pressure) - @profile.resting).abs() >= soft / 4 {
+    @baseline.disturb()
+    return
+  }
+
+  @baseline.set_speed(soft, percent_per_second)
+  @baseline.observe(now, pressure)
+  @profile.resting = @baseline.pressure()
+}
+
+// Returns the best guess so far at the weaker soft breath, or none before the first breath.
+fn Trial.weakest_breath(self) -> Force? {
+  [@profile.sip?.soft, @profile.puff?.soft, @peaks.min()].filter_map(force => force).min()
 }
 
 // Returns how far a pressure is from rest, or 0 if it's in the other direction.

@@ -256,3 +256,21 @@ test "a breath that I hold during calibration isn't taken for rest, whichever wa
     puff: Strength { soft: u32(puff + noise), hard: none },
   })
 }
+
+test "calibration learns rest from as near and as fast as a decoder does" {
+  (offset, percent, expected) =
+    each((-49, 3, 1972), (-50, 3, 2000), (-49, 100, 1951), (-49, 0, 2000))
+  settings = Settings { drift_percent_per_second: u8(percent) }
+  var session = Session { calibration: Calibration(soft_puff, settings) }
+  _ = session.blow(0, 3s)
+  for _ in 0..2 {
+    _ = session.blow(200, 100ms)
+    _ = session.blow(0, 100ms)
+  }
+
+  // A clock that's set back doesn't hold it up.
+  session.now -= each(0s, 1m)
+  _ = session.blow(offset, 5s)
+  _ = session.blow(200, 100ms)
+  expect session.blow(offset, 10ms) is :done(measured) and (measured.resting - expected).abs() <= 1
+}

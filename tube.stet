@@ -41,12 +41,10 @@ pub fn Tube.from_profile(profile: Profile, settings: Settings) -> Tube? {
 
   sip = try profile.strength(:sip)
   puff = try profile.strength(:puff)
+  var baseline = Baseline(profile.resting)
+  baseline.set_speed(min(sip.soft, puff.soft), settings.drift_percent_per_second)
   Tube {
-    baseline: Baseline(
-      profile.resting,
-      min(sip.soft, puff.soft),
-      settings.drift_percent_per_second,
-    ),
+    baseline,
     sip: Effort(sip, profile.noise, settings.ease_floor_percent),
     puff: Effort(puff, profile.noise, settings.ease_floor_percent),
   }
