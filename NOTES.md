@@ -56,6 +56,7 @@
 - Calibration keeps the median of three breaths. A breath counts if it lasts 50 ms and rises by 8 times
   the noise. Calibration fails after 15 s without one, or if hard isn't 1.5 times soft. A loss of
   samples only restarts the rest or the breath that it cuts into.
-- From its first breath on, calibration follows drift as play does, with the weakest breath so far in
-  place of the weaker soft one. So the profile has the resting pressure as it was at the end.
+- Calibration follows drift as play does, with the weakest breath so far in place of the weaker soft
+  one, so the profile has the resting pressure as it was at the end. It learns nothing while it waits
+  for a direction's first breath, and can only catch up on a fifth of a soft breath afterward.
 - A direction with no bindings isn't calibrated. Its breaths are found by the other's strength.

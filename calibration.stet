@@ -183,10 +183,9 @@ fn Trial.follow_drift(edit self, now: Duration, pressure: Pressure, percent_per_
   // **A held breath isn't taken for rest.**
   claim if @finder is :rising(_, _) { @profile == old @profile }
 
-  soft = @weakest_breath() else return
+  soft = @weakest_breath() else return @baseline.disturb()
   if @finder is :rising(_, _) or (Int(pressure) - @profile.resting).abs() >= soft / 4 {
-    @baseline.disturb()
-    return
+    return @baseline.disturb()
   }
 
   @baseline.set_speed(soft, percent_per_second)
@@ -194,8 +193,10 @@ fn Trial.follow_drift(edit self, now: Duration, pressure: Pressure, percent_per_
   @profile.resting = @baseline.pressure()
 }
 
-// Returns the best guess so far at the weaker soft breath, or none before the first breath.
+// Returns the best guess so far at the weaker soft breath. There's none before this direction's
+// first breath, since that may be far weaker than the other's.
 fn Trial.weakest_breath(self) -> Force? {
+  if @peaks.is_empty() and @profile.measured(@direction) is none { return none }
   [@profile.sip?.soft, @profile.puff?.soft, @peaks.min()].filter_map(force => force).min()
 }
 

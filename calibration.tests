@@ -274,3 +274,12 @@ test "calibration learns rest from as near and as fast as a decoder does" {
   _ = session.blow(200, 100ms)
   expect session.blow(offset, 10ms) is :done(measured) and (measured.resting - expected).abs() <= 1
 }
+
+test "a faint puff that lingers before my first sip isn't learned, though my sips are much weaker" {
+  var session = rested(soft_only)
+  _ = session.give([300], 1s, 300ms)
+  _ = session.blow(60, 10s)
+  expect session.give([-100], 1s, 300ms) is :done(measured)
+    and measured.resting == 2000
+    and measured.sip?.soft == 100
+}
