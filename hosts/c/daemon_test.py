@@ -57,6 +57,19 @@ class DaemonTest(unittest.TestCase):
         ])
         self.assertEqual(events(result.stdout), ["press menu", "release menu"])
 
+    def test_the_breath_that_fails_a_calibration_doesnt_spoil_the_next(self):
+        def puff(peak):
+            return [0] * 200 + [peak] * 60 + [round(peak * 0.92**i) for i in range(80)]
+
+        offsets = [0] * 400 + puff(200) * 3 + puff(280) * 3
+        offsets += [int(line.split()[1]) - 2000 for line in samples("puff").splitlines()]
+        result = run("".join(f"{i * 5000} {2000 + offset}\n" for i, offset in enumerate(offsets)))
+        self.assertEqual(result.stderr.splitlines()[3:], [
+            "The hard puffs were too like the soft ones.", "Rest, and we'll start again.",
+            "Give 3 soft puffs.", "Give 3 hard puffs.", "Give 3 soft sips.", "Give 3 hard sips.", "Ready.",
+        ])
+        self.assertEqual(events(result.stdout), ["press jump", "release jump"])
+
     def test_the_end_of_input_or_a_bad_line_releases(self):
         for tail, code in [("", 0), ("oops\n", 1), ("5\n", 1), ("5 6", 1), ("9" * 30 + " 0\n", 1), ("0" * 99, 1)]:
             result = run(samples_until_mid_breath() + tail)
