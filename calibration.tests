@@ -283,3 +283,19 @@ test "a faint puff that lingers before my first sip isn't learned, though my sip
     and measured.resting == 2000
     and measured.sip?.soft == 100
 }
+
+test "nothing that I blow before I've had time to heed the prompt to rest gets into the profile" (
+  offsets: [i16; 5],
+  noise: Noise,
+) {
+  var still = Session { calibration: Calibration(soft_and_hard, Settings {}), noise }
+  var late = copy still
+  for offset in offsets {
+    _ = still.blow(0, 100ms)
+    _ = late.blow(offset, 100ms)
+  }
+
+  peaks = [200, 500, -160, -400]
+  expected = still.give(peaks, 2s, 300ms)
+  expect expected is :done(_) and late.give(peaks, 2s, 300ms) == expected
+}
