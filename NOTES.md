@@ -53,6 +53,8 @@
   from the calibrated soft breath to the hard one, and a breath always has to reach 4 times the noise.
 - A breath that's too weak to register eases nothing, or ordinary breathing would lower the thresholds.
   So a player whose strength halves from one breath to the next has to calibrate again.
+- The first 500 ms of calibration's rest aren't measured, so that a breath can die away. Anything later
+  in it counts as noise.
 - Calibration keeps the median of three breaths. A breath counts if it lasts 50 ms and rises by 8 times
   the noise. Calibration fails after 15 s without one, or if hard isn't 1.5 times soft. A loss of
   samples only restarts the rest or the breath that it cuts into.

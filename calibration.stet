@@ -10,6 +10,10 @@ import ./settings { Settings }
 import ./spread { Spread }
 
 const rest_time = 2s
+
+// This much of the rest isn't measured, since the player may be mid-breath when it's asked for.
+const settling_time = 500ms
+
 const breaths_per_request = 3
 
 // Without this, a calibration whose rest was spoiled by a breath would wait forever, since no
@@ -44,7 +48,7 @@ type Trial {
 
 type Stage =
   | starting
-  | resting(Duration, Spread)  // The rest began at this time.
+  | resting(Duration, Spread?)  // The rest began at this time.
   | measuring(Trial)
   | done(Profile)
   | failed(CalibrationProblem)
@@ -93,7 +97,7 @@ export fn Calibration.push(edit self, now: Duration, pressure: Pressure) -> Prog
   @last_sample = now
 
   match @stage {
-    :starting => @stage = :resting(now, Spread(pressure))
+    :starting => @stage = :resting(now, none)
     :resting(began, spread) => @stage = rest(began, spread, now, pressure, @bindings)
     :measuring(trial) => @stage = measure(trial, now, pressure, @bindings, @settings)
     :done(_) | :failed(_) => {}
@@ -122,11 +126,13 @@ fn Calibration.resume(edit self, now: Duration) {
 
 fn rest(
   began: Duration,
-  take spread: Spread,
+  earlier: Spread?,
   now: Duration,
   pressure: Pressure,
   bindings: Bindings,
 ) -> Stage {
+  if now - began < settling_time { return :resting(began, none) }
+  var spread = earlier else Spread(pressure)
   spread.add(pressure)
   if now - began < rest_time { return :resting(began, spread) }
 

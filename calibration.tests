@@ -299,3 +299,10 @@ test "nothing that I blow before I've had time to heed the prompt to rest gets i
   expected = still.give(peaks, 2s, 300ms)
   expect expected is :done(_) and late.give(peaks, 2s, 300ms) == expected
 }
+
+test "the rest is measured from 500 ms on" {
+  var session = Session { calibration: Calibration(soft_puff, Settings {}) }
+  _ = session.blow(0, 500ms)
+  _ = session.blow(10, 10ms)
+  expect session.give([200], 2s, 300ms) is :done(measured) and measured.noise == 5
+}
