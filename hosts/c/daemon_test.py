@@ -1,8 +1,12 @@
 """Runs the built daemon on the fake sensor's samples. Its argument is the folder that has both."""
+import fcntl
+import os
 import signal
 import subprocess
 import sys
 import tempfile
+import termios
+import time
 import unittest
 
 BUILT = sys.argv.pop(1)
@@ -36,6 +40,15 @@ def as_file(text):
 def run(text):
     with as_file(text) as file:
         return subprocess.run([f"{BUILT}/daemon"], stdin=file, capture_output=True, text=True, timeout=120)
+
+
+def start(**options):
+    pipes = dict(stdin=subprocess.PIPE, stdout=subprocess.PIPE, stderr=subprocess.DEVNULL)
+    return subprocess.Popen([f"{BUILT}/daemon"], text=True, cwd=BUILT, **{**pipes, **options})
+
+
+def unread_bytes(pipe):
+    return int.from_bytes(fcntl.ioctl(pipe, termios.FIONREAD, bytes(4)), sys.byteorder)
 
 
 class DaemonTest(unittest.TestCase):
@@ -82,14 +95,44 @@ class DaemonTest(unittest.TestCase):
         last_time = int(text.splitlines()[-1].split()[0]) / 1e6
 
         signal.alarm(60)
-        pipes = dict(stdin=subprocess.PIPE, stdout=subprocess.PIPE, stderr=subprocess.DEVNULL)
-        with subprocess.Popen([f"{BUILT}/daemon"], text=True, **pipes) as daemon:
+        with start() as daemon:
             daemon.stdin.write(text)
             daemon.stdin.flush()
             self.assertEqual(events(daemon.stdout.readline()), ["press run"])
             self.assertEqual(daemon.stdout.readline(), f"{last_time + 0.1:.3f} release run\n")
             daemon.stdin.close()
             self.assertEqual((daemon.stdout.read(), daemon.wait()), ("", 0))
+        signal.alarm(0)
+
+    def test_each_signal_that_asks_it_to_stop_releases(self):
+        signal.alarm(60)
+        for number in [signal.SIGINT, signal.SIGTERM, signal.SIGHUP, signal.SIGQUIT]:
+            with self.subTest(number.name), start(preexec_fn=lambda: signal.signal(number, signal.SIG_DFL)) as daemon:
+                daemon.stdin.write(samples_until_mid_breath())
+                daemon.stdin.flush()
+                self.assertEqual(events(daemon.stdout.readline()), ["press run"])
+                daemon.send_signal(number)
+                self.assertEqual((events(daemon.stdout.read()), daemon.wait()), (["release run"], 0))
+        signal.alarm(0)
+
+    def test_a_release_that_waits_for_the_controller_outlasts_a_signal(self):
+        text = samples("held-puff")
+        press = run(text).stdout.splitlines(keepends=True)[0]
+
+        # The controller's pipe has room for the press, and not for the release.
+        reading, writing = os.pipe()
+        capacity = fcntl.fcntl(writing, fcntl.F_GETPIPE_SZ)
+        os.write(writing, b"\n" * (capacity - len(press)))
+
+        signal.alarm(60)
+        with as_file(text) as file, start(stdin=file, stdout=writing) as daemon, open(reading) as output:
+            os.close(writing)
+            while unread_bytes(reading) < capacity:
+                time.sleep(0.01)
+            time.sleep(0.1)
+            daemon.terminate()
+            time.sleep(0.1)
+            self.assertEqual((events(output.read().lstrip()), daemon.wait()), (["press run", "release run"], 0))
         signal.alarm(0)
 
 
