@@ -62,3 +62,5 @@
   one, so the profile has the resting pressure as it was at the end. It learns nothing while it waits
   for a direction's first breath, and can only catch up on a fifth of a soft breath afterward.
 - A direction with no bindings isn't calibrated. Its breaths are found by the other's strength.
+- The daemon releases everything and exits on SIGHUP, SIGINT, SIGQUIT or SIGTERM, unless it was started
+  with that signal ignored. It first waits for the controller to take its events.

@@ -33,6 +33,15 @@ static void stop(int signal_number) {
   is_stopping = 1;
 }
 
+// One that's ignored, as under nohup, stays so. Without SA_RESTART, a signal would drop an event that's
+// waiting for the controller. It still interrupts poll.
+static void stop_on(int signal_number) {
+  struct sigaction before;
+  sigaction(signal_number, NULL, &before);
+  if (before.sa_handler == SIG_IGN) return;
+  sigaction(signal_number, &(struct sigaction){.sa_handler = stop, .sa_flags = SA_RESTART}, NULL);
+}
+
 static Reading parse_sample(const char *line, Sample *sample) {
   char *middle, *end;
   long long at = strtoll(line, &middle, 10), pressure = strtoll(middle, &end, 10);
@@ -151,8 +160,10 @@ static Reading play(const sippuff_Settings *settings, const sippuff_Profile *pro
 
 int main(void) {
   setvbuf(stdout, NULL, _IOLBF, 0);
-  sigaction(SIGINT, &(struct sigaction){.sa_handler = stop}, NULL);
-  sigaction(SIGTERM, &(struct sigaction){.sa_handler = stop}, NULL);
+  stop_on(SIGHUP);
+  stop_on(SIGINT);
+  stop_on(SIGQUIT);
+  stop_on(SIGTERM);
 
   sippuff_Settings settings = sippuff_Settings_defaults();
   sippuff_Profile profile;

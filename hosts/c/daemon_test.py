@@ -115,6 +115,17 @@ class DaemonTest(unittest.TestCase):
                 self.assertEqual((events(daemon.stdout.read()), daemon.wait()), (["release run"], 0))
         signal.alarm(0)
 
+    def test_it_plays_on_through_a_hangup_under_nohup(self):
+        signal.alarm(60)
+        with start(preexec_fn=lambda: signal.signal(signal.SIGHUP, signal.SIG_IGN)) as daemon:
+            daemon.stdin.write(samples_until_mid_breath())
+            daemon.stdin.flush()
+            self.assertEqual(events(daemon.stdout.readline()), ["press run"])
+            daemon.send_signal(signal.SIGHUP)
+            self.assertEqual(events(daemon.stdout.readline()), ["release run"])
+            self.assertEqual(events(daemon.communicate("0 2000\n5000 2600\n")[0]), ["press fire", "release fire"])
+        signal.alarm(0)
+
     def test_a_release_that_waits_for_the_controller_outlasts_a_signal(self):
         text = samples("held-puff")
         press = run(text).stdout.splitlines(keepends=True)[0]
