@@ -1,6 +1,7 @@
 """Runs the built daemon on the fake sensor's samples. Its argument is the folder that has both."""
 import fcntl
 import os
+import select
 import signal
 import subprocess
 import sys
@@ -102,6 +103,21 @@ class DaemonTest(unittest.TestCase):
             self.assertEqual(daemon.stdout.readline(), f"{last_time + 0.1:.3f} release run\n")
             daemon.stdin.close()
             self.assertEqual((daemon.stdout.read(), daemon.wait()), ("", 0))
+        signal.alarm(0)
+
+    def test_stray_bytes_that_make_no_sample_dont_put_off_the_release(self):
+        signal.alarm(60)
+        with start() as daemon:
+            daemon.stdin.write(samples_until_mid_breath())
+            daemon.stdin.flush()
+            sent = os.read(daemon.stdout.fileno(), 100).decode()
+            for _ in range(60):
+                os.write(daemon.stdin.fileno(), b"0")
+                if select.select([daemon.stdout], [], [], 0.04)[0]:
+                    sent += os.read(daemon.stdout.fileno(), 100).decode()
+                if "release" in sent:
+                    break
+            self.assertEqual(events(sent), ["press run", "release run"])
         signal.alarm(0)
 
     def test_each_signal_that_asks_it_to_stop_releases(self):
