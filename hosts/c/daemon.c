@@ -5,6 +5,7 @@
 #include <signal.h>
 #include <stdio.h>
 #include <stdlib.h>
+#include <time.h>
 #include <unistd.h>
 #include "sippuff.h"
 
@@ -52,10 +53,17 @@ static Reading parse_sample(const char *line, Sample *sample) {
   return SAMPLED;
 }
 
-// Waits up to `timeout_ms` for a sample, or forever if that's negative.
+static long long monotonic_us(void) {
+  struct timespec now;
+  clock_gettime(CLOCK_MONOTONIC, &now);
+  return now.tv_sec * 1000000LL + now.tv_nsec / 1000;
+}
+
+// Waits up to `timeout_ms` in all for a whole sample, or forever if that's negative.
 static Reading read_sample(Sample *sample, int timeout_ms) {
   static char buffer[4096], line[64];
   static size_t next, filled, length;
+  long long began = monotonic_us();
 
   while (!is_stopping) {
     while (next < filled) {
@@ -68,7 +76,9 @@ static Reading read_sample(Sample *sample, int timeout_ms) {
       }
     }
 
-    int ready = poll(&(struct pollfd){.fd = STDIN_FILENO, .events = POLLIN}, 1, timeout_ms);
+    long long left_ms = timeout_ms - (monotonic_us() - began) / 1000;
+    int wait_ms = timeout_ms < 0 ? -1 : left_ms < 0 ? 0 : (int)left_ms;
+    int ready = poll(&(struct pollfd){.fd = STDIN_FILENO, .events = POLLIN}, 1, wait_ms);
     if (ready == 0) return TIMED_OUT;
     ssize_t count = ready < 0 ? -1 : read(STDIN_FILENO, buffer, sizeof buffer);
     if (count < 0 && errno == EINTR) continue;
