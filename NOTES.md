@@ -1,6 +1,11 @@
 # Notes
 
 ## Open questions
+- **How should a player get out of a stuck button?** Here they can't, without someone to restart the
+  sample daemon. Once rest is wrong by an end threshold, it's never learned again, and a button can stay
+  down for good. Ordinary play can get there. With a soft sip of 160 and a drift of -1 a second, it takes
+  40 s of sips with 400 ms between them. The daemon could calibrate again after a very long hold, or when
+  `is_waiting_for_rest` lasts, but that would cut real holds short, and there's to be no longest hold.
 - **Should learning leave a margin for noise?** Here it doesn't, so noise can break rule 6. A steady
   pressure just inside the nearer end threshold is learned, and its noise can then carry rest across
   that threshold. With a soft sip of 160 and a soft puff of 200, readings of +39 for 10 s and then +40
@@ -14,13 +19,26 @@
   learned back. A later breath's button can stick. With a soft sip of 160 and a soft puff of 200, it
   takes +39 for 20 s, straight away a sip of 100, and then any sip. A pause of 1 s avoids that case.
   A cure would change what's learned or where breaths end, so it's the owner's to choose.
+- **Should calibration refuse breaths that are barely above the noise?** Here it doesn't. With a noise
+  of 1, two stray bumps of 12 and then a puff of 200 make the soft puff 12, and a bump of 8 then presses
+  its button. The units are the sensor's own, so there's no least strength to go by. It could ask again
+  when the three breaths are far apart.
+- **Should one bad reading count?** Here it does. One sample past the begin threshold presses a button.
+  One that drops to rest splits a hard puff in two, and its tail can then press soft. Waiting for a
+  second sample would delay every press and release.
+- **Should a button stay up for a moment before it's pressed again?** Here it doesn't. If a sip and a
+  puff share a button, going straight from one to the other releases and presses it in the same call, so
+  a game that polls once a frame sees one press. A gap would delay the second press.
+- **Should a soft breath wait for a double that has the same button?** Here it does, so a double is one
+  press and not two. Not waiting would be up to 400 ms quicker, and the same as leaving doubled unbound.
 
 ## Rules that always hold
 1. **No button sticks.** Every press gets exactly one release, even when samples stop arriving.
 2. **A hard puff isn't also a soft one.** If hard is bound and it rises within the decision window, it
    presses the hard button and nothing else, unless it completes a double. The same goes for a sip.
 3. **My held breath isn't taken for rest.** The resting pressure is never relearned during a breath.
-4. **I only wait when my bindings make me.** A breath that can mean only one button presses it at once.
+4. **I only wait when my bindings make me.** A breath that can mean only one button presses it at once,
+   unless doubled is bound.
 5. **Easing stays within its limits.** However tired I get, noise presses nothing, and the soft and
    hard breaths that I calibrated with still mean soft and hard.
 6. **A faint breath leaves nothing stuck.** If I go from rest to one faint, steady pressure, for however

@@ -64,8 +64,11 @@ weaker soft breath, and less as you tire. For a player, the limits are:
 - **Noise blurs the edges.** A faint pressure whose readings fall on both sides of the nearer end
   threshold can be learned a little too far, and your next breath the other way then keeps its button
   down. One whose readings reach the begin threshold is a breath.
+- **Drift is only followed in pauses of half a second or more.** If the sensor moves by an end threshold
+  during a long hold, or a long run of quick breaths, a button stays down.
 
-To get out of any of the last three, the daemon has to call `release_all` and calibrate again.
+To get out of any of the last four, the daemon has to call `release_all` and calibrate again. The
+sample daemon doesn't, so it has to be restarted.
 
 ## What's proved
 These hold for any profile, bindings and settings, provided that C calls as its header says. Ticks
@@ -120,7 +123,7 @@ no samples lost. An earlier breath that was still waiting gets its soft tap firs
   model, for generated bindings, timings, strengths and sample periods, and through minutes of drift
   and tiring. A second model checks rest and the thresholds at each sample.
 - That calibration finishes, and what it measures.
-- The four limits under "Faint breaths and drift".
+- The five limits under "Faint breaths and drift".
 - The C daemon, with two simulated hours of play and with a sensor that goes silent.
 
 The only checks at run time are on the arguments that C passes, such as a time's range.

@@ -265,3 +265,17 @@ test "noise can carry a faint pressure across the end threshold, and then my nex
 
   expect player.events() == expected
 }
+
+test "drift isn't followed while I play without a pause, and in the end a button stays down" {
+  (pause, last_event) = each((400ms, "+5@"), (800ms, "-5@"))
+  var player = Player(soft_only)
+  player.rest(1s)
+  while player.now < 1m {
+    player.resting = 2000 - player.now / 1s
+    player.blow(-160, 200ms)
+    player.rest(pause)
+  }
+
+  player.rest(1m)
+  expect player.log.last() is some(event) and event.starts_with(last_event)
+}
