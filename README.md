@@ -74,6 +74,9 @@ sample daemon doesn't, so it has to be restarted.
 These hold for any profile, bindings and settings, provided that C calls as its header says. Ticks
 can come between any two samples. The rules that take several samples to state are in proved*.stet.
 
+The rules on buttons and gestures measure pressure from the library's own estimate of rest. If that
+has gone wrong, as described above, they still hold, yet a button can stay down after you let go.
+
 **Buttons**
 - Each button's presses and releases alternate. While one is down there's a deadline, `signal_timeout`
   after the latest sample, and a tick from then on leaves none down. Nor does `release_all`.
@@ -88,10 +91,10 @@ no samples lost. An earlier breath that was still waiting gets its soft tap firs
   than the first sample that shows it's over and can't begin a double. If a second breath does make a
   double, that's pressed instead.
 - If a direction has only a soft button, a breath's first sample presses it. With other bindings, a soft
-  breath only waits while a gesture with another effect is still possible.
+  breath only waits while a double, or a gesture with another button, is still possible.
 - If samples are lost during a breath, the rest of that breath presses nothing.
 
-**Rest**
+**Rest,** once play has begun
 - A sample that's as far from the resting pressure as either end threshold, on either side, doesn't
   change it and isn't kept to be learned later. Nor does it change during a breath, and a faint start
   or end that takes under 150 ms isn't learned.
@@ -122,9 +125,9 @@ no samples lost. An earlier breath that was still waiting gets its soft tap firs
   says, and how far each breath eases the thresholds. Every press and release is compared with a plain
   model, for generated bindings, timings, strengths and sample periods, and through minutes of drift
   and tiring. A second model checks rest and the thresholds at each sample.
-- That calibration finishes, and what it measures.
+- That calibration finishes, and that what it measures is right, with a drifting sensor too.
 - The five limits under "Faint breaths and drift".
-- The C daemon, with two simulated hours of play and with a sensor that goes silent.
+- The C daemon, with two simulated hours of play, a sensor that stops, and the signals that end it.
 
 The only checks at run time are on the arguments that C passes, such as a time's range.
 
