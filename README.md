@@ -65,7 +65,7 @@ weaker soft breath, and less as you tire. For a player, the limits are:
   threshold can be learned a little too far, and your next breath the other way then keeps its button
   down. One whose readings reach the begin threshold is a breath.
 - **Drift is only followed in pauses of half a second or more.** If the sensor moves by an end threshold
-  during a long hold, or a long run of quick breaths, a button stays down.
+  during a long hold, or a long run of quick breaths, a button can stay down.
 
 To get out of any of the last four, the daemon has to call `release_all` and calibrate again. The
 sample daemon doesn't, so it has to be restarted.
