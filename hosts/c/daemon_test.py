@@ -15,6 +15,11 @@ BUTTONS = {
     "puff": "jump", "hard-puff": "fire", "held-puff": "run", "double-puff": "reload",
     "sip": "crouch", "hard-sip": "menu",
 }
+PROMPTS = [
+    "Rest, with the tube in your mouth.", "Give 3 soft puffs.", "Give 3 hard puffs.",
+    "Give 3 soft sips.", "Give 3 hard sips.", "Ready.",
+]
+LOST = "The resting pressure may be lost, so we'll calibrate again."
 
 
 def samples(*gestures):
@@ -24,6 +29,26 @@ def samples(*gestures):
 def samples_until_mid_breath():
     """The last of these is well into a held puff."""
     return "".join(samples("held-puff").splitlines(keepends=True)[:-240])
+
+
+def stay(pressure, seconds):
+    return [pressure] * round(seconds * 100)
+
+
+def breath(rest, offset):
+    return stay(rest + offset, 0.2) + stay(rest, 0.6)
+
+
+def calibration(rest):
+    return stay(rest, 2.5) + [each for peak in (200, 520, -160, -420) for each in breath(rest, peak) * 3]
+
+
+def timed(pressures):
+    """Gives them 10 ms apart, from time 0. A None is a sample that's lost."""
+    return "".join(f"{i * 10_000} {each}\n" for i, each in enumerate(pressures) if each is not None)
+
+
+READY_AT_13_S = calibration(2000) + stay(2000, 0.9)
 
 
 def events(output):
@@ -83,6 +108,22 @@ class DaemonTest(unittest.TestCase):
             "Give 3 soft puffs.", "Give 3 hard puffs.", "Give 3 soft sips.", "Give 3 hard sips.", "Ready.",
         ])
         self.assertEqual(events(result.stdout), ["press jump", "release jump"])
+
+    def test_i_get_out_of_a_button_that_a_jump_of_the_sensor_stuck(self):
+        result = run(timed(READY_AT_13_S + stay(1900, 30) + calibration(1900) + stay(1740, 0.2) + stay(1900, 1)))
+        self.assertEqual(result.stdout.splitlines(), [
+            "13.120 press crouch", "43.000 release crouch", "55.220 press crouch", "55.300 release crouch",
+        ])
+        self.assertEqual((result.stderr.splitlines(), result.returncode), (PROMPTS + [LOST] + PROMPTS, 0))
+
+    def test_i_can_play_again_even_if_i_was_still_holding_when_asked_to_rest(self):
+        holding = READY_AT_13_S + stay(2200, 35) + stay(2000, 12)
+        result = run(timed(holding + calibration(2000) + stay(1840, 0.2) + stay(2000, 1)))
+        self.assertEqual(result.stdout.splitlines(), [
+            "13.400 press run", "43.000 release run", "72.220 press crouch", "72.300 release crouch",
+        ])
+        failed = PROMPTS[:2] + ["No puff came through.", "Rest, and we'll start again."]
+        self.assertEqual(result.stderr.splitlines(), PROMPTS + [LOST] + failed + PROMPTS[1:])
 
     def test_the_end_of_input_or_a_bad_line_releases(self):
         for tail, code in [("", 0), ("oops\n", 1), ("5\n", 1), ("5 6", 1), ("9" * 30 + " 0\n", 1), ("0" * 99, 1)]:
