@@ -1,6 +1,7 @@
 """Runs the built daemon on the fake sensor's samples. Its argument is the folder that has both."""
 import fcntl
 import os
+import random
 import select
 import signal
 import subprocess
@@ -53,6 +54,35 @@ READY_AT_13_S = calibration(2000) + stay(2000, 0.9)
 
 def events(output):
     return [line.split(" ", 1)[1] for line in output.splitlines()]
+
+
+def longest_press_ms(output):
+    pressed_at, longest = {}, 0
+    for at, action, button in map(str.split, output.splitlines()):
+        ms = round(float(at) * 1000)
+        if action == "press":
+            pressed_at[button] = ms
+        else:
+            longest = max(longest, ms - pressed_at.pop(button))
+    assert not pressed_at
+    return longest
+
+
+def ways_to_lose_rest(draw, rest):
+    """Each has the pressures that lead there from `rest`, and where the sensor then rests."""
+    sign = draw.choice([1, -1])
+    peak = 200 if sign > 0 else -160
+    far, near = rest + sign * draw.randint(100, 3000), rest + sign * draw.randint(50, 79)
+    quick_breaths = [rest + sign * (i // 20) + (peak if i % 60 < 20 else 0) for i in range(draw.randint(1100, 1500))]
+    return {
+        "a jump": ([], far),
+        "a jump while unplugged": (stay(None, draw.uniform(0.1, 60)), draw.choice([far, near])),
+        "a jump that completes a double": (stay(rest + peak, 0.1) + stay(rest, 0.1), far),
+        "a small jump, and then a breath": (stay(near, draw.uniform(0, 60)) + stay(near + peak, 0.2), near),
+        "drift during a hold": (stay(rest + peak, draw.uniform(0.1, 25)), near),
+        "drift during quick breaths": (quick_breaths, rest + sign * (len(quick_breaths) // 20)),
+        "a breath that crept up": ([rest - sign * (i // 50) for i in range(draw.randint(5500, 9000))], rest),
+    }
 
 
 def as_file(text):
@@ -124,6 +154,29 @@ class DaemonTest(unittest.TestCase):
         ])
         failed = PROMPTS[:2] + ["No puff came through.", "Rest, and we'll start again."]
         self.assertEqual(result.stderr.splitlines(), PROMPTS + [LOST] + failed + PROMPTS[1:])
+
+    def test_however_and_however_often_rest_is_lost_i_only_have_to_wait_for_the_prompt(self):
+        for seed in range(6):
+            draw = random.Random(seed)
+            pressures, rest = list(READY_AT_13_S), 2000
+            for count, way in enumerate(draw.sample(list(ways_to_lose_rest(draw, rest)), 7), start=1):
+                lead_in, rest = ways_to_lose_rest(draw, rest)[way]
+                pressures += lead_in + stay(rest, 30.01)
+                waited = run(timed(pressures))
+                self.assertEqual(waited.stderr.count(PROMPTS[0]), count + 1, f"no prompt after {way}, seed {seed}")
+
+                # The prompt to rest may have come at any time in that wait, so I wait for the next.
+                for _ in range(3):
+                    if not run(timed(pressures)).stderr.endswith(PROMPTS[1] + "\n"):
+                        pressures += stay(rest, 1)
+                pressures += calibration(rest)[250:] + breath(rest, 200) + breath(rest, -160)
+                played = run(timed(pressures))
+                self.assertLessEqual(longest_press_ms(played.stdout), 30_000)
+                self.assertEqual(
+                    events(played.stdout.removeprefix(waited.stdout)),
+                    ["press jump", "release jump", "press crouch", "release crouch"],
+                    f"after {way}, seed {seed}",
+                )
 
     def test_the_end_of_input_or_a_bad_line_releases(self):
         for tail, code in [("", 0), ("oops\n", 1), ("5\n", 1), ("5 6", 1), ("9" * 30 + " 0\n", 1), ("0" * 99, 1)]:
