@@ -36,7 +36,8 @@
 1. **No button sticks.** Every press gets exactly one release, even when samples stop arriving.
 2. **A hard puff isn't also a soft one.** If hard is bound and it rises within the decision window, it
    presses the hard button and nothing else, unless it completes a double. The same goes for a sip.
-3. **My held breath isn't taken for rest.** The resting pressure is never relearned during a breath.
+3. **My held breath isn't taken for rest.** The decoder never relearns the resting pressure during a
+   breath, or cuts one short, however long it is.
 4. **I only wait when my bindings make me.** A breath that can mean only one button presses it at once,
    unless doubled is bound.
 5. **Easing stays within its limits.** However tired I get, noise presses nothing, and the soft and
@@ -53,9 +54,12 @@
 - The second breath of a double presses doubled at once, and neither hard nor soft, however hard or
   long it is. A first breath that pressed hard, or lasted for the hold time, begins no double. A breath
   the other way ends the wait for one.
-- There's no longest hold. A blocked tube or a sensor that jumps looks like a held breath, so its button
-  stays down until the daemon releases everything and calibrates again. The same goes for a sensor that
-  has moved by an end threshold while rest couldn't be learned, as during one long hold or while unplugged.
+- The decoder has no longest hold. A blocked tube or a sensor that jumps looks like a held breath, so its
+  button stays down until the daemon releases everything and calibrates again. The same goes for a sensor
+  that has moved by an end threshold while rest couldn't be learned, as during one hold or while unplugged.
+- Rest may be lost from `lost_rest_time` after the first sample of a breath or a wait for rest, by the
+  samples' times, until that ends. That goes for either direction, bound or not. A breath the other way
+  has its own count, and a loss of samples starts the count again. A time of zero or less is refused.
 - A soft breath that's only decided after it has ended is a tap of `min_press`, and can overlap the next
   press. Pressing a button that's still down releases it first, even if `min_press` isn't over.
 - A sample that's late, or earlier than the one before, counts as a loss of samples. So does a tick

@@ -33,7 +33,10 @@ Start from [hosts/c/daemon.c](hosts/c/daemon.c). The generated sippuff.h documen
    and free them with `sippuff_drop_EventList`.
 4. **If no sample has come by `sippuff_Decoder_deadline`, call `sippuff_Decoder_tick`.** The library
    has no clock, so this is how a dead sensor's button comes up.
-5. **Before you stop,** send what `sippuff_Decoder_release_all` returns.
+5. **After each sample, ask `sippuff_Decoder_may_have_lost_rest`.** It's true once one breath, or one wait
+   for the tube to come to rest, has lasted for `lost_rest_time` (30 s, or none for never). The decoder
+   does nothing about that itself, so send what `sippuff_Decoder_release_all` returns, and calibrate again.
+6. **Before you stop,** send what `sippuff_Decoder_release_all` returns.
 
 A pressure is any 32-bit number that a puff raises. Times are microseconds on one clock, such as
 `CLOCK_MONOTONIC`. One beyond ±2^60 aborts the process. Use each handle from one thread at a time.
@@ -111,6 +114,13 @@ no samples lost. An earlier breath that was still waiting gets its soft tap firs
   faint pressure has to be clear, by twice the noise, of its begin threshold and of the nearer end
   threshold, and the noise has to be under half of that end threshold.
 
+**Lost rest**
+- The decoder says that rest may be lost after each sample that's `lost_rest_time` or more into one
+  breath or one wait for rest, and after no earlier one. It doesn't say so between breaths, or with the
+  setting off, and a loss of samples starts the count again.
+- However wrong rest is, if a breath still holds a button when nothing has been pressed for
+  `lost_rest_time`, the decoder says so. That the daemon then lets it up is only tested.
+
 **Setup and limits**
 - A calibration that finishes always makes a decoder, for the same bindings and settings. A decoder is
   refused only for bad settings, or a profile that's unclear or lacks a breath that's bound.
@@ -124,7 +134,7 @@ no samples lost. An earlier breath that was still waiting gets its soft tap firs
 - Held breaths, breaths that turn hard late, that a soft breath isn't pressed sooner than the table
   says, and how far each breath eases the thresholds. Every press and release is compared with a plain
   model, for generated bindings, timings, strengths and sample periods, and through minutes of drift
-  and tiring. A second model checks rest and the thresholds at each sample.
+  and tiring. A second model checks rest, the thresholds and lost rest at each sample.
 - That calibration finishes, and that what it measures is right, with a drifting sensor too.
 - The five limits under "Faint breaths and drift".
 - The C daemon, with two simulated hours of play, a sensor that stops, and the signals that end it.

@@ -121,7 +121,9 @@ fn broken_breath_presses_nothing(
 
   spec start = decoder
   for i, sample in tail {
-    invariant if i == 0 { identical(decoder, start) } else { decoder.tube == unsettled(start.tube) }
+    invariant if i == 0 { identical(decoder, start) } else { decoder.is_waiting_for_rest() }
+    invariant decoder.has_thresholds_of(start)
+    invariant decoder.resting_pressure() == start.resting_pressure()
 
     if not decoder.play(sample).is_empty() { return false }
   }

@@ -103,6 +103,13 @@ fn Model.push(edit self, now: Duration, pressure: Int) {
   if breath.hard_at is none and side.is_hard(force) { breath.hard_at = at }
 }
 
+// How long the breath or the wait for rest that the latest sample is part of has lasted.
+fn Model.age(self) -> Duration? {
+  now = try @times.last()
+  if not @has_rested { return now - @times[0] }
+  if @peak is none { none } else { now - @times[(try @breaths.last()).first] }
+}
+
 fn Model.lose_samples(edit self) {
   self = Model { sip: @sip, puff: @puff, estimate: @estimate, step: @step }
 }
@@ -141,6 +148,7 @@ type Noise = u32 where 1 <= it <= 12
 type Extra = u32 where it <= 300
 type Percent = u8 where it <= 100
 type Period = Int where 0 <= it <= 9
+type Hundredths = Int where 1 <= it <= 60
 
 // How far its breaths are above the weakest that are allowed.
 type Lungs { soft: Extra, hard: Extra? }
@@ -160,11 +168,13 @@ test "rest, the thresholds and each event are the model's, for pressures that hu
   resting: i16,
   drift_percent_per_second: Percent,
   ease_floor_percent: Percent,
+  lost_after: Hundredths?,
   periods: [Period; 3],
   runs: Runs,
 ) {
   (sip, puff) = (lungs[0].strength(noise), lungs[1].strength(noise))
-  settings = Settings { drift_percent_per_second, ease_floor_percent }
+  lost_rest_time = lost_after.map(hundredths => hundredths * 10ms)
+  settings = Settings { drift_percent_per_second, ease_floor_percent, lost_rest_time }
   bindings = Bindings {
     sip: Buttons { soft: 5, hard: sip.hard.map(_ => u16(6)) },
     puff: Buttons { soft: 1, hard: puff.hard.map(_ => u16(2)), held: 3, doubled: 4 },
@@ -193,6 +203,8 @@ test "rest, the thresholds and each event are the model's, for pressures that hu
         expect decoder.thresholds(:sip) == model.sip.thresholds()
         expect decoder.thresholds(:puff) == model.puff.thresholds()
         expect decoder.is_waiting_for_rest() == not model.has_rested
+        expect decoder.may_have_lost_rest()
+          == (lost_rest_time is some(limit) and model.age() is some(age) and age >= limit)
       }
     }
 
@@ -205,8 +217,14 @@ test "rest, the thresholds and each event are the model's, for pressures that hu
     })
 
     expect game == Game.expected(model.breaths, model.times, bindings, settings)
-    if run.loss == :late_sample { now += settings.signal_timeout }
+    expect not decoder.may_have_lost_rest()
     game = Game {}
     model.lose_samples()
+
+    // That sample also begins the next wait for rest.
+    if run.loss is :late_sample | :early_sample {
+      now += if run.loss == :late_sample { settings.signal_timeout } else { -1us }
+      model.push(now, model.rest() + 1000)
+    }
   }
 }

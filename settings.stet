@@ -20,11 +20,15 @@ pub data Settings {
   // How low the thresholds may go as the player tires, as a percentage of the calibrated ones. It's
   // at most 100, which turns easing off.
   ease_floor_percent: u8 = 60,
+  // How long one breath, or one wait for the tube to come to rest, lasts before the decoder says
+  // that rest may be lost. With none, it never says so.
+  lost_rest_time: Duration? = 30s,
 }
 
 export fn Settings.defaults() -> Settings { Settings {} }
 
 pub fn Settings.is_valid(self) -> Bool {
+  if @lost_rest_time is some(time) and time <= 0s { return false }
   0s < @decision_window < @hold_time
     and @double_gap > 0s
     and @min_press > 0s

@@ -5,7 +5,7 @@ pub module
 // A crash could leave a button down, and the player can't reach over to restart anything.
 must not panic
 
-part playing, proved, proved_faint, proved_rest
+part playing, proved, proved_faint, proved_lost, proved_rest
 
 import ./baseline { distance }
 import ./bindings
@@ -70,6 +70,9 @@ pub type Decoder {
   claim if @tube.baseline.block_start() is some(began) {
     @last_sample is some(latest) and began <= latest
   }
+  // Nor does the timing of a breath or of a wait for rest.
+  claim if @tube.began is some(began) { @last_sample is some(latest) and began <= latest }
+  claim if @last_sample is none { @tube.state is :unsettled }
   claim @recognizer.settings.is_valid()
   // The player's choices and limits stay what they were given as. `claim every method` could say
   // that too, but the C header lists such a claim as not proved.
@@ -234,9 +237,20 @@ export fn Decoder.release_all(edit self) -> List<Event> {
 }
 
 // Whether breaths are being ignored because the tube hasn't been at rest since the samples began,
-// or since everything was released. If that lasts, the sensor has probably moved, so calibrate
-// again.
+// or since everything was released.
 export fn Decoder.is_waiting_for_rest(self) -> Bool { @tube.state is :unsettled }
+
+// Whether one breath, or one wait for rest, has lasted for `lost_rest_time` by the latest sample.
+// It may be a real hold, so the decoder does nothing about it. If the sensor has moved, the only
+// way out is to call `release_all` and calibrate again.
+export fn Decoder.may_have_lost_rest(self) -> Bool {
+  claim if @tube.state is :between_breaths or @deadline() is none { not result }
+
+  @recognizer.settings.lost_rest_time is some(limit)
+    and @tube.began is some(began)
+    and @last_sample is some(latest)
+    and latest - began >= limit
+}
 
 // Returns the current estimate of what the sensor reads when nobody is breathing into it.
 export fn Decoder.resting_pressure(self) -> Pressure { @tube.baseline.pressure() }

@@ -116,6 +116,7 @@ test "the defaults are the ones that README.md and NOTES.md give" {
     signal_timeout: 100ms,
     drift_percent_per_second: 3,
     ease_floor_percent: 60,
+    lost_rest_time: 30s,
   }
 }
 
@@ -129,6 +130,8 @@ test "settings that make no sense are refused" {
     Settings { signal_timeout: 0s },
     Settings { drift_percent_per_second: 101 },
     Settings { ease_floor_percent: 101 },
+    Settings { lost_rest_time: 0s },
+    Settings { lost_rest_time: -1us },
   )
 
   expect Decoder(fresh, soft_only, bad) fails :bad_settings
@@ -217,6 +220,23 @@ test "the rule on a soft breath applies whatever follows it" {
     samples[..length],
     samples[length..],
   )
+}
+
+test "the rules on lost rest apply to a sensor that jumps, during play or before it" {
+  settings = Settings { lost_rest_time: each(some(1s), none) }
+  var player = Player(soft_only, settings)
+  samples = next_samples(player, List.filled(150, -100))
+  expect long_breath_is_reported(player.decoder, :sip, samples)
+  expect long_wait_is_reported(Decoder(fresh, soft_only, settings), samples)
+
+  player.tick(-5s)
+  expect long_wait_is_reported(player.decoder, samples)
+}
+
+test "the rule on a button that stays down applies to a sensor that jumps" {
+  var player = Player(soft_only, Settings { lost_rest_time: 1s })
+  player.blow(-100, 10ms)
+  expect lasting_press_is_reported(player.decoder, next_samples(player, List.filled(150, -100)))
 }
 
 test "the rule on faint pressures applies to a player who has been resting" {

@@ -18,7 +18,11 @@ pub type Tube {
   pub readonly sip: Effort,
   pub readonly puff: Effort,
   pub readonly state: State = :unsettled,
+  // When the current breath, or the current wait for rest, had its first sample.
+  pub readonly began: Duration? = none,
 }
+  claim if @state is :breathing(_, _) { @began is not none }
+  claim if @state is :between_breaths { @began is none }
 
 // Whether its limits are those of this player. A direction that wasn't measured goes by the other.
 pub spec fn Tube.is_made_from(self, profile: Profile, settings: Settings) -> Bool {
@@ -61,6 +65,8 @@ pub fn Tube.thresholds(self, direction: Direction) -> Thresholds { @effort(direc
 
 // Takes the next sample, and returns the breath that it's part of.
 pub fn Tube.read(edit self, now: Duration, pressure: Pressure) -> Airflow? {
+  claim @began is none or @began == now or @began == old @began
+
   offset = Int(pressure) - @baseline.pressure()
   direction: Direction = if offset < 0 { :sip } else { :puff }
   force = u32(offset.abs())
@@ -73,7 +79,12 @@ pub fn Tube.read(edit self, now: Duration, pressure: Pressure) -> Airflow? {
 
   match @state {
     // The start of this breath wasn't seen, so it could be the tail of a hard one.
-    :unsettled => if is_quiet { @state = :between_breaths }
+    :unsettled => if is_quiet {
+      @state = :between_breaths
+      @began = none
+    } else if @began is none {
+      @began = now
+    }
     :breathing(current, peak) => if is_quiet or current != direction {
       @end_breath(current, peak)
     } else {
@@ -86,6 +97,7 @@ pub fn Tube.read(edit self, now: Duration, pressure: Pressure) -> Airflow? {
 
   if @state is :between_breaths and force >= thresholds.begin {
     @state = :breathing(direction, force)
+    @began = now
   }
 
   if @state is not :breathing(_, _) { return none }
@@ -100,10 +112,12 @@ fn Tube.end_breath(edit self, direction: Direction, peak: Force) {
   }
 
   @state = :between_breaths
+  @began = none
 }
 
 // Forgets the breath in progress, and finds no other until the tube has been at rest.
 pub fn Tube.unsettle(edit self) {
   @state = :unsettled
+  @began = none
   @baseline.disturb()
 }
