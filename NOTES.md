@@ -1,11 +1,6 @@
 # Notes
 
 ## Open questions
-- **How should a player get out of a stuck button?** Here they can't, without someone to restart the
-  sample daemon. Once rest is wrong by an end threshold, it's never learned again, and a button can stay
-  down for good. Ordinary play can get there. With a soft sip of 160 and a drift of -1 a second, it takes
-  40 s of sips with 400 ms between them. The daemon could calibrate again after a very long hold, or when
-  `is_waiting_for_rest` lasts, but that would cut real holds short, and there's to be no longest hold.
 - **Should learning leave a margin for noise?** Here it doesn't, so noise can break rule 6. A steady
   pressure just inside the nearer end threshold is learned, and its noise can then carry rest across
   that threshold. With a soft sip of 160 and a soft puff of 200, readings of +39 for 10 s and then +40
@@ -45,6 +40,8 @@
 6. **A faint breath leaves nothing stuck.** If I go from rest to one faint, steady pressure, for however
    long, and then let go, nothing is pressed, and my next breath's button comes up when that breath ends.
 7. **Slow drift is followed,** upward and downward.
+8. **I can get out of a stuck button alone.** If one sticks and I do nothing, the sample daemon lets it up
+   within 30 s, and I can calibrate and play again without anyone's help.
 
 ## Other rules
 - A breath begins at half of the soft strength, ends below a quarter of it, and is hard from halfway

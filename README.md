@@ -70,8 +70,15 @@ weaker soft breath, and less as you tire. For a player, the limits are:
 - **Drift is only followed in pauses of half a second or more.** If the sensor moves by an end threshold
   during a long hold, or a long run of quick breaths, a button can stay down.
 
-To get out of any of the last four, the daemon has to call `release_all` and calibrate again. The
-sample daemon doesn't, so it has to be restarted.
+## If a button sticks
+**Do nothing until the prompt comes.** Within 30 s, the sample daemon releases everything, says why, and
+calibrates again with its usual prompts. Then you can play on. A breath the other way can start the 30 s
+again, and so does a loss of samples. This is the way out of the last four limits above, and of a sensor
+that jumps.
+
+The samples can't tell a stuck button from a long hold, so **a real hold of 30 s is cut short too, and you
+have to let go when you're asked to rest.** If you don't, your hold is measured as rest. That calibration
+will most likely fail for want of a breath, and the next one then begins by itself.
 
 ## What's proved
 These hold for any profile, bindings and settings, provided that C calls as its header says. Ticks
@@ -137,7 +144,8 @@ no samples lost. An earlier breath that was still waiting gets its soft tap firs
   and tiring. A second model checks rest, the thresholds and lost rest at each sample.
 - That calibration finishes, and that what it measures is right, with a drifting sensor too.
 - The five limits under "Faint breaths and drift".
-- The C daemon, with two simulated hours of play, a sensor that stops, and the signals that end it.
+- The C daemon, with two simulated hours of play, a sensor that stops, the signals that end it, and
+  getting back to play after seven ways of losing rest.
 
 The only checks at run time are on the arguments that C passes, such as a time's range.
 

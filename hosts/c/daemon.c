@@ -1,5 +1,6 @@
 // A small daemon to start from. Its sensor is standard input, with a line "MICROSECONDS PRESSURE" for
 // each sample, and its controller is standard output. It calibrates, and then plays until input ends.
+// If the resting pressure may be lost, it calibrates again.
 #include <errno.h>
 #include <poll.h>
 #include <signal.h>
@@ -146,7 +147,7 @@ static Reading calibrate(const sippuff_Settings *settings, sippuff_Profile *prof
   return reading;
 }
 
-// Returns why input stopped. Every button is up by then.
+// Returns SAMPLED if rest may be lost, or else why input stopped. Every button is up by then.
 static Reading play(const sippuff_Settings *settings, const sippuff_Profile *profile) {
   sippuff_DecoderOrBadSetup made = sippuff_Decoder_new(profile, &bindings, settings);
   if (made.kind != sippuff_DecoderOrBadSetup_ok) abort();  // A finished calibration is proved to make a decoder.
@@ -161,7 +162,7 @@ static Reading play(const sippuff_Settings *settings, const sippuff_Profile *pro
     reading = read_sample(&sample, deadline.is_some ? (int)((deadline.value - sample.at + 999) / 1000) : -1);
     if (reading == SAMPLED) send_events(sample.at, sippuff_Decoder_push(decoder, sample.at, sample.pressure));
     if (reading == TIMED_OUT) send_events(deadline.value, sippuff_Decoder_tick(decoder, deadline.value));
-  } while (reading == SAMPLED || reading == TIMED_OUT);
+  } while ((reading == SAMPLED || reading == TIMED_OUT) && !sippuff_Decoder_may_have_lost_rest(decoder));
 
   send_events(sample.at, sippuff_Decoder_release_all(decoder));
   sippuff_drop_Decoder(decoder);
@@ -177,8 +178,10 @@ int main(void) {
 
   sippuff_Settings settings = sippuff_Settings_defaults();
   sippuff_Profile profile;
-  Reading reading = calibrate(&settings, &profile);
-  if (reading == SAMPLED) reading = play(&settings, &profile);
+  Reading reading;
+  while ((reading = calibrate(&settings, &profile)) == SAMPLED && (reading = play(&settings, &profile)) == SAMPLED) {
+    fprintf(stderr, "The resting pressure may be lost, so we'll calibrate again.\n");
+  }
   if (reading == BROKEN) fprintf(stderr, "Couldn't read a sample.\n");
   return reading == BROKEN;
 }
