@@ -103,6 +103,16 @@ def start(**options):
     return subprocess.Popen([f"{BUILT}/daemon"], text=True, cwd=BUILT, **{**pipes, **options})
 
 
+def repeat_until(daemon, lines, expected, pause):
+    """Sends the lines again and again, for up to 2 s, until the daemon has printed as much as expected."""
+    sent, began = "", time.monotonic()
+    while len(sent) < len(expected) and time.monotonic() - began < 2:
+        os.write(daemon.stdin.fileno(), lines.encode())
+        if select.select([daemon.stdout], [], [], pause)[0]:
+            sent += os.read(daemon.stdout.fileno(), 4096).decode()
+    return sent
+
+
 def unread_bytes(pipe):
     return int.from_bytes(fcntl.ioctl(pipe, termios.FIONREAD, bytes(4)), sys.byteorder)
 
@@ -212,6 +222,17 @@ class DaemonTest(unittest.TestCase):
                 if "release" in sent:
                     break
             self.assertEqual(events(sent), ["press run", "release run"])
+        signal.alarm(0)
+
+    def test_a_tap_comes_up_when_the_sensors_clock_freezes(self):
+        expected = "13.060 press crouch\n13.160 release crouch\n"
+        signal.alarm(60)
+        with start() as daemon:
+            began = time.monotonic()
+            daemon.stdin.write(timed(READY_AT_13_S + stay(1840, 0.06) + [2000]))
+            daemon.stdin.flush()
+            self.assertEqual(repeat_until(daemon, "13060000 2000\n", expected, 0.01), expected)
+            self.assertGreaterEqual(time.monotonic() - began, 0.1)
         signal.alarm(0)
 
     def test_each_signal_that_asks_it_to_stop_releases(self):
