@@ -1,5 +1,6 @@
 """Runs the built daemon on the fake sensor's samples. Its argument is the folder that has both."""
 import fcntl
+import itertools
 import os
 import random
 import select
@@ -233,6 +234,47 @@ class DaemonTest(unittest.TestCase):
             daemon.stdin.flush()
             self.assertEqual(repeat_until(daemon, "13060000 2000\n", expected, 0.01), expected)
             self.assertGreaterEqual(time.monotonic() - began, 0.1)
+        signal.alarm(0)
+
+    def test_no_button_outlasts_a_frozen_clock_whatever_is_down_and_however_the_samples_come(self):
+        lead_ins = {
+            "crouch": stay(1840, 0.06) + [2000],
+            "menu": [1580],
+            "run": stay(2200, 0.5),
+            "reload": stay(2200, 0.1) + stay(2000, 0.1) + [2200],
+        }
+        signal.alarm(120)
+        for (button, lead_in), (copies, pause) in itertools.product(lead_ins.items(), [(1, 0.07), (3, 0), (2000, 0)]):
+            with self.subTest(button=button, copies=copies), start() as daemon:
+                text = timed(READY_AT_13_S + lead_in)
+                frozen, pressure = map(int, text.splitlines()[-1].split())
+                expected = run(text).stdout.splitlines()[0] + f"\n{frozen / 1e6 + 0.1:.3f} release {button}\n"
+                daemon.stdin.write(text)
+                daemon.stdin.flush()
+                noisy = f"{frozen} {pressure - 1}\n{frozen} {pressure + 1}\n" * copies
+                self.assertEqual(repeat_until(daemon, noisy, expected, pause), expected)
+
+                # A button that's pressed while the clock is still frozen comes up too.
+                while unread_bytes(daemon.stdin):
+                    time.sleep(0.01)
+                time.sleep(0.2)
+                expected = f"{frozen / 1e6:.3f} press fire\n{frozen / 1e6 + 0.1:.3f} release fire\n"
+                os.write(daemon.stdin.fileno(), f"{frozen} 2000\n{frozen} 2520\n".encode())
+                self.assertEqual(repeat_until(daemon, f"{frozen} 2520\n" * copies, expected, pause), expected)
+        signal.alarm(0)
+
+    def test_samples_that_share_a_time_cut_no_hold_short_even_if_the_controller_is_slow(self):
+        text = "".join(line * 3 for line in timed(READY_AT_13_S + stay(2200, 1) + [2000]).splitlines(keepends=True))
+
+        # The press has to wait for room in the controller's pipe, for longer than the signal timeout.
+        reading, writing = os.pipe()
+        os.write(writing, b"\n" * fcntl.fcntl(writing, fcntl.F_GETPIPE_SZ))
+
+        signal.alarm(60)
+        with as_file(text) as file, start(stdin=file, stdout=writing), open(reading) as output:
+            os.close(writing)
+            time.sleep(0.3)
+            self.assertEqual(output.read().lstrip(), "13.400 press run\n14.000 release run\n")
         signal.alarm(0)
 
     def test_each_signal_that_asks_it_to_stop_releases(self):
