@@ -81,5 +81,8 @@
   one, so the profile has the resting pressure as it was at the end. It learns nothing while it waits
   for a direction's first breath, and can only catch up on a fifth of a soft breath afterward.
 - A direction with no bindings isn't calibrated. Its breaths are found by the other's strength.
+- The daemon releases everything `signal_timeout` after the last sample whose time moved, by its own
+  clock. Samples that share a time are still read. If they go on after that release, the next one starts
+  a new wait, so whatever they press comes up within `signal_timeout` too.
 - The daemon releases everything and exits on SIGHUP, SIGINT, SIGQUIT or SIGTERM, unless it was started
   with that signal ignored. It first waits for the controller to take its events.

@@ -32,7 +32,8 @@ Start from [hosts/c/daemon.c](hosts/c/daemon.c). The generated sippuff.h documen
 3. **Play.** Give each sample to `sippuff_Decoder_push`. Send the events that it returns, in order,
    and free them with `sippuff_drop_EventList`.
 4. **If no sample has come by `sippuff_Decoder_deadline`, call `sippuff_Decoder_tick`.** The library
-   has no clock, so this is how a dead sensor's button comes up.
+   has no clock, so this is how a dead sensor's button comes up. Go by your own clock, and don't let a
+   sample that repeats the previous one's time put that off, or a frozen clock will keep a button down.
 5. **After each sample, ask `sippuff_Decoder_may_have_lost_rest`.** It's true once one breath, or one wait
    for the tube to come to rest, has lasted for `lost_rest_time` (30 s, or none for never). The decoder
    does nothing about that itself, so send what `sippuff_Decoder_release_all` returns, and calibrate again.
@@ -144,8 +145,8 @@ no samples lost. An earlier breath that was still waiting gets its soft tap firs
   and tiring. A second model checks rest, the thresholds and lost rest at each sample.
 - That calibration finishes, and that what it measures is right, with a drifting sensor too.
 - The five limits under "Faint breaths and drift".
-- The C daemon, with two simulated hours of play, a sensor that stops, the signals that end it, and
-  getting back to play after seven ways of losing rest.
+- The C daemon, with two simulated hours of play, a sensor that stops or whose clock freezes, the
+  signals that end it, and getting back to play after seven ways of losing rest.
 
 The only checks at run time are on the arguments that C passes, such as a time's range.
 

@@ -60,11 +60,10 @@ static long long monotonic_us(void) {
   return now.tv_sec * 1000000LL + now.tv_nsec / 1000;
 }
 
-// Waits up to `timeout_ms` in all for a whole sample, or forever if that's negative.
-static Reading read_sample(Sample *sample, int timeout_ms) {
+// Waits for a whole sample until `monotonic_us` reaches `due`, or forever if that's negative.
+static Reading read_sample(Sample *sample, long long due) {
   static char buffer[4096], line[64];
   static size_t next, filled, length;
-  long long began = monotonic_us();
 
   while (!is_stopping) {
     while (next < filled) {
@@ -77,8 +76,8 @@ static Reading read_sample(Sample *sample, int timeout_ms) {
       }
     }
 
-    long long left_ms = timeout_ms - (monotonic_us() - began) / 1000;
-    int wait_ms = timeout_ms < 0 ? -1 : left_ms < 0 ? 0 : (int)left_ms;
+    long long left_ms = (due - monotonic_us() + 999) / 1000;
+    int wait_ms = due < 0 ? -1 : left_ms < 0 ? 0 : (int)left_ms;
     int ready = poll(&(struct pollfd){.fd = STDIN_FILENO, .events = POLLIN}, 1, wait_ms);
     if (ready == 0) return TIMED_OUT;
     ssize_t count = ready < 0 ? -1 : read(STDIN_FILENO, buffer, sizeof buffer);
@@ -156,11 +155,21 @@ static Reading play(const sippuff_Settings *settings, const sippuff_Profile *pro
 
   Sample sample = {0};
   Reading reading;
+  long long due = 0;  // The decoder's deadline, by our own clock, since the sensor's may freeze.
   do {
-    // With a real sensor, wait until your own clock reaches the deadline.
     sippuff_DurationOrNone deadline = sippuff_Decoder_deadline(decoder);
-    reading = read_sample(&sample, deadline.is_some ? (int)((deadline.value - sample.at + 999) / 1000) : -1);
-    if (reading == SAMPLED) send_events(sample.at, sippuff_Decoder_push(decoder, sample.at, sample.pressure));
+    sippuff_Duration previous = sample.at;
+    reading = read_sample(&sample, deadline.is_some ? due : -1);
+    if (reading == SAMPLED) {
+      send_events(sample.at, sippuff_Decoder_push(decoder, sample.at, sample.pressure));
+
+      // A sample that repeats a time puts nothing off, even if they come too fast for a wait to run out.
+      if (!deadline.is_some || sample.at != previous) {
+        due = monotonic_us() + settings->signal_timeout;
+      } else if (monotonic_us() >= due) {
+        reading = TIMED_OUT;
+      }
+    }
     if (reading == TIMED_OUT) send_events(deadline.value, sippuff_Decoder_tick(decoder, deadline.value));
   } while ((reading == SAMPLED || reading == TIMED_OUT) && !sippuff_Decoder_may_have_lost_rest(decoder));
 
