@@ -54,6 +54,32 @@ test "it asks for three of each breath, and keeps each median" {
   expect session.breathe([300]) == :done(fresh)
 }
 
+// Holds each offset for 0.2 s, and then rests for 0.6 s.
+fn Session.bump(edit self, offsets: [Int]) -> Progress {
+  var progress = Progress.rest
+  for offset in offsets {
+    _ = @blow(offset, 200ms)
+    progress = @blow(0, 600ms)
+  }
+
+  progress
+}
+
+test "two stray bumps don't become my soft puff" {
+  bump = each(12, 49)
+  var session = Session { calibration: Calibration(soft_puff, Settings {}) }
+  _ = session.blow(0, 2500ms)
+  expect session.bump([bump, bump, 200]) == asks(:puff, false, 3)
+  expect session.bump([200, 200, 200]) == soft_puff_of(200)
+}
+
+test "three breaths will do if the strongest is at most four times the middle one" {
+  (weakest, middle, strongest) = each((50, 50, 200), (12, 200, 200), (12, 12, 12))
+  var session = Session { calibration: Calibration(soft_puff, Settings {}) }
+  _ = session.blow(0, 2500ms)
+  expect session.bump([weakest, middle, strongest]) == soft_puff_of(u32(middle))
+}
+
 test "it asks only for what's bound" {
   var session = rested(Bindings { sip: Buttons { held: 1 } })
   expect session.breathe([-90, -90, -90]) == :done(Profile {
