@@ -80,6 +80,39 @@ test "three breaths will do if the strongest is at most four times the middle on
   expect session.bump([weakest, middle, strongest]) == soft_puff_of(u32(middle))
 }
 
+type Peak = Int where 8 <= it <= 900
+type Kind = Int where 0 <= it <= 3
+
+test "no strength is kept that's under a quarter of a breath I gave, and asking again loses nothing" (
+  kind: Kind,
+  peaks: [Peak; 3],
+) {
+  usual = [200, 500, -160, -400]
+  direction: Direction = if kind < 2 { :puff } else { :sip }
+  is_hard = kind % 2 == 1
+  var session = rested(soft_and_hard)
+  for peak in usual[..kind] { _ = session.bump([peak, peak, peak]) }
+
+  is_asked_again =
+    session.bump(peaks.map(peak => peak * usual[kind].sign())) == asks(direction, is_hard, 3)
+  sorted = peaks.sorted()
+  expect is_asked_again == (sorted[2] > 4 * sorted[1])
+
+  for peak in usual[if is_asked_again { kind } else { kind + 1 }..] {
+    _ = session.bump([peak, peak, peak])
+  }
+
+  progress = session.blow(0, 10ms)
+  if is_asked_again {
+    expect progress == :done(Profile { ..fresh, noise: 1 })
+  } else if progress is :done(measured) {
+    strength = measured.measured(direction)
+    expect (if is_hard { strength?.hard } else { strength?.soft }) == u32(sorted[1])
+  } else {
+    expect progress == :failed(:hard_too_weak(direction))
+  }
+}
+
 test "it asks only for what's bound" {
   var session = rested(Bindings { sip: Buttons { held: 1 } })
   expect session.breathe([-90, -90, -90]) == :done(Profile {
