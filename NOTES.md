@@ -14,10 +14,6 @@
   learned back. A later breath's button can stick. With a soft sip of 160 and a soft puff of 200, it
   takes +39 for 20 s, straight away a sip of 100, and then any sip. A pause of 1 s avoids that case.
   A cure would change what's learned or where breaths end, so it's the owner's to choose.
-- **Should calibration refuse breaths that are barely above the noise?** Here it doesn't. With a noise
-  of 1, two stray bumps of 12 and then a puff of 200 make the soft puff 12, and a bump of 8 then presses
-  its button. The units are the sensor's own, so there's no least strength to go by. It could ask again
-  when the three breaths are far apart.
 - **Should one bad reading count?** Here it does. One sample past the begin threshold presses a button.
   One that drops to rest splits a hard puff in two, and its tail can then press soft. Waiting for a
   second sample would delay every press and release.
@@ -77,6 +73,9 @@
 - Calibration keeps the median of three breaths. A breath counts if it lasts 50 ms and rises by 8 times
   the noise. Calibration fails after 15 s without one, or if hard isn't 1.5 times soft. A loss of
   samples only restarts the rest or the breath that it cuts into.
+- If the strongest of three breaths is more than four times the middle one, calibration forgets them and
+  asks for three more of the same kind, as often as it takes. That comes before the check on hard. It
+  keeps the earlier kinds, the noise, and the resting pressure as it has followed it so far.
 - Calibration follows drift as play does, with the weakest breath so far in place of the weaker soft
   one, so the profile has the resting pressure as it was at the end. It learns nothing while it waits
   for a direction's first breath, and can only catch up on a fifth of a soft breath afterward.

@@ -27,8 +27,9 @@ Start from [hosts/c/daemon.c](hosts/c/daemon.c). The generated sippuff.h documen
 
 1. **Bind** any of the eight gestures to your own button codes, and take `sippuff_Settings_defaults()`.
 2. **Calibrate.** Give each sample to `sippuff_Calibration_push`, and show the prompt that it returns.
-   It asks for 2 s of rest, and then for three of each breath that your bindings need. It ends with a
-   `Profile`, which is plain data that you can save.
+   It asks for 2 s of rest, and then for three of each breath that your bindings need. If the strongest
+   of three is more than four times the middle one, it asks for that kind again. Three stray bumps that
+   are alike still pass for breaths. It ends with a `Profile`, which is plain data that you can save.
 3. **Play.** Give each sample to `sippuff_Decoder_push`. Send the events that it returns, in order,
    and free them with `sippuff_drop_EventList`.
 4. **If no sample has come by `sippuff_Decoder_deadline`, call `sippuff_Decoder_tick`.** The library
@@ -143,7 +144,8 @@ no samples lost. An earlier breath that was still waiting gets its soft tap firs
   says, and how far each breath eases the thresholds. Every press and release is compared with a plain
   model, for generated bindings, timings, strengths and sample periods, and through minutes of drift
   and tiring. A second model checks rest, the thresholds and lost rest at each sample.
-- That calibration finishes, and that what it measures is right, with a drifting sensor too.
+- That calibration finishes, when it asks again, and that what it measures is right, with a drifting
+  sensor too.
 - The five limits under "Faint breaths and drift".
 - The C daemon, with two simulated hours of play, a sensor that stops or whose clock freezes, the
   signals that end it, and getting back to play after seven ways of losing rest.

@@ -16,11 +16,15 @@ const settling_time = 500ms
 
 const breaths_per_request = 3
 
+// If the strongest of three breaths is more than this many times the middle one, the other two may
+// be stray bumps.
+const widest_ratio = 4
+
 // Without this, a calibration whose rest was spoiled by a breath would wait forever, since no
 // later breath would stand out from that much noise.
 const patience = 15s
 
-// The breath to ask the player for.
+// The breath to ask the player for. If three are too unlike, `breaths_left` goes back up to 3.
 pub data Request { direction: Direction, is_hard: Bool, breaths_left: Int }
 
 pub type CalibrationProblem =
@@ -172,6 +176,10 @@ fn measure(
 
   // One slip in three doesn't spoil the median.
   peak = max(min(first, second), min(max(first, second), third))
+  if max(max(first, second), third) > widest_ratio * Int(peak) {
+    return :measuring(Trial { ..trial, peaks: [] })
+  }
+
   strength = match trial.profile.measured(trial.direction) {
     some(earlier) => Strength { ..earlier, hard: peak }
     none => Strength { soft: peak, hard: none }

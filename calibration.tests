@@ -47,7 +47,7 @@ fn soft_puff_of(soft: Force) -> Progress {
 test "it asks for three of each breath, and keeps each median" {
   var session = rested(soft_and_hard, noise: 4)
   expect session.breathe([196]) == asks(:puff, false, 2)
-  expect session.breathe([900, 150]) == asks(:puff, true, 3)
+  expect session.breathe([700, 150]) == asks(:puff, true, 3)
   expect session.breathe([100, 520, 496]) == asks(:sip, false, 3)
   expect session.breathe([-170, -156, -140]) == asks(:sip, true, 3)
   expect session.breathe([-396, -396, -396]) == :done(fresh)

@@ -150,6 +150,12 @@ class DaemonTest(unittest.TestCase):
         ])
         self.assertEqual(events(result.stdout), ["press jump", "release jump"])
 
+    def test_it_asks_again_after_two_stray_bumps(self):
+        bumps = stay(2000, 2.5) + breath(2000, 12) * 2 + breath(2000, 200)
+        result = run(timed(bumps + calibration(2000) + breath(2000, 12) + breath(2000, 200)))
+        self.assertEqual(result.stderr.splitlines(), PROMPTS[:2] + PROMPTS[1:])
+        self.assertEqual(events(result.stdout), ["press jump", "release jump"])
+
     def test_i_get_out_of_a_button_that_a_jump_of_the_sensor_stuck(self):
         result = run(timed(READY_AT_13_S + stay(1900, 30) + calibration(1900) + stay(1740, 0.2) + stay(1900, 1)))
         self.assertEqual(result.stdout.splitlines(), [
