@@ -20,6 +20,15 @@ test "a hard puff doesn't press soft on its way up or down" {
   expect player.events() == "+2@90 -2@270"
 }
 
+test "a puff doesn't wait for a double that has the same button" {
+  var player = Player(Bindings { puff: Buttons { soft: 1, doubled: 1 } })
+  for (offset, length) in [(0, 1s), (200, 150ms), (0, 100ms), (200, 150ms), (0, 1s)] {
+    player.blow(offset, length)
+  }
+
+  expect player.events() == "+1@1000 -1@1150 +1@1250 -1@1400"
+}
+
 test "a brief breath is still down long enough for a game to see" {
   var player = Player(soft_and_hard)
   player.blow(200, 20ms)
