@@ -49,7 +49,10 @@ fn all_presses(
 ) -> List<Press> {
   var presses = List<Press>(), is_second = false
   for i, breath in breaths {
-    buttons = if breath.is_sip { bindings.sip } else { bindings.puff }
+    bound = if breath.is_sip { bindings.sip } else { bindings.puff }
+
+    // A double that has the soft button is as if doubled weren't bound.
+    buttons = if bound.doubled == bound.soft { Buttons { ..bound, doubled: none } } else { bound }
     var tap_at = breath.end
     if replace(edit is_second, false) { continue }
     if press_during(breath, times, buttons, settings) is some(press) {

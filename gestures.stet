@@ -32,7 +32,7 @@ pub type Recognizer {
   pub readonly settings: Settings,
   pub readonly phase: Phase = :idle,
 }
-  claim if @phase is :between(direction, _) { @bindings.of(direction).doubled is not none }
+  claim if @phase is :between(direction, _) { could_double(@bindings.of(direction)) }
 
 pub fn Recognizer.new(bindings: Bindings, settings: Settings) -> Recognizer {
   Recognizer { bindings, settings }
@@ -47,7 +47,7 @@ pub fn Recognizer.step(edit self, now: Duration, airflow: Airflow?) -> Presses {
   }
 
   claim if @phase is :between(direction, ended) {
-    @bindings.of(direction).doubled is not none and now - ended < @settings.double_gap
+    could_double(@bindings.of(direction)) and now - ended < @settings.double_gap
   }
 
   // A hard breath never waits.
@@ -85,7 +85,12 @@ pub fn Recognizer.step(edit self, now: Duration, airflow: Airflow?) -> Presses {
 spec fn could_become_another(buttons: Buttons, settings: Settings, age: Duration) -> Bool {
   (buttons.hard is some(hard) and buttons.soft != hard and age < settings.decision_window)
     or (buttons.held is some(held) and buttons.soft != held and age < settings.hold_time)
-    or (buttons.doubled is not none and age < settings.hold_time)
+    or (could_double(buttons) and age < settings.hold_time)
+}
+
+// Whether a double would press something other than the soft button.
+spec fn could_double(buttons: Buttons) -> Bool {
+  buttons.doubled is some(doubled) and buttons.soft != doubled
 }
 
 // Returns the button that a breath in progress is holding.

@@ -131,15 +131,22 @@ fn broken_breath_presses_nothing(
   true
 }
 
-// **No needless wait.** If a direction has only a soft button, a breath's first sample presses it.
+// **No needless wait.** If a direction has a soft button, and no gesture there has another, a
+// breath's first sample presses it.
 fn lone_button_is_pressed_at_once(
   take decoder: Decoder,
   direction: Direction,
   button: Button,
   sample: Sample,
 ) -> Bool {
+  spec bound = (old decoder).recognizer.bindings.of(direction)
+
   proved require decoder.is_breath(direction, [sample])
-  proved require decoder.recognizer.bindings.of(direction) == Buttons { soft: button }
+  proved require bound.soft == button
+  proved require every other in [bound.hard, bound.held, bound.doubled] {
+    other is none or other == button
+  }
+
   claim result
 
   expected = decoder.owed() + [button]

@@ -188,7 +188,12 @@ test "the rules in proved.stet apply to an ordinary puff" {
   samples = [2120, 2250, 2400, 2500, 2200, 2000, 2000, 2200]
   timed = List.filled_by(samples.size, i => Sample { at: i * 10ms, pressure: i32(samples[i]) })
   expect hard_breath_presses_only_hard(Player(soft_and_hard).decoder, :puff, timed[..3], timed[3..])
-  expect lone_button_is_pressed_at_once(Player(soft_only).decoder, :puff, 1, timed[0])
+  for bindings in [
+    soft_only,
+    Bindings { puff: Buttons { soft: 1, hard: 1, held: 1, doubled: 1 } },
+  ] {
+    expect lone_button_is_pressed_at_once(Player(bindings).decoder, :puff, 1, timed[0])
+  }
 }
 
 test "the hard rule applies whatever came just before" {
