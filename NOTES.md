@@ -20,8 +20,6 @@
 - **Should a button stay up for a moment before it's pressed again?** Here it doesn't. If a sip and a
   puff share a button, going straight from one to the other releases and presses it in the same call, so
   a game that polls once a frame sees one press. A gap would delay the second press.
-- **Should a soft breath wait for a double that has the same button?** Here it does, so a double is one
-  press and not two. Not waiting would be up to 400 ms quicker, and the same as leaving doubled unbound.
 
 ## Rules that always hold
 1. **No button sticks.** Every press gets exactly one release, even when samples stop arriving.
@@ -29,8 +27,7 @@
    presses the hard button and nothing else, unless it completes a double. The same goes for a sip.
 3. **My held breath isn't taken for rest.** The decoder never relearns the resting pressure during a
    breath, or cuts one short, however long it is.
-4. **I only wait when my bindings make me.** A breath that can mean only one button presses it at once,
-   unless doubled is bound.
+4. **I only wait when my bindings make me.** A breath that can mean only one button presses it at once.
 5. **Easing stays within its limits.** However tired I get, noise presses nothing, and the soft and
    hard breaths that I calibrated with still mean soft and hard.
 6. **A faint breath leaves nothing stuck.** If I go from rest to one faint, steady pressure, for however
@@ -43,7 +40,8 @@
 - A breath begins at half of the soft strength, ends below a quarter of it, and is hard from halfway
   between the soft and hard strengths.
 - With hard unbound, a hard breath is a soft one, and presses at once if nothing else makes it wait.
-- A hard or held gesture that has the soft gesture's button doesn't make a soft breath wait.
+- A hard or held gesture that has the soft gesture's button doesn't make a soft breath wait. A double
+  that has it acts just as if doubled weren't bound, so its two breaths are two gestures.
 - The second breath of a double presses doubled at once, and neither hard nor soft, however hard or
   long it is. A first breath that pressed hard, or lasted for the hold time, begins no double. A breath
   the other way ends the wait for one.

@@ -50,6 +50,8 @@ A pressure is any 32-bit number that a puff raises. Times are microseconds on on
 | Doubled | As a second breath begins, within `double_gap` (200 ms) of a short one that pressed nothing. |
 | Soft | At once if it has no rival. With hard bound, after `decision_window` (120 ms). With held or doubled bound, when those are ruled out. |
 
+A gesture that has the soft one's button is no rival, and a double that has it counts as unbound.
+
 A button stays down until its breath ends, and for at least `min_press` (40 ms). Everything is
 released after `signal_timeout` (100 ms) without a sample. [NOTES.md](NOTES.md) has the finer rules.
 
@@ -102,8 +104,8 @@ no samples lost. An earlier breath that was still waiting gets its soft tap firs
 - If soft is bound, a breath that isn't hard, held or the second of a double presses it once, no later
   than the first sample that shows it's over and can't begin a double. If a second breath does make a
   double, that's pressed instead.
-- If a direction has only a soft button, a breath's first sample presses it. With other bindings, a soft
-  breath only waits while a double, or a gesture with another button, is still possible.
+- If a direction has a soft button, and no gesture there has another, a breath's first sample presses it.
+  With other bindings, a soft breath only waits while a gesture with another button is still possible.
 - If samples are lost during a breath, the rest of that breath presses nothing.
 
 **Rest,** once play has begun

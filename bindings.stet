@@ -15,7 +15,8 @@ pub data Buttons {
   hard: Button? = none,
   // A breath that lasts for the hold time.
   held: Button? = none,
-  // A short breath, and then another in the same direction.
+  // A short breath, and then another in the same direction. If it's the soft button, it's as if
+  // this weren't bound.
   doubled: Button? = none,
 }
 

@@ -108,7 +108,7 @@ fn Recognizer.settle(edit self, now: Duration, flowing: Direction?) -> Button? {
 
   if @phase is :undecided(direction, began) and flowing != direction {
     buttons = @bindings.of(direction)
-    if buttons.doubled is none or now - began >= @settings.hold_time {
+    if not is_rival(buttons.doubled, buttons.soft) or now - began >= @settings.hold_time {
       @phase = :idle
       return buttons.soft
     }
@@ -132,7 +132,7 @@ fn decide(buttons: Buttons, settings: Settings, age: Duration, is_hard: Bool) ->
 
 // Returns how long a breath has to last before it can only be soft, or none if it needn't wait.
 fn soft_delay(buttons: Buttons, settings: Settings) -> Duration? {
-  if buttons.doubled is not none or is_rival(buttons.held, buttons.soft) {
+  if is_rival(buttons.doubled, buttons.soft) or is_rival(buttons.held, buttons.soft) {
     return settings.hold_time
   }
 

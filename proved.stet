@@ -155,7 +155,8 @@ fn lone_button_is_pressed_at_once(
 
 // **A soft breath that had to wait isn't lost.** A `breath` that's neither hard nor held has
 // pressed the soft button, once, as soon as the `pause` after it rules out a double. If a second
-// breath does make a double, that button is pressed instead.
+// breath does make a double, that button is pressed instead. A double that has the soft button
+// counts as unbound.
 fn soft_breath_is_pressed_in_the_end(
   take decoder: Decoder,
   direction: Direction,
@@ -187,7 +188,8 @@ fn soft_breath_is_pressed_in_the_end(
   end = pause.first() else return false
   earlier = decoder.owed()
   with_soft = earlier + [soft]
-  doubled = if end.at - first.at < settings.hold_time { buttons.doubled } else { none }
+  rival = if buttons.doubled == soft { none } else { buttons.doubled }
+  doubled = if end.at - first.at < settings.hold_time { rival } else { none }
 
   spec start = decoder
   var presses = decoder.play(first)
@@ -197,7 +199,7 @@ fn soft_breath_is_pressed_in_the_end(
     invariant decoder.tube.effort(direction) == start.tube.effort(direction)
     invariant decoder.recognizer.phase == :undecided(direction, first.at)
       or (decoder.recognizer.phase == :pressing(direction, soft)
-        and if buttons.doubled is not none { breath[i - 1].at - first.at >= settings.hold_time })
+        and if rival is not none { breath[i - 1].at - first.at >= settings.hold_time })
     invariant presses
       == if decoder.recognizer.phase is :pressing(_, _) { with_soft } else { earlier }
 
