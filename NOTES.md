@@ -1,25 +1,11 @@
 # Notes
 
 ## Open questions
-- **Should learning leave a margin for noise?** Here it doesn't, so noise can break rule 6. A steady
-  pressure just inside the nearer end threshold is learned, and its noise can then carry rest across
-  that threshold. With a soft sip of 160 and a soft puff of 200, readings of +39 for 10 s and then +40
-  for 10 s are enough: the next sip's button sticks, even after a minute's rest. It takes a pressure
-  within twice the noise of that threshold. Learning only from nearer pressures would move where that
-  happens to where it's harmless, but would change the rule on what's learned, and leave the noisiest
-  sensors no room to follow drift. So it's the owner's to choose.
-- **Should easing wait while rest may be out of date?** Here it doesn't. A faint pressure just inside
-  both end thresholds is learned. If the player lets go and at once gives a weak breath, that breath's
-  button comes up, but easing can then bring an end threshold inside the real rest, which is never
-  learned back. A later breath's button can stick. With a soft sip of 160 and a soft puff of 200, it
-  takes +39 for 20 s, straight away a sip of 100, and then any sip. A pause of 1 s avoids that case.
-  A cure would change what's learned or where breaths end, so it's the owner's to choose.
-- **Should one bad reading count?** Here it does. One sample past the begin threshold presses a button.
-  One that drops to rest splits a hard puff in two, and its tail can then press soft. Waiting for a
-  second sample would delay every press and release.
-- **Should a button stay up for a moment before it's pressed again?** Here it doesn't. If a sip and a
-  puff share a button, going straight from one to the other releases and presses it in the same call, so
-  a game that polls once a frame sees one press. A gap would delay the second press.
+- **Should a wait for rest be counted across losses of samples?** Here it isn't, as the ticket asked. So if
+  the sensor has moved and also loses samples at least every 30 s, no button stays down, but nothing can be
+  pressed and the daemon never calibrates again. Counting on through a loss would give a way out.
+- **Should the daemon distrust a clock that crawls?** Here it only notices one that stands still. If each
+  sample's time moves on by just 1 µs, a tap's 40 ms and the 30 s take that much longer too.
 
 ## Rules that always hold
 1. **No button sticks.** Every press gets exactly one release, even when samples stop arriving.
@@ -32,6 +18,11 @@
    hard breaths that I calibrated with still mean soft and hard.
 6. **A faint breath leaves nothing stuck.** If I go from rest to one faint, steady pressure, for however
    long, and then let go, nothing is pressed, and my next breath's button comes up when that breath ends.
+   This has two limits, and rule 8 is the way out of both:
+   - Learning leaves no margin for noise. If the pressure is within twice the noise of the nearer end
+     threshold, rest can be carried across that threshold, and my next breath the other way then sticks.
+   - Easing doesn't wait. If I give a weak breath straight after letting go, it can bring an end threshold
+     inside the real rest before that's learned again, and a later breath then sticks.
 7. **Slow drift is followed,** upward and downward.
 8. **I can get out of a stuck button alone.** If one sticks and I do nothing, the sample daemon lets it up
    within 30 s, and I can calibrate and play again without anyone's help.
@@ -53,6 +44,8 @@
   has its own count, and a loss of samples starts the count again. A time of zero or less is refused.
 - A soft breath that's only decided after it has ended is a tap of `min_press`, and can overlap the next
   press. Pressing a button that's still down releases it first, even if `min_press` isn't over.
+- One bad reading counts like any other, since the daemon owns the sensor and can drop it.
+- A button needn't stay up for any time before it's pressed again.
 - A sample that's late, or earlier than the one before, counts as a loss of samples. So does a tick
   that's `signal_timeout` or more before the latest sample. A loss releases everything at once, and
   drops any undecided gesture. After one, and at the start, nothing is pressed until the tube is at rest.

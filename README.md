@@ -55,6 +55,12 @@ A gesture that has the soft one's button is no rival, and a double that has it c
 A button stays down until its breath ends, and for at least `min_press` (40 ms). Everything is
 released after `signal_timeout` (100 ms) without a sample. [NOTES.md](NOTES.md) has the finer rules.
 
+Two limits are left to your daemon:
+- **One bad reading counts.** A single sample can press a button, or split a hard puff in two so that its
+  tail presses soft. If your sensor gives such readings, drop them before you push.
+- **A shared button can be released and pressed in one call,** as when a sip runs straight into a puff that
+  has the same button. A game that polls once a frame then sees one press.
+
 ## Faint breaths and drift
 The samples can't always tell a faint breath from a drifting sensor. So rest is learned only from
 pressures that are nearer to it than the end thresholds of both directions. That's a quarter of your
@@ -148,7 +154,7 @@ no samples lost. An earlier breath that was still waiting gets its soft tap firs
   and tiring. A second model checks rest, the thresholds and lost rest at each sample.
 - That calibration finishes, when it asks again, and that what it measures is right, with a drifting
   sensor too.
-- The five limits under "Faint breaths and drift".
+- The five limits under "Faint breaths and drift", and the two that are left to your daemon.
 - The C daemon, with two simulated hours of play, a sensor that stops or whose clock freezes, the
   signals that end it, and getting back to play after seven ways of losing rest.
 

@@ -37,6 +37,22 @@ test "a brief breath is still down long enough for a game to see" {
   expect player.events() == "+1@20 +6@20 -1@60 -6@60"
 }
 
+test "one bad reading can press a button, or split a hard puff so that its tail presses soft" {
+  var player = Player(soft_and_hard)
+  for (offset, length) in [(500, 10ms), (0, 90ms), (500, 100ms), (0, 10ms), (200, 200ms)] {
+    player.blow(offset, length)
+  }
+
+  expect player.events() == "+2@0 -2@40 +2@100 -2@200 +1@330"
+}
+
+test "a button that both directions share can be released and pressed in one call" {
+  var player = Player(Bindings { sip: Buttons { soft: 1 }, puff: Buttons { soft: 1 } })
+  player.blow(-160, 100ms)
+  player.blow(200, 100ms)
+  expect player.events() == "+1@0 -1@100 +1@100"
+}
+
 test "when samples stop, the button comes up at the deadline, once" {
   var player = Player(soft_only)
   player.blow(200, 50ms)
