@@ -1,41 +1,56 @@
 # Notes
 
 ## Open questions
-- **Should a wait for rest be counted across losses of samples?** Here it isn't, as the ticket asked. So if
-  the sensor has moved and also loses samples at least every 30 s, no button stays down, but nothing can be
-  pressed and the daemon never calibrates again. Counting on through a loss would give a way out.
-- **Should the daemon distrust a clock that crawls?** Here it only notices one that stands still. If each
-  sample's time moves on by just 1 µs, a tap's 40 ms and the 30 s take that much longer too.
+- **Should the daemon say "Layer 0." when calibrating again takes me out of layer 1?** Here it doesn't,
+  since the ticket's case for that lists only "Layer 1.". So "Ready." always means layer 0.
 
 ## Rules that always hold
-1. **No button sticks.** Every press gets exactly one release, even when samples stop arriving.
-2. **A hard puff isn't also a soft one.** If hard is bound and it rises within the decision window, it
-   presses the hard button and nothing else, unless it completes a double. The same goes for a sip.
+1. **No button sticks.** Every press gets exactly one release, latched or not, even when samples stop arriving.
+2. **A hard puff isn't also a soft one.** If hard is bound in its layer and it rises within the decision
+   window, it does the hard action and no other, of any layer, unless it completes a double. The same goes
+   for a sip.
 3. **My held breath isn't taken for rest.** The decoder never relearns the resting pressure during a
    breath, or cuts one short, however long it is.
-4. **I only wait when my bindings make me.** A breath that can mean only one button presses it at once.
-5. **Easing stays within its limits.** However tired I get, noise presses nothing, and the soft and
+4. **I only wait when my bindings make me.** A breath that can mean only one action in my current layer
+   does it at once.
+5. **Easing stays within its limits.** However tired I get, noise does nothing, and the soft and
    hard breaths that I calibrated with still mean soft and hard.
 6. **A faint breath leaves nothing stuck.** If I go from rest to one faint, steady pressure, for however
-   long, and then let go, nothing is pressed, and my next breath's button comes up when that breath ends.
-   This has two limits, and rule 8 is the way out of both:
+   long, and then let go, nothing happens, and a button that my next breath holds comes up when that
+   breath ends. This has two limits, and rule 8 is the way out of both:
    - Learning leaves no margin for noise. If the pressure is within twice the noise of the nearer end
      threshold, rest can be carried across that threshold, and my next breath the other way then sticks.
    - Easing doesn't wait. If I give a weak breath straight after letting go, it can bring an end threshold
      inside the real rest before that's learned again, and a later breath then sticks.
 7. **Slow drift is followed,** upward and downward.
 8. **I can get out of a stuck button alone.** If one sticks and I do nothing, the sample daemon lets it up
-   within 30 s, and I can calibrate and play again without anyone's help.
+   within 30 s, and I can calibrate and play again without anyone's help. One that's latched isn't stuck,
+   and has no time limit.
+9. **I'm never trapped.** From any layer, whatever is latched, my own breaths can bring me back to layer 0
+   with every button up. Layers that wouldn't let me are refused. If rest is lost, rule 8 is the way back.
 
 ## Other rules
 - A breath begins at half of the soft strength, ends below a quarter of it, and is hard from halfway
   between the soft and hard strengths.
-- With hard unbound, a hard breath is a soft one, and presses at once if nothing else makes it wait.
-- A hard or held gesture that has the soft gesture's button doesn't make a soft breath wait. A double
-  that has it acts just as if doubled weren't bound, so its two breaths are two gestures.
-- The second breath of a double presses doubled at once, and neither hard nor soft, however hard or
-  long it is. A first breath that pressed hard, or lasted for the hold time, begins no double. A breath
+- With hard unbound in my layer, a hard breath is a soft one, and acts at once if nothing else makes it wait.
+- A hard or held gesture that has the soft gesture's action doesn't make a soft breath wait. A double
+  that has it acts just as if doubled weren't bound, so its two breaths are two gestures. Pressing a button
+  and latching it are different actions.
+- The second breath of a double does the doubled action at once, and neither hard nor soft, however hard or
+  long it is. A first breath that has acted, or lasted for the hold time, begins no double. A breath
   the other way ends the wait for one.
+- A breath that latches or switches does nothing more, however hard or long it is. It's still a breath, so
+  rest isn't learned while it lasts, and may be lost if it lasts too long.
+- Latching a latched button, from any layer, ends the latch at once, and lets it up as soon as `min_press`
+  is over. A plain press also ends the latch, and releases and presses it again. Latching a button that's
+  down but not latched releases and presses it again. Whatever releases everything ends every latch.
+- A breath is read wholly by the layer in which it began. If one sample settles a waiting breath and begins
+  another, the first one's action comes first, so after a switch the second is in the new layer.
+- Only a switch changes a decoder's layer, and it presses and releases nothing. A loss of samples drops a
+  switch that's still waiting, like any undecided gesture.
+- There are one to eight layers. One is bad if it has a switch to one that doesn't exist, or no series of
+  switches leads to it from layer 0, or none leads back. The refusal names the lowest. Bad settings are
+  reported before bad layers, and those before a bad profile or nothing being bound.
 - The decoder has no longest hold. A blocked tube or a sensor that jumps looks like a held breath, so its
   button stays down until the daemon releases everything and calibrates again. The same goes for a sensor
   that has moved by an end threshold while rest couldn't be learned, as during one hold or while unplugged.
@@ -70,9 +85,9 @@
 - Calibration follows drift as play does, with the weakest breath so far in place of the weaker soft
   one, so the profile has the resting pressure as it was at the end. It learns nothing while it waits
   for a direction's first breath, and can only catch up on a fifth of a soft breath afterward.
-- A direction with no bindings isn't calibrated. Its breaths are found by the other's strength.
+- A direction that no layer binds isn't calibrated. Its breaths are found by the other's strength.
 - The daemon releases everything `signal_timeout` after the last sample whose time moved, by its own
   clock. Samples that share a time are still read. If they go on after that release, the next one starts
-  a new wait, so whatever they press comes up within `signal_timeout` too.
+  a new wait, so whatever they press comes up within `signal_timeout` too. A clock that crawls isn't noticed.
 - The daemon releases everything and exits on SIGHUP, SIGINT, SIGQUIT or SIGTERM, unless it was started
   with that signal ignored. It first waits for the controller to take its events.
