@@ -1,4 +1,4 @@
-// Which button each of the player's gestures presses.
+// What each of the player's gestures does.
 must not panic
 
 import ./pad { Button }
@@ -6,23 +6,26 @@ import ./pad { Button }
 // A puff raises the pressure, and a sip lowers it.
 pub type Direction = sip | puff
 
-// The buttons for one direction. Leave out the gestures that the game doesn't need, since each one
+pub type GestureAction =
+  | press(Button)  // It's down until the breath ends.
+
+// The actions for one direction. Leave out the gestures that the game doesn't need, since each one
 // that's bound can make a soft breath wait.
-pub data Buttons {
+pub data Actions {
   // A breath that's none of the others.
-  soft: Button? = none,
-  // A breath that reaches the hard threshold before it has pressed anything else.
-  hard: Button? = none,
+  soft: GestureAction? = none,
+  // A breath that reaches the hard threshold before it has done anything else.
+  hard: GestureAction? = none,
   // A breath that lasts for the hold time.
-  held: Button? = none,
-  // A short breath, and then another in the same direction. If it's the soft button, it's as if
+  held: GestureAction? = none,
+  // A short breath, and then another in the same direction. If it's the soft action, it's as if
   // this weren't bound.
-  doubled: Button? = none,
+  doubled: GestureAction? = none,
 }
 
-pub data Bindings { sip: Buttons = Buttons {}, puff: Buttons = Buttons {} }
+pub data Bindings { sip: Actions = Actions {}, puff: Actions = Actions {} }
 
-pub fn Bindings.of(self, direction: Direction) -> Buttons {
+pub fn Bindings.of(self, direction: Direction) -> Actions {
   match direction {
     :sip => @sip
     :puff => @puff

@@ -1,8 +1,8 @@
-import ./bindings { Buttons }
+import ./bindings { Actions }
 import ./player { Player, fresh, soft_and_hard, soft_only }
 import ./sippuff { Decoder }
 
-const soft_puff = Bindings { puff: Buttons { soft: 1 } }
+const soft_puff = Bindings { puff: Actions { soft: :press(1) } }
 
 // A sensor that starts at 2000, and alternately reads `noise` too high and too low. Its `slope` is
 // how far it drifts in 1000 s.
@@ -114,7 +114,7 @@ test "no strength is kept that's under a quarter of a breath I gave, and asking 
 }
 
 test "it asks only for what's bound" {
-  var session = rested(Bindings { sip: Buttons { held: 1 } })
+  var session = rested(Bindings { sip: Actions { held: :press(1) } })
   expect session.breathe([-90, -90, -90]) == :done(Profile {
     resting: 2000,
     noise: 1,
@@ -141,7 +141,7 @@ test "hard breaths that are too like the soft ones are refused" {
 }
 
 test "hard breaths of exactly 1.5 times the soft ones will do" {
-  bindings = Bindings { puff: Buttons { soft: 1, hard: 2 } }
+  bindings = Bindings { puff: Actions { soft: :press(1), hard: :press(2) } }
   var session = rested(bindings)
   expect session.breathe([200, 200, 200, 300, 300, 300]) is :done(profile)
     and profile.puff == Strength { soft: 200, hard: 300 }

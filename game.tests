@@ -1,12 +1,12 @@
 // A plain model of what the game receives. The decoder has to decide as each sample arrives, but
 // the model sees whole breaths, and calls none of the decoder's code.
-import ./sippuff { Bindings, Button, Buttons, Event, Settings }
+import ./sippuff { Actions, Bindings, Button, Event, GestureAction, Settings }
 
 // A breath, by the numbers of its samples. `end` is the first that isn't part of it.
 pub data Span { is_sip: Bool, first: Int, hard_at: Int?, end: Int }
 
-// A button goes down at one sample, and a breath holds it until another.
-data Press { button: Button, at: Int, held_until: Int }
+// An action is done at one sample, by a breath that lasts until another.
+data Deed { action: GestureAction, at: Int, held_until: Int }
 
 // Returns the first sample that's at least `wait` after sample `from`, or one past the last.
 fn after(times: [Duration], from: Int, wait: Duration) -> Int {
@@ -15,69 +15,69 @@ fn after(times: [Duration], from: Int, wait: Duration) -> Int {
   at
 }
 
-// Returns what a breath presses while it lasts.
-fn press_during(breath: Span, times: [Duration], buttons: Buttons, settings: Settings) -> Press? {
+// Returns what a breath does while it lasts.
+fn deed_during(breath: Span, times: [Duration], actions: Actions, settings: Settings) -> Deed? {
   var soft_wait = 0s
-  if buttons.hard is not none and buttons.hard != buttons.soft {
+  if actions.hard is not none and actions.hard != actions.soft {
     soft_wait = settings.decision_window
   }
 
-  if buttons.held is not none and buttons.held != buttons.soft { soft_wait = settings.hold_time }
-  if buttons.doubled is not none { soft_wait = settings.hold_time }
+  if actions.held is not none and actions.held != actions.soft { soft_wait = settings.hold_time }
+  if actions.doubled is not none { soft_wait = settings.hold_time }
 
   // The earliest wins, and on a tie the first of these.
   candidates = [
-    (breath.hard_at else breath.end, buttons.hard),
-    (after(times, breath.first, settings.hold_time), buttons.held),
-    (after(times, breath.first, soft_wait), buttons.soft),
+    (breath.hard_at else breath.end, actions.hard),
+    (after(times, breath.first, settings.hold_time), actions.held),
+    (after(times, breath.first, soft_wait), actions.soft),
   ]
 
-  possible = candidates.filter_map(((at, button)) => some(Press {
-    button: try button,
+  possible = candidates.filter_map(((at, action)) => some(Deed {
+    action: try action,
     at,
     held_until: breath.end,
   }))
 
-  possible.filter(press => press.at < breath.end).sorted_by(press => press.at).first()
+  possible.filter(deed => deed.at < breath.end).sorted_by(deed => deed.at).first()
 }
 
-fn all_presses(
+fn all_deeds(
   breaths: [Span],
   times: [Duration],
   bindings: Bindings,
   settings: Settings,
-) -> List<Press> {
-  var presses = List<Press>(), is_second = false
+) -> List<Deed> {
+  var deeds = List<Deed>(), is_second = false
   for i, breath in breaths {
     bound = if breath.is_sip { bindings.sip } else { bindings.puff }
 
     // A double that has the soft button is as if doubled weren't bound.
-    buttons = if bound.doubled == bound.soft { Buttons { ..bound, doubled: none } } else { bound }
+    actions = if bound.doubled == bound.soft { Actions { ..bound, doubled: none } } else { bound }
     var tap_at = breath.end
     if replace(edit is_second, false) { continue }
-    if press_during(breath, times, buttons, settings) is some(press) {
-      presses.push(press)
+    if deed_during(breath, times, actions, settings) is some(deed) {
+      deeds.push(deed)
       continue
     }
 
-    if buttons.doubled is some(button)
+    if actions.doubled is some(action)
         and breath.end < after(times, breath.first, settings.hold_time) {
       tap_at = after(times, breath.end, settings.double_gap)
       if breaths.get(i + 1) is some(next) and next.first < tap_at {
         tap_at = next.first
         is_second = next.is_sip == breath.is_sip
         if is_second {
-          presses.push(Press { button, at: next.first, held_until: next.end })
+          deeds.push(Deed { action, at: next.first, held_until: next.end })
         }
       }
     }
 
-    if not is_second and tap_at < times.size and buttons.soft is some(button) {
-      presses.push(Press { button, at: tap_at, held_until: tap_at })
+    if not is_second and tap_at < times.size and actions.soft is some(action) {
+      deeds.push(Deed { action, at: tap_at, held_until: tap_at })
     }
   }
 
-  presses
+  deeds
 }
 
 // Each event of one unbroken run of samples, with the number of its sample. Whatever ends the run
@@ -94,13 +94,14 @@ pub fn Game.expected(
   bindings: Bindings,
   settings: Settings,
 ) -> Game {
-  presses = all_presses(breaths, times, bindings, settings)
+  deeds = all_deeds(breaths, times, bindings, settings)
   var game = Game {}
-  for i, press in presses {
-    due = max(press.held_until, after(times, press.at, settings.min_press))
-    again = presses[i + 1..].first_where(later => later.button == press.button)
-    game.presses.push((press.at, press.button))
-    game.releases.push((min(due, again?.at else due), press.button))
+  for i, deed in deeds {
+    :press(button) = deed.action
+    due = max(deed.held_until, after(times, deed.at, settings.min_press))
+    again = deeds[i + 1..].first_where(later => later.action == deed.action)
+    game.presses.push((deed.at, button))
+    game.releases.push((min(due, again?.at else due), button))
   }
 
   game.releases.sort()

@@ -1,7 +1,7 @@
 // Decides which gesture each breath is, as early as the bindings allow.
 must not panic
 
-import ./bindings { Bindings, Buttons, Direction }
+import ./bindings { Actions, Bindings, Direction, GestureAction }
 import ./pad { Button }
 import ./settings { Settings }
 
@@ -10,21 +10,16 @@ pub data Airflow { direction: Direction, is_hard: Bool }
 
 pub type Phase =
   | idle
-  | undecided(Direction, Duration)  // A breath began at this time, and has pressed nothing yet.
-  | pressing(Direction, Button)     // A breath holds this button, and will press no other.
-  | between(Direction, Duration)    // A short breath ended at this time, and a second may follow.
+  | undecided(Direction, Duration)  // A breath began at this time, and has done nothing yet.
+  | decided(Direction, GestureAction)  // A breath has done this, and will do nothing more.
+  | between(Direction, Duration)  // A short breath ended at this time, and a second may follow.
 
-// What one sample presses. It can both settle a breath that's over and begin another.
-pub data Presses {
-  // The button of a breath that has already ended.
-  tap: Button?,
-  // The button that this sample's breath will hold until it ends.
-  hold: Button?,
-}
-
-pub spec fn Presses.buttons(self) -> [Button] {
-  (if @tap is some(button) { [button] } else { [] })
-    + if @hold is some(button) { [button] } else { [] }
+// What one sample does, in order. It can both settle a breath that's over and begin another.
+pub data Decisions {
+  // The action of a breath that has already ended.
+  ended: GestureAction?,
+  // The action of this sample's breath.
+  current: GestureAction?,
 }
 
 pub type Recognizer {
@@ -39,7 +34,7 @@ pub fn Recognizer.new(bindings: Bindings, settings: Settings) -> Recognizer {
 }
 
 // Takes the next sample's airflow, which is none if there's no breath.
-pub fn Recognizer.step(edit self, now: Duration, airflow: Airflow?) -> Presses {
+pub fn Recognizer.step(edit self, now: Duration, airflow: Airflow?) -> Decisions {
   // **No needless wait.** A soft breath only stays undecided while it could still become a gesture
   // that does something else.
   claim if @phase is :undecided(direction, began) and @bindings.of(direction).soft is not none {
@@ -55,62 +50,61 @@ pub fn Recognizer.step(edit self, now: Duration, airflow: Airflow?) -> Presses {
     @bindings.of(direction).hard is none
   }
 
-  // The wait ends with a press, and not by dropping the breath.
+  // The wait ends with an action, and not by dropping the breath.
   claim if airflow is some(flow) {
     match @phase {
-      :undecided(direction, _) => direction == flow.direction and result.hold is none
-      :pressing(direction, button) => direction == flow.direction
-        and (result.hold == button or (result.hold is none and @phase == old @phase))
+      :undecided(direction, _) => direction == flow.direction and result.current is none
+      :decided(direction, action) => direction == flow.direction
+        and (result.current == action or (result.current is none and @phase == old @phase))
       :idle | :between(_, _) => false
     }
   }
 
-  tap = @settle(now, airflow?.direction)
-  flow = airflow else return Presses { tap, hold: none }
+  ended = @settle(now, airflow?.direction)
+  flow = airflow else return Decisions { ended, current: none }
   if @phase is :idle { @phase = :undecided(flow.direction, now) }
 
-  buttons = @bindings.of(flow.direction)
-  hold = match @phase {
-    :undecided(_, began) => decide(buttons, @settings, now - began, flow.is_hard)
-    :between(_, _) => buttons.doubled
-    :idle | :pressing(_, _) => none
+  actions = @bindings.of(flow.direction)
+  current = match @phase {
+    :undecided(_, began) => decide(actions, @settings, now - began, flow.is_hard)
+    :between(_, _) => actions.doubled
+    :idle | :decided(_, _) => none
   }
 
-  if hold is some(button) { @phase = :pressing(flow.direction, button) }
-  Presses { tap, hold }
+  if current is some(action) { @phase = :decided(flow.direction, action) }
+  Decisions { ended, current }
 }
 
-// Whether a breath of this age could still turn out to do something other than press the soft
-// button.
-spec fn could_become_another(buttons: Buttons, settings: Settings, age: Duration) -> Bool {
-  (buttons.hard is some(hard) and buttons.soft != hard and age < settings.decision_window)
-    or (buttons.held is some(held) and buttons.soft != held and age < settings.hold_time)
-    or (could_double(buttons) and age < settings.hold_time)
+// Whether a breath of this age could still turn out to do something other than the soft action.
+spec fn could_become_another(actions: Actions, settings: Settings, age: Duration) -> Bool {
+  (actions.hard is some(hard) and actions.soft != hard and age < settings.decision_window)
+    or (actions.held is some(held) and actions.soft != held and age < settings.hold_time)
+    or (could_double(actions) and age < settings.hold_time)
 }
 
-// Whether a double would press something other than the soft button.
-spec fn could_double(buttons: Buttons) -> Bool {
-  buttons.doubled is some(doubled) and buttons.soft != doubled
+// Whether a double would do something other than the soft action.
+spec fn could_double(actions: Actions) -> Bool {
+  actions.doubled is some(doubled) and actions.soft != doubled
 }
 
 // Returns the button that a breath in progress is holding.
 pub fn Recognizer.held_button(self) -> Button? {
-  if @phase is :pressing(_, button) { button } else { none }
+  if @phase is :decided(_, :press(button)) { button } else { none }
 }
 
-// Forgets the gesture in progress, so that it presses nothing more.
+// Forgets the gesture in progress, so that it does nothing more.
 pub fn Recognizer.cancel(edit self) { @phase = :idle }
 
 // Deals with a breath that's over, given the direction that air is flowing in now. Returns the
-// button to tap, if that breath turns out to have been soft.
-fn Recognizer.settle(edit self, now: Duration, flowing: Direction?) -> Button? {
-  if @phase is :pressing(direction, _) and flowing != direction { @phase = :idle }
+// soft action, if that breath turns out to have been soft.
+fn Recognizer.settle(edit self, now: Duration, flowing: Direction?) -> GestureAction? {
+  if @phase is :decided(direction, _) and flowing != direction { @phase = :idle }
 
   if @phase is :undecided(direction, began) and flowing != direction {
-    buttons = @bindings.of(direction)
-    if not is_rival(buttons.doubled, buttons.soft) or now - began >= @settings.hold_time {
+    actions = @bindings.of(direction)
+    if not is_rival(actions.doubled, actions.soft) or now - began >= @settings.hold_time {
       @phase = :idle
-      return buttons.soft
+      return actions.soft
     }
 
     @phase = :between(direction, now)
@@ -123,21 +117,23 @@ fn Recognizer.settle(edit self, now: Duration, flowing: Direction?) -> Button? {
   @bindings.of(direction).soft
 }
 
-// Returns the button for a breath of this age, or none if it's too soon to say or nothing is bound.
-fn decide(buttons: Buttons, settings: Settings, age: Duration, is_hard: Bool) -> Button? {
-  if is_hard and buttons.hard is some(button) { return button }
-  if age >= settings.hold_time and buttons.held is some(button) { return button }
-  if soft_delay(buttons, settings) is some(delay) and age < delay { none } else { buttons.soft }
+// Returns the action for a breath of this age, or none if it's too soon to say or nothing is bound.
+fn decide(actions: Actions, settings: Settings, age: Duration, is_hard: Bool) -> GestureAction? {
+  if is_hard and actions.hard is some(action) { return action }
+  if age >= settings.hold_time and actions.held is some(action) { return action }
+  if soft_delay(actions, settings) is some(delay) and age < delay { none } else { actions.soft }
 }
 
 // Returns how long a breath has to last before it can only be soft, or none if it needn't wait.
-fn soft_delay(buttons: Buttons, settings: Settings) -> Duration? {
-  if is_rival(buttons.doubled, buttons.soft) or is_rival(buttons.held, buttons.soft) {
+fn soft_delay(actions: Actions, settings: Settings) -> Duration? {
+  if is_rival(actions.doubled, actions.soft) or is_rival(actions.held, actions.soft) {
     return settings.hold_time
   }
 
-  if is_rival(buttons.hard, buttons.soft) { settings.decision_window } else { none }
+  if is_rival(actions.hard, actions.soft) { settings.decision_window } else { none }
 }
 
-// A gesture that has the same button as the soft one isn't worth waiting for.
-fn is_rival(button: Button?, soft: Button?) -> Bool { button is not none and button != soft }
+// A gesture that has the same action as the soft one isn't worth waiting for.
+fn is_rival(action: GestureAction?, soft: GestureAction?) -> Bool {
+  action is not none and action != soft
+}

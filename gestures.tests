@@ -1,9 +1,9 @@
-const all = Buttons { soft: 1, hard: 2, held: 3, doubled: 4 }
+const all = Actions { soft: :press(1), hard: :press(2), held: :press(3), doubled: :press(4) }
 
 // Plays a sample every 40 ms, and lists each press as BUTTON@MILLISECONDS. In `samples`, p is a
 // puff and s is a sip, a capital is hard, and a dot is no breath.
-fn presses(puff: Buttons, samples: Str) -> Text {
-  var recognizer = Recognizer(Bindings { puff, sip: Buttons { soft: 9 } }, Settings {})
+fn presses(puff: Actions, samples: Str) -> Text {
+  var recognizer = Recognizer(Bindings { puff, sip: Actions { soft: :press(9) } }, Settings {})
   var found = List<Text>()
   for index, letter in samples.bytes {
     airflow: Airflow? = match letter {
@@ -12,41 +12,41 @@ fn presses(puff: Buttons, samples: Str) -> Text {
       else => none
     }
 
-    pressed = recognizer.step(index * 40ms, airflow)
-    if pressed.tap is some(button) { found.push("{button}@{index * 40}") }
-    if pressed.hold is some(button) { found.push("{button}@{index * 40}") }
+    decisions = recognizer.step(index * 40ms, airflow)
+    if decisions.ended is some(:press(button)) { found.push("{button}@{index * 40}") }
+    if decisions.current is some(:press(button)) { found.push("{button}@{index * 40}") }
   }
 
   found.join(" ")
 }
 
 test "a soft breath with no rival presses at once" {
-  expect presses(Buttons { soft: 1 }, "pppp..p.") == "1@0 1@240"
-  expect presses(Buttons { soft: 1 }, "pPPp.") == "1@0"
-  expect presses(Buttons { soft: 1, hard: 1, held: 1 }, "pPPp.") == "1@0"
+  expect presses(Actions { soft: :press(1) }, "pppp..p.") == "1@0 1@240"
+  expect presses(Actions { soft: :press(1) }, "pPPp.") == "1@0"
+  expect presses(Actions { soft: :press(1), hard: :press(1), held: :press(1) }, "pPPp.") == "1@0"
 }
 
 test "a soft breath waits for the decision window, or until it ends" {
-  expect presses(Buttons { soft: 1, hard: 2 }, "pppppp.") == "1@120"
-  expect presses(Buttons { soft: 1, hard: 2 }, "p...") == "1@40"
+  expect presses(Actions { soft: :press(1), hard: :press(2) }, "pppppp.") == "1@120"
+  expect presses(Actions { soft: :press(1), hard: :press(2) }, "p...") == "1@40"
 }
 
 test "a hard breath presses only hard, up to the very end of the window" {
-  expect presses(Buttons { soft: 1, hard: 2 }, "Pppppp.") == "2@0"
-  expect presses(Buttons { soft: 1, hard: 2 }, "pppPppPp.") == "2@120"
+  expect presses(Actions { soft: :press(1), hard: :press(2) }, "Pppppp.") == "2@0"
+  expect presses(Actions { soft: :press(1), hard: :press(2) }, "pppPppPp.") == "2@120"
   expect presses(all, "pPPPPPPPPPPPPPp.......") == "2@40"
 }
 
 test "a breath that rises late is hard only if it hasn't pressed anything yet" {
-  expect presses(Buttons { soft: 1, hard: 2 }, "ppppPP.") == "1@120"
-  expect presses(Buttons { hard: 2 }, "pppppppppppppPP.") == "2@520"
+  expect presses(Actions { soft: :press(1), hard: :press(2) }, "ppppPP.") == "1@120"
+  expect presses(Actions { hard: :press(2) }, "pppppppppppppPP.") == "2@520"
   expect presses(all, "ppppPP.......") == "2@160"
 }
 
 test "a breath is held once it has lasted for the hold time" {
-  expect presses(Buttons { soft: 1, held: 3 }, "ppppppppppp.") == "3@400"
-  expect presses(Buttons { soft: 1, held: 3 }, "pppppppppp.") == "1@400"
-  expect presses(Buttons { held: 3 }, "ppp.......").is_empty()
+  expect presses(Actions { soft: :press(1), held: :press(3) }, "ppppppppppp.") == "3@400"
+  expect presses(Actions { soft: :press(1), held: :press(3) }, "pppppppppp.") == "1@400"
+  expect presses(Actions { held: :press(3) }, "ppp.......").is_empty()
 }
 
 test "a second breath within the gap is a double, however hard or long it is" {
@@ -59,8 +59,9 @@ test "a third breath begins a new gesture" { expect presses(all, "p.p.p.......")
 
 test "a hard or long breath isn't the first half of a double" {
   expect presses(all, "P.P.......") == "2@0 2@80"
-  expect presses(Buttons { soft: 1, doubled: 4 }, "ppppppppppp.p.......") == "1@400 1@720"
-  expect presses(Buttons { doubled: 4 }, "ppppppppppp.p.......").is_empty()
+  expect presses(Actions { soft: :press(1), doubled: :press(4) }, "ppppppppppp.p.......")
+    == "1@400 1@720"
+  expect presses(Actions { doubled: :press(4) }, "ppppppppppp.p.......").is_empty()
 }
 
 test "a breath the other way ends the wait for a double" {

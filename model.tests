@@ -1,6 +1,6 @@
 // Compares the decoder with the plain model in game.tests, for breaths that a player meant to make.
 import ./game { Game, Span }
-import ./sippuff { Bindings, Button, Buttons, Decoder, Profile, Settings, Strength }
+import ./sippuff { Actions, Bindings, Decoder, GestureAction, Profile, Settings, Strength }
 
 type Samples = Int where 1 <= it <= 13
 type Pause = Int where 0 <= it <= 13
@@ -14,16 +14,16 @@ type Breaths = List<Breath> where it.size <= 12
 type Choice = unbound | a | b | c | d
 type Choices { soft: Choice, hard: Choice, held: Choice, doubled: Choice }
 
-fn Choice.button(self) -> Button? {
-  if self == :unbound { none } else { u16(Int(self)) }
+fn Choice.action(self) -> GestureAction? {
+  if self == :unbound { none } else { :press(u16(Int(self))) }
 }
 
-fn Choices.buttons(self) -> Buttons {
-  Buttons {
-    soft: @soft.button(),
-    hard: @hard.button(),
-    held: @held.button(),
-    doubled: @doubled.button(),
+fn Choices.actions(self) -> Actions {
+  Actions {
+    soft: @soft.action(),
+    hard: @hard.action(),
+    held: @held.action(),
+    doubled: @doubled.action(),
   }
 }
 
@@ -136,7 +136,7 @@ test "with the default settings, each press and release is the model's, at the m
     script,
     [usual_period],
     even,
-    Bindings { sip: sip.buttons(), puff: puff.buttons() },
+    Bindings { sip: sip.actions(), puff: puff.actions() },
     Settings {},
   )
 }
@@ -157,7 +157,7 @@ test "so is each with any timing and strengths, however soon the sensor goes sil
     script,
     timing.periods.map(units => timing.of(units)),
     Profile { resting, noise: 4, sip: sips, puff: puffs },
-    Bindings { sip: sip.buttons(), puff: puff.buttons() },
+    Bindings { sip: sip.actions(), puff: puff.actions() },
     timing.settings(),
   )
 }
@@ -208,7 +208,7 @@ test "and so is each through a long session, while the sensor drifts and the pla
     script,
     [usual_period],
     Profile { resting: 0, noise: 4, sip: sips, puff: puffs },
-    Bindings { sip: sip.buttons(), puff: puff.buttons() },
+    Bindings { sip: sip.actions(), puff: puff.actions() },
     Settings { drift_percent_per_second, ease_floor_percent },
   )
 }
@@ -228,7 +228,7 @@ test "presses and releases alternate, whatever the daemon does" (
   puff: Choices,
   calls: List<Call>,
 ) {
-  var decoder = Decoder(even, Bindings { sip: sip.buttons(), puff: puff.buttons() }, Settings {})
+  var decoder = Decoder(even, Bindings { sip: sip.actions(), puff: puff.actions() }, Settings {})
   var game = Game {}, now = 0s
   _ = decoder.push(now, 0)
   for call in calls {

@@ -1,5 +1,5 @@
 // A simulated player, who breathes into a decoder and keeps what it returns.
-import ./sippuff { Bindings, Buttons, Decoder, Event, Profile, Settings, Strength }
+import ./sippuff { Actions, Bindings, Decoder, Event, Profile, Settings, Strength }
 
 // A soft puff begins at 100, ends below 50 and is hard from 350. For a sip, it's 80, 40 and 280.
 pub const fresh = Profile {
@@ -9,11 +9,14 @@ pub const fresh = Profile {
   puff: Strength { soft: 200, hard: 500 },
 }
 
-pub const soft_only = Bindings { puff: Buttons { soft: 1 }, sip: Buttons { soft: 5 } }
+pub const soft_only = Bindings {
+  puff: Actions { soft: :press(1) },
+  sip: Actions { soft: :press(5) },
+}
 
 pub const soft_and_hard = Bindings {
-  puff: Buttons { soft: 1, hard: 2 },
-  sip: Buttons { soft: 5, hard: 6 },
+  puff: Actions { soft: :press(1), hard: :press(2) },
+  sip: Actions { soft: :press(5), hard: :press(6) },
 }
 
 pub data Player {

@@ -5,16 +5,22 @@ part of sippuff
 // A sample, with the times of any ticks since the one before.
 data Sample { at: Duration, pressure: Pressure, ticks: List<Duration> = [] }
 
-// Makes the sample's calls, and returns the buttons that they press, in order.
-fn Decoder.play(edit self, sample: Sample) -> List<Button> {
+// Makes the sample's calls, and returns the actions that they do, in order. `push` claims that
+// those account for every press.
+fn Decoder.play(edit self, sample: Sample) -> List<GestureAction> {
   spec is_lost =
     old @last_sample is some(previous) and not sample.follows(previous, old @recognizer.settings)
+  spec outcome = (old self).outcome(sample.at, sample.pressure, is_lost)
 
   claim @given == old @given and @last_sample == sample.at
-  claim (old self).outcome(sample.at, sample.pressure, is_lost).describes(self, result)
+  claim outcome.describes(self) and result == outcome.actions()
 
   @tick_at(sample.ticks)
-  pressed_by(@push(sample.at, sample.pressure))
+  is_broken =
+    @last_sample is some(latest) and not @recognizer.settings.is_continuous(latest, sample.at)
+  actions = @outcome(sample.at, sample.pressure, is_broken).actions()
+  _ = @push(sample.at, sample.pressure)
+  actions
 }
 
 // Their events are left out, since `tick` claims that it only releases.
@@ -41,15 +47,14 @@ fn Decoder.tick_at(edit self, times: [Duration]) {
   }
 }
 
-fn pressed_by(events: [Event]) -> List<Button> {
-  claim result == pad.pressed(events)
-
-  events.filter(event => event.action == :press).map(event => event.button)
+// Returns the button that an action presses, if there is one.
+spec fn presses_of(action: GestureAction?) -> [Button] {
+  if action is some(:press(button)) { [button] } else { [] }
 }
 
 // What a sample does, leaving out the pad. `push` is proved to agree with it, which spares each
 // rule's proof from following the pad's lists.
-data Outcome { tube: Tube, recognizer: Recognizer, presses: gestures.Presses }
+data Outcome { tube: Tube, recognizer: Recognizer, decisions: gestures.Decisions }
 
 fn Decoder.outcome(self, now: Duration, pressure: Pressure, is_lost: Bool) -> Outcome {
   var tube = copy @tube, recognizer = copy @recognizer
@@ -58,12 +63,20 @@ fn Decoder.outcome(self, now: Duration, pressure: Pressure, is_lost: Bool) -> Ou
     recognizer.cancel()
   }
 
-  presses = recognizer.step(now, tube.read(now, pressure))
-  Outcome { tube, recognizer, presses }
+  decisions = recognizer.step(now, tube.read(now, pressure))
+  Outcome { tube, recognizer, decisions }
 }
 
-spec fn Outcome.describes(self, decoder: Decoder, pressed: [Button]) -> Bool {
-  decoder.tube == @tube and decoder.recognizer == @recognizer and pressed == @presses.buttons()
+spec fn Outcome.describes(self, decoder: Decoder) -> Bool {
+  decoder.tube == @tube and decoder.recognizer == @recognizer
+}
+
+fn Outcome.actions(self) -> List<GestureAction> {
+  listed(@decisions.ended) + listed(@decisions.current)
+}
+
+fn listed(action: GestureAction?) -> List<GestureAction> {
+  if action is some(only) { [only] } else { [] }
 }
 
 fn unsettled(take tube: Tube) -> Tube {

@@ -1,7 +1,7 @@
 // What calibration learns about a player and a sensor. It's plain data, so the caller can save it.
 must not panic
 
-import ./bindings { Bindings, Buttons, Direction }
+import ./bindings { Actions, Bindings, Direction }
 
 // A reading in the sensor's own units, whatever they are. A puff has to raise it.
 pub type Pressure = i32
@@ -54,10 +54,10 @@ pub fn Profile.strength(self, direction: Direction) -> Strength? {
   if strength.is_usable(@noise) { strength } else { none }
 }
 
-// Whether everything that these buttons need was measured.
-pub fn Profile.covers(self, direction: Direction, buttons: Buttons) -> Bool {
-  strength = @measured(direction) else return buttons == Buttons {}
-  buttons.hard is none or strength.hard is not none
+// Whether everything that these actions need was measured.
+pub fn Profile.covers(self, direction: Direction, actions: Actions) -> Bool {
+  strength = @measured(direction) else return actions == Actions {}
+  actions.hard is none or strength.hard is not none
 }
 
 // Whether each breath that has been measured can be told from the noise and from the others.
@@ -78,7 +78,7 @@ pub spec fn Profile.suits(self, bindings: Bindings) -> Bool {
     and is_enough(@puff, bindings.puff)
 }
 
-spec fn is_enough(measured: Strength?, buttons: Buttons) -> Bool {
-  strength = measured else return buttons == Buttons {}
-  if buttons.hard is not none { strength.hard is not none }
+spec fn is_enough(measured: Strength?, actions: Actions) -> Bool {
+  strength = measured else return actions == Actions {}
+  if actions.hard is not none { strength.hard is not none }
 }

@@ -26,17 +26,17 @@ fn Decoder.completes_double(self, direction: Direction, now: Duration) -> Bool {
     and now - ended < @recognizer.settings.double_gap
 }
 
-// Returns the soft button of an earlier breath that's still waiting. The next breath's first sample
-// taps that, unless the two make a double.
-fn Decoder.owed(self) -> List<Button> {
+// Returns the soft action of an earlier breath that's still waiting. The next breath's first sample
+// does that, unless the two make a double.
+fn Decoder.owed(self) -> List<GestureAction> {
   :undecided(direction, _) | :between(direction, _) = @recognizer.phase else return []
-  if @recognizer.bindings.of(direction).soft is some(button) { [button] } else { [] }
+  listed(@recognizer.bindings.of(direction).soft)
 }
 
 // **A hard puff isn't also a soft one.** A breath whose `rise` reaches the hard threshold inside
-// the decision window has pressed the hard button by then, once, and no other. If it completes a
-// double, that's the doubled button. Only the tap that an `earlier` breath is owed comes before it.
-// Whatever samples and ticks come `after`, nothing more is pressed until the next breath begins.
+// the decision window has done the hard action by then, once, and no other. If it completes a
+// double, that's the doubled action. Only what an `earlier` breath is owed comes before it.
+// Whatever samples and ticks come `after`, nothing more is done until the next breath begins.
 fn hard_breath_presses_only_hard(
   take decoder: Decoder,
   direction: Direction,
@@ -53,42 +53,42 @@ fn hard_breath_presses_only_hard(
     and decoder.force(direction, rise[rise.size - 1].pressure) >= hard
   claim result
 
-  buttons = decoder.recognizer.bindings.of(direction)
+  actions = decoder.recognizer.bindings.of(direction)
   first = rise.first() else return false
   is_double = decoder.completes_double(direction, first.at)
-  button = (if is_double { buttons.doubled } else { buttons.hard }) else return false
-  earlier: List<Button> = if is_double { [] } else { decoder.owed() }
+  action = (if is_double { actions.doubled } else { actions.hard }) else return false
+  earlier: List<GestureAction> = if is_double { [] } else { decoder.owed() }
 
   spec start = decoder
-  var presses = decoder.play(first)
+  var done = decoder.play(first)
   prove decoder.resting_pressure() == start.resting_pressure()
   prove decoder.tube.effort(direction) == start.tube.effort(direction)
-  prove decoder.recognizer.phase == :pressing(direction, button)
+  prove decoder.recognizer.phase == :decided(direction, action)
     or (decoder.recognizer.phase == :undecided(direction, first.at)
       and not is_double
       and 1 < rise.size)
-  prove presses
-    == if decoder.recognizer.phase is :pressing(_, _) { earlier + [button] } else { earlier }
+  prove done
+    == if decoder.recognizer.phase is :decided(_, _) { earlier + [action] } else { earlier }
   for i in 1..rise.size {
     invariant decoder.given == start.given
     invariant decoder.resting_pressure() == start.resting_pressure()
     invariant decoder.tube.effort(direction) == start.tube.effort(direction)
     invariant decoder.last_sample == rise[i - 1].at
-    invariant decoder.recognizer.phase == :pressing(direction, button)
+    invariant decoder.recognizer.phase == :decided(direction, action)
       or (decoder.recognizer.phase == :undecided(direction, first.at)
         and not is_double
         and i < rise.size)
-    invariant presses
-      == if decoder.recognizer.phase is :pressing(_, _) { earlier + [button] } else { earlier }
+    invariant done
+      == if decoder.recognizer.phase is :decided(_, _) { earlier + [action] } else { earlier }
 
-    presses.append(decoder.play(rise[i]))
+    done.append(decoder.play(rise[i]))
   }
 
-  if presses != earlier + [button] { return false }
+  if done != earlier + [action] { return false }
 
   var is_over = false
   for sample in after {
-    invariant decoder.recognizer.phase == if is_over { :idle } else { :pressing(direction, button) }
+    invariant decoder.recognizer.phase == if is_over { :idle } else { :decided(direction, action) }
 
     later = decoder.play(sample)
     if decoder.tube.state is :breathing(current, _) {
@@ -103,7 +103,7 @@ fn hard_breath_presses_only_hard(
   true
 }
 
-// If samples were lost, however briefly, the rest of that breath presses nothing. It could be the
+// If samples were lost, however briefly, the rest of that breath does nothing. It could be the
 // tail of a hard one.
 fn broken_breath_presses_nothing(
   take decoder: Decoder,
@@ -131,31 +131,31 @@ fn broken_breath_presses_nothing(
   true
 }
 
-// **No needless wait.** If a direction has a soft button, and no gesture there has another, a
-// breath's first sample presses it.
+// **No needless wait.** If a direction has a soft action, and no gesture there has another, a
+// breath's first sample does it.
 fn lone_button_is_pressed_at_once(
   take decoder: Decoder,
   direction: Direction,
-  button: Button,
+  action: GestureAction,
   sample: Sample,
 ) -> Bool {
   spec bound = (old decoder).recognizer.bindings.of(direction)
 
   proved require decoder.is_breath(direction, [sample])
-  proved require bound.soft == button
+  proved require bound.soft == action
   proved require every other in [bound.hard, bound.held, bound.doubled] {
-    other is none or other == button
+    other is none or other == action
   }
 
   claim result
 
-  expected = decoder.owed() + [button]
+  expected = decoder.owed() + [action]
   decoder.play(sample) == expected
 }
 
 // **A soft breath that had to wait isn't lost.** A `breath` that's neither hard nor held has
-// pressed the soft button, once, as soon as the `pause` after it rules out a double. If a second
-// breath does make a double, that button is pressed instead. A double that has the soft button
+// done the soft action, once, as soon as the `pause` after it rules out a double. If a second
+// breath does make a double, that action is done instead. A double that has the soft action
 // counts as unbound.
 fn soft_breath_is_pressed_in_the_end(
   take decoder: Decoder,
@@ -181,55 +181,54 @@ fn soft_breath_is_pressed_in_the_end(
   proved require decoder.force(direction, pause[0].pressure) < decoder.thresholds(direction).end
   claim result
 
-  buttons = decoder.recognizer.bindings.of(direction)
+  actions = decoder.recognizer.bindings.of(direction)
   settings = decoder.recognizer.settings
-  soft = buttons.soft else return false
+  soft = actions.soft else return false
   first = breath.first() else return false
   end = pause.first() else return false
   earlier = decoder.owed()
   with_soft = earlier + [soft]
-  rival = if buttons.doubled == soft { none } else { buttons.doubled }
+  rival = if actions.doubled == soft { none } else { actions.doubled }
   doubled = if end.at - first.at < settings.hold_time { rival } else { none }
 
   spec start = decoder
-  var presses = decoder.play(first)
+  var done = decoder.play(first)
   for i in 1..breath.size {
     invariant decoder.given == start.given and decoder.last_sample == breath[i - 1].at
     invariant decoder.resting_pressure() == start.resting_pressure()
     invariant decoder.tube.effort(direction) == start.tube.effort(direction)
     invariant decoder.recognizer.phase == :undecided(direction, first.at)
-      or (decoder.recognizer.phase == :pressing(direction, soft)
+      or (decoder.recognizer.phase == :decided(direction, soft)
         and if rival is not none { breath[i - 1].at - first.at >= settings.hold_time })
-    invariant presses
-      == if decoder.recognizer.phase is :pressing(_, _) { with_soft } else { earlier }
+    invariant done == if decoder.recognizer.phase is :decided(_, _) { with_soft } else { earlier }
 
-    presses.append(decoder.play(breath[i]))
+    done.append(decoder.play(breath[i]))
   }
 
   spec at_end = decoder
-  spec presses_at_end = presses
+  spec done_at_end = done
   for i, sample in pause {
     invariant decoder.given == start.given
-    invariant if i == 0 { identical(decoder, at_end) and presses == presses_at_end }
+    invariant if i == 0 { identical(decoder, at_end) and done == done_at_end }
     invariant if i > 0 { decoder.last_sample == pause[i - 1].at }
     invariant if i > 0 {
       if doubled is not none and pause[i - 1].at - end.at < settings.double_gap {
-        decoder.recognizer.phase == :between(direction, end.at) and presses == earlier
+        decoder.recognizer.phase == :between(direction, end.at) and done == earlier
       } else {
-        decoder.recognizer.phase == :idle and presses == with_soft
+        decoder.recognizer.phase == :idle and done == with_soft
       }
     }
 
-    presses.append(decoder.play(sample))
+    done.append(decoder.play(sample))
     awaited = if sample.at - end.at < settings.double_gap { doubled } else { none }
     if decoder.tube.state is :breathing(next, _) {
-      if next == direction and awaited is some(button) { return presses == earlier + [button] }
+      if next == direction and awaited is some(action) { return done == earlier + [action] }
 
-      // The next breath may have pressed its own button too.
-      return presses.first_items(with_soft.size) == with_soft
+      // The next breath may have done its own action too.
+      return done.first_items(with_soft.size) == with_soft
     }
 
-    is_right = if awaited is none { presses == with_soft } else { presses == earlier }
+    is_right = if awaited is none { done == with_soft } else { done == earlier }
     if not is_right { return false }
   }
 

@@ -1,7 +1,9 @@
 // Compares the decoder with a plain model of how NOTES.md finds breaths, learns rest and eases. The
 // pressures hug the thresholds as those move, where a player's intent can't say what's right.
 import ./game { Game, Span }
-import ./sippuff { Bindings, Buttons, Decoder, Profile, Settings, Strength, Thresholds }
+import ./sippuff {
+  Actions, Bindings, Decoder, GestureAction, Profile, Settings, Strength, Thresholds,
+}
 
 // One direction. Its vigor is in thousandths.
 type Side { soft: Int, hard: Int?, noise: Int, floor: Int, vigor: Int = 1000 }
@@ -176,8 +178,13 @@ test "rest, the thresholds and each event are the model's, for pressures that hu
   lost_rest_time = lost_after.map(hundredths => hundredths * 10ms)
   settings = Settings { drift_percent_per_second, ease_floor_percent, lost_rest_time }
   bindings = Bindings {
-    sip: Buttons { soft: 5, hard: sip.hard.map(_ => u16(6)) },
-    puff: Buttons { soft: 1, hard: puff.hard.map(_ => u16(2)), held: 3, doubled: 4 },
+    sip: Actions { soft: :press(5), hard: sip.hard.map(_ => GestureAction.press(6)) },
+    puff: Actions {
+      soft: :press(1),
+      hard: puff.hard.map(_ => GestureAction.press(2)),
+      held: :press(3),
+      doubled: :press(4),
+    },
   }
 
   var decoder = Decoder(Profile { resting, noise, sip, puff }, bindings, settings)

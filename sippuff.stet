@@ -18,13 +18,14 @@ import ./settings
 import ./tube { Tube }
 
 pub type Action = pad.Action
+pub type Actions = bindings.Actions
 pub type Bindings = bindings.Bindings
 pub type Button = pad.Button
-pub type Buttons = bindings.Buttons
 pub type Calibration = calibration.Calibration
 pub type CalibrationProblem = calibration.CalibrationProblem
 pub type Direction = bindings.Direction
 pub type Event = pad.Event
+pub type GestureAction = bindings.GestureAction
 pub type Pressure = profile.Pressure
 pub type Profile = profile.Profile
 pub type Progress = calibration.Progress
@@ -54,14 +55,13 @@ pub type Decoder {
     every button: Button { not @pad.down.has(button) }
   }
   // A button that a breath has pressed is down for as long as that breath lasts.
-  claim if @recognizer.phase is :pressing(direction, button) {
+  claim if @recognizer.phase is :decided(direction, :press(button)) {
     @tube.state is :breathing(current, _) and current == direction and @pad.down.has(button)
   }
   // The recognizer is following a breath just when the tube has one, and waits for no double after
   // a loss of samples.
   claim match @tube.state {
-    :breathing(current, _) => @recognizer.phase is :undecided(direction, _)
-        | :pressing(direction, _)
+    :breathing(current, _) => @recognizer.phase is :undecided(direction, _) | :decided(direction, _)
       and direction == current
     :between_breaths => @recognizer.phase is :idle | :between(_, _)
     :unsettled => @recognizer.phase is :idle
@@ -141,7 +141,7 @@ export fn Decoder.push(edit self, now: Duration, pressure: Pressure) -> List<Eve
   spec is_in_time = (old self).is_in_time(now)
 
   claim if is_in_time
-      and (old self).recognizer.phase is :pressing(direction, button)
+      and (old self).recognizer.phase is :decided(direction, :press(button))
       and (old self).force(direction, pressure) >= (old self).thresholds(direction).end {
     @recognizer.phase == old @recognizer.phase and every event in result { event.button != button }
   }
@@ -168,8 +168,11 @@ export fn Decoder.push(edit self, now: Duration, pressure: Pressure) -> List<Eve
 
   // The rules in proved.stet build on this.
   spec is_lost = old @last_sample is not none and not is_in_time
+  spec outcome = (old self).outcome(now, pressure, is_lost)
 
-  claim (old self).outcome(now, pressure, is_lost).describes(self, pad.pressed(result))
+  claim outcome.describes(self)
+  claim pad.pressed(result)
+    == presses_of(outcome.decisions.ended) + presses_of(outcome.decisions.current)
 
   var events = List<Event>()
   if @last_sample is some(previous) and not @recognizer.settings.is_continuous(previous, now) {
@@ -177,17 +180,22 @@ export fn Decoder.push(edit self, now: Duration, pressure: Pressure) -> List<Eve
   }
 
   @last_sample = now
-  presses = @recognizer.step(now, @tube.read(now, pressure))
+  decisions = @recognizer.step(now, @tube.read(now, pressure))
   events.append(@pad.release_due(now, @recognizer.held_button()))
 
   prove pad.pressed(events) == []
 
   until = now + @recognizer.settings.min_press
-  if presses.tap is some(button) { events.append(@pad.press(button, until)) }
-  prove pad.pressed(events) == gestures.Presses { tap: presses.tap, hold: none }.buttons()
-  if presses.hold is some(button) { events.append(@pad.press(button, until)) }
-  prove pad.pressed(events) == presses.buttons()
+  if decisions.ended is some(action) { events.append(perform(edit @pad, action, until)) }
+  if decisions.current is some(action) { events.append(perform(edit @pad, action, until)) }
   events
+}
+
+// Does an action to the buttons. One that it presses stays down at least until `until`.
+fn perform(edit buttons: Pad, action: GestureAction, until: Duration) -> List<Event> {
+  match action {
+    :press(button) => buttons.press(button, until)
+  }
 }
 
 // Returns when to call `tick` if no sample has come by then, or none if there's no need to.

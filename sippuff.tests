@@ -21,7 +21,7 @@ test "a hard puff doesn't press soft on its way up or down" {
 }
 
 test "a puff doesn't wait for a double that has the same button" {
-  var player = Player(Bindings { puff: Buttons { soft: 1, doubled: 1 } })
+  var player = Player(Bindings { puff: Actions { soft: :press(1), doubled: :press(1) } })
   for (offset, length) in [(0, 1s), (200, 150ms), (0, 100ms), (200, 150ms), (0, 1s)] {
     player.blow(offset, length)
   }
@@ -47,7 +47,8 @@ test "one bad reading can press a button, or split a hard puff so that its tail 
 }
 
 test "a button that both directions share can be released and pressed in one call" {
-  var player = Player(Bindings { sip: Buttons { soft: 1 }, puff: Buttons { soft: 1 } })
+  var player =
+    Player(Bindings { sip: Actions { soft: :press(1) }, puff: Actions { soft: :press(1) } })
   player.blow(-160, 100ms)
   player.blow(200, 100ms)
   expect player.events() == "+1@0 -1@100 +1@100"
@@ -99,7 +100,7 @@ test "the tail of a hard puff isn't soft when samples come back" {
 }
 
 test "a gesture that's undecided when samples stop presses nothing later" {
-  var player = Player(Bindings { puff: Buttons { soft: 1, doubled: 4 } })
+  var player = Player(Bindings { puff: Actions { soft: :press(1), doubled: :press(4) } })
   player.blow(200, 50ms)
   player.rest(each(0ms, 50ms))
   player.tick(5s)
@@ -175,11 +176,15 @@ test "a profile whose breaths can't be told apart is refused" {
 
 test "only the breaths that are bound have to be measured" {
   soft_puffs = Profile { ..fresh, sip: none, puff: Strength { soft: 200, hard: none } }
-  expect Decoder(soft_puffs, Bindings { puff: Buttons { soft: 1, held: 3 } }, Settings {}) succeeds
+  expect Decoder(
+    soft_puffs,
+    Bindings { puff: Actions { soft: :press(1), held: :press(3) } },
+    Settings {},
+  ) succeeds
   expect Decoder(soft_puffs, soft_only, Settings {}) fails :not_calibrated(:sip)
   expect Decoder(
     soft_puffs,
-    Bindings { puff: Buttons { hard: 2 } },
+    Bindings { puff: Actions { hard: :press(2) } },
     Settings {},
   ) fails :not_calibrated(:puff)
 }
@@ -195,8 +200,8 @@ fn next_samples(player: Player, offsets: [Int]) -> List<Sample> {
 }
 
 const every_gesture = Bindings {
-  puff: Buttons { soft: 1, hard: 2, held: 3, doubled: 4 },
-  sip: Buttons { soft: 5, hard: 6, held: 7, doubled: 8 },
+  puff: Actions { soft: :press(1), hard: :press(2), held: :press(3), doubled: :press(4) },
+  sip: Actions { soft: :press(5), hard: :press(6), held: :press(7), doubled: :press(8) },
 }
 
 // A rule whose conditions nothing could meet would be proved too.
@@ -206,9 +211,11 @@ test "the rules in proved.stet apply to an ordinary puff" {
   expect hard_breath_presses_only_hard(Player(soft_and_hard).decoder, :puff, timed[..3], timed[3..])
   for bindings in [
     soft_only,
-    Bindings { puff: Buttons { soft: 1, hard: 1, held: 1, doubled: 1 } },
+    Bindings {
+      puff: Actions { soft: :press(1), hard: :press(1), held: :press(1), doubled: :press(1) },
+    },
   ] {
-    expect lone_button_is_pressed_at_once(Player(bindings).decoder, :puff, 1, timed[0])
+    expect lone_button_is_pressed_at_once(Player(bindings).decoder, :puff, :press(1), timed[0])
   }
 }
 

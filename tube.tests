@@ -1,6 +1,6 @@
 // When the decoder says that rest may be lost.
 import ./player { Player }
-import ./sippuff { Bindings, Buttons }
+import ./sippuff { Actions, Bindings }
 
 fn new_player(settings: Settings = Settings {}) -> Player {
   Player.with_strengths(sip: 160, puff: 200, settings)
@@ -42,7 +42,10 @@ test "it isn't said with the setting off, or of a breath that's over in time" {
 }
 
 test "it's said of either direction, bound or not, after the time that was set" {
-  bindings = each(Bindings { puff: Buttons { soft: 1 } }, Bindings { sip: Buttons { hard: 6 } })
+  bindings = each(
+    Bindings { puff: Actions { soft: :press(1) } },
+    Bindings { sip: Actions { hard: :press(6) } },
+  )
   var player = Player(bindings, Settings { lost_rest_time: 2s })
   expect warnings(edit player, [(each(200, -160), 3s), (0, 1s)]) == [(2s, 2990ms)]
 }

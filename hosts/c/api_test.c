@@ -19,7 +19,9 @@ static const sippuff_Profile profile = {
   .puff = {true, {.soft = 200, .hard = {true, 500}}},
 };
 
-static const sippuff_Bindings bindings = {.puff = {.soft = {true, JUMP}, .hard = {true, FIRE}}};
+#define PRESS(button) {true, {.kind = sippuff_GestureAction_press, .press = button}}
+
+static const sippuff_Bindings bindings = {.puff = {.soft = PRESS(JUMP), .hard = PRESS(FIRE)}};
 
 static sippuff_Decoder new_decoder(void) {
   sippuff_Settings settings = sippuff_Settings_defaults();
@@ -70,7 +72,7 @@ static void test_bad_setup(void) {
   EXPECT(made.kind == sippuff_DecoderOrBadSetup_failed && made.failed.kind == sippuff_BadSetup_bad_settings);
 
   settings = sippuff_Settings_defaults();
-  sippuff_Bindings sips = {.sip = {.held = {true, JUMP}}};
+  sippuff_Bindings sips = {.sip = {.held = PRESS(JUMP)}};
   made = sippuff_Decoder_new(&profile, &sips, &settings);
   EXPECT(made.kind == sippuff_DecoderOrBadSetup_failed && made.failed.kind == sippuff_BadSetup_not_calibrated);
   EXPECT(made.failed.not_calibrated == sippuff_Direction_sip);

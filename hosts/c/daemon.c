@@ -14,9 +14,11 @@ enum { JUMP, FIRE, RUN, RELOAD, CROUCH, MENU };
 static const char *const button_names[] = {"jump", "fire", "run", "reload", "crouch", "menu"};
 static const char *const direction_names[] = {[sippuff_Direction_sip] = "sip", [sippuff_Direction_puff] = "puff"};
 
+#define PRESS(button) {true, {.kind = sippuff_GestureAction_press, .press = button}}
+
 static const sippuff_Bindings bindings = {
-  .puff = {.soft = {true, JUMP}, .hard = {true, FIRE}, .held = {true, RUN}, .doubled = {true, RELOAD}},
-  .sip = {.soft = {true, CROUCH}, .hard = {true, MENU}},
+  .puff = {.soft = PRESS(JUMP), .hard = PRESS(FIRE), .held = PRESS(RUN), .doubled = PRESS(RELOAD)},
+  .sip = {.soft = PRESS(CROUCH), .hard = PRESS(MENU)},
 };
 
 // ---- The sensor ----
