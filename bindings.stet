@@ -8,6 +8,7 @@ pub type Direction = sip | puff
 
 pub type GestureAction =
   | press(Button)  // It's down until the breath ends.
+  | latch(Button)  // It's down until it's latched again or pressed, or everything is released.
 
 // The actions for one direction. Leave out the gestures that the game doesn't need, since each one
 // that's bound can make a soft breath wait.

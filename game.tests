@@ -8,6 +8,16 @@ pub data Span { is_sip: Bool, first: Int, hard_at: Int?, end: Int }
 // An action is done at one sample, by a breath that lasts until another.
 data Deed { action: GestureAction, at: Int, held_until: Int }
 
+fn Deed.names(self, button: Button) -> Bool {
+  @action == :press(button) or @action == :latch(button)
+}
+
+// Whether a button has been latched an odd number of times since its last plain press.
+fn is_latched_by(deeds: [Deed], button: Button) -> Bool {
+  since = deeds.find_last_where(deed => deed.action == :press(button)) else 0
+  deeds[since..].count(deed => deed.action == :latch(button)) % 2 == 1
+}
+
 // Returns the first sample that's at least `wait` after sample `from`, or one past the last.
 fn after(times: [Duration], from: Int, wait: Duration) -> Int {
   var at = from
@@ -97,11 +107,20 @@ pub fn Game.expected(
   deeds = all_deeds(breaths, times, bindings, settings)
   var game = Game {}
   for i, deed in deeds {
-    :press(button) = deed.action
-    due = max(deed.held_until, after(times, deed.at, settings.min_press))
-    again = deeds[i + 1..].first_where(later => later.action == deed.action)
+    :press(button) | :latch(button) = deed.action
+    if deed.action is :latch(_) and is_latched_by(deeds[..i], button) { continue }
+
+    // A latch lasts until the button's next action. If that's a latch too, it presses nothing.
+    later = deeds[i + 1..].filter(other => other.names(button))
+    var held_until = deed.held_until, again = later.first()?.at
+    if deed.action is :latch(_) {
+      held_until = again else times.size
+      if later.first()?.action == deed.action { again = later.get(1)?.at }
+    }
+
+    due = max(held_until, after(times, deed.at, settings.min_press))
     game.presses.push((deed.at, button))
-    game.releases.push((min(due, again?.at else due), button))
+    game.releases.push((min(due, again else due), button))
   }
 
   game.releases.sort()

@@ -11,20 +11,20 @@ type Breath { is_sip: Bool, length: Samples, hard_from: Samples, pause_after: Pa
 type Breaths = List<Breath> where it.size <= 12
 
 // With so few buttons, gestures often share one.
-type Choice = unbound | a | b | c | d
-type Choices { soft: Choice, hard: Choice, held: Choice, doubled: Choice }
-
-fn Choice.action(self) -> GestureAction? {
-  if self == :unbound { none } else { :press(u16(Int(self))) }
+table Choice | action: GestureAction? {
+  unbound    | none
+  a          | :press(1)
+  b          | :press(2)
+  c          | :press(3)
+  d          | :press(4)
+  latch_a    | :latch(1)
+  latch_b    | :latch(2)
 }
 
+type Choices { soft: Choice, hard: Choice, held: Choice, doubled: Choice }
+
 fn Choices.actions(self) -> Actions {
-  Actions {
-    soft: @soft.action(),
-    hard: @hard.action(),
-    held: @held.action(),
-    doubled: @doubled.action(),
-  }
+  Actions { soft: @soft.action, hard: @hard.action, held: @held.action, doubled: @doubled.action }
 }
 
 type Microseconds = Int where 1 <= it <= 50_000

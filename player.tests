@@ -45,6 +45,19 @@ pub fn Player.with_strengths(sip: u32, puff: u32, settings: Settings = Settings 
   Player { decoder: Decoder(profile, soft_only, settings) }
 }
 
+// Has hard breaths of 420 and 520, and has been at rest from 0 ms until 1 s.
+pub fn Player.rested(bindings: Bindings) -> Player {
+  profile = Profile {
+    ..fresh,
+    sip: Strength { soft: 160, hard: 420 },
+    puff: Strength { soft: 200, hard: 520 },
+  }
+
+  var player = Player { decoder: Decoder(profile, bindings, Settings {}) }
+  player.rest(1s)
+  player
+}
+
 // Keeps the pressure this far from rest, with a sample every 10 ms. A sip is negative.
 pub fn Player.blow(edit self, offset: Int, length: Duration) {
   for _ in 0..length / 10ms {
@@ -54,6 +67,14 @@ pub fn Player.blow(edit self, offset: Int, length: Duration) {
 }
 
 pub fn Player.rest(edit self, length: Duration) { @blow(0, length) }
+
+// Holds each offset for 0.2 s, and then rests for 0.6 s.
+pub fn Player.give(edit self, offsets: [Int]) {
+  for offset in offsets {
+    @blow(offset, 200ms)
+    @rest(600ms)
+  }
+}
 
 pub fn Player.tick(edit self, now: Duration) {
   @now = now

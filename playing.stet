@@ -6,7 +6,7 @@ part of sippuff
 data Sample { at: Duration, pressure: Pressure, ticks: List<Duration> = [] }
 
 // Makes the sample's calls, and returns the actions that they do, in order. `push` claims that
-// those account for every press.
+// those account for every press and latch.
 fn Decoder.play(edit self, sample: Sample) -> List<GestureAction> {
   spec is_lost =
     old @last_sample is some(previous) and not sample.follows(previous, old @recognizer.settings)
@@ -47,9 +47,14 @@ fn Decoder.tick_at(edit self, times: [Duration]) {
   }
 }
 
-// Returns the button that an action presses, if there is one.
-spec fn presses_of(action: GestureAction?) -> [Button] {
-  if action is some(:press(button)) { [button] } else { [] }
+// Returns the button that an action presses, if there is one. A latch that ends one presses none.
+spec fn presses_of(action: GestureAction?, ends_latch: Bool) -> [Button] {
+  if action is some(:press(button) | :latch(button)) and not ends_latch { [button] } else { [] }
+}
+
+// Whether a button is latched after an action.
+spec fn leaves_latched(action: GestureAction?, button: Button, was_latched: Bool) -> Bool {
+  if action == :latch(button) { not was_latched } else { was_latched and action != :press(button) }
 }
 
 // What a sample does, leaving out the pad. `push` is proved to agree with it, which spares each

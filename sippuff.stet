@@ -121,12 +121,14 @@ export fn Decoder.push(edit self, now: Duration, pressure: Pressure) -> List<Eve
   claim @pad.history == old @pad.history + result
   claim @deadline() == now + @recognizer.settings.signal_timeout
 
-  // **No button sticks.** One that no breath holds is only down until its shortest press is over.
-  claim every button, until in @pad.down {
+  // **No button sticks.** One that no breath or latch holds is only down until its shortest press
+  // is over.
+  claim every button, press in @pad.down {
     if result.has(Event { action: :press, button }) {
-      until == now + @recognizer.settings.min_press
+      press.until == now + @recognizer.settings.min_press
     } else {
-      (old @pad.down).get(button) == until and (now < until or @recognizer.held_button() == button)
+      (old @pad.down).get(button)?.until == press.until
+        and (now < press.until or press.is_latched or @recognizer.held_button() == button)
     }
   }
 
@@ -147,8 +149,8 @@ export fn Decoder.push(edit self, now: Duration, pressure: Pressure) -> List<Eve
   }
 
   claim if is_in_time {
-    every button, until in old @pad.down {
-      if now < until { @pad.down.has(button) }
+    every button, press in old @pad.down {
+      if now < press.until { @pad.down.has(button) }
     }
   }
 
@@ -171,8 +173,21 @@ export fn Decoder.push(edit self, now: Duration, pressure: Pressure) -> List<Eve
   spec outcome = (old self).outcome(now, pressure, is_lost)
 
   claim outcome.describes(self)
+
+  // Only the sample's actions press a button. Only they, or a loss of samples, change a latch.
+  spec first = outcome.decisions.ended
+  spec second = outcome.decisions.current
+  spec before = if is_lost { Pad() } else { old @pad }
+
   claim pad.pressed(result)
-    == presses_of(outcome.decisions.ended) + presses_of(outcome.decisions.current)
+    == presses_of(first, first is some(:latch(button)) and before.is_latched(button)) + presses_of(
+      second,
+      second is some(:latch(button)) and leaves_latched(first, button, before.is_latched(button)),
+    )
+  claim every button: Button {
+    @pad.is_latched(button)
+      == leaves_latched(second, button, leaves_latched(first, button, before.is_latched(button)))
+  }
 
   var events = List<Event>()
   if @last_sample is some(previous) and not @recognizer.settings.is_continuous(previous, now) {
@@ -186,15 +201,21 @@ export fn Decoder.push(edit self, now: Duration, pressure: Pressure) -> List<Eve
   prove pad.pressed(events) == []
 
   until = now + @recognizer.settings.min_press
-  if decisions.ended is some(action) { events.append(perform(edit @pad, action, until)) }
-  if decisions.current is some(action) { events.append(perform(edit @pad, action, until)) }
+  if decisions.ended is some(action) { events.append(perform(edit @pad, action, now, until)) }
+  if decisions.current is some(action) { events.append(perform(edit @pad, action, now, until)) }
   events
 }
 
 // Does an action to the buttons. One that it presses stays down at least until `until`.
-fn perform(edit buttons: Pad, action: GestureAction, until: Duration) -> List<Event> {
+fn perform(
+  edit buttons: Pad,
+  action: GestureAction,
+  now: Duration,
+  until: Duration,
+) -> List<Event> {
   match action {
     :press(button) => buttons.press(button, until)
+    :latch(button) => buttons.toggle_latch(button, now, until)
   }
 }
 
@@ -229,8 +250,8 @@ export fn Decoder.tick(edit self, now: Duration) -> List<Event> {
   if previous - timeout < now < previous + timeout { [] } else { @release_all() }
 }
 
-// Releases every button, and drops any gesture that's undecided. Call it before you free the
-// decoder. If you push more samples, they press nothing until the tube has been at rest.
+// Releases every button, latched or not, and drops any gesture that's undecided. Call it before you
+// free the decoder. If you push more samples, they do nothing until the tube has been at rest.
 export fn Decoder.release_all(edit self) -> List<Event> {
   claim @given == old @given
   claim @pad.history == old @pad.history + result
@@ -242,6 +263,17 @@ export fn Decoder.release_all(edit self) -> List<Event> {
   @recognizer.cancel()
   @last_sample = none
   @pad.release_all()
+}
+
+// Whether a latch is keeping this button down. One whose latch has just ended may still be down,
+// until its shortest press is over.
+export fn Decoder.is_latched(self, button: Button) -> Bool {
+  claim result == @pad.is_latched(button)
+  claim if result {
+    pad.leaves_down(@pad.history, button) and @deadline() is not none
+  }
+
+  @pad.is_latched(button)
 }
 
 // Whether breaths are being ignored because the tube hasn't been at rest since the samples began,
