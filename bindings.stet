@@ -6,9 +6,13 @@ import ./pad { Button }
 // A puff raises the pressure, and a sip lowers it.
 pub type Direction = sip | puff
 
+// A position in the caller's list of layers. Play begins in layer 0.
+pub type Layer = u8
+
 pub type GestureAction =
-  | press(Button)  // It's down until the breath ends.
-  | latch(Button)  // It's down until it's latched again or pressed, or everything is released.
+  | press(Button)     // It's down until the breath ends.
+  | latch(Button)     // It's down until it's latched again or pressed, or everything is released.
+  | switch_to(Layer)  // This presses and releases nothing.
 
 // The actions for one direction. Leave out the gestures that the game doesn't need, since each one
 // that's bound can make a soft breath wait.
@@ -24,6 +28,7 @@ pub data Actions {
   doubled: GestureAction? = none,
 }
 
+// One layer's actions. It inherits nothing from the others.
 pub data Bindings { sip: Actions = Actions {}, puff: Actions = Actions {} }
 
 pub fn Bindings.of(self, direction: Direction) -> Actions {
@@ -31,4 +36,18 @@ pub fn Bindings.of(self, direction: Direction) -> Actions {
     :sip => @sip
     :puff => @puff
   }
+}
+
+// Returns the layers that its gestures switch to.
+pub fn Bindings.switches(self) -> List<Layer> {
+  [
+    @sip.soft,
+    @sip.hard,
+    @sip.held,
+    @sip.doubled,
+    @puff.soft,
+    @puff.hard,
+    @puff.held,
+    @puff.doubled,
+  ].filter_map(action => if action is some(:switch_to(layer)) { some(layer) } else { none })
 }

@@ -107,7 +107,7 @@ pub fn Game.expected(
   deeds = all_deeds(breaths, times, bindings, settings)
   var game = Game {}
   for i, deed in deeds {
-    :press(button) | :latch(button) = deed.action
+    :press(button) | :latch(button) = deed.action else continue
     if deed.action is :latch(_) and is_latched_by(deeds[..i], button) { continue }
 
     // A latch lasts until the button's next action. If that's a latch too, it presses nothing.

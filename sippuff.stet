@@ -216,6 +216,7 @@ fn perform(
   match action {
     :press(button) => buttons.press(button, until)
     :latch(button) => buttons.toggle_latch(button, now, until)
+    :switch_to(_) => []
   }
 }
 
