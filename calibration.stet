@@ -1,9 +1,10 @@
-// Measures the resting pressure, and then each kind of breath that the bindings need. It moves on
+// Measures the resting pressure, and then each kind of breath that any layer needs. It moves on
 // by itself, since the player has no hand free for a Next button.
 must not panic
 
 import ./baseline { Baseline }
 import ./bindings { Bindings, Direction }
+import ./layers { BadLayers, find_fault }
 import ./peaks { PeakFinder }
 import ./profile { Force, Pressure, Profile, Strength, weakest_hard, weakest_soft }
 import ./settings { Settings }
@@ -32,6 +33,7 @@ pub type CalibrationProblem =
   | bad_settings
   | no_breath(Direction)      // None stood out from the noise for 15 seconds.
   | hard_too_weak(Direction)  // The hard breaths weren't 1.5 times as strong as the soft ones.
+  | bad_layers(BadLayers)
 
 pub type Progress =
   | rest  // Ask the player not to sip or puff.
@@ -58,14 +60,18 @@ type Stage =
   | failed(CalibrationProblem)
 
 pub type Calibration {
-  pub readonly bindings: Bindings,
+  pub readonly layers: List<Bindings>,
   pub readonly settings: Settings,
   stage: Stage,
   last_sample: Duration? = none,
 }
-  claim if @stage is not :failed(_) { @settings.is_valid() and @bindings != Bindings {} }
+  claim if @stage is not :failed(_) {
+    @settings.is_valid()
+      and find_fault(@layers) is none
+      and any layer in @layers { layer != Bindings {} }
+  }
   claim if @stage is :measuring(trial) { trial.is_sound() }
-  claim if @stage is :done(profile) { profile.suits(@bindings) }
+  claim if @stage is :done(profile) { profile.suits(@layers) }
 
 // Whether all that it has measured, and the breath that it's measuring, stand out from the noise.
 spec fn Trial.is_sound(self) -> Bool {
@@ -75,35 +81,39 @@ spec fn Trial.is_sound(self) -> Bool {
     and if @finder is :rising(_, peak) { peak >= least }
 }
 
-export fn Calibration.new(bindings: Bindings, settings: Settings) -> Calibration {
-  claim result.bindings == bindings and result.settings == settings
+export fn Calibration.new(layers: [Bindings], settings: Settings) -> Calibration {
+  claim result.layers == layers and result.settings == settings
 
   stage: Stage = if not settings.is_valid() {
     :failed(:bad_settings)
-  } else if bindings == Bindings {} {
+  } else if find_fault(layers) is some(fault) {
+    :failed(:bad_layers(fault))
+  } else if layers.all(layer => layer == Bindings {}) {
     :failed(:nothing_bound)
   } else {
     :starting
   }
 
-  Calibration { bindings, settings, stage }
+  Calibration { layers, settings, stage }
 }
 
 // Takes the sample that was read at `now`, and returns what to show the player. Once that's `done`
 // or `failed`, it stays so.
 export fn Calibration.push(edit self, now: Duration, pressure: Pressure) -> Progress {
-  claim @bindings == old @bindings and @settings == old @settings
+  claim @layers == old @layers and @settings == old @settings
 
   // That's all that `Decoder.new` asks for.
-  claim if result is :done(profile) { @settings.is_valid() and profile.suits(@bindings) }
+  claim if result is :done(profile) {
+    @settings.is_valid() and find_fault(@layers) is none and profile.suits(@layers)
+  }
 
   if @last_sample is some(previous) and not @settings.is_continuous(previous, now) { @resume(now) }
   @last_sample = now
 
   match @stage {
     :starting => @stage = :resting(now, none)
-    :resting(began, spread) => @stage = rest(began, spread, now, pressure, @bindings)
-    :measuring(trial) => @stage = measure(trial, now, pressure, @bindings, @settings)
+    :resting(began, spread) => @stage = rest(began, spread, now, pressure, @layers)
+    :measuring(trial) => @stage = measure(trial, now, pressure, @layers, @settings)
     :done(_) | :failed(_) => {}
   }
 
@@ -133,7 +143,7 @@ fn rest(
   earlier: Spread?,
   now: Duration,
   pressure: Pressure,
-  bindings: Bindings,
+  layers: [Bindings],
 ) -> Stage {
   if now - began < settling_time { return :resting(began, none) }
   var spread = earlier else Spread(pressure)
@@ -143,12 +153,12 @@ fn rest(
   // A sensor that seems perfectly steady can still flicker by one unit.
   noise = max(spread.radius(), 1)
   profile = Profile { resting: spread.middle(), noise, sip: none, puff: none }
-  next_stage(profile, Baseline(profile.resting), bindings, now)
+  next_stage(profile, Baseline(profile.resting), layers, now)
 }
 
-fn next_stage(profile: Profile, baseline: Baseline, bindings: Bindings, now: Duration) -> Stage {
+fn next_stage(profile: Profile, baseline: Baseline, layers: [Bindings], now: Duration) -> Stage {
   for direction in [Direction.puff, :sip] {
-    if not profile.covers(direction, bindings.of(direction)) {
+    if not profile.covers(direction, layers) {
       return :measuring(Trial { profile, baseline, direction, waiting_since: now })
     }
   }
@@ -160,7 +170,7 @@ fn measure(
   take trial: Trial,
   now: Duration,
   pressure: Pressure,
-  bindings: Bindings,
+  layers: [Bindings],
   settings: Settings,
 ) -> Stage {
   if trial.finder.push(now, trial.force(pressure), weakest_soft(trial.profile.noise))
@@ -189,7 +199,7 @@ fn measure(
     return :failed(:hard_too_weak(trial.direction))
   }
 
-  next_stage(trial.profile.with_strength(trial.direction, strength), trial.baseline, bindings, now)
+  next_stage(trial.profile.with_strength(trial.direction, strength), trial.baseline, layers, now)
 }
 
 // Learns rest between breaths as a decoder does, since the sensor doesn't wait to start drifting.

@@ -1,4 +1,4 @@
-import ./bindings { Actions }
+import ./bindings { Actions, GestureAction }
 import ./player { Player, fresh, soft_and_hard, soft_only }
 import ./sippuff { Decoder }
 
@@ -30,7 +30,7 @@ fn Session.breathe(edit self, peaks: [Int]) -> Progress {
 }
 
 fn rested(bindings: Bindings, noise: Int = 0) -> Session {
-  var session = Session { calibration: Calibration(bindings, Settings {}), noise }
+  var session = Session { calibration: Calibration([bindings], Settings {}), noise }
   expect session.blow(0, 2s) == :rest
   expect session.blow(0, 20ms) is :breathe(_)
   session
@@ -67,7 +67,7 @@ fn Session.bump(edit self, offsets: [Int]) -> Progress {
 
 test "two stray bumps don't become my soft puff" {
   bump = each(12, 49)
-  var session = Session { calibration: Calibration(soft_puff, Settings {}) }
+  var session = Session { calibration: Calibration([soft_puff], Settings {}) }
   _ = session.blow(0, 2500ms)
   expect session.bump([bump, bump, 200]) == asks(:puff, false, 3)
   expect session.bump([200, 200, 200]) == soft_puff_of(200)
@@ -75,7 +75,7 @@ test "two stray bumps don't become my soft puff" {
 
 test "three breaths will do if the strongest is at most four times the middle one" {
   (weakest, middle, strongest) = each((50, 50, 200), (12, 200, 200), (12, 12, 12))
-  var session = Session { calibration: Calibration(soft_puff, Settings {}) }
+  var session = Session { calibration: Calibration([soft_puff], Settings {}) }
   _ = session.blow(0, 2500ms)
   expect session.bump([weakest, middle, strongest]) == soft_puff_of(u32(middle))
 }
@@ -123,6 +123,21 @@ test "it asks only for what's bound" {
   })
 }
 
+test "it asks for each breath that any layer needs, in the usual order" {
+  there = Bindings { puff: Actions { soft: :switch_to(1) } }
+  back = Bindings { sip: Actions { hard: :switch_to(0) } }
+  var session = Session { calibration: Calibration([there, back], Settings {}) }
+  expect session.blow(0, 2500ms) == asks(:puff, false, 3)
+  expect session.bump([200, 200, 200]) == asks(:sip, false, 3)
+  expect session.bump([-160, -160, -160]) == asks(:sip, true, 3)
+  expect session.bump([-420, -420, -420]) == :done(Profile {
+    resting: 2000,
+    noise: 1,
+    sip: Strength { soft: 160, hard: 420 },
+    puff: Strength { soft: 200, hard: none },
+  })
+}
+
 test "a knock, a breath the wrong way and one that's lost in the noise don't count" {
   var session = rested(soft_puff, noise: 4)
   _ = session.blow(900, 40ms)
@@ -163,7 +178,7 @@ test "a breath isn't over until it's below a quarter of its peak" {
 }
 
 test "the rest takes 2 s, and then each breath has 15 s of its own" {
-  var session = Session { calibration: Calibration(soft_puff, Settings {}) }
+  var session = Session { calibration: Calibration([soft_puff], Settings {}) }
   expect session.blow(0, 2s) == :rest and session.blow(0, 10ms) == asks(:puff, false, 3)
   for left in [2, 1] {
     _ = session.blow(0, 14s)
@@ -185,12 +200,12 @@ test "it gives up when no breath comes, or one never ends" {
 }
 
 test "a breath during the rest ends in a failure, and not in a bad profile" {
-  var session = Session { calibration: Calibration(soft_puff, Settings {}) }
+  var session = Session { calibration: Calibration([soft_puff], Settings {}) }
   expect session.breathe(List.filled(40, 200)) == :failed(:no_breath(:puff))
 }
 
 test "a break in the samples starts the rest again" {
-  var session = Session { calibration: Calibration(soft_puff, Settings {}) }
+  var session = Session { calibration: Calibration([soft_puff], Settings {}) }
   _ = session.blow(500, 1s)
   session.now += each(5s, -5s)
   expect session.blow(0, 2s) == :rest
@@ -207,16 +222,26 @@ test "a break in the samples drops only the breath that it cuts into" {
 }
 
 test "it fails at once with nothing to measure, or with bad settings" {
-  var unbound = Calibration(Bindings {}, Settings {})
+  var unbound = Calibration([Bindings {}], Settings {})
   expect unbound.push(0s, 0) == :failed(:nothing_bound)
-  var untimed = Calibration(soft_puff, Settings { signal_timeout: 0s })
+  var untimed = Calibration([soft_puff], Settings { signal_timeout: 0s })
   expect untimed.push(0s, 0) == :failed(:bad_settings)
 }
 
+// With one layer, any switch but to layer 0 is refused.
+fn with_switches_to_0(actions: Actions) -> Actions {
+  kept = [actions.soft, actions.hard, actions.held, actions.doubled].map(
+    action => if action is some(:switch_to(_)) { some(GestureAction.switch_to(0)) } else { action }
+  )
+  Actions { soft: kept[0], hard: kept[1], held: kept[2], doubled: kept[3] }
+}
+
 test "whatever the player does, a finished profile makes a decoder" (
-  bindings: Bindings,
+  sip: Actions,
+  puff: Actions,
   peaks: [i16; 4],
 ) {
+  bindings = Bindings { sip: with_switches_to_0(sip), puff: with_switches_to_0(puff) }
   if bindings == Bindings {} { return }
   var session = rested(bindings)
   for _ in 0..3 {
@@ -252,7 +277,7 @@ fn Session.rest_in_play(self, edit player: Player, length: Duration) {
 
 test "my sip works after a calibration in which the sensor drifted by a unit each second" {
   pause = each(2s, 2500ms)
-  var session = Session { calibration: Calibration(soft_and_hard, Settings {}), slope: -1000 }
+  var session = Session { calibration: Calibration([soft_and_hard], Settings {}), slope: -1000 }
   _ = session.blow(0, 2s)
   :done(measured) = session.give([300, 700, -100, -300], pause, 400ms) else panic("unfinished")
 
@@ -283,7 +308,7 @@ test "whatever my strengths and pace, the profile is true of a drifting sensor a
 ) {
   // The slope is in thousandths of the weaker soft breath in each second.
   weaker = min(sip, puff)
-  calibration = Calibration(soft_and_hard, Settings {})
+  calibration = Calibration([soft_and_hard], Settings {})
   var session = Session { calibration, noise, slope: weaker * slope }
   _ = session.blow(0, 2s + first_wait * 1s)
   peaks = [puff, puff * hard_percent / 100, -sip, -sip * hard_percent / 100]
@@ -320,7 +345,7 @@ test "calibration learns rest from as near and as fast as a decoder does" {
   (offset, percent, expected) =
     each((-49, 3, 1972), (-50, 3, 2000), (-49, 100, 1951), (-49, 0, 2000))
   settings = Settings { drift_percent_per_second: u8(percent) }
-  var session = Session { calibration: Calibration(soft_puff, settings) }
+  var session = Session { calibration: Calibration([soft_puff], settings) }
   _ = session.blow(0, 3s)
   for _ in 0..2 {
     _ = session.blow(200, 100ms)
@@ -347,7 +372,7 @@ test "nothing that I blow before I've had time to heed the prompt to rest gets i
   offsets: [i16; 5],
   noise: Noise,
 ) {
-  var still = Session { calibration: Calibration(soft_and_hard, Settings {}), noise }
+  var still = Session { calibration: Calibration([soft_and_hard], Settings {}), noise }
   var late = copy still
   for offset in offsets {
     _ = still.blow(0, 100ms)
@@ -360,7 +385,7 @@ test "nothing that I blow before I've had time to heed the prompt to rest gets i
 }
 
 test "the rest is measured from 500 ms on" {
-  var session = Session { calibration: Calibration(soft_puff, Settings {}) }
+  var session = Session { calibration: Calibration([soft_puff], Settings {}) }
   _ = session.blow(0, 500ms)
   _ = session.blow(10, 10ms)
   expect session.give([200], 2s, 300ms) is :done(measured) and measured.noise == 5

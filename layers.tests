@@ -1,4 +1,5 @@
 import ./bindings { Actions, GestureAction }
+import ./sippuff { Calibration, Settings }
 
 // Each layer has only a soft sip, which switches to its target.
 fn chain(targets: [Layer]) -> List<Bindings> {
@@ -19,7 +20,14 @@ const chains: List<(List<Layer>, BadLayers?)> = [
 ]
 
 test "layers that could trap me are refused, by the lowest bad one" {
-  for (targets, fault) in chains { expect find_fault(chain(targets)) == fault }
+  for (targets, fault) in chains {
+    var calibration = Calibration(chain(targets), Settings {})
+    if fault is some(expected) {
+      expect calibration.push(0s, 2000) == :failed(:bad_layers(expected))
+    } else {
+      expect calibration.push(0s, 2000) == :rest
+    }
+  }
 }
 
 type Number = u8 where it <= 8

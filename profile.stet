@@ -54,10 +54,13 @@ pub fn Profile.strength(self, direction: Direction) -> Strength? {
   if strength.is_usable(@noise) { strength } else { none }
 }
 
-// Whether everything that these actions need was measured.
-pub fn Profile.covers(self, direction: Direction, actions: Actions) -> Bool {
-  strength = @measured(direction) else return actions == Actions {}
-  actions.hard is none or strength.hard is not none
+// Whether everything that any layer needs in this direction was measured.
+pub fn Profile.covers(self, direction: Direction, layers: [Bindings]) -> Bool {
+  match @measured(direction) {
+    some(strength) =>
+      strength.hard is not none or layers.all(layer => layer.of(direction).hard is none)
+    none => layers.all(layer => layer.of(direction) == Actions {})
+  }
 }
 
 // Whether each breath that has been measured can be told from the noise and from the others.
@@ -70,12 +73,11 @@ spec fn stands_out(measured: Strength?, noise: Force) -> Bool {
   strength.soft >= 8 * noise and if strength.hard is some(hard) { 2 * hard >= 3 * strength.soft }
 }
 
-// Whether it's all that a decoder with these bindings needs.
-pub spec fn Profile.suits(self, bindings: Bindings) -> Bool {
+// Whether it's all that a decoder with these layers needs.
+pub spec fn Profile.suits(self, layers: [Bindings]) -> Bool {
   @is_clear()
     and (@sip is not none or @puff is not none)
-    and is_enough(@sip, bindings.sip)
-    and is_enough(@puff, bindings.puff)
+    and every layer in layers { is_enough(@sip, layer.sip) and is_enough(@puff, layer.puff) }
 }
 
 spec fn is_enough(measured: Strength?, actions: Actions) -> Bool {

@@ -243,7 +243,7 @@ fn finished_calibration_makes_a_decoder(
 ) -> Bool {
   claim result
 
-  var session = Calibration(bindings, settings)
+  var session = Calibration([bindings], settings)
   for sample in samples {
     if session.push(sample.at, sample.pressure) is :done(measured) {
       _ = Decoder(measured, bindings, settings) catch _ { return false }

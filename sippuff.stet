@@ -12,6 +12,7 @@ import ./bindings
 import ./calibration
 import ./effort
 import ./gestures { Recognizer }
+import ./layers
 import ./pad { Pad }
 import ./profile
 import ./settings
@@ -19,6 +20,7 @@ import ./tube { Tube }
 
 pub type Action = pad.Action
 pub type Actions = bindings.Actions
+pub type BadLayers = layers.BadLayers
 pub type Bindings = bindings.Bindings
 pub type Button = pad.Button
 pub type Calibration = calibration.Calibration
@@ -81,7 +83,7 @@ pub type Decoder {
 
 export fn Decoder.new(profile: Profile, bindings: Bindings, settings: Settings) -> Decoder
     fails BadSetup {
-  claim succeeds == (settings.is_valid() and profile.suits(bindings))
+  claim succeeds == (settings.is_valid() and profile.suits([bindings]))
   claim if succeeds { result.given == Setup { profile, bindings, settings } }
   claim if succeeds { result.pad.history == [] }
   claim if succeeds {
@@ -103,7 +105,7 @@ export fn Decoder.new(profile: Profile, bindings: Bindings, settings: Settings) 
   if not settings.is_valid() { fail :bad_settings }
   tube = Tube.from_profile(profile, settings) else fail :bad_profile
   for direction in Direction.all {
-    if not profile.covers(direction, bindings.of(direction)) { fail :not_calibrated(direction) }
+    if not profile.covers(direction, [bindings]) { fail :not_calibrated(direction) }
   }
 
   Decoder {

@@ -20,6 +20,7 @@ static const sippuff_Bindings bindings = {
   .puff = {.soft = PRESS(JUMP), .hard = PRESS(FIRE), .held = PRESS(RUN), .doubled = PRESS(RELOAD)},
   .sip = {.soft = PRESS(CROUCH), .hard = PRESS(MENU)},
 };
+static const sippuff_BindingsSlice layers = {&bindings, 1};
 
 // ---- The sensor ----
 
@@ -118,7 +119,7 @@ static void explain(sippuff_CalibrationProblem problem) {
 // Starts again after each failure. Returns SAMPLED once there's a profile, or else why input stopped.
 static Reading calibrate(const sippuff_Settings *settings, sippuff_Profile *profile) {
   sippuff_Calibration calibration;
-  sippuff_Calibration_new(&bindings, settings, &calibration);
+  sippuff_Calibration_new(layers, settings, &calibration);
   fprintf(stderr, "Rest, with the tube in your mouth.\n");
 
   Sample sample;
@@ -139,7 +140,7 @@ static Reading calibrate(const sippuff_Settings *settings, sippuff_Profile *prof
       explain(progress.failed);
       fprintf(stderr, "Rest, and we'll start again.\n");
       sippuff_drop_Calibration(&calibration);
-      sippuff_Calibration_new(&bindings, settings, &calibration);
+      sippuff_Calibration_new(layers, settings, &calibration);
       breaths_left = 0;
     }
   }
