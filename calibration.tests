@@ -251,7 +251,7 @@ test "whatever the player does, a finished profile makes a decoder" (
   }
 
   if session.blow(0, 10ms) is :done(profile) {
-    expect Decoder(profile, bindings, Settings {}) succeeds
+    expect Decoder(profile, [bindings], Settings {}) succeeds
   }
 }
 
@@ -281,7 +281,7 @@ test "my sip works after a calibration in which the sensor drifted by a unit eac
   _ = session.blow(0, 2s)
   :done(measured) = session.give([300, 700, -100, -300], pause, 400ms) else panic("unfinished")
 
-  var player = Player { decoder: Decoder(measured, soft_and_hard, Settings {}), now: session.now }
+  var player = Player { decoder: Decoder(measured, [soft_and_hard], Settings {}), now: session.now }
   session.rest_in_play(edit player, 1m - player.now)
   player.blow(-100, 200ms)
   session.rest_in_play(edit player, 1m)

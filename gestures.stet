@@ -1,7 +1,8 @@
 // Decides which gesture each breath is, as early as the bindings allow.
 must not panic
 
-import ./bindings { Actions, Bindings, Direction, GestureAction }
+import ./bindings { Actions, Bindings, Direction, GestureAction, Layer }
+import ./layers { is_closed }
 import ./pad { Button }
 import ./settings { Settings }
 
@@ -23,31 +24,38 @@ pub data Decisions {
 }
 
 pub type Recognizer {
-  pub readonly bindings: Bindings,
+  pub readonly layers: List<Bindings>,
   pub readonly settings: Settings,
+  pub readonly layer: Layer = 0,
   pub readonly phase: Phase = :idle,
 }
-  claim if @phase is :between(direction, _) { could_double(@bindings.of(direction)) }
+  claim @layer < @layers.size and is_closed(@layers)
+  claim if @phase is :between(direction, _) { could_double(@layers[@layer].of(direction)) }
 
-pub fn Recognizer.new(bindings: Bindings, settings: Settings) -> Recognizer {
-  Recognizer { bindings, settings }
+pub fn Recognizer.new(layers: [Bindings], settings: Settings) -> Recognizer {
+  proved require layers.size > 0 and is_closed(layers)
+
+  Recognizer { layers, settings }
 }
+
+// Returns what the current layer binds in this direction.
+pub fn Recognizer.actions(self, direction: Direction) -> Actions { @layers[@layer].of(direction) }
 
 // Takes the next sample's airflow, which is none if there's no breath.
 pub fn Recognizer.step(edit self, now: Duration, airflow: Airflow?) -> Decisions {
   // **No needless wait.** A soft breath only stays undecided while it could still become a gesture
   // that does something else.
-  claim if @phase is :undecided(direction, began) and @bindings.of(direction).soft is not none {
-    could_become_another(@bindings.of(direction), @settings, now - began)
+  claim if @phase is :undecided(direction, began) and @actions(direction).soft is not none {
+    could_become_another(@actions(direction), @settings, now - began)
   }
 
   claim if @phase is :between(direction, ended) {
-    could_double(@bindings.of(direction)) and now - ended < @settings.double_gap
+    could_double(@actions(direction)) and now - ended < @settings.double_gap
   }
 
   // A hard breath never waits.
   claim if @phase is :undecided(direction, _) and airflow is some(flow) and flow.is_hard {
-    @bindings.of(direction).hard is none
+    @actions(direction).hard is none
   }
 
   // The wait ends with an action, and not by dropping the breath.
@@ -61,10 +69,13 @@ pub fn Recognizer.step(edit self, now: Duration, airflow: Airflow?) -> Decisions
   }
 
   ended = @settle(now, airflow?.direction)
+
+  // This comes first, so that a breath that begins now is in the new layer.
+  if ended is some(:switch_to(layer)) { @layer = layer }
   flow = airflow else return Decisions { ended, current: none }
   if @phase is :idle { @phase = :undecided(flow.direction, now) }
 
-  actions = @bindings.of(flow.direction)
+  actions = @actions(flow.direction)
   current = match @phase {
     :undecided(_, began) => decide(actions, @settings, now - began, flow.is_hard)
     :between(_, _) => actions.doubled
@@ -72,6 +83,7 @@ pub fn Recognizer.step(edit self, now: Duration, airflow: Airflow?) -> Decisions
   }
 
   if current is some(action) { @phase = :decided(flow.direction, action) }
+  if current is some(:switch_to(layer)) { @layer = layer }
   Decisions { ended, current }
 }
 
@@ -101,7 +113,7 @@ fn Recognizer.settle(edit self, now: Duration, flowing: Direction?) -> GestureAc
   if @phase is :decided(direction, _) and flowing != direction { @phase = :idle }
 
   if @phase is :undecided(direction, began) and flowing != direction {
-    actions = @bindings.of(direction)
+    actions = @actions(direction)
     if not is_rival(actions.doubled, actions.soft) or now - began >= @settings.hold_time {
       @phase = :idle
       return actions.soft
@@ -114,7 +126,7 @@ fn Recognizer.settle(edit self, now: Duration, flowing: Direction?) -> GestureAc
   has_reversed = flowing is some(other) and other != direction
   if now - ended < @settings.double_gap and not has_reversed { return none }
   @phase = :idle
-  @bindings.of(direction).soft
+  @actions(direction).soft
 }
 
 // Returns the action for a breath of this age, or none if it's too soon to say or nothing is bound.

@@ -3,7 +3,7 @@ const all = Actions { soft: :press(1), hard: :press(2), held: :press(3), doubled
 // Plays a sample every 40 ms, and lists each press as BUTTON@MILLISECONDS. In `samples`, p is a
 // puff and s is a sip, a capital is hard, and a dot is no breath.
 fn presses(puff: Actions, samples: Str) -> Text {
-  var recognizer = Recognizer(Bindings { puff, sip: Actions { soft: :press(9) } }, Settings {})
+  var recognizer = Recognizer([Bindings { puff, sip: Actions { soft: :press(9) } }], Settings {})
   var found = List<Text>()
   for index, letter in samples.bytes {
     airflow: Airflow? = match letter {

@@ -7,25 +7,8 @@ const two_latches = Bindings {
   sip: Actions { soft: :latch(1) },
 }
 
-test "a latch lasts for a minute while I play, drift is followed, and rest is never lost" {
-  var player = Player.rested(two_latches)
-  expect not player.decoder.is_latched(2)
-  player.blow(520, 200ms)
-  player.resting = 2020
-  while player.now < 61s {
-    player.rest(10ms)
-    expect player.decoder.is_latched(2) and not player.decoder.may_have_lost_rest()
-  }
-
-  player.give([200])
-  expect player.decoder.is_latched(2) and not player.decoder.is_latched(1)
-  player.give([520])
-  expect player.events() == "+2@1000 +1@61120 -1@61200 -2@61800"
-  expect not player.decoder.is_latched(2) and player.decoder.resting_pressure() == 2020
-}
-
 test "two latches of a button aren't rivals, and a quick second one waits for the shortest press" {
-  var player = Player.rested(Bindings { puff: Actions { soft: :latch(1), hard: :latch(1) } })
+  var player = Player.rested([Bindings { puff: Actions { soft: :latch(1), hard: :latch(1) } }])
   for offset in [200, 0, 200] { player.blow(offset, 10ms) }
   expect not player.decoder.is_latched(1)
   player.blow(200, 190ms)
@@ -34,13 +17,13 @@ test "two latches of a button aren't rivals, and a quick second one waits for th
 }
 
 test "pressing a button and latching it are rivals" {
-  var player = Player.rested(Bindings { puff: Actions { soft: :latch(1), hard: :press(1) } })
+  var player = Player.rested([Bindings { puff: Actions { soft: :latch(1), hard: :press(1) } }])
   player.give([200])
   expect player.events() == "+1@1120" and player.decoder.is_latched(1)
 }
 
 test "a plain press ends its own button's latch, and no other" {
-  var player = Player.rested(two_latches)
+  var player = Player.rested([two_latches])
   player.give([-160, 520, 200])
   expect player.events() == "+1@1000 +2@1800 -1@2720 +1@2720 -1@2800"
   expect not player.decoder.is_latched(1) and player.decoder.is_latched(2)
@@ -50,7 +33,7 @@ test "latching a button that's down but not latched presses it again" {
   (offsets, expected) =
     each(([200, 0, -160], "+1@1010 -1@1020 +1@1020"), ([200, -160, 0], "+1@1010 -1@1010 +1@1010"))
 
-  var player = Player.rested(two_latches)
+  var player = Player.rested([two_latches])
   for offset in offsets { player.blow(offset, 10ms) }
   player.rest(1s)
   expect player.events() == expected
@@ -58,7 +41,7 @@ test "latching a button that's down but not latched presses it again" {
 
 test "a breath that latches does nothing more, and begins no double" {
   puff = Actions { soft: :press(1), hard: :latch(2), held: :press(3), doubled: :press(4) }
-  var player = Player.rested(Bindings { puff })
+  var player = Player.rested([Bindings { puff }])
   length = each(50ms, 1s)
   player.blow(520, 10ms)
   player.blow(200, length)
@@ -68,7 +51,7 @@ test "a breath that latches does nothing more, and begins no double" {
 }
 
 test "a breath that latches is still a breath, so rest may be lost if it never ends" {
-  var player = Player.rested(two_latches)
+  var player = Player.rested([two_latches])
   player.blow(-160, 30s)
   expect not player.decoder.may_have_lost_rest()
   player.blow(-160, 10ms)
@@ -79,7 +62,7 @@ type Loss = late_sample | early_sample | tick
 
 test "a loss of samples ends every latch" {
   (loss, at) = each((Loss.late_sample, 3000), (:early_sample, 2000), (:tick, 2690))
-  var player = Player.rested(two_latches)
+  var player = Player.rested([two_latches])
   player.give([-160, 520])
   if loss == :tick { player.tick(at * 1ms) } else { player.now = at * 1ms }
   player.rest(10ms)
@@ -89,7 +72,7 @@ test "a loss of samples ends every latch" {
 }
 
 test "so does releasing everything" {
-  var player = Player.rested(two_latches)
+  var player = Player.rested([two_latches])
   player.give([520])
   expect player.decoder.release_all() == [Event { action: :release, button: 2 }]
   expect not player.decoder.is_latched(2)

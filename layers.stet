@@ -11,6 +11,13 @@ pub type BadLayers =
   // switches leads to from layer 0, or that none leads back from.
   | bad_layer(Layer)
 
+// Whether every switch is to a layer that exists.
+pub spec fn is_closed(layers: [Bindings]) -> Bool {
+  every bindings in layers {
+    every target in bindings.switches() { target < layers.size }
+  }
+}
+
 // Returns why these layers are refused, or none if they'll do.
 pub fn find_fault(layers: [Bindings]) -> BadLayers? {
   if layers.is_empty() or layers.size > max_layers { return :wrong_count }

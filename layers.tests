@@ -1,5 +1,6 @@
 import ./bindings { Actions, GestureAction }
-import ./sippuff { Calibration, Settings }
+import ./player { Player, fresh }
+import ./sippuff { Calibration, Decoder, Profile, Settings, Strength }
 
 // Each layer has only a soft sip, which switches to its target.
 fn chain(targets: [Layer]) -> List<Bindings> {
@@ -24,8 +25,11 @@ test "layers that could trap me are refused, by the lowest bad one" {
     var calibration = Calibration(chain(targets), Settings {})
     if fault is some(expected) {
       expect calibration.push(0s, 2000) == :failed(:bad_layers(expected))
+      expect Decoder(fresh, chain(targets), Settings {}) fails :bad_layers(found)
+        and found == expected
     } else {
       expect calibration.push(0s, 2000) == :rest
+      expect Decoder(fresh, chain(targets), Settings {}) succeeds
     }
   }
 }
@@ -76,4 +80,96 @@ test "the layer that's named is the one that a plain search finds, whichever ges
     layers = targets.map(row => Bindings { sip: actions_of(row[..4]), puff: actions_of(row[4..]) })
     expect find_fault(layers) == bad.map(layer => BadLayers.bad_layer(u8(layer)))
   }
+}
+
+test "a decoder refuses a profile that lacks a breath that only a later layer needs" {
+  there = Bindings { puff: Actions { soft: :switch_to(1) } }
+  back = Bindings { sip: Actions { hard: :switch_to(0) } }
+  sip = each(some(Strength { soft: 160, hard: none }), none)
+  expect Decoder(Profile { ..fresh, sip }, [there, back], Settings {}) fails :not_calibrated(:sip)
+}
+
+const two_layers = [
+  Bindings {
+    puff: Actions { soft: :press(1), hard: :latch(2) },
+    sip: Actions { soft: :switch_to(1) },
+  },
+  Bindings {
+    puff: Actions { soft: :press(2) },
+    sip: Actions { soft: :switch_to(0), hard: :press(6) },
+  },
+]
+
+test "a latch lasts for a minute while I play, drift is followed, and rest is never lost" {
+  var player = Player.rested(two_layers)
+  expect not player.decoder.is_latched(2)
+  player.blow(520, 200ms)
+  player.resting = 2020
+  while player.now < 61s {
+    player.rest(10ms)
+    expect player.decoder.is_latched(2) and not player.decoder.may_have_lost_rest()
+  }
+
+  player.give([200])
+  expect player.decoder.is_latched(2) and not player.decoder.is_latched(1)
+  player.give([520])
+  expect player.events() == "+2@1000 +1@61120 -1@61200 -2@61800"
+  expect not player.decoder.is_latched(2) and player.decoder.resting_pressure() == 2020
+}
+
+test "a sip that switches does nothing more, and only my current layer makes me wait" {
+  var player = Player.rested(two_layers)
+  for (offset, length) in [(-160, 200ms), (-420, 800ms), (0, 1s)] { player.blow(offset, length) }
+  player.give([200, -420, -160, 200])
+  expect player.events() == "L1@1000 +2@3000 -2@3200 +6@3800 -6@4000 L0@4720 +1@5520 -1@5600"
+}
+
+test "a latch outlasts a switch, and a plain press in the other layer ends it" {
+  var player = Player.rested(two_layers)
+  player.give([520, -160, 200, -160, 520])
+  expect player.events() == "+2@1000 L1@1800 -2@2600 +2@2600 -2@2800 L0@3520 +2@4200"
+  expect player.decoder.is_latched(2)
+}
+
+test "a loss of samples ends my latch, and leaves me in my layer" {
+  var player = Player.rested(two_layers)
+  player.give([520, -160])
+  released = each(2690, 3000)
+  if released < 3000 { player.tick(released * 1ms) }
+  player.now = 3s
+  player.rest(1s)
+  player.give([-160, 520])
+  expect player.events() == "+2@1000 L1@1800 -2@{released} L0@4120 +2@4800"
+}
+
+const waiting_switch = [
+  Bindings {
+    puff: Actions { soft: :press(1) },
+    sip: Actions { soft: :switch_to(1), doubled: :press(5) },
+  },
+  Bindings { puff: Actions { soft: :press(3) }, sip: Actions { soft: :switch_to(0) } },
+]
+
+test "a switch waits for a double, and a breath that ends the wait is in the new layer" {
+  (offsets, expected) = each(
+    ([0, 0, 0], "L1@1300"),
+    ([200, 200, 0], "+3@1100 L1@1100 -3@1300"),
+    ([0, -160, 0], "+5@1200 -5@1300"),
+    ([0, 0, -160], ""),  // One sample switches there and back.
+  )
+
+  var player = Player.rested(waiting_switch)
+  player.blow(-160, 100ms)
+  for offset in offsets { player.blow(offset, 100ms) }
+  player.rest(600ms)
+  expect player.events() == expected
+}
+
+test "a loss of samples drops a switch that's waiting" {
+  var player = Player.rested(waiting_switch)
+  player.blow(-160, 100ms)
+  player.rest(each(0ms, 50ms))
+  player.tick(2s)
+  player.rest(1s)
+  expect player.events().is_empty()
 }

@@ -106,7 +106,7 @@ fn compare(
   bindings: Bindings,
   settings: Settings,
 ) {
-  var decoder = Decoder(profile, bindings, settings)
+  var decoder = Decoder(profile, [bindings], settings)
   var game = Game {}, times = List<Duration>(), now = 0s
   for at, offset in script.offsets {
     period = periods[at % periods.size]
@@ -228,7 +228,7 @@ test "presses and releases alternate, whatever the daemon does" (
   puff: Choices,
   calls: List<Call>,
 ) {
-  var decoder = Decoder(even, Bindings { sip: sip.actions(), puff: puff.actions() }, Settings {})
+  var decoder = Decoder(even, [Bindings { sip: sip.actions(), puff: puff.actions() }], Settings {})
   var game = Game {}, now = 0s
   _ = decoder.push(now, 0)
   for call in calls {

@@ -1,5 +1,5 @@
 // A simulated player, who breathes into a decoder and keeps what it returns.
-import ./sippuff { Actions, Bindings, Decoder, Event, Profile, Settings, Strength }
+import ./sippuff { Actions, Bindings, Decoder, Event, Layer, Profile, Settings, Strength }
 
 // A soft puff begins at 100, ends below 50 and is hard from 350. For a sip, it's 80, 40 and 280.
 pub const fresh = Profile {
@@ -24,12 +24,13 @@ pub data Player {
   // What the sensor really reads at rest.
   resting: Int = 2000,
   now: Duration = 0s,
+  layer: Layer = 0,
   log: List<Text> = [],
 }
 
 // The decoder has seen one sample at rest, and the next is at 0 ms.
 pub fn Player.new(bindings: Bindings, settings: Settings = Settings {}) -> Player {
-  var decoder = Decoder(fresh, bindings, settings)
+  var decoder = Decoder(fresh, [bindings], settings)
   _ = decoder.push(-10ms, 2000)
   Player { decoder }
 }
@@ -42,18 +43,18 @@ pub fn Player.with_strengths(sip: u32, puff: u32, settings: Settings = Settings 
     puff: Strength { soft: puff, hard: none },
   }
 
-  Player { decoder: Decoder(profile, soft_only, settings) }
+  Player { decoder: Decoder(profile, [soft_only], settings) }
 }
 
 // Has hard breaths of 420 and 520, and has been at rest from 0 ms until 1 s.
-pub fn Player.rested(bindings: Bindings) -> Player {
+pub fn Player.rested(layers: [Bindings]) -> Player {
   profile = Profile {
     ..fresh,
     sip: Strength { soft: 160, hard: 420 },
     puff: Strength { soft: 200, hard: 520 },
   }
 
-  var player = Player { decoder: Decoder(profile, bindings, Settings {}) }
+  var player = Player { decoder: Decoder(profile, layers, Settings {}) }
   player.rest(1s)
   player
 }
@@ -85,7 +86,13 @@ fn Player.record(edit self, events: [Event]) {
   for event in events {
     @log.push("{if event.action == :press { "+" } else { "-" }}{event.button}@{@now.ms()}")
   }
+
+  if @decoder.layer() != @layer {
+    @layer = @decoder.layer()
+    @log.push("L{@layer}@{@now.ms()}")
+  }
 }
 
 // Returns the events since the last call. "+1@20 -1@60" has button 1 down from 20 ms to 60 ms.
+// "L1@80" is a change to layer 1.
 pub fn Player.events(edit self) -> Text { replace(edit @log, []).join(" ") }

@@ -6,7 +6,7 @@ part of sippuff
 data Sample { at: Duration, pressure: Pressure, ticks: List<Duration> = [] }
 
 // Makes the sample's calls, and returns the actions that they do, in order. `push` claims that
-// those account for every press and latch.
+// those account for every press, latch and change of layer.
 fn Decoder.play(edit self, sample: Sample) -> List<GestureAction> {
   spec is_lost =
     old @last_sample is some(previous) and not sample.follows(previous, old @recognizer.settings)
@@ -55,6 +55,10 @@ spec fn presses_of(action: GestureAction?, ends_latch: Bool) -> [Button] {
 // Whether a button is latched after an action.
 spec fn leaves_latched(action: GestureAction?, button: Button, was_latched: Bool) -> Bool {
   if action == :latch(button) { not was_latched } else { was_latched and action != :press(button) }
+}
+
+spec fn layer_after(action: GestureAction?, layer: Layer) -> Layer {
+  if action is some(:switch_to(target)) { target } else { layer }
 }
 
 // What a sample does, leaving out the pad. `push` is proved to agree with it, which spares each

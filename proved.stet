@@ -30,7 +30,7 @@ fn Decoder.completes_double(self, direction: Direction, now: Duration) -> Bool {
 // does that, unless the two make a double.
 fn Decoder.owed(self) -> List<GestureAction> {
   :undecided(direction, _) | :between(direction, _) = @recognizer.phase else return []
-  listed(@recognizer.bindings.of(direction).soft)
+  listed(@recognizer.actions(direction).soft)
 }
 
 // **A hard puff isn't also a soft one.** A breath whose `rise` reaches the hard threshold inside
@@ -44,7 +44,7 @@ fn hard_breath_presses_only_hard(
   after: [Sample],
 ) -> Bool {
   proved require decoder.is_breath(direction, rise)
-  proved require decoder.recognizer.bindings.of(direction).hard is not none
+  proved require decoder.recognizer.actions(direction).hard is not none
   proved require every i in 0..rise.size - 1 {
     rise[i].at - rise[0].at < decoder.recognizer.settings.decision_window
   }
@@ -53,7 +53,7 @@ fn hard_breath_presses_only_hard(
     and decoder.force(direction, rise[rise.size - 1].pressure) >= hard
   claim result
 
-  actions = decoder.recognizer.bindings.of(direction)
+  actions = decoder.recognizer.actions(direction)
   first = rise.first() else return false
   is_double = decoder.completes_double(direction, first.at)
   action = (if is_double { actions.doubled } else { actions.hard }) else return false
@@ -139,7 +139,7 @@ fn lone_button_is_pressed_at_once(
   action: GestureAction,
   sample: Sample,
 ) -> Bool {
-  spec bound = (old decoder).recognizer.bindings.of(direction)
+  spec bound = (old decoder).recognizer.actions(direction)
 
   proved require decoder.is_breath(direction, [sample])
   proved require bound.soft == action
@@ -163,7 +163,7 @@ fn soft_breath_is_pressed_in_the_end(
   breath: [Sample],
   pause: [Sample],
 ) -> Bool {
-  spec bound = (old decoder).recognizer.bindings.of(direction)
+  spec bound = (old decoder).recognizer.actions(direction)
 
   proved require decoder.is_breath(direction, breath)
   proved require bound.soft is not none and not decoder.completes_double(direction, breath[0].at)
@@ -181,7 +181,7 @@ fn soft_breath_is_pressed_in_the_end(
   proved require decoder.force(direction, pause[0].pressure) < decoder.thresholds(direction).end
   claim result
 
-  actions = decoder.recognizer.bindings.of(direction)
+  actions = decoder.recognizer.actions(direction)
   settings = decoder.recognizer.settings
   soft = actions.soft else return false
   first = breath.first() else return false
@@ -237,16 +237,16 @@ fn soft_breath_is_pressed_in_the_end(
 
 // **A finished calibration makes a decoder,** whatever the samples were.
 fn finished_calibration_makes_a_decoder(
-  bindings: Bindings,
+  layers: [Bindings],
   settings: Settings,
   samples: [Sample],
 ) -> Bool {
   claim result
 
-  var session = Calibration([bindings], settings)
+  var session = Calibration(layers, settings)
   for sample in samples {
     if session.push(sample.at, sample.pressure) is :done(measured) {
-      _ = Decoder(measured, bindings, settings) catch _ { return false }
+      _ = Decoder(measured, layers, settings) catch _ { return false }
     }
   }
 

@@ -187,7 +187,7 @@ test "rest, the thresholds and each event are the model's, for pressures that hu
     },
   }
 
-  var decoder = Decoder(Profile { resting, noise, sip, puff }, bindings, settings)
+  var decoder = Decoder(Profile { resting, noise, sip, puff }, [bindings], settings)
   var model = Model {
     sip: side_of(sip, noise, ease_floor_percent),
     puff: side_of(puff, noise, ease_floor_percent),

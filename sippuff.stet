@@ -12,7 +12,7 @@ import ./bindings
 import ./calibration
 import ./effort
 import ./gestures { Recognizer }
-import ./layers
+import ./layers { find_fault }
 import ./pad { Pad }
 import ./profile
 import ./settings
@@ -28,6 +28,7 @@ pub type CalibrationProblem = calibration.CalibrationProblem
 pub type Direction = bindings.Direction
 pub type Event = pad.Event
 pub type GestureAction = bindings.GestureAction
+pub type Layer = bindings.Layer
 pub type Pressure = profile.Pressure
 pub type Profile = profile.Profile
 pub type Progress = calibration.Progress
@@ -40,9 +41,10 @@ pub type BadSetup =
   | bad_settings
   | bad_profile
   | not_calibrated(Direction)  // A gesture is bound that needs a breath that wasn't measured.
+  | bad_layers(BadLayers)
 
 // What a decoder was made from.
-data Setup { profile: Profile, bindings: Bindings, settings: Settings }
+data Setup { profile: Profile, layers: List<Bindings>, settings: Settings }
 
 pub type Decoder {
   given: ProofOnly<Setup>,
@@ -78,16 +80,16 @@ pub type Decoder {
   claim @recognizer.settings.is_valid()
   // The player's choices and limits stay what they were given as. `claim every method` could say
   // that too, but the C header lists such a claim as not proved.
-  claim @recognizer.bindings == @given.bindings and @recognizer.settings == @given.settings
+  claim @recognizer.layers == @given.layers and @recognizer.settings == @given.settings
   claim @tube.is_made_from(@given.profile, @given.settings)
 
-export fn Decoder.new(profile: Profile, bindings: Bindings, settings: Settings) -> Decoder
+export fn Decoder.new(profile: Profile, layers: [Bindings], settings: Settings) -> Decoder
     fails BadSetup {
-  claim succeeds == (settings.is_valid() and profile.suits([bindings]))
-  claim if succeeds { result.given == Setup { profile, bindings, settings } }
-  claim if succeeds { result.pad.history == [] }
+  claim succeeds == (settings.is_valid() and find_fault(layers) is none and profile.suits(layers))
+  claim if succeeds { result.given == Setup { profile, layers, settings } }
+  claim if succeeds { result.pad.history == [] and result.layer() == 0 }
   claim if succeeds {
-    result.recognizer.bindings == bindings and result.recognizer.settings == settings
+    result.recognizer.layers == layers and result.recognizer.settings == settings
   }
 
   claim if succeeds {
@@ -103,15 +105,16 @@ export fn Decoder.new(profile: Profile, bindings: Bindings, settings: Settings) 
   }
 
   if not settings.is_valid() { fail :bad_settings }
+  if find_fault(layers) is some(fault) { fail :bad_layers(fault) }
   tube = Tube.from_profile(profile, settings) else fail :bad_profile
   for direction in Direction.all {
-    if not profile.covers(direction, [bindings]) { fail :not_calibrated(direction) }
+    if not profile.covers(direction, layers) { fail :not_calibrated(direction) }
   }
 
   Decoder {
-    given: proof_only(Setup { profile, bindings, settings }),
+    given: proof_only(Setup { profile, layers, settings }),
     tube,
-    recognizer: Recognizer(bindings, settings),
+    recognizer: Recognizer(layers, settings),
     pad: Pad(),
   }
 }
@@ -191,6 +194,9 @@ export fn Decoder.push(edit self, now: Duration, pressure: Pressure) -> List<Eve
       == leaves_latched(second, button, leaves_latched(first, button, before.is_latched(button)))
   }
 
+  // Only a switch changes the layer.
+  claim @layer() == layer_after(second, layer_after(first, old @layer()))
+
   var events = List<Event>()
   if @last_sample is some(previous) and not @recognizer.settings.is_continuous(previous, now) {
     events = @release_all()
@@ -237,7 +243,7 @@ export fn Decoder.tick(edit self, now: Duration) -> List<Event> {
   claim @given == old @given
   claim @pad.history == old @pad.history + result
   claim every event in result { event.action == :release }
-  claim @resting_pressure() == (old self).resting_pressure()
+  claim @resting_pressure() == (old self).resting_pressure() and @layer() == old @layer()
   claim if (old self).deadline() is some(deadline) and now >= deadline { @deadline() is none }
   claim if old @last_sample is some(previous) and is_early(now, previous, @recognizer.settings) {
     identical(self, old self)
@@ -259,7 +265,7 @@ export fn Decoder.release_all(edit self) -> List<Event> {
   claim @given == old @given
   claim @pad.history == old @pad.history + result
   claim every event in result { event.action == :release }
-  claim @resting_pressure() == (old self).resting_pressure()
+  claim @resting_pressure() == (old self).resting_pressure() and @layer() == old @layer()
   claim @deadline() is none
 
   @tube.unsettle()
@@ -267,6 +273,9 @@ export fn Decoder.release_all(edit self) -> List<Event> {
   @last_sample = none
   @pad.release_all()
 }
+
+// Returns the layer that the player is in. Only a switch changes it, and a loss of samples doesn't.
+export fn Decoder.layer(self) -> Layer { @recognizer.layer }
 
 // Whether a latch is keeping this button down. One whose latch has just ended may still be down,
 // until its shortest press is over.

@@ -109,7 +109,7 @@ test "a gesture that's undecided when samples stop presses nothing later" {
 }
 
 test "a breath that's under way at the first sample presses nothing" {
-  var decoder = Decoder(fresh, soft_only, Settings {})
+  var decoder = Decoder(fresh, [soft_only], Settings {})
   expect decoder.push(0ms, 2200).is_empty() and decoder.push(10ms, 2000).is_empty()
   expect decoder.push(20ms, 2200) == [Event { action: :press, button: 1 }]
 }
@@ -124,12 +124,12 @@ test "the tube counts as at rest below its own side's end threshold, even where 
 }
 
 test "a saved profile whose resting pressure is out of date can be noticed" {
-  var decoder = Decoder(fresh, soft_only, Settings {})
+  var decoder = Decoder(fresh, [soft_only], Settings {})
   for i in 0..100 {
     expect decoder.push(i * 10ms, 2300).is_empty() and decoder.is_waiting_for_rest()
   }
 
-  decoder = Decoder(Profile { ..fresh, resting: 2300 }, soft_only, Settings {})
+  decoder = Decoder(Profile { ..fresh, resting: 2300 }, [soft_only], Settings {})
   expect decoder.push(1s, 2300).is_empty() and not decoder.is_waiting_for_rest()
 }
 
@@ -160,7 +160,7 @@ test "settings that make no sense are refused" {
     Settings { lost_rest_time: -1us },
   )
 
-  expect Decoder(fresh, soft_only, bad) fails :bad_settings
+  expect Decoder(fresh, [soft_only], bad) fails :bad_settings
 }
 
 test "a profile whose breaths can't be told apart is refused" {
@@ -171,20 +171,20 @@ test "a profile whose breaths can't be told apart is refused" {
     Profile { ..fresh, sip: none, puff: none },
   )
 
-  expect Decoder(bad, soft_only, Settings {}) fails :bad_profile
+  expect Decoder(bad, [soft_only], Settings {}) fails :bad_profile
 }
 
 test "only the breaths that are bound have to be measured" {
   soft_puffs = Profile { ..fresh, sip: none, puff: Strength { soft: 200, hard: none } }
   expect Decoder(
     soft_puffs,
-    Bindings { puff: Actions { soft: :press(1), held: :press(3) } },
+    [Bindings { puff: Actions { soft: :press(1), held: :press(3) } }],
     Settings {},
   ) succeeds
-  expect Decoder(soft_puffs, soft_only, Settings {}) fails :not_calibrated(:sip)
+  expect Decoder(soft_puffs, [soft_only], Settings {}) fails :not_calibrated(:sip)
   expect Decoder(
     soft_puffs,
-    Bindings { puff: Actions { hard: :press(2) } },
+    [Bindings { puff: Actions { hard: :press(2) } }],
     Settings {},
   ) fails :not_calibrated(:puff)
 }
@@ -264,7 +264,7 @@ test "the rules on lost rest apply to a sensor that jumps, during play or before
   var player = Player(soft_only, settings)
   samples = next_samples(player, List.filled(150, -100))
   expect long_breath_is_reported(player.decoder, :sip, samples)
-  expect long_wait_is_reported(Decoder(fresh, soft_only, settings), samples)
+  expect long_wait_is_reported(Decoder(fresh, [soft_only], settings), samples)
 
   player.tick(-5s)
   expect long_wait_is_reported(player.decoder, samples)

@@ -22,10 +22,11 @@ static const sippuff_Profile profile = {
 #define PRESS(button) {true, {.kind = sippuff_GestureAction_press, .press = button}}
 
 static const sippuff_Bindings bindings = {.puff = {.soft = PRESS(JUMP), .hard = PRESS(FIRE)}};
+static const sippuff_BindingsSlice one_layer = {&bindings, 1};
 
 static sippuff_Decoder new_decoder(void) {
   sippuff_Settings settings = sippuff_Settings_defaults();
-  sippuff_DecoderOrBadSetup made = sippuff_Decoder_new(&profile, &bindings, &settings);
+  sippuff_DecoderOrBadSetup made = sippuff_Decoder_new(&profile, one_layer, &settings);
   EXPECT(made.kind == sippuff_DecoderOrBadSetup_ok);
   return made.ok;
 }
@@ -68,12 +69,12 @@ static void test_extreme_readings(void) {
 
 static void test_bad_setup(void) {
   sippuff_Settings settings = {0};
-  sippuff_DecoderOrBadSetup made = sippuff_Decoder_new(&profile, &bindings, &settings);
+  sippuff_DecoderOrBadSetup made = sippuff_Decoder_new(&profile, one_layer, &settings);
   EXPECT(made.kind == sippuff_DecoderOrBadSetup_failed && made.failed.kind == sippuff_BadSetup_bad_settings);
 
   settings = sippuff_Settings_defaults();
   sippuff_Bindings sips = {.sip = {.held = PRESS(JUMP)}};
-  made = sippuff_Decoder_new(&profile, &sips, &settings);
+  made = sippuff_Decoder_new(&profile, (sippuff_BindingsSlice){&sips, 1}, &settings);
   EXPECT(made.kind == sippuff_DecoderOrBadSetup_failed && made.failed.kind == sippuff_BadSetup_not_calibrated);
   EXPECT(made.failed.not_calibrated == sippuff_Direction_sip);
 }

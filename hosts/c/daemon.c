@@ -151,7 +151,7 @@ static Reading calibrate(const sippuff_Settings *settings, sippuff_Profile *prof
 
 // Returns SAMPLED if rest may be lost, or else why input stopped. Every button is up by then.
 static Reading play(const sippuff_Settings *settings, const sippuff_Profile *profile) {
-  sippuff_DecoderOrBadSetup made = sippuff_Decoder_new(profile, &bindings, settings);
+  sippuff_DecoderOrBadSetup made = sippuff_Decoder_new(profile, layers, settings);
   if (made.kind != sippuff_DecoderOrBadSetup_ok) abort();  // A finished calibration is proved to make a decoder.
   sippuff_Decoder *decoder = &made.ok;
   fprintf(stderr, "Ready.\n");
