@@ -1,6 +1,6 @@
 // A plain model of what the game receives. The decoder has to decide as each sample arrives, but
 // the model sees whole breaths, and calls none of the decoder's code.
-import ./sippuff { Actions, Bindings, Button, Event, GestureAction, Settings }
+import ./sippuff { Actions, Bindings, Button, Event, GestureAction, Layer, Settings }
 
 // A breath, by the numbers of its samples. `end` is the first that isn't part of it.
 pub data Span { is_sip: Bool, first: Int, hard_at: Int?, end: Int }
@@ -16,6 +16,14 @@ fn Deed.names(self, button: Button) -> Bool {
 fn is_latched_by(deeds: [Deed], button: Button) -> Bool {
   since = deeds.find_last_where(deed => deed.action == :press(button)) else 0
   deeds[since..].count(deed => deed.action == :latch(button)) % 2 == 1
+}
+
+fn layer_after(deeds: [Deed]) -> Layer {
+  for deed in reverse deeds {
+    if deed.action is :switch_to(layer) { return layer }
+  }
+
+  0
 }
 
 // Returns the first sample that's at least `wait` after sample `from`, or one past the last.
@@ -54,11 +62,12 @@ fn deed_during(breath: Span, times: [Duration], actions: Actions, settings: Sett
 fn all_deeds(
   breaths: [Span],
   times: [Duration],
-  bindings: Bindings,
+  layers: [Bindings],
   settings: Settings,
 ) -> List<Deed> {
   var deeds = List<Deed>(), is_second = false
   for i, breath in breaths {
+    bindings = layers[layer_after(deeds)]
     bound = if breath.is_sip { bindings.sip } else { bindings.puff }
 
     // A double that has the soft button is as if doubled weren't bound.
@@ -90,6 +99,25 @@ fn all_deeds(
   deeds
 }
 
+// What the caller can ask after a sample. Only buttons 1 and 2 are ever latched here.
+pub data Status { layer: Layer, is_latched: (Bool, Bool) }
+
+pub fn Status.expected(
+  breaths: [Span],
+  times: [Duration],
+  layers: [Bindings],
+  settings: Settings,
+) -> List<Status> {
+  deeds = all_deeds(breaths, times, layers, settings)
+  List.filled_by(times.size, at => {
+    done = deeds[..deeds.count(deed => deed.at <= at)]
+    Status {
+      layer: layer_after(done),
+      is_latched: (is_latched_by(done, 1), is_latched_by(done, 2)),
+    }
+  })
+}
+
 // Each event of one unbroken run of samples, with the number of its sample. Whatever ends the run
 // has the number after the last.
 pub data Game {
@@ -101,10 +129,10 @@ pub data Game {
 pub fn Game.expected(
   breaths: [Span],
   times: [Duration],
-  bindings: Bindings,
+  layers: [Bindings],
   settings: Settings,
 ) -> Game {
-  deeds = all_deeds(breaths, times, bindings, settings)
+  deeds = all_deeds(breaths, times, layers, settings)
   var game = Game {}
   for i, deed in deeds {
     :press(button) | :latch(button) = deed.action else continue

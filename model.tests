@@ -1,5 +1,5 @@
 // Compares the decoder with the plain model in game.tests, for breaths that a player meant to make.
-import ./game { Game, Span }
+import ./game { Game, Span, Status }
 import ./sippuff { Actions, Bindings, Decoder, GestureAction, Profile, Settings, Strength }
 
 type Samples = Int where 1 <= it <= 13
@@ -103,22 +103,28 @@ fn compare(
   script: Script,
   periods: [Duration],
   profile: Profile,
-  bindings: Bindings,
+  layers: [Bindings],
   settings: Settings,
 ) {
-  var decoder = Decoder(profile, [bindings], settings)
-  var game = Game {}, times = List<Duration>(), now = 0s
+  var decoder = Decoder(profile, layers, settings)
+  var game = Game {}, statuses = List<Status>(), times = List<Duration>(), now = 0s
   for at, offset in script.offsets {
     period = periods[at % periods.size]
     noise = at * 5 % 9 - 4
     times.push(now)
     game.receive(at, decoder.push(now, i32(profile.resting + offset + noise)))
     expect decoder.tick(now + period / 2).is_empty()
+    statuses.push(Status {
+      layer: decoder.layer(),
+      is_latched: (decoder.is_latched(1), decoder.is_latched(2)),
+    })
+
     now += period
   }
 
   game.receive(times.size, decoder.tick(now + settings.signal_timeout))
-  expect game == Game.expected(script.breaths, times, bindings, settings)
+  expect game == Game.expected(script.breaths, times, layers, settings)
+  expect statuses == Status.expected(script.breaths, times, layers, settings)
 }
 
 const usual_period = 40ms
@@ -136,7 +142,7 @@ test "with the default settings, each press and release is the model's, at the m
     script,
     [usual_period],
     even,
-    Bindings { sip: sip.actions(), puff: puff.actions() },
+    [Bindings { sip: sip.actions(), puff: puff.actions() }],
     Settings {},
   )
 }
@@ -157,7 +163,53 @@ test "so is each with any timing and strengths, however soon the sensor goes sil
     script,
     timing.periods.map(units => timing.of(units)),
     Profile { resting, noise: 4, sip: sips, puff: puffs },
-    Bindings { sip: sip.actions(), puff: puff.actions() },
+    [Bindings { sip: sip.actions(), puff: puff.actions() }],
+    timing.settings(),
+  )
+}
+
+type Gesture = Int where 0 <= it <= 7
+type Target = Int where 0 <= it <= 7
+type Slot = button(Choice) | switch_to(Target)
+
+// One layer's gestures: the soft, hard, held and doubled sip, and then those puffs. Its `exit`
+// switches to the next layer instead, so that none is bad.
+type Plan { slots: [Slot; 8], is_bound: [Bool; 8], exit: Gesture }
+type Plans = List<Plan> where 1 <= it.size <= 8
+
+fn action_of(plans: Plans, layer: Int, gesture: Int) -> GestureAction? {
+  plan = plans[layer]
+  if gesture == plan.exit { return :switch_to(u8((layer + 1) % plans.size)) }
+  if not plan.is_bound[gesture] { return none }
+  match plan.slots[gesture] {
+    :button(choice) => choice.action
+    :switch_to(target) => :switch_to(u8(target % plans.size))
+  }
+}
+
+fn layers_of(plans: Plans) -> List<Bindings> {
+  List.filled_by(plans.size, layer => {
+    bound = List.filled_by(8, gesture => action_of(plans, layer, gesture))
+    Bindings {
+      sip: Actions { soft: bound[0], hard: bound[1], held: bound[2], doubled: bound[3] },
+      puff: Actions { soft: bound[4], hard: bound[5], held: bound[6], doubled: bound[7] },
+    }
+  })
+}
+
+test "so is each through any layers, along with my layer and my latches" (
+  plans: Plans,
+  breaths: [Breaths; 3],
+  timing: Timing,
+  last_rest: Pause,
+) {
+  var script = script_of(breaths[0] + breaths[1] + breaths[2], usual, usual)
+  script.rest(2 * last_rest)
+  compare(
+    script,
+    timing.periods.map(units => timing.of(units)),
+    even,
+    layers_of(plans),
     timing.settings(),
   )
 }
@@ -208,7 +260,7 @@ test "and so is each through a long session, while the sensor drifts and the pla
     script,
     [usual_period],
     Profile { resting: 0, noise: 4, sip: sips, puff: puffs },
-    Bindings { sip: sip.actions(), puff: puff.actions() },
+    [Bindings { sip: sip.actions(), puff: puff.actions() }],
     Settings { drift_percent_per_second, ease_floor_percent },
   )
 }

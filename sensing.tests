@@ -223,7 +223,7 @@ test "rest, the thresholds and each event are the model's, for pressures that hu
       :release_all => decoder.release_all()
     })
 
-    expect game == Game.expected(model.breaths, model.times, bindings, settings)
+    expect game == Game.expected(model.breaths, model.times, [bindings], settings)
     expect not decoder.may_have_lost_rest()
     game = Game {}
     model.lose_samples()
