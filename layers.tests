@@ -165,6 +165,13 @@ test "a switch waits for a double, and a breath that ends the wait is in the new
   expect player.events() == expected
 }
 
+test "a double that has the soft switch is two gestures, and the second is in the new layer" {
+  there = Bindings { puff: Actions { soft: :switch_to(1), doubled: :switch_to(1) } }
+  var player = Player.rested([there, waiting_switch[1]])
+  for offset in [200, 0, 200, 0] { player.blow(offset, 100ms) }
+  expect player.events() == "L1@1000 +3@1200 -3@1300"
+}
+
 test "a loss of samples drops a switch that's waiting" {
   var player = Player.rested(waiting_switch)
   player.blow(-160, 100ms)

@@ -275,13 +275,9 @@ type Call =
   | tick(Jump)
   | release_all
 
-test "presses and releases alternate, whatever the daemon does" (
-  sip: Choices,
-  puff: Choices,
-  calls: List<Call>,
-) {
-  var decoder = Decoder(even, [Bindings { sip: sip.actions(), puff: puff.actions() }], Settings {})
-  var game = Game {}, now = 0s
+// Returns the time of the last.
+fn make_calls(edit decoder: Decoder, edit game: Game, calls: [Call]) -> Duration {
+  var now = 0s
   _ = decoder.push(now, 0)
   for call in calls {
     now = match call {
@@ -301,6 +297,70 @@ test "presses and releases alternate, whatever the daemon does" (
     game.receive(0, events)
   }
 
+  now
+}
+
+test "presses and releases alternate, whatever the daemon does" (
+  sip: Choices,
+  puff: Choices,
+  calls: List<Call>,
+) {
+  var decoder = Decoder(even, [Bindings { sip: sip.actions(), puff: puff.actions() }], Settings {})
+  var game = Game {}
+  _ = make_calls(edit decoder, edit game, calls)
   if decoder.deadline() is some(deadline) { game.receive(0, decoder.tick(deadline)) }
   expect game.releases.size == game.presses.size
+}
+
+// Returns the pressures of one of a plan's gestures, for the usual period.
+fn pressures_of(gesture: Int) -> List<Int> {
+  forces: List<Int> = match gesture % 4 {
+    0 => [200, 200]
+    1 => [200, 500, 200]
+    2 => List.filled(12, 200)
+    else => [200, 200, 0, 0, 200, 200]
+  }
+
+  forces.map(force => if gesture < 4 { -force } else { force })
+}
+
+fn give_and_rest(edit decoder: Decoder, edit game: Game, edit now: Duration, pressures: [Int]) {
+  for pressure in pressures + List.filled(10, 0) {
+    now += usual_period
+    game.receive(0, decoder.push(now, i32(pressure)))
+  }
+}
+
+test "whatever has happened, my own breaths bring me back to layer 0 with every button up" (
+  plans: Plans,
+  calls: List<Call>,
+  gestures: [Gesture; 12],
+  breaths: Breaths,
+) {
+  var decoder = Decoder(even, layers_of(plans), Settings {}), game = Game {}
+
+  // A wild time can be so near the last Duration that this test's clock would stop there.
+  var now = min(make_calls(edit decoder, edit game, calls), 1_000_000h)
+  for gesture in gestures {
+    give_and_rest(edit decoder, edit game, edit now, pressures_of(gesture))
+  }
+
+  weak = tired(usual, 25)
+  give_and_rest(edit decoder, edit game, edit now, script_of(breaths, weak, weak).offsets)
+
+  // I go once around the layers, ending each latch where I can, and then on to layer 0.
+  for step in Int(decoder.layer())..2 * plans.size {
+    bound = List.filled_by(8, gesture => action_of(plans, step % plans.size, gesture))
+    for gesture, action in bound {
+      if action is some(:latch(button)) and decoder.is_latched(button) {
+        give_and_rest(edit decoder, edit game, edit now, pressures_of(gesture))
+      }
+    }
+
+    // This finds soft before a double that has the same action, which would be two gestures.
+    exit = bound.find(:switch_to(u8((step + 1) % plans.size))) else panic("every plan has an exit")
+    give_and_rest(edit decoder, edit game, edit now, pressures_of(exit))
+  }
+
+  expect decoder.layer() == 0 and game.releases.size == game.presses.size
 }
