@@ -15,12 +15,20 @@ static const char *const button_names[] = {"jump", "fire", "run", "reload", "cro
 static const char *const direction_names[] = {[sippuff_Direction_sip] = "sip", [sippuff_Direction_puff] = "puff"};
 
 #define PRESS(button) {true, {.kind = sippuff_GestureAction_press, .press = button}}
+#define LATCH(button) {true, {.kind = sippuff_GestureAction_latch, .latch = button}}
+#define SWITCH_TO(layer) {true, {.kind = sippuff_GestureAction_switch_to, .switch_to = layer}}
 
-static const sippuff_Bindings bindings = {
-  .puff = {.soft = PRESS(JUMP), .hard = PRESS(FIRE), .held = PRESS(RUN), .doubled = PRESS(RELOAD)},
-  .sip = {.soft = PRESS(CROUCH), .hard = PRESS(MENU)},
+static const sippuff_Bindings bindings[] = {
+  {
+    .puff = {.soft = PRESS(JUMP), .hard = PRESS(FIRE), .held = PRESS(RUN), .doubled = PRESS(RELOAD)},
+    .sip = {.soft = PRESS(CROUCH), .hard = SWITCH_TO(1)},
+  },
+  {
+    .puff = {.soft = LATCH(RUN), .hard = PRESS(FIRE)},
+    .sip = {.soft = PRESS(MENU), .hard = SWITCH_TO(0)},
+  },
 };
-static const sippuff_BindingsSlice layers = {&bindings, 1};
+static const sippuff_BindingsSlice layers = {bindings, sizeof bindings / sizeof *bindings};
 
 // ---- The sensor ----
 
@@ -164,7 +172,9 @@ static Reading play(const sippuff_Settings *settings, const sippuff_Profile *pro
     sippuff_Duration previous = sample.at;
     reading = read_sample(&sample, deadline.is_some ? due : -1);
     if (reading == SAMPLED) {
+      int layer = sippuff_Decoder_layer(decoder);
       send_events(sample.at, sippuff_Decoder_push(decoder, sample.at, sample.pressure));
+      if (sippuff_Decoder_layer(decoder) != layer) fprintf(stderr, "Layer %d.\n", sippuff_Decoder_layer(decoder));
 
       // A sample that repeats a time puts nothing off, even if they come too fast for a wait to run out.
       if (!deadline.is_some || sample.at != previous) {

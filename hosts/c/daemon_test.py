@@ -13,10 +13,14 @@ import time
 import unittest
 
 BUILT = sys.argv.pop(1)
-BUTTONS = {
-    "puff": "jump", "hard-puff": "fire", "held-puff": "run", "double-puff": "reload",
-    "sip": "crouch", "hard-sip": "menu",
-}
+# Each gesture of layer 0, and then each of layer 1, with its events.
+ROUND = [
+    ("puff", ["press jump", "release jump"]), ("hard-puff", ["press fire", "release fire"]),
+    ("held-puff", ["press run", "release run"]), ("double-puff", ["press reload", "release reload"]),
+    ("sip", ["press crouch", "release crouch"]), ("hard-sip", []),
+    ("puff", ["press run"]), ("hard-puff", ["press fire", "release fire"]),
+    ("sip", ["press menu", "release menu"]), ("puff", ["release run"]), ("hard-sip", []),
+]
 PROMPTS = [
     "Rest, with the tube in your mouth.", "Give 3 soft puffs.", "Give 3 hard puffs.",
     "Give 3 soft sips.", "Give 3 hard sips.", "Ready.",
@@ -120,20 +124,20 @@ def unread_bytes(pipe):
 
 class DaemonTest(unittest.TestCase):
     def test_two_hours_of_drift_and_tiring(self):
-        gestures = list(BUTTONS) * 1050
-        result = run(samples(*gestures))
-        expected = [f"{action} {BUTTONS[each]}" for each in gestures for action in ("press", "release")]
+        result = run(samples(*[gesture for gesture, _ in ROUND] * 650))
+        expected = [event for _, its_events in ROUND for event in its_events] * 650
+        self.assertEqual(result.stderr.splitlines(), PROMPTS + ["Layer 1.", "Layer 0."] * 650)
         self.assertEqual(result.returncode, 0)
         self.assertTrue(events(result.stdout) == expected, "a gesture was misread")
         self.assertGreater(float(result.stdout.splitlines()[-1].split()[0]), 7200)
 
     def test_a_failed_calibration_starts_again(self):
         silence = "".join(f"{i * 5000} 2000\n" for i in range(3500))
-        result = run(silence + samples("hard-sip"))
+        result = run(silence + samples("hard-sip", "sip"))
         self.assertEqual(result.stderr.splitlines(), [
             "Rest, with the tube in your mouth.", "Give 3 soft puffs.", "No puff came through.",
             "Rest, and we'll start again.", "Give 3 soft puffs.", "Give 3 hard puffs.",
-            "Give 3 soft sips.", "Give 3 hard sips.", "Ready.",
+            "Give 3 soft sips.", "Give 3 hard sips.", "Ready.", "Layer 1.",
         ])
         self.assertEqual(events(result.stdout), ["press menu", "release menu"])
 
@@ -162,6 +166,18 @@ class DaemonTest(unittest.TestCase):
             "13.120 press crouch", "43.000 release crouch", "55.220 press crouch", "55.300 release crouch",
         ])
         self.assertEqual((result.stderr.splitlines(), result.returncode), (PROMPTS + [LOST] + PROMPTS, 0))
+
+    def test_calibrating_again_ends_my_latch_and_takes_me_to_layer_0(self):
+        self.assertEqual(run(timed(READY_AT_13_S)).stderr.splitlines(), PROMPTS)
+        self.assertEqual(run(timed(READY_AT_13_S + [1580])).stderr.splitlines(), PROMPTS + ["Layer 1."])
+
+        latched = READY_AT_13_S + breath(2000, -420) + breath(2000, 200) + stay(2000, 45.4)
+        result = run(timed(latched + breath(2000, 520) + stay(1900, 30) + calibration(1900) + breath(1900, -160)))
+        self.assertEqual(result.stdout.splitlines(), [
+            "13.920 press run", "60.000 press fire", "60.200 release fire", "60.920 press menu",
+            "90.800 release run", "90.800 release menu", "103.020 press crouch", "103.100 release crouch",
+        ])
+        self.assertEqual(result.stderr.splitlines(), PROMPTS + ["Layer 1.", LOST] + PROMPTS)
 
     def test_i_can_play_again_even_if_i_was_still_holding_when_asked_to_rest(self):
         holding = READY_AT_13_S + stay(2200, 35) + stay(2000, 12)
@@ -243,14 +259,16 @@ class DaemonTest(unittest.TestCase):
         signal.alarm(0)
 
     def test_no_button_outlasts_a_frozen_clock_whatever_is_down_and_however_the_samples_come(self):
-        lead_ins = {
-            "crouch": stay(1840, 0.06) + [2000],
-            "menu": [1580],
-            "run": stay(2200, 0.5),
-            "reload": stay(2200, 0.1) + stay(2000, 0.1) + [2200],
-        }
+        lead_ins = [
+            ("crouch", stay(1840, 0.06) + [2000]),
+            ("fire", [2520]),
+            ("run", stay(2200, 0.5)),
+            ("reload", stay(2200, 0.1) + stay(2000, 0.1) + [2200]),
+            ("menu", breath(2000, -420) + stay(1840, 0.2)),
+            ("run", breath(2000, -420) + breath(2000, 200)),
+        ]
         signal.alarm(120)
-        for (button, lead_in), (copies, pause) in itertools.product(lead_ins.items(), [(1, 0.07), (3, 0), (2000, 0)]):
+        for (button, lead_in), (copies, pause) in itertools.product(lead_ins, [(1, 0.07), (3, 0), (2000, 0)]):
             with self.subTest(button=button, copies=copies), start() as daemon:
                 text = timed(READY_AT_13_S + lead_in)
                 frozen, pressure = map(int, text.splitlines()[-1].split())
