@@ -28,15 +28,29 @@ fn Decoder.completes_double(self, direction: Direction, now: Duration) -> Bool {
 
 // Returns the soft action of an earlier breath that's still waiting. The next breath's first sample
 // does that, unless the two make a double.
-fn Decoder.owed(self) -> List<GestureAction> {
-  :undecided(direction, _) | :between(direction, _) = @recognizer.phase else return []
-  listed(@recognizer.actions(direction).soft)
+fn Decoder.owed(self) -> GestureAction? {
+  :undecided(direction, _) | :between(direction, _) = @recognizer.phase else return none
+  @recognizer.actions(direction).soft
+}
+
+// Returns the layer that reads a breath which begins at `now`. If that settles a waiting switch,
+// it's the new one.
+fn Decoder.layer_for(self, direction: Direction, now: Duration) -> Layer {
+  claim result < @recognizer.layers.size
+
+  if not @completes_double(direction, now) and @owed() is some(:switch_to(layer)) { return layer }
+  @layer()
+}
+
+fn Decoder.actions_for(self, direction: Direction, now: Duration) -> Actions {
+  @recognizer.layers[@layer_for(direction, now)].of(direction)
 }
 
 // **A hard puff isn't also a soft one.** A breath whose `rise` reaches the hard threshold inside
 // the decision window has done the hard action by then, once, and no other. If it completes a
 // double, that's the doubled action. Only what an `earlier` breath is owed comes before it.
-// Whatever samples and ticks come `after`, nothing more is done until the next breath begins.
+// Whatever samples and ticks come `after`, nothing more is done until the next breath begins, even
+// if the action was a switch.
 fn hard_breath_presses_only_hard(
   take decoder: Decoder,
   direction: Direction,
@@ -44,7 +58,7 @@ fn hard_breath_presses_only_hard(
   after: [Sample],
 ) -> Bool {
   proved require decoder.is_breath(direction, rise)
-  proved require decoder.recognizer.actions(direction).hard is not none
+  proved require decoder.actions_for(direction, rise[0].at).hard is not none
   proved require every i in 0..rise.size - 1 {
     rise[i].at - rise[0].at < decoder.recognizer.settings.decision_window
   }
@@ -53,11 +67,11 @@ fn hard_breath_presses_only_hard(
     and decoder.force(direction, rise[rise.size - 1].pressure) >= hard
   claim result
 
-  actions = decoder.recognizer.actions(direction)
   first = rise.first() else return false
+  actions = decoder.actions_for(direction, first.at)
   is_double = decoder.completes_double(direction, first.at)
   action = (if is_double { actions.doubled } else { actions.hard }) else return false
-  earlier: List<GestureAction> = if is_double { [] } else { decoder.owed() }
+  earlier: List<GestureAction> = if is_double { [] } else { listed(decoder.owed()) }
 
   spec start = decoder
   var done = decoder.play(first)
@@ -73,6 +87,10 @@ fn hard_breath_presses_only_hard(
     invariant decoder.given == start.given
     invariant decoder.resting_pressure() == start.resting_pressure()
     invariant decoder.tube.effort(direction) == start.tube.effort(direction)
+    invariant if decoder.recognizer.phase is :undecided(_, _) {
+      decoder.layer() == start.layer_for(direction, first.at)
+    }
+
     invariant decoder.last_sample == rise[i - 1].at
     invariant decoder.recognizer.phase == :decided(direction, action)
       or (decoder.recognizer.phase == :undecided(direction, first.at)
@@ -139,7 +157,7 @@ fn lone_button_is_pressed_at_once(
   action: GestureAction,
   sample: Sample,
 ) -> Bool {
-  spec bound = (old decoder).recognizer.actions(direction)
+  spec bound = (old decoder).actions_for(direction, sample.at)
 
   proved require decoder.is_breath(direction, [sample])
   proved require bound.soft == action
@@ -149,7 +167,7 @@ fn lone_button_is_pressed_at_once(
 
   claim result
 
-  expected = decoder.owed() + [action]
+  expected = listed(decoder.owed()) + [action]
   decoder.play(sample) == expected
 }
 
@@ -163,9 +181,10 @@ fn soft_breath_is_pressed_in_the_end(
   breath: [Sample],
   pause: [Sample],
 ) -> Bool {
-  spec bound = (old decoder).recognizer.actions(direction)
-
   proved require decoder.is_breath(direction, breath)
+
+  spec bound = (old decoder).actions_for(direction, breath[0].at)
+
   proved require bound.soft is not none and not decoder.completes_double(direction, breath[0].at)
   proved require if bound.hard is not none and decoder.thresholds(direction).hard is some(hard) {
     every sample in breath { decoder.force(direction, sample.pressure) < hard }
@@ -181,12 +200,12 @@ fn soft_breath_is_pressed_in_the_end(
   proved require decoder.force(direction, pause[0].pressure) < decoder.thresholds(direction).end
   claim result
 
-  actions = decoder.recognizer.actions(direction)
+  first = breath.first() else return false
+  actions = decoder.actions_for(direction, first.at)
   settings = decoder.recognizer.settings
   soft = actions.soft else return false
-  first = breath.first() else return false
   end = pause.first() else return false
-  earlier = decoder.owed()
+  earlier = listed(decoder.owed())
   with_soft = earlier + [soft]
   rival = if actions.doubled == soft { none } else { actions.doubled }
   doubled = if end.at - first.at < settings.hold_time { rival } else { none }
@@ -197,6 +216,10 @@ fn soft_breath_is_pressed_in_the_end(
     invariant decoder.given == start.given and decoder.last_sample == breath[i - 1].at
     invariant decoder.resting_pressure() == start.resting_pressure()
     invariant decoder.tube.effort(direction) == start.tube.effort(direction)
+    invariant if decoder.recognizer.phase is :undecided(_, _) {
+      decoder.layer() == start.layer_for(direction, first.at)
+    }
+
     invariant decoder.recognizer.phase == :undecided(direction, first.at)
       or (decoder.recognizer.phase == :decided(direction, soft)
         and if rival is not none { breath[i - 1].at - first.at >= settings.hold_time })
@@ -213,7 +236,9 @@ fn soft_breath_is_pressed_in_the_end(
     invariant if i > 0 { decoder.last_sample == pause[i - 1].at }
     invariant if i > 0 {
       if doubled is not none and pause[i - 1].at - end.at < settings.double_gap {
-        decoder.recognizer.phase == :between(direction, end.at) and done == earlier
+        decoder.recognizer.phase == :between(direction, end.at)
+          and done == earlier
+          and decoder.layer() == start.layer_for(direction, first.at)
       } else {
         decoder.recognizer.phase == :idle and done == with_soft
       }
