@@ -38,8 +38,22 @@ pub fn Bindings.of(self, direction: Direction) -> Actions {
   }
 }
 
+// Whether any of its gestures does this.
+pub spec fn Bindings.has(self, action: GestureAction) -> Bool {
+  @sip.has(action) or @puff.has(action)
+}
+
+spec fn Actions.has(self, action: GestureAction) -> Bool {
+  @soft == action or @hard == action or @held == action or @doubled == action
+}
+
 // Returns the layers that its gestures switch to.
 pub fn Bindings.switches(self) -> List<Layer> {
+  claim every target in result { @has(:switch_to(target)) }
+  claim every target: Layer {
+    if @has(:switch_to(target)) { result.has(target) }
+  }
+
   [
     @sip.soft,
     @sip.hard,
