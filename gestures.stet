@@ -68,6 +68,20 @@ pub fn Recognizer.step(edit self, now: Duration, airflow: Airflow?) -> Decisions
     }
   }
 
+  // A breath is read wholly by the layer in which it began. A switch that this sample settles comes
+  // before any breath that it begins.
+  spec reader = if result.ended is some(:switch_to(layer)) { layer } else { old @layer }
+
+  claim if result.ended is some(action) { @layers[old @layer].has(action) }
+  claim if result.current is some(action) { @layers[reader].has(action) }
+
+  // A breath that has acted does nothing more, in any layer, and begins no double.
+  claim if old @phase is :decided(direction, _) {
+    result.ended is none
+      and @phase is not :between(_, _)
+      and if airflow?.direction == direction { result.current is none and @phase == old @phase }
+  }
+
   ended = @settle(now, airflow?.direction)
 
   // This comes first, so that a breath that begins now is in the new layer.

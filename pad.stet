@@ -105,6 +105,7 @@ pub fn Pad.release_due(edit self, now: Duration, held: Button?) -> List<Event> {
   }
 
   claim every button, press in @down { (old @down).get(button) == press }
+  claim every button: Button { @is_latched(button) == (old self).is_latched(button) }
 
   var events = List<Event>()
   spec before = @down

@@ -57,13 +57,27 @@ spec fn leaves_latched(action: GestureAction?, button: Button, was_latched: Bool
   if action == :latch(button) { not was_latched } else { was_latched and action != :press(button) }
 }
 
+// Returns the buttons that a sample's actions press, in order.
+spec fn all_presses_of(decisions: Decisions, before: Pad) -> [Button] {
+  (first, second) = (decisions.ended, decisions.current)
+  first_ends_latch = first is some(:latch(button)) and before.is_latched(button)
+  second_ends_latch =
+    second is some(:latch(button)) and leaves_latched(first, button, before.is_latched(button))
+  presses_of(first, first_ends_latch) + presses_of(second, second_ends_latch)
+}
+
+spec fn is_latched_after(decisions: Decisions, button: Button, before: Pad) -> Bool {
+  between = leaves_latched(decisions.ended, button, before.is_latched(button))
+  leaves_latched(decisions.current, button, between)
+}
+
 spec fn layer_after(action: GestureAction?, layer: Layer) -> Layer {
   if action is some(:switch_to(target)) { target } else { layer }
 }
 
 // What a sample does, leaving out the pad. `push` is proved to agree with it, which spares each
 // rule's proof from following the pad's lists.
-data Outcome { tube: Tube, recognizer: Recognizer, decisions: gestures.Decisions }
+data Outcome { tube: Tube, recognizer: Recognizer, decisions: Decisions }
 
 fn Decoder.outcome(self, now: Duration, pressure: Pressure, is_lost: Bool) -> Outcome {
   var tube = copy @tube, recognizer = copy @recognizer

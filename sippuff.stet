@@ -11,7 +11,7 @@ import ./baseline { distance }
 import ./bindings
 import ./calibration
 import ./effort
-import ./gestures { Recognizer }
+import ./gestures { Decisions, Recognizer }
 import ./layers { find_fault }
 import ./pad { Pad }
 import ./profile
@@ -61,6 +61,12 @@ pub type Decoder {
   // A button that a breath has pressed is down for as long as that breath lasts.
   claim if @recognizer.phase is :decided(direction, :press(button)) {
     @tube.state is :breathing(current, _) and current == direction and @pad.down.has(button)
+  }
+  // **I'm never trapped.** Whatever is latched, some layer has a gesture that lets it up.
+  claim every button: Button {
+    if @pad.is_latched(button) {
+      any layer in @recognizer.layers { layer.has(:latch(button)) }
+    }
   }
   // The recognizer is following a breath just when the tube has one, and waits for no double after
   // a loss of samples.
@@ -180,22 +186,16 @@ export fn Decoder.push(edit self, now: Duration, pressure: Pressure) -> List<Eve
   claim outcome.describes(self)
 
   // Only the sample's actions press a button. Only they, or a loss of samples, change a latch.
-  spec first = outcome.decisions.ended
-  spec second = outcome.decisions.current
   spec before = if is_lost { Pad() } else { old @pad }
 
-  claim pad.pressed(result)
-    == presses_of(first, first is some(:latch(button)) and before.is_latched(button)) + presses_of(
-      second,
-      second is some(:latch(button)) and leaves_latched(first, button, before.is_latched(button)),
-    )
+  claim pad.pressed(result) == all_presses_of(outcome.decisions, before)
   claim every button: Button {
-    @pad.is_latched(button)
-      == leaves_latched(second, button, leaves_latched(first, button, before.is_latched(button)))
+    @is_latched(button) == is_latched_after(outcome.decisions, button, before)
   }
 
   // Only a switch changes the layer.
-  claim @layer() == layer_after(second, layer_after(first, old @layer()))
+  claim @layer()
+    == layer_after(outcome.decisions.current, layer_after(outcome.decisions.ended, old @layer()))
 
   var events = List<Event>()
   if @last_sample is some(previous) and not @recognizer.settings.is_continuous(previous, now) {
@@ -204,13 +204,47 @@ export fn Decoder.push(edit self, now: Duration, pressure: Pressure) -> List<Eve
 
   @last_sample = now
   decisions = @recognizer.step(now, @tube.read(now, pressure))
-  events.append(@pad.release_due(now, @recognizer.held_button()))
-
-  prove pad.pressed(events) == []
+  prove decisions == outcome.decisions
+    and @tube == outcome.tube
+    and @recognizer == outcome.recognizer
+  prove every button: Button { @pad.is_latched(button) == before.is_latched(button) }
 
   until = now + @recognizer.settings.min_press
-  if decisions.ended is some(action) { events.append(perform(edit @pad, action, now, until)) }
-  if decisions.current is some(action) { events.append(perform(edit @pad, action, now, until)) }
+  events.append(update_buttons(edit @pad, decisions, @recognizer.held_button(), now, until))
+  events
+}
+
+// Releases the buttons that are due, and then does a sample's actions.
+fn update_buttons(
+  edit buttons: Pad,
+  decisions: Decisions,
+  held: Button?,
+  now: Duration,
+  until: Duration,
+) -> List<Event> {
+  claim buttons.history == old buttons.history + result
+  claim pad.pressed(result) == all_presses_of(decisions, old buttons)
+  claim every button: Button {
+    buttons.is_latched(button) == is_latched_after(decisions, button, old buttons)
+  }
+
+  claim every button, press in buttons.down {
+    if result.has(Event { action: :press, button }) {
+      press.until == until
+    } else {
+      (old buttons.down).get(button)?.until == press.until
+        and (now < press.until or press.is_latched or held == button)
+    }
+  }
+
+  claim every button, press in old buttons.down {
+    if now < press.until and now < until { buttons.down.has(button) }
+  }
+
+  var events = buttons.release_due(now, held)
+  prove pad.pressed(events) == []
+  if decisions.ended is some(action) { events.append(perform(edit buttons, action, now, until)) }
+  if decisions.current is some(action) { events.append(perform(edit buttons, action, now, until)) }
   events
 }
 
@@ -221,6 +255,29 @@ fn perform(
   now: Duration,
   until: Duration,
 ) -> List<Event> {
+  claim every button: Button {
+    buttons.is_latched(button) == leaves_latched(action, button, (old buttons).is_latched(button))
+  }
+
+  claim every button, press in buttons.down {
+    if result.has(Event { action: :press, button }) {
+      press.until == until
+    } else {
+      (old buttons.down).get(button) is some(earlier)
+        and earlier.until == press.until
+        and (now < press.until or earlier == press)
+    }
+  }
+
+  claim every button, press in old buttons.down {
+    if now < press.until and now < until {
+      buttons.down.get(button) is some(later) and now < later.until
+    }
+  }
+
+  claim pad.pressed(result)
+    == presses_of(action, action is :latch(button) and (old buttons).is_latched(button))
+
   match action {
     :press(button) => buttons.press(button, until)
     :latch(button) => buttons.toggle_latch(button, now, until)
@@ -280,7 +337,6 @@ export fn Decoder.layer(self) -> Layer { @recognizer.layer }
 // Whether a latch is keeping this button down. One whose latch has just ended may still be down,
 // until its shortest press is over.
 export fn Decoder.is_latched(self, button: Button) -> Bool {
-  claim result == @pad.is_latched(button)
   claim if result {
     pad.leaves_down(@pad.history, button) and @deadline() is not none
   }

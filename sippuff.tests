@@ -238,6 +238,26 @@ test "the hard rule applies whatever came just before" {
   expect player.events() == expected
 }
 
+test "the hard rule applies to a puff that settles one switch and makes another" {
+  var player = Player.rested([
+    Bindings {
+      puff: Actions { soft: :press(1) },
+      sip: Actions { soft: :switch_to(1), doubled: :press(8) },
+    },
+    Bindings { puff: Actions { soft: :latch(3), hard: :switch_to(0) } },
+  ])
+
+  player.blow(-160, 50ms)
+  player.rest(50ms)
+  offsets = [120, 250, 400, 500, 200, 0, 0]
+  samples = next_samples(player, offsets)
+  expect hard_breath_presses_only_hard(player.decoder, :puff, samples[..3], samples[3..])
+
+  for offset in offsets { player.blow(offset, 10ms) }
+  player.rest(1s)
+  expect player.events() == "L1@1100 L0@1120"
+}
+
 test "the rule on a broken breath applies after a tick that found the deadline passed" {
   var player = Player(soft_and_hard)
   player.blow(200, 20ms)
