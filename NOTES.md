@@ -3,6 +3,9 @@
 ## Open questions
 - **Should the daemon say "Layer 0." when calibrating again takes me out of layer 1?** Here it doesn't,
   since the ticket's case for that lists only "Layer 1.". So "Ready." always means layer 0.
+- **Should a layer be refused if its only way out is a hard breath?** Here it isn't, since the ticket's own
+  layers are like that. But if I tire until I can't reach the eased hard threshold, I can't leave the
+  daemon's layer 1, except by holding a breath for 30 s so that it calibrates again.
 
 ## Rules that always hold
 1. **No button sticks.** Every press gets exactly one release, latched or not, even when samples stop arriving.
@@ -28,6 +31,7 @@
    and has no time limit.
 9. **I'm never trapped.** From any layer, whatever is latched, my own breaths can bring me back to layer 0
    with every button up. Layers that wouldn't let me are refused. If rest is lost, rule 8 is the way back.
+   This takes it that I can still make each gesture that's bound.
 
 ## Other rules
 - A breath begins at half of the soft strength, ends below a quarter of it, and is hard from halfway

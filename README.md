@@ -2,13 +2,14 @@
 A library that turns a mouth tube's pressure samples into game button presses. Your C daemon keeps
 the sensor, the clock and the virtual controller. The library calibrates, tells soft, hard, held and
 doubled breaths apart, follows the sensor's drift, and eases its thresholds as the player tires.
+A gesture can press a button, latch one, or switch to another layer of bindings.
 
 ## Try it
 ```sh
 stet release sippuff.stet --lib c -o dist/c
 cc -O2 -iquote dist/c hosts/c/daemon.c dist/c/libsippuff.a -pthread -o dist/daemon
 cc -O2 hosts/c/fake_sensor.c -lm -o dist/fake_sensor
-dist/fake_sensor puff hard-puff held-puff double-puff | dist/daemon
+dist/fake_sensor puff hard-puff held-puff double-puff hard-sip puff hard-puff puff | dist/daemon
 ```
 After the calibration's prompts, that prints:
 ```
@@ -20,18 +21,25 @@ After the calibration's prompts, that prints:
 16.800 release run
 17.760 press reload
 17.855 release reload
+Layer 1.
+19.640 press run
+20.415 press fire
+20.585 release fire
+21.440 release run
 ```
 
 ## Call it
 Start from [hosts/c/daemon.c](hosts/c/daemon.c). The generated sippuff.h documents each call.
 
-1. **Bind** any of the eight gestures to your own button codes, and take `sippuff_Settings_defaults()`.
+1. **Bind** any of the eight gestures in each of one to eight layers, and take `sippuff_Settings_defaults()`.
+   A `GestureAction` presses or latches one of your own button codes, or switches to a layer.
 2. **Calibrate.** Give each sample to `sippuff_Calibration_push`, and show the prompt that it returns.
-   It asks for 2 s of rest, and then for three of each breath that your bindings need. If the strongest
+   It asks for 2 s of rest, and then for three of each breath that any layer needs. If the strongest
    of three is more than four times the middle one, it asks for that kind again. Three stray bumps that
    are alike still pass for breaths. It ends with a `Profile`, which is plain data that you can save.
 3. **Play.** Give each sample to `sippuff_Decoder_push`. Send the events that it returns, in order,
-   and free them with `sippuff_drop_EventList`.
+   and free them with `sippuff_drop_EventList`. To show the player where they are, ask
+   `sippuff_Decoder_layer` and `sippuff_Decoder_is_latched`.
 4. **If no sample has come by `sippuff_Decoder_deadline`, call `sippuff_Decoder_tick`.** The library
    has no clock, so this is how a dead sensor's button comes up. Go by your own clock, and don't let a
    sample that repeats the previous one's time put that off, or a frozen clock will keep a button down.
@@ -43,23 +51,43 @@ Start from [hosts/c/daemon.c](hosts/c/daemon.c). The generated sippuff.h documen
 A pressure is any 32-bit number that a puff raises. Times are microseconds on one clock, such as
 `CLOCK_MONOTONIC`. One beyond ±2^60 aborts the process. Use each handle from one thread at a time.
 
-| Gesture | Its button is pressed |
+| Gesture | Its action happens |
 |-|-|
-| Hard | As soon as the breath reaches the hard threshold, unless it has pressed something already. |
+| Hard | As soon as the breath reaches the hard threshold, unless it has acted already. |
 | Held | When the breath has lasted for `hold_time` (400 ms). |
-| Doubled | As a second breath begins, within `double_gap` (200 ms) of a short one that pressed nothing. |
+| Doubled | As a second breath begins, within `double_gap` (200 ms) of a short one that did nothing. |
 | Soft | At once if it has no rival. With hard bound, after `decision_window` (120 ms). With held or doubled bound, when those are ruled out. |
 
-A gesture that has the soft one's button is no rival, and a double that has it counts as unbound.
+Only your current layer counts. A gesture that has the soft one's action is no rival, and a double that
+has it counts as unbound. Pressing a button and latching it are different actions.
 
-A button stays down until its breath ends, and for at least `min_press` (40 ms). Everything is
+A pressed button stays down until its breath ends, and for at least `min_press` (40 ms). Everything is
 released after `signal_timeout` (100 ms) without a sample. [NOTES.md](NOTES.md) has the finer rules.
 
 Two limits are left to your daemon:
-- **One bad reading counts.** A single sample can press a button, or split a hard puff in two so that its
-  tail presses soft. If your sensor gives such readings, drop them before you push.
+- **One bad reading counts.** A single sample can do an action, or split a hard puff in two so that its
+  tail counts as soft. If your sensor gives such readings, drop them before you push.
 - **A shared button can be released and pressed in one call,** as when a sip runs straight into a puff that
   has the same button. A game that polls once a frame then sees one press.
+
+## Latches and layers
+**A latched button stays down while you play others,** with no time limit. Latching it again, from any
+layer, lets it up. A plain press of it ends the latch, and releases and presses it again. Whatever
+releases everything, such as a loss of samples, ends every latch.
+
+**Each layer is a whole set of bindings,** and play begins in layer 0. Only a switch changes the layer, and
+it leaves latched buttons down. A breath is read by the layer in which it began, and does one action at most.
+
+Calibration and the decoder both refuse, with `bad_layers`, a layer that switches to one that doesn't
+exist, or that switches don't lead to from layer 0 and back. They take it that you can make every gesture
+that's bound, so **give each layer a way out that you can still manage when you're tired.**
+
+The sample daemon says "Layer 1." or "Layer 0." at each switch. After "Ready.", it's always in layer 0.
+
+| Layer | Soft puff | Hard puff | Held puff | Doubled puff | Soft sip | Hard sip |
+|-|-|-|-|-|-|-|
+| 0 | jump | fire | run | reload | crouch | to layer 1 |
+| 1 | latch run | fire | | | menu | to layer 0 |
 
 ## Faint breaths and drift
 The samples can't always tell a faint breath from a drifting sensor. So rest is learned only from
@@ -83,15 +111,21 @@ weaker soft breath, and less as you tire. For a player, the limits are:
 ## If a button sticks
 **Do nothing until the prompt comes.** Within 30 s, the sample daemon releases everything, says why, and
 calibrates again with its usual prompts. Then you can play on. A breath the other way can start the 30 s
-again, and so does a loss of samples. This is the way out of the last four limits above, and of a sensor
-that jumps.
+again. This is the way out of the last four limits above, and of a sensor that jumps. A latched button
+isn't stuck, so waiting doesn't let it up.
 
 The samples can't tell a stuck button from a long hold, so **a real hold of 30 s is cut short too, and you
 have to let go when you're asked to rest.** If you don't, your hold is measured as rest. That calibration
 will most likely fail for want of a breath, and the next one then begins by itself.
 
+This has two limits:
+- **A loss of samples starts the 30 s again.** If the sensor has moved and also loses samples at least
+  every 30 s, no button stays down, but you can't play and the daemon never calibrates again.
+- **A clock that crawls isn't noticed,** though one that stands still is. A tap's 40 ms and the 30 s then
+  take that much longer too.
+
 ## What's proved
-These hold for any profile, bindings and settings, provided that C calls as its header says. Ticks
+These hold for any profile, layers and settings, provided that C calls as its header says. Ticks
 can come between any two samples. The rules that take several samples to state are in proved*.stet.
 
 The rules on buttons and gestures measure pressure from the library's own estimate of rest. If that
@@ -101,18 +135,31 @@ has gone wrong, as described above, they still hold, yet a button can stay down 
 - Each button's presses and releases alternate. While one is down there's a deadline, `signal_timeout`
   after the latest sample, and a tick from then on leaves none down. Nor does `release_all`.
 - While samples come in time, a button comes up once the pressure is back near rest and `min_press` is
-  over. It doesn't come up while its breath lasts, nor before `min_press` unless it's pressed again.
+  over, unless it's latched. A plain press doesn't come up while its breath lasts, and none does before
+  `min_press` unless it's pressed again.
+
+**Latches and layers**
+- Only an action presses a button. Latching one presses it and keeps it down, or ends its latch if it
+  had one. Otherwise only a plain press of it, or releasing everything, ends a latch. Once a second
+  latching has ended it, the button comes up as soon as `min_press` is over.
+- Play begins in layer 0, and the layer changes just as the switches say. A breath that has acted does
+  nothing more, and begins no double.
+- Layers are refused just if there are none, more than eight, or a bad one, and the lowest bad one is
+  named. Here a route to or from layer 0 has no more switches than there are layers.
+- Whatever is latched, some layer has a gesture that lets it up. So there are always gestures that lead
+  to layer 0 with nothing latched. That breaths can really make that whole trip is only tested.
 
 **Gestures.** These are for a breath that starts from rest or straight from one the other way, with
-no samples lost. An earlier breath that was still waiting gets its soft tap first.
-- If hard is bound, a breath that reaches the hard threshold inside the decision window presses the hard
-  button once, and nothing else until the next breath. If it completes a double, it presses only that.
-- If soft is bound, a breath that isn't hard, held or the second of a double presses it once, no later
+no samples lost. An earlier breath that was still waiting gets its soft action first, and the bindings
+are those of the layer that this leaves you in.
+- If hard is bound, a breath that reaches the hard threshold inside the decision window does the hard
+  action once, and no other of any layer. If it completes a double, it does only that.
+- If soft is bound, a breath that isn't hard, held or the second of a double does it once, no later
   than the first sample that shows it's over and can't begin a double. If a second breath does make a
-  double, that's pressed instead.
-- If a direction has a soft button, and no gesture there has another, a breath's first sample presses it.
-  With other bindings, a soft breath only waits while a gesture with another button is still possible.
-- If samples are lost during a breath, the rest of that breath presses nothing.
+  double, that's done instead.
+- If a direction has a soft action, and no gesture there has another, a breath's first sample does it.
+  With other bindings, a soft breath only waits while a gesture with another action is still possible.
+- If samples are lost during a breath, the rest of that breath does nothing.
 
 **Rest,** once play has begun
 - A sample that's as far from the resting pressure as either end threshold, on either side, doesn't
@@ -135,13 +182,13 @@ no samples lost. An earlier breath that was still waiting gets its soft tap firs
 - The decoder says that rest may be lost after each sample that's `lost_rest_time` or more into one
   breath or one wait for rest, and after no earlier one. It doesn't say so between breaths, or with the
   setting off, and a loss of samples starts the count again.
-- However wrong rest is, if a breath still holds a button when nothing has been pressed for
+- However wrong rest is, if a breath still holds a button when there's been no action for
   `lost_rest_time`, the decoder says so. That the daemon then lets it up is only tested.
 
 **Setup and limits**
-- A calibration that finishes always makes a decoder, for the same bindings and settings. A decoder is
-  refused only for bad settings, or a profile that's unclear or lacks a breath that's bound.
-- A decoder keeps the bindings, settings and calibrated limits that it was given.
+- A calibration that finishes always makes a decoder, for the same layers and settings. A decoder is
+  refused only for bad settings or layers, or a profile that's unclear or lacks a breath that's bound.
+- A decoder keeps the layers, settings and calibrated limits that it was given.
 - A threshold never goes above its calibrated value or below `ease_floor_percent` of it, apart from
   rounding. All of them stay above the calibrated noise, and the hard one stays above the calibrated
   soft breath and no higher than the calibrated hard one.
@@ -150,8 +197,10 @@ no samples lost. An earlier breath that was still waiting gets its soft tap firs
 ## What's only tested
 - Held breaths, breaths that turn hard late, that a soft breath isn't pressed sooner than the table
   says, and how far each breath eases the thresholds. Every press and release is compared with a plain
-  model, for generated bindings, timings, strengths and sample periods, and through minutes of drift
+  model, for generated layers, timings, strengths and sample periods, and through minutes of drift
   and tiring. A second model checks rest, the thresholds and lost rest at each sample.
+- That your own breaths bring you back to layer 0 with every button up, after generated play through
+  generated layers, with the default settings and your calibrated strength.
 - That calibration finishes, when it asks again, and that what it measures is right, with a drifting
   sensor too.
 - The five limits under "Faint breaths and drift", and the two that are left to your daemon.
