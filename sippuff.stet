@@ -165,6 +165,13 @@ export fn Decoder.push(edit self, now: Duration, pressure: Pressure) -> List<Eve
     }
   }
 
+  // That goes for a latch that this sample both begins and ends, too.
+  claim every event in result {
+    if event.action == :press and now < now + @recognizer.settings.min_press {
+      @pad.down.has(event.button)
+    }
+  }
+
   // **A held breath isn't taken for rest.** A sample teaches nothing, now or later, unless it's
   // nearer to the resting pressure than both end thresholds, whichever side it's on.
   spec resting = old @resting_pressure()
@@ -241,6 +248,10 @@ fn update_buttons(
     if now < press.until and now < until { buttons.down.has(button) }
   }
 
+  claim every event in result {
+    if event.action == :press and now < until { buttons.down.has(event.button) }
+  }
+
   var events = buttons.release_due(now, held)
   prove pad.pressed(events) == []
   if decisions.ended is some(action) { events.append(perform(edit buttons, action, now, until)) }
@@ -277,6 +288,10 @@ fn perform(
 
   claim pad.pressed(result)
     == presses_of(action, action is :latch(button) and (old buttons).is_latched(button))
+
+  claim every event in result {
+    if event.action == :press { buttons.down.get(event.button)?.until == until }
+  }
 
   match action {
     :press(button) => buttons.press(button, until)
