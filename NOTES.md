@@ -1,11 +1,13 @@
 # Notes
 
 ## Open questions
-- **Should the daemon say "Layer 0." when calibrating again takes me out of layer 1?** Here it doesn't,
-  since the ticket's case for that lists only "Layer 1.". So "Ready." always means layer 0.
-- **Should a layer be refused if its only way out is a hard breath?** Here it isn't, since the ticket's own
-  layers are like that. But if I tire until I can't reach the eased hard threshold, I can't leave the
-  daemon's layer 1, except by holding a breath for 30 s so that it calibrates again.
+- **Should a gesture that's still undecided when the caller chooses a layer be dropped?** Here it isn't.
+  The layer in which its breath began still reads it, so I can get one action of the old layer after the
+  choice. If that's a switch, it takes me out of the chosen layer. Reading it by the new layer could make
+  a hard puff soft, and dropping it would lose one, and rule 2 forbids both.
+- **Should a double still count if the caller chooses a layer between its two breaths?** Here it doesn't,
+  since the second breath begins in the new layer. The first does the old layer's soft action, and the
+  second is a gesture of its own.
 
 ## Rules that always hold
 1. **No button sticks.** Every press gets exactly one release, latched or not, even when samples stop arriving.
@@ -14,8 +16,8 @@
    for a sip.
 3. **My held breath isn't taken for rest.** The decoder never relearns the resting pressure during a
    breath, or cuts one short, however long it is.
-4. **I only wait when my bindings make me.** A breath that can mean only one action in my current layer
-   does it at once.
+4. **I only wait when my bindings make me.** A breath that can mean only one action in the layer that I'm
+   in as it begins does it at once.
 5. **Easing stays within its limits.** However tired I get, noise does nothing, and the soft and
    hard breaths that I calibrated with still mean soft and hard.
 6. **A faint breath leaves nothing stuck.** If I go from rest to one faint, steady pressure, for however
@@ -31,7 +33,10 @@
    and has no time limit.
 9. **I'm never trapped.** From any layer, whatever is latched, my own breaths can bring me back to layer 0
    with every button up. Layers that wouldn't let me are refused. If rest is lost, rule 8 is the way back.
-   This takes it that I can still make each gesture that's bound.
+   This takes it that I can still make each gesture that's bound, and that the caller doesn't keep
+   choosing another layer.
+10. **Choosing a layer never presses or releases a button by itself.** A choice that's refused, or is of
+    the layer that I'm in, changes nothing. If the caller never chooses, only my switches change my layer.
 
 ## Other rules
 - A breath begins at half of the soft strength, ends below a quarter of it, and is hard from halfway
@@ -42,7 +47,7 @@
   and latching it are different actions.
 - The second breath of a double does the doubled action at once, and neither hard nor soft, however hard or
   long it is. A first breath that has acted, or lasted for the hold time, begins no double. A breath
-  the other way ends the wait for one.
+  the other way ends the wait for one, and so does a breath that begins in another layer than the first did.
 - A breath that latches or switches does nothing more, however hard or long it is. It's still a breath, so
   rest isn't learned while it lasts, and may be lost if it lasts too long.
 - Latching a latched button, from any layer, ends the latch at once, and lets it up as soon as `min_press`
@@ -50,11 +55,15 @@
   down but not latched releases and presses it again. Whatever releases everything ends every latch.
 - A breath is read wholly by the layer in which it began. If one sample settles a waiting breath and begins
   another, the first one's action comes first, so after a switch the second is in the new layer.
-- Only a switch changes a decoder's layer, and it presses and releases nothing. A loss of samples drops a
-  switch that's still waiting, like any undecided gesture.
+- Only a switch or the caller's choice changes a decoder's layer, and neither presses or releases anything.
+  A loss of samples drops a switch that's still waiting, like any undecided gesture.
+- The caller can choose any layer that exists, at any time, and I'm in it at once. That changes nothing
+  else. A gesture that's under way waits for as long as it would have, even for a double, which it can
+  still become if the caller chooses its layer again in time.
 - There are one to eight layers. One is bad if it has a switch to one that doesn't exist, or no series of
   switches leads to it from layer 0, or none leads back. The refusal names the lowest. Bad settings are
-  reported before bad layers, and those before a bad profile or nothing being bound.
+  reported before bad layers, and those before a bad profile or nothing being bound. A layer whose only way
+  out is a hard breath is accepted. One that only the caller's choice could reach or leave isn't.
 - The decoder has no longest hold. A blocked tube or a sensor that jumps looks like a held breath, so its
   button stays down until the daemon releases everything and calibrates again. The same goes for a sensor
   that has moved by an end threshold while rest couldn't be learned, as during one hold or while unplugged.
@@ -93,5 +102,8 @@
 - The daemon releases everything `signal_timeout` after the last sample whose time moved, by its own
   clock. Samples that share a time are still read. If they go on after that release, the next one starts
   a new wait, so whatever they press comes up within `signal_timeout` too. A clock that crawls isn't noticed.
+- The daemon takes a line of just "layer", one space and one digit as a choice. It isn't a sample, so
+  however many come, they don't put off that release. One that comes during calibration is forgotten.
+  "Ready." always means layer 0, and the daemon doesn't say "Layer 0." with it.
 - The daemon releases everything and exits on SIGHUP, SIGINT, SIGQUIT or SIGTERM, unless it was started
   with that signal ignored. It first waits for the controller to take its events.
