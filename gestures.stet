@@ -27,10 +27,13 @@ pub type Recognizer {
   pub readonly layers: List<Bindings>,
   pub readonly settings: Settings,
   pub readonly layer: Layer = 0,
+  // The layer in which the latest gesture began. It reads all of that gesture, even if the caller
+  // chooses another meanwhile.
+  pub readonly began_in: Layer = 0,
   pub readonly phase: Phase = :idle,
 }
-  claim @layer < @layers.size and is_closed(@layers)
-  claim if @phase is :between(direction, _) { could_double(@layers[@layer].of(direction)) }
+  claim @layer < @layers.size and @began_in < @layers.size and is_closed(@layers)
+  claim if @phase is :between(direction, _) { could_double(@layers[@began_in].of(direction)) }
 
 pub fn Recognizer.new(layers: [Bindings], settings: Settings) -> Recognizer {
   proved require layers.size > 0 and is_closed(layers)
@@ -38,8 +41,17 @@ pub fn Recognizer.new(layers: [Bindings], settings: Settings) -> Recognizer {
   Recognizer { layers, settings }
 }
 
-// Returns what the current layer binds in this direction.
-pub fn Recognizer.actions(self, direction: Direction) -> Actions { @layers[@layer].of(direction) }
+// Returns what the latest gesture's layer binds in this direction.
+pub fn Recognizer.actions(self, direction: Direction) -> Actions {
+  @layers[@began_in].of(direction)
+}
+
+// Makes this the layer in which the next breath begins. Returns false if there's no such layer.
+pub fn Recognizer.choose_layer(edit self, layer: Layer) -> Bool {
+  if layer >= @layers.size { return false }
+  @layer = layer
+  true
+}
 
 // Takes the next sample's airflow, which is none if there's no breath.
 pub fn Recognizer.step(edit self, now: Duration, airflow: Airflow?) -> Decisions {
@@ -87,7 +99,10 @@ pub fn Recognizer.step(edit self, now: Duration, airflow: Airflow?) -> Decisions
   // This comes first, so that a breath that begins now is in the new layer.
   if ended is some(:switch_to(layer)) { @layer = layer }
   flow = airflow else return Decisions { ended, current: none }
-  if @phase is :idle { @phase = :undecided(flow.direction, now) }
+  if @phase is :idle {
+    @phase = :undecided(flow.direction, now)
+    @began_in = @layer
+  }
 
   actions = @actions(flow.direction)
   current = match @phase {
@@ -137,8 +152,10 @@ fn Recognizer.settle(edit self, now: Duration, flowing: Direction?) -> GestureAc
   }
 
   :between(direction, ended) = @phase else return none
-  has_reversed = flowing is some(other) and other != direction
-  if now - ended < @settings.double_gap and not has_reversed { return none }
+
+  // A double's two breaths have to go the same way, and begin in the same layer.
+  is_new_gesture = flowing is some(other) and (other != direction or @layer != @began_in)
+  if now - ended < @settings.double_gap and not is_new_gesture { return none }
   @phase = :idle
   @actions(direction).soft
 }

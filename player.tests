@@ -46,8 +46,8 @@ pub fn Player.with_strengths(sip: u32, puff: u32, settings: Settings = Settings 
   Player { decoder: Decoder(profile, [soft_only], settings) }
 }
 
-// Has hard breaths of 420 and 520, and has been at rest from 0 ms until 1 s.
-pub fn Player.rested(layers: [Bindings]) -> Player {
+// Has hard breaths of 420 and 520, and has been at rest from 0 ms for this long.
+pub fn Player.rested(layers: [Bindings], length: Duration = 1s) -> Player {
   profile = Profile {
     ..fresh,
     sip: Strength { soft: 160, hard: 420 },
@@ -55,7 +55,7 @@ pub fn Player.rested(layers: [Bindings]) -> Player {
   }
 
   var player = Player { decoder: Decoder(profile, layers, Settings {}) }
-  player.rest(1s)
+  player.rest(length)
   player
 }
 
@@ -80,6 +80,13 @@ pub fn Player.give(edit self, offsets: [Int]) {
 pub fn Player.tick(edit self, now: Duration) {
   @now = now
   @record(@decoder.tick(now))
+}
+
+// The caller chooses a layer, just before the next sample. Returns whether that was accepted.
+pub fn Player.choose(edit self, layer: Layer) -> Bool {
+  is_accepted = @decoder.choose_layer(layer)
+  @record([])
+  is_accepted
 }
 
 fn Player.record(edit self, events: [Event]) {

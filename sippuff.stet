@@ -346,7 +346,13 @@ export fn Decoder.release_all(edit self) -> List<Event> {
   @pad.release_all()
 }
 
-// Returns the layer that the player is in. Only a switch changes it, and a loss of samples doesn't.
+// Puts the player in this layer at once, or returns false and changes nothing if there's no such
+// layer. It presses and releases nothing. A gesture that's under way is still read by the layer in
+// which it began. Choosing the layer that the player is in changes nothing.
+export fn Decoder.choose_layer(edit self, layer: Layer) -> Bool { @recognizer.choose_layer(layer) }
+
+// Returns the layer that the player is in. Only a switch or `choose_layer` changes it, and a loss
+// of samples doesn't.
 export fn Decoder.layer(self) -> Layer { @recognizer.layer }
 
 // Whether a latch is keeping this button down. One whose latch has just ended may still be down,
