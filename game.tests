@@ -5,6 +5,9 @@ import ./sippuff { Actions, Bindings, Button, Event, GestureAction, Layer, Setti
 // A breath, by the numbers of its samples. `end` is the first that isn't part of it.
 pub data Span { is_sip: Bool, first: Int, hard_at: Int?, end: Int }
 
+// The caller chooses a layer just before this sample. The layer may not exist.
+pub data Chosen { at: Int, layer: Layer }
+
 // An action is done at one sample, by a breath that lasts until another.
 data Deed { action: GestureAction, at: Int, held_until: Int }
 
@@ -18,12 +21,15 @@ fn is_latched_by(deeds: [Deed], button: Button) -> Bool {
   deeds[since..].count(deed => deed.action == :latch(button)) % 2 == 1
 }
 
-fn layer_after(deeds: [Deed]) -> Layer {
+// Returns the layer of the latest switch in `deeds`, or of a later choice, up to sample `at`.
+fn layer_after(deeds: [Deed], chosen: [Chosen], at: Int, layers: [Bindings]) -> Layer {
+  latest = chosen.last_where(choice => choice.at <= at and choice.layer < layers.size)
+    else Chosen { at: 0, layer: 0 }
   for deed in reverse deeds {
-    if deed.action is :switch_to(layer) { return layer }
+    if deed.action is :switch_to(layer) and deed.at >= latest.at { return layer }
   }
 
-  0
+  latest.layer
 }
 
 // Returns the first sample that's at least `wait` after sample `from`, or one past the last.
@@ -64,10 +70,12 @@ fn all_deeds(
   times: [Duration],
   layers: [Bindings],
   settings: Settings,
+  chosen: [Chosen],
 ) -> List<Deed> {
   var deeds = List<Deed>(), is_second = false
   for i, breath in breaths {
-    bindings = layers[layer_after(deeds)]
+    layer = layer_after(deeds, chosen, breath.first, layers)
+    bindings = layers[layer]
     bound = if breath.is_sip { bindings.sip } else { bindings.puff }
 
     // A double that has the soft button is as if doubled weren't bound.
@@ -84,7 +92,8 @@ fn all_deeds(
       tap_at = after(times, breath.end, settings.double_gap)
       if breaths.get(i + 1) is some(next) and next.first < tap_at {
         tap_at = next.first
-        is_second = next.is_sip == breath.is_sip
+        is_second =
+          next.is_sip == breath.is_sip and layer_after(deeds, chosen, next.first, layers) == layer
         if is_second {
           deeds.push(Deed { action, at: next.first, held_until: next.end })
         }
@@ -107,12 +116,13 @@ pub fn Status.expected(
   times: [Duration],
   layers: [Bindings],
   settings: Settings,
+  chosen: [Chosen],
 ) -> List<Status> {
-  deeds = all_deeds(breaths, times, layers, settings)
+  deeds = all_deeds(breaths, times, layers, settings, chosen)
   List.filled_by(times.size, at => {
     done = deeds[..deeds.count(deed => deed.at <= at)]
     Status {
-      layer: layer_after(done),
+      layer: layer_after(done, chosen, at, layers),
       is_latched: (is_latched_by(done, 1), is_latched_by(done, 2)),
     }
   })
@@ -131,8 +141,9 @@ pub fn Game.expected(
   times: [Duration],
   layers: [Bindings],
   settings: Settings,
+  chosen: [Chosen] = [],
 ) -> Game {
-  deeds = all_deeds(breaths, times, layers, settings)
+  deeds = all_deeds(breaths, times, layers, settings, chosen)
   var game = Game {}
   for i, deed in deeds {
     :press(button) | :latch(button) = deed.action else continue

@@ -1,5 +1,5 @@
 // Compares the decoder with the plain model in game.tests, for breaths that a player meant to make.
-import ./game { Game, Span, Status }
+import ./game { Chosen, Game, Span, Status }
 import ./sippuff { Actions, Bindings, Decoder, GestureAction, Profile, Settings, Strength }
 
 type Samples = Int where 1 <= it <= 13
@@ -105,6 +105,7 @@ fn compare(
   profile: Profile,
   layers: [Bindings],
   settings: Settings,
+  chosen: [Chosen] = [],
 ) {
   var decoder = Decoder(profile, layers, settings)
   var game = Game {}, statuses = List<Status>(), times = List<Duration>(), now = 0s
@@ -112,6 +113,10 @@ fn compare(
     period = periods[at % periods.size]
     noise = at * 5 % 9 - 4
     times.push(now)
+    for choice in chosen.filter(it => it.at == at) {
+      expect decoder.choose_layer(choice.layer) == (choice.layer < layers.size)
+    }
+
     game.receive(at, decoder.push(now, i32(profile.resting + offset + noise)))
     expect decoder.tick(now + period / 2).is_empty()
     statuses.push(Status {
@@ -123,8 +128,8 @@ fn compare(
   }
 
   game.receive(times.size, decoder.tick(now + settings.signal_timeout))
-  expect game == Game.expected(script.breaths, times, layers, settings)
-  expect statuses == Status.expected(script.breaths, times, layers, settings)
+  expect game == Game.expected(script.breaths, times, layers, settings, chosen)
+  expect statuses == Status.expected(script.breaths, times, layers, settings, chosen)
 }
 
 const usual_period = 40ms
@@ -214,6 +219,40 @@ test "so is each through any layers, along with my layer and my latches" (
   )
 }
 
+// The caller waits for some samples, and then chooses a layer.
+type Whim { wait: Pause, layer: u8 }
+
+test "and whenever the caller chooses a layer, even one that doesn't exist" (
+  plans: Plans,
+  breaths: [Breaths; 3],
+  timing: Timing,
+  last_rest: Pause,
+  whims: [Whim; 7],
+) {
+  var script = script_of(breaths[0] + breaths[1] + breaths[2], usual, usual)
+  script.rest(2 * last_rest)
+
+  // The whims repeat for as long as the script lasts.
+  var chosen = List<Chosen>(), at = 0
+  while at < script.offsets.size {
+    for whim in whims {
+      at += whim.wait
+      chosen.push(Chosen { at, layer: u8(whim.layer % (plans.size + 1)) })
+    }
+
+    at += 1
+  }
+
+  compare(
+    script,
+    timing.periods.map(units => timing.of(units)),
+    even,
+    layers_of(plans),
+    timing.settings(),
+    chosen,
+  )
+}
+
 type Slope = Int where -20 <= it <= 20
 type Speed = u8 where 3 <= it <= 100
 type Floor = u8 where it <= 60
@@ -274,6 +313,7 @@ type Call =
   | wild_sample(Duration, i32)
   | tick(Jump)
   | release_all
+  | choose_layer(Target)
 
 // Returns the time of the last.
 fn make_calls(edit decoder: Decoder, edit game: Game, calls: [Call]) -> Duration {
@@ -284,7 +324,7 @@ fn make_calls(edit decoder: Decoder, edit game: Game, calls: [Call]) -> Duration
       :sample(_) => now + usual_period
       :late_sample(jump, _) | :tick(jump) => now + jump * 1ms
       :wild_sample(at, _) => at
-      :release_all => now
+      :release_all | :choose_layer(_) => now
     }
 
     events = match call {
@@ -292,6 +332,10 @@ fn make_calls(edit decoder: Decoder, edit game: Game, calls: [Call]) -> Duration
       :wild_sample(_, pressure) => decoder.push(now, pressure)
       :tick(_) => decoder.tick(now)
       :release_all => decoder.release_all()
+      :choose_layer(layer) => {
+        _ = decoder.choose_layer(u8(layer))
+        []
+      }
     }
 
     game.receive(0, events)
