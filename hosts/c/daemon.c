@@ -1,11 +1,13 @@
 // A small daemon to start from. Its sensor is standard input, with a line "MICROSECONDS PRESSURE" for
 // each sample, and its controller is standard output. It calibrates, and then plays until input ends.
-// If the resting pressure may be lost, it calibrates again.
+// If the resting pressure may be lost, it calibrates again. A line such as "layer 1" chooses a layer.
+#include <ctype.h>
 #include <errno.h>
 #include <poll.h>
 #include <signal.h>
 #include <stdio.h>
 #include <stdlib.h>
+#include <string.h>
 #include <time.h>
 #include <unistd.h>
 #include "sippuff.h"
@@ -29,6 +31,23 @@ static const sippuff_Bindings bindings[] = {
   },
 };
 static const sippuff_BindingsSlice layers = {bindings, sizeof bindings / sizeof *bindings};
+
+// ---- The game's choice of layer ----
+
+static void announce_layer(const sippuff_Decoder *decoder, int before) {
+  if (sippuff_Decoder_layer(decoder) != before) fprintf(stderr, "Layer %d.\n", sippuff_Decoder_layer(decoder));
+}
+
+// Returns the layer that a line chooses, or -1 if it's not that kind of line.
+static int parse_choice(const char *line, size_t length) {
+  return length == 7 && !memcmp(line, "layer ", 6) && isdigit((unsigned char)line[6]) ? line[6] - '0' : -1;
+}
+
+static void choose_layer(sippuff_Decoder *decoder, int layer) {
+  int before = sippuff_Decoder_layer(decoder);
+  if (!sippuff_Decoder_choose_layer(decoder, layer)) fprintf(stderr, "No layer %d.\n", layer);
+  announce_layer(decoder, before);
+}
 
 // ---- The sensor ----
 
@@ -71,24 +90,31 @@ static long long monotonic_us(void) {
   return now.tv_sec * 1000000LL + now.tv_nsec / 1000;
 }
 
-// Waits for a whole sample until `monotonic_us` reaches `due`, or forever if that's negative.
-static Reading read_sample(Sample *sample, long long due) {
+// Waits for a whole sample until `monotonic_us` reaches `due`, or forever if that's negative. Any choice
+// of layer that comes meanwhile goes to the decoder, or is ignored if that's NULL.
+static Reading read_sample(Sample *sample, long long due, sippuff_Decoder *decoder) {
   static char buffer[4096], line[64];
   static size_t next, filled, length;
 
+  bool was_due = false;
   while (!is_stopping) {
     while (next < filled) {
       char byte = buffer[next++];
       if (length == sizeof line) return BROKEN;
       line[length++] = byte == '\n' ? '\0' : byte;
       if (byte == '\n') {
+        int layer = parse_choice(line, length - 1);
         length = 0;
-        return parse_sample(line, sample);
+        if (layer < 0) return parse_sample(line, sample);
+        if (decoder) choose_layer(decoder, layer);
       }
     }
 
+    // Choices may come too fast for a wait to run out. One more read finds a sample that's just behind one.
+    if (was_due) return TIMED_OUT;
     long long left_ms = (due - monotonic_us() + 999) / 1000;
     int wait_ms = due < 0 ? -1 : left_ms < 0 ? 0 : (int)left_ms;
+    was_due = wait_ms == 0;
     int ready = poll(&(struct pollfd){.fd = STDIN_FILENO, .events = POLLIN}, 1, wait_ms);
     if (ready == 0) return TIMED_OUT;
     ssize_t count = ready < 0 ? -1 : read(STDIN_FILENO, buffer, sizeof buffer);
@@ -133,7 +159,7 @@ static Reading calibrate(const sippuff_Settings *settings, sippuff_Profile *prof
   Sample sample;
   Reading reading;
   int64_t breaths_left = 0;
-  while ((reading = read_sample(&sample, -1)) == SAMPLED) {
+  while ((reading = read_sample(&sample, -1, NULL)) == SAMPLED) {
     sippuff_Progress progress = sippuff_Calibration_push(&calibration, sample.at, sample.pressure);
     if (progress.kind == sippuff_Progress_done) {
       *profile = progress.done;
@@ -170,11 +196,11 @@ static Reading play(const sippuff_Settings *settings, const sippuff_Profile *pro
   do {
     sippuff_DurationOrNone deadline = sippuff_Decoder_deadline(decoder);
     sippuff_Duration previous = sample.at;
-    reading = read_sample(&sample, deadline.is_some ? due : -1);
+    reading = read_sample(&sample, deadline.is_some ? due : -1, decoder);
     if (reading == SAMPLED) {
       int layer = sippuff_Decoder_layer(decoder);
       send_events(sample.at, sippuff_Decoder_push(decoder, sample.at, sample.pressure));
-      if (sippuff_Decoder_layer(decoder) != layer) fprintf(stderr, "Layer %d.\n", sippuff_Decoder_layer(decoder));
+      announce_layer(decoder, layer);
 
       // A sample that repeats a time puts nothing off, even if they come too fast for a wait to run out.
       if (!deadline.is_some || sample.at != previous) {

@@ -54,6 +54,14 @@ def timed(pressures):
     return "".join(f"{i * 10_000} {each}\n" for i, each in enumerate(pressures) if each is not None)
 
 
+def with_lines(text, *extra):
+    """Puts each (seconds, line) just before the sample that has that time."""
+    for seconds, line in extra:
+        at = text.index(f"\n{round(seconds * 1e6)} ")
+        text = f"{text[:at]}\n{line}{text[at:]}"
+    return text
+
+
 READY_AT_13_S = calibration(2000) + stay(2000, 0.9)
 
 
@@ -178,6 +186,70 @@ class DaemonTest(unittest.TestCase):
             "90.800 release run", "90.800 release menu", "103.020 press crouch", "103.100 release crouch",
         ])
         self.assertEqual(result.stderr.splitlines(), PROMPTS + ["Layer 1.", LOST] + PROMPTS)
+
+    def test_the_game_chooses_my_layer(self):
+        text = timed(READY_AT_13_S + [each for peak in (200, -160, -420, -160) for each in breath(2000, peak)])
+        result = run(with_lines(text, (5, "layer 1"), (12.5, "layer 1"), (12.5, "layer 1"), (13.5, "layer 7")))
+        self.assertEqual(result.stdout.splitlines(), [
+            "13.120 press run", "13.920 press menu", "14.000 release menu",
+            "15.520 press crouch", "15.600 release crouch", "16.190 release run",
+        ])
+        said = PROMPTS + ["Layer 1.", "No layer 7.", "Layer 0."]
+        self.assertEqual((result.stderr.splitlines(), result.returncode), (said, 0))
+
+    def test_choices_are_ignored_during_each_calibration(self):
+        text = timed(READY_AT_13_S + stay(1900, 30) + calibration(1900) + breath(1900, -160))
+        plain, chosen = run(text), run(with_lines(text, *itertools.product([1, 5, 44, 50], ["layer 1", "layer 9"])))
+        self.assertEqual((chosen.stdout, chosen.stderr, chosen.returncode), (plain.stdout, plain.stderr, 0))
+
+    def test_a_line_that_is_nearly_a_choice_ends_it(self):
+        text = timed(READY_AT_13_S + stay(2200, 1))
+        for line in ["layer", "layer ", "layer1", "layer  1", "layer\t1", "layer 01", "layer 12", "layer -1",
+                     "layer x", "layer 1 ", "layer 1\r", "layer 1\0", " layer 1", "Layer 1"]:
+            for seconds, expected in [(5, ""), (13.5, "13.400 press run\n13.490 release run\n")]:
+                result = run(with_lines(text, (seconds, line)))
+                self.assertEqual((result.stdout, result.returncode), (expected, 1), repr(line))
+                self.assertEqual(result.stderr.splitlines()[-1], "Couldn't read a sample.")
+
+    def test_choices_dont_put_off_the_release_however_fast_they_come(self):
+        expected = "13.400 press run\n13.590 release run\n"
+        signal.alarm(60)
+        for lines, (copies, pause) in itertools.product(
+            ["layer 0\n", "layer 7\n", "layer 1\nlayer 0\n"], [(1, 0.016), (4000, 0)],
+        ):
+            with self.subTest(lines=lines, copies=copies), start() as daemon:
+                daemon.stdin.write(timed(READY_AT_13_S + stay(2200, 0.5)))
+                daemon.stdin.flush()
+                self.assertEqual(repeat_until(daemon, lines * copies, expected, pause), expected)
+        signal.alarm(0)
+
+    def test_once_the_release_is_due_a_sample_only_counts_if_one_more_read_finds_it(self):
+        # A read takes 512 of these lines, and a file never keeps the daemon waiting.
+        signal.alarm(60)
+        for copies, released in [(1, "14.000"), (500, "14.000"), (5000, "13.590")]:
+            text = timed(READY_AT_13_S + stay(2200, 1) + [2000])
+            text = with_lines(text, (13.5, "\n".join(["layer 1"] * copies)))
+
+            # Saying "Layer 1." has to wait for room in its pipe, for longer than the signal timeout.
+            reading, writing = os.pipe()
+            os.write(writing, b"\n" * (fcntl.fcntl(writing, fcntl.F_GETPIPE_SZ) - len("\n".join(PROMPTS)) - 1))
+
+            with as_file(text) as file, start(stdin=file, stderr=writing) as daemon, open(reading) as said:
+                os.close(writing)
+                self.assertEqual(daemon.stdout.readline(), "13.400 press run\n")
+                time.sleep(0.3)
+                self.assertEqual(said.read().lstrip().splitlines(), PROMPTS + ["Layer 1."])
+                self.assertEqual(daemon.stdout.read(), f"{released} release run\n")
+        signal.alarm(0)
+
+    def test_too_tired_for_a_hard_sip_i_leave_layer_1_by_holding_a_breath(self):
+        tired = stay(2000, 2.5) + [each for peak in (80, 160, -70, -140) for each in breath(2000, peak) * 3]
+        holding = READY_AT_13_S + breath(2000, -420) + breath(2000, -140) + stay(2110, 30.01)
+        result = run(timed(holding + tired + breath(2000, -70)))
+        self.assertEqual(result.stderr.splitlines(), PROMPTS + ["Layer 1.", LOST] + PROMPTS)
+        self.assertEqual(events(result.stdout), [
+            "press menu", "release menu", "press run", "release run", "press crouch", "release crouch",
+        ])
 
     def test_i_can_play_again_even_if_i_was_still_holding_when_asked_to_rest(self):
         holding = READY_AT_13_S + stay(2200, 35) + stay(2000, 12)
