@@ -112,6 +112,15 @@ static void test_as_many_latches_as_there_can_be(void) {
       EXPECT(events.size ? is_only(events, expected, button++) : is_empty(events));
     }
     EXPECT(button == visit % 8 * 7 + 7);
+
+    // The caller tries every number, and then puts me back. That ends no latch.
+    int layer = sippuff_Decoder_layer(&made.ok);
+    for (int chosen = 0; chosen <= UINT8_MAX; chosen++) {
+      EXPECT(sippuff_Decoder_choose_layer(&made.ok, chosen) == (chosen < 8));
+      EXPECT(sippuff_Decoder_layer(&made.ok) == (chosen < 8 ? chosen : 7));
+    }
+    EXPECT(sippuff_Decoder_choose_layer(&made.ok, layer));
+
     for (int each = 0; each < 56; each++) {
       EXPECT(sippuff_Decoder_is_latched(&made.ok, each) == (is_first_lap ? each < button : each >= button));
     }
