@@ -53,6 +53,19 @@ pub fn Recognizer.choose_layer(edit self, layer: Layer) -> Bool {
   true
 }
 
+// Whether nothing differs but the current layer.
+pub spec fn Recognizer.is_like(self, other: Recognizer) -> Bool {
+  @layers == other.layers
+    and @settings == other.settings
+    and @began_in == other.began_in
+    and @phase == other.phase
+}
+
+// Whether a gesture that's waiting, if there is one, began in the current layer.
+spec fn Recognizer.waits_in_own_layer(self) -> Bool {
+  @phase is :idle | :decided(_, _) or @began_in == @layer
+}
+
 // Takes the next sample's airflow, which is none if there's no breath.
 pub fn Recognizer.step(edit self, now: Duration, airflow: Airflow?) -> Decisions {
   // **No needless wait.** A soft breath only stays undecided while it could still become a gesture
@@ -83,9 +96,15 @@ pub fn Recognizer.step(edit self, now: Duration, airflow: Airflow?) -> Decisions
   // A breath is read wholly by the layer in which it began. A switch that this sample settles comes
   // before any breath that it begins.
   spec reader = if result.ended is some(:switch_to(layer)) { layer } else { old @layer }
+  spec goes_on = old @phase is :undecided(direction, _) | :decided(direction, _)
+    and airflow?.direction == direction
 
-  claim if result.ended is some(action) { @layers[old @layer].has(action) }
-  claim if result.current is some(action) { @layers[reader].has(action) }
+  claim @began_in == if airflow is none or goes_on { old @began_in } else { reader }
+  claim if result.ended is some(action) { @layers[old @began_in].has(action) }
+  claim if result.current is some(action) { @layers[@began_in].has(action) }
+
+  // If the caller never chooses, that's always the current layer.
+  claim if (old self).waits_in_own_layer() { @waits_in_own_layer() }
 
   // A breath that has acted does nothing more, in any layer, and begins no double.
   claim if old @phase is :decided(direction, _) {

@@ -23,6 +23,7 @@ spec fn Decoder.is_breath(self, direction: Direction, samples: [Sample]) -> Bool
 fn Decoder.completes_double(self, direction: Direction, now: Duration) -> Bool {
   @recognizer.phase is :between(first, ended)
     and first == direction
+    and @layer() == @recognizer.began_in
     and now - ended < @recognizer.settings.double_gap
 }
 
@@ -50,7 +51,8 @@ fn Decoder.actions_for(self, direction: Direction, now: Duration) -> Actions {
 // the decision window has done the hard action by then, once, and no other. If it completes a
 // double, that's the doubled action. Only what an `earlier` breath is owed comes before it.
 // Whatever samples and ticks come `after`, nothing more is done until the next breath begins, even
-// if the action was a switch.
+// if the action was a switch. Here and in the other rules, the caller may choose any layers between
+// any two samples.
 fn hard_breath_presses_only_hard(
   take decoder: Decoder,
   direction: Direction,
@@ -88,7 +90,7 @@ fn hard_breath_presses_only_hard(
     invariant decoder.resting_pressure() == start.resting_pressure()
     invariant decoder.tube.effort(direction) == start.tube.effort(direction)
     invariant if decoder.recognizer.phase is :undecided(_, _) {
-      decoder.layer() == start.layer_for(direction, first.at)
+      decoder.recognizer.began_in == start.layer_for(direction, first.at)
     }
 
     invariant decoder.last_sample == rise[i - 1].at
@@ -173,8 +175,8 @@ fn lone_button_is_pressed_at_once(
 
 // **A soft breath that had to wait isn't lost.** A `breath` that's neither hard nor held has
 // done the soft action, once, as soon as the `pause` after it rules out a double. If a second
-// breath does make a double, that action is done instead. A double that has the soft action
-// counts as unbound.
+// breath in the same layer does make a double, that action is done instead. A double that has the
+// soft action counts as unbound.
 fn soft_breath_is_pressed_in_the_end(
   take decoder: Decoder,
   direction: Direction,
@@ -201,6 +203,7 @@ fn soft_breath_is_pressed_in_the_end(
   claim result
 
   first = breath.first() else return false
+  layer = decoder.layer_for(direction, first.at)
   actions = decoder.actions_for(direction, first.at)
   settings = decoder.recognizer.settings
   soft = actions.soft else return false
@@ -217,7 +220,7 @@ fn soft_breath_is_pressed_in_the_end(
     invariant decoder.resting_pressure() == start.resting_pressure()
     invariant decoder.tube.effort(direction) == start.tube.effort(direction)
     invariant if decoder.recognizer.phase is :undecided(_, _) {
-      decoder.layer() == start.layer_for(direction, first.at)
+      decoder.recognizer.began_in == start.layer_for(direction, first.at)
     }
 
     invariant decoder.recognizer.phase == :undecided(direction, first.at)
@@ -238,16 +241,19 @@ fn soft_breath_is_pressed_in_the_end(
       if doubled is not none and pause[i - 1].at - end.at < settings.double_gap {
         decoder.recognizer.phase == :between(direction, end.at)
           and done == earlier
-          and decoder.layer() == start.layer_for(direction, first.at)
+          and decoder.recognizer.began_in == start.layer_for(direction, first.at)
       } else {
         decoder.recognizer.phase == :idle and done == with_soft
       }
     }
 
+    is_same_layer = decoder.layer() == layer
     done.append(decoder.play(sample))
     awaited = if sample.at - end.at < settings.double_gap { doubled } else { none }
     if decoder.tube.state is :breathing(next, _) {
-      if next == direction and awaited is some(action) { return done == earlier + [action] }
+      if next == direction and is_same_layer and awaited is some(action) {
+        return done == earlier + [action]
+      }
 
       // The next breath may have done its own action too.
       return done.first_items(with_soft.size) == with_soft

@@ -200,7 +200,7 @@ export fn Decoder.push(edit self, now: Duration, pressure: Pressure) -> List<Eve
     @is_latched(button) == is_latched_after(outcome.decisions, button, before)
   }
 
-  // Only a switch changes the layer.
+  // A sample only changes the layer by a switch.
   claim @layer()
     == layer_after(outcome.decisions.current, layer_after(outcome.decisions.ended, old @layer()))
 
@@ -349,7 +349,17 @@ export fn Decoder.release_all(edit self) -> List<Event> {
 // Puts the player in this layer at once, or returns false and changes nothing if there's no such
 // layer. It presses and releases nothing. A gesture that's under way is still read by the layer in
 // which it began. Choosing the layer that the player is in changes nothing.
-export fn Decoder.choose_layer(edit self, layer: Layer) -> Bool { @recognizer.choose_layer(layer) }
+export fn Decoder.choose_layer(edit self, layer: Layer) -> Bool {
+  claim result == (layer < @given.layers.size)
+  claim if result { @layer() == layer }
+  claim if not result or layer == old @layer() { identical(self, old self) }
+
+  // Every button, latch and breath is as it was, and so are rest, easing and the deadline.
+  claim identical(self, Decoder { ..old self, recognizer: @recognizer })
+  claim @recognizer.is_like(old @recognizer)
+
+  @recognizer.choose_layer(layer)
+}
 
 // Returns the layer that the player is in. Only a switch or `choose_layer` changes it, and a loss
 // of samples doesn't.

@@ -258,6 +258,21 @@ test "the hard rule applies to a puff that settles one switch and makes another"
   expect player.events() == "L1@1100 L0@1120"
 }
 
+test "the rules on hard and soft breaths apply whenever the caller chooses a layer" {
+  player = Player.rested([
+    Bindings { ..every_gesture, sip: Actions { soft: :switch_to(1) } },
+    Bindings { puff: Actions { soft: :press(9) }, sip: Actions { soft: :switch_to(0) } },
+  ])
+
+  var hard = next_samples(player, [120, 250, 400, 200, 0, 0, 200])
+  var soft = next_samples(player, [120, 200, 200, 0, 0, 0, 200])
+  at = each(0..7)
+  hard[at].choices = [1, 7]
+  soft[at].choices = [1, 7]
+  expect hard_breath_presses_only_hard(player.decoder, :puff, hard[..3], hard[3..])
+  expect soft_breath_is_pressed_in_the_end(player.decoder, :puff, soft[..3], soft[3..])
+}
+
 test "the rule on a broken breath applies after a tick that found the deadline passed" {
   var player = Player(soft_and_hard)
   player.blow(200, 20ms)
