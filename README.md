@@ -2,7 +2,8 @@
 A library that turns a mouth tube's pressure samples into game button presses. Your C daemon keeps
 the sensor, the clock and the virtual controller. The library calibrates, tells soft, hard, held and
 doubled breaths apart, follows the sensor's drift, and eases its thresholds as the player tires.
-A gesture can press a button, latch one, or switch to another layer of bindings.
+A gesture can press a button, latch one, or switch to another layer of bindings, and your daemon can
+choose the layer too.
 
 ## Try it
 ```sh
@@ -39,7 +40,8 @@ Start from [hosts/c/daemon.c](hosts/c/daemon.c). The generated sippuff.h documen
    are alike still pass for breaths. It ends with a `Profile`, which is plain data that you can save.
 3. **Play.** Give each sample to `sippuff_Decoder_push`. Send the events that it returns, in order,
    and free them with `sippuff_drop_EventList`. To show the player where they are, ask
-   `sippuff_Decoder_layer` and `sippuff_Decoder_is_latched`.
+   `sippuff_Decoder_layer` and `sippuff_Decoder_is_latched`. To put them in a layer, call
+   `sippuff_Decoder_choose_layer` at any time. It returns false if there's no such layer.
 4. **If no sample has come by `sippuff_Decoder_deadline`, call `sippuff_Decoder_tick`.** The library
    has no clock, so this is how a dead sensor's button comes up. Go by your own clock, and don't let a
    sample that repeats the previous one's time put that off, or a frozen clock will keep a button down.
@@ -58,8 +60,8 @@ A pressure is any 32-bit number that a puff raises. Times are microseconds on on
 | Doubled | As a second breath begins, within `double_gap` (200 ms) of a short one that did nothing. |
 | Soft | At once if it has no rival. With hard bound, after `decision_window` (120 ms). With held or doubled bound, when those are ruled out. |
 
-Only your current layer counts. A gesture that has the soft one's action is no rival, and a double that
-has it counts as unbound. Pressing a button and latching it are different actions.
+Only the layer in which the breath began counts. A gesture that has the soft one's action is no rival, and
+a double that has it counts as unbound. Pressing a button and latching it are different actions.
 
 A pressed button stays down until its breath ends, and for at least `min_press` (40 ms). Everything is
 released after `signal_timeout` (100 ms) without a sample. [NOTES.md](NOTES.md) has the finer rules.
@@ -75,14 +77,30 @@ Two limits are left to your daemon:
 layer, lets it up. A plain press of it ends the latch, and releases and presses it again. Whatever
 releases everything, such as a loss of samples, ends every latch.
 
-**Each layer is a whole set of bindings,** and play begins in layer 0. Only a switch changes the layer, and
-it leaves latched buttons down. A breath is read by the layer in which it began, and does one action at most.
+**Each layer is a whole set of bindings,** and play begins in layer 0. Only a switch or the caller's choice
+changes the layer, and both leave latched buttons down. A breath is read by the layer in which it began, and
+does one action at most.
+
+**The caller can put you in any layer that exists,** as when the game opens its menu. You're in it at once,
+and no button goes down or comes up for that. Choosing the layer that you're in changes nothing.
+- A gesture that's still undecided finishes in its old layer, so one action of that layer can come after
+  the choice. If it's a switch, it takes you out of the chosen layer.
+- If the layer changes between the two breaths of a double, they're two gestures, each in its own layer.
+- A caller that chooses one fixed layer every frame undoes each of your switches. To leave those to you,
+  it should only choose when the game's state changes.
 
 Calibration and the decoder both refuse, with `bad_layers`, a layer that switches to one that doesn't
 exist, or that switches don't lead to from layer 0 and back. They take it that you can make every gesture
 that's bound, so **give each layer a way out that you can still manage when you're tired.**
 
-The sample daemon says "Layer 1." or "Layer 0." at each switch. After "Ready.", it's always in layer 0.
+**If you're too tired for a layer's only way out,** such as a hard breath, hold any breath that still
+registers for 30 s, and let go at the prompt. The sample daemon releases everything and calibrates again to
+the strength that you have now, and you're then in layer 0. That breath first does whatever it's bound to,
+and calibration still needs hard breaths that are 1.5 times your soft ones. Or the caller can choose a layer.
+
+The sample daemon takes a line such as `layer 1` among its samples, with one space and one digit. It says
+"Layer 1." or "Layer 0." when that or a switch changes your layer, and "No layer 7." if there's no such layer.
+It ignores the line while it's calibrating. After "Ready.", it's always in layer 0.
 
 | Layer | Soft puff | Hard puff | Held puff | Doubled puff | Soft sip | Hard sip |
 |-|-|-|-|-|-|-|
@@ -125,8 +143,9 @@ This has two limits:
   take that much longer too.
 
 ## What's proved
-These hold for any profile, layers and settings, provided that C calls as its header says. Ticks
-can come between any two samples. The rules that take several samples to state are in proved*.stet.
+These hold for any profile, layers and settings, provided that C calls as its header says. Ticks, and
+the caller's choices of layer, can come between any two samples. The rules that take several samples to
+state are in proved*.stet.
 
 The rules on buttons and gestures measure pressure from the library's own estimate of rest. If that
 has gone wrong, as described above, they still hold, yet a button can stay down after you let go.
@@ -142,8 +161,11 @@ has gone wrong, as described above, they still hold, yet a button can stay down 
 - Only an action presses a button. Latching one presses it and keeps it down, or ends its latch if it
   had one. Otherwise only a plain press of it, or releasing everything, ends a latch. Once a second
   latching has ended it, the button comes up as soon as `min_press` is over.
-- Play begins in layer 0, and the layer changes just as the switches say. A breath that has acted does
-  nothing more, and begins no double.
+- Play begins in layer 0, and the layer changes just as the switches and the caller's choices say. A
+  breath that has acted does nothing more, and begins no double.
+- A choice is accepted just if its layer exists, and you're then in that layer. Nothing else changes: no
+  button, latch or gesture that's under way, and not rest, the thresholds or the deadline. A choice that's
+  refused, or is of the layer that you're in, changes nothing at all.
 - Layers are refused just if there are none, more than eight, or a bad one, and the lowest bad one is
   named. Here a route to or from layer 0 has no more switches than there are layers.
 - Whatever is latched, some layer has a gesture that lets it up. So there are always gestures that lead
@@ -151,12 +173,12 @@ has gone wrong, as described above, they still hold, yet a button can stay down 
 
 **Gestures.** These are for a breath that starts from rest or straight from one the other way, with
 no samples lost. An earlier breath that was still waiting gets its soft action first, and the bindings
-are those of the layer that this leaves you in.
+are those of the layer that this leaves you in, whatever the caller chooses later.
 - If hard is bound, a breath that reaches the hard threshold inside the decision window does the hard
   action once, and no other of any layer. If it completes a double, it does only that.
 - If soft is bound, a breath that isn't hard, held or the second of a double does it once, no later
-  than the first sample that shows it's over and can't begin a double. If a second breath does make a
-  double, that's done instead.
+  than the first sample that shows it's over and can't begin a double. If a second breath in the same
+  layer does make a double, that's done instead.
 - If a direction has a soft action, and no gesture there has another, a breath's first sample does it.
   With other bindings, a soft breath only waits while a gesture with another action is still possible.
 - If samples are lost during a breath, the rest of that breath does nothing.
@@ -197,15 +219,15 @@ are those of the layer that this leaves you in.
 ## What's only tested
 - Held breaths, breaths that turn hard late, that a soft breath isn't pressed sooner than the table
   says, and how far each breath eases the thresholds. Every press and release is compared with a plain
-  model, for generated layers, timings, strengths and sample periods, and through minutes of drift
-  and tiring. A second model checks rest, the thresholds and lost rest at each sample.
+  model, for generated layers, choices of layer, timings, strengths and sample periods, and through
+  minutes of drift and tiring. A second model checks rest, the thresholds and lost rest at each sample.
 - That your own breaths bring you back to layer 0 with every button up, after generated play through
   generated layers, with the default settings and your calibrated strength.
 - That calibration finishes, when it asks again, and that what it measures is right, with a drifting
   sensor too.
 - The five limits under "Faint breaths and drift", and the two that are left to your daemon.
 - The C daemon, with two simulated hours of play, a sensor that stops or whose clock freezes, the
-  signals that end it, and getting back to play after seven ways of losing rest.
+  signals that end it, its "layer" lines, and getting back to play after seven ways of losing rest.
 
 The only checks at run time are on the arguments that C passes, such as a time's range.
 
