@@ -143,12 +143,12 @@ This has two limits:
   take that much longer too.
 
 ## What's proved
-These hold for any profile, layers and settings, provided that C calls as its header says. Ticks, and
-the caller's choices of layer, can come between any two samples. The rules that take several samples to
-state are in proved*.stet.
+Unless a rule gives a limit, it holds for any profile, layers and settings, provided that C calls as its
+header says. Ticks, and the caller's choices of layer, can come between any two samples. The rules that
+take several samples to state are in proved*.stet. Nothing is proved about the sample daemon.
 
-The rules on buttons and gestures measure pressure from the library's own estimate of rest. If that
-has gone wrong, as described above, they still hold, yet a button can stay down after you let go.
+A "breath" here is what the library takes for one, measured from its own estimate of rest. If that estimate
+is wrong, the rules still hold, yet a button can go down by itself, or stay down after you let go.
 
 **Buttons**
 - Each button's presses and releases alternate. While one is down there's a deadline, `signal_timeout`
@@ -163,42 +163,48 @@ has gone wrong, as described above, they still hold, yet a button can stay down 
   latching has ended it, the button comes up as soon as `min_press` is over.
 - Play begins in layer 0, and the layer changes just as the switches and the caller's choices say. A
   breath that has acted does nothing more, and begins no double.
-- A choice is accepted just if its layer exists, and you're then in that layer. Nothing else changes: no
-  button, latch or gesture that's under way, and not rest, the thresholds or the deadline. A choice that's
-  refused, or is of the layer that you're in, changes nothing at all.
-- Layers are refused just if there are none, more than eight, or a bad one, and the lowest bad one is
-  named. Here a route to or from layer 0 has no more switches than there are layers.
+- Choosing a layer that exists puts you in it, and changes no button or latch, nor rest, the thresholds or
+  the deadline. A breath that's under way goes on, but a change of layer between two breaths splits their
+  double. A layer that doesn't exist is refused. That, or choosing the one that you're in, changes nothing.
+- Calibration and the decoder refuse a list of layers that's empty, has more than eight, or has a bad one,
+  and they name the lowest bad one. That calibration accepts good layers is only tested.
 - Whatever is latched, some layer has a gesture that lets it up. So there are always gestures that lead
   to layer 0 with nothing latched. That breaths can really make that whole trip is only tested.
 
-**Gestures.** These are for a breath that starts from rest or straight from one the other way, with
-no samples lost. An earlier breath that was still waiting gets its soft action first, and the bindings
-are those of the layer that this leaves you in, whatever the caller chooses later.
+**Gestures.** If samples are lost during a breath, the rest of that breath does nothing. The other rules
+are for a breath with no samples lost, which starts from rest or straight from one the other way. If an
+earlier breath was still waiting, it does its soft action first, unless the two make a double. The layer
+that you're then in reads the whole breath, whatever the caller chooses later.
 - If hard is bound, a breath that reaches the hard threshold inside the decision window does the hard
   action once, and no other of any layer. If it completes a double, it does only that.
 - If soft is bound, a breath that isn't hard, held or the second of a double does it once, no later
   than the first sample that shows it's over and can't begin a double. If a second breath in the same
   layer does make a double, that's done instead.
 - If a direction has a soft action, and no gesture there has another, a breath's first sample does it.
-  With other bindings, a soft breath only waits while a gesture with another action is still possible.
-- If samples are lost during a breath, the rest of that breath does nothing.
+  With other bindings, a soft breath only waits while a gesture with another action still has time to
+  come. A choice of layer doesn't shorten that wait.
 
 **Rest,** once play has begun
 - A sample that's as far from the resting pressure as either end threshold, on either side, doesn't
   change it and isn't kept to be learned later. Nor does it change during a breath, and a faint start
   or end that takes under 150 ms isn't learned.
-- While the clock runs forward, it moves no faster than `drift_percent_per_second` of the weaker soft
-  breath, give or take one 150 ms step and rounding.
-- A resting sensor's drift is followed, however far it goes, and presses nothing. That's if it drifts
-  by less than one step in any 150 ms plus a sample period, with no samples lost. An estimate that
-  starts within the noise of the truth then stays within the noise, four such steps and one unit. That
-  error and the noise together have to be less than both end thresholds. Drift during play is only tested.
+- While the clock runs forward, rest moves no faster than `drift_percent_per_second` of the weaker soft
+  breath, give or take 150 ms and rounding.
+- While you don't breathe, slow drift is followed however far it goes, and presses nothing. Call the most
+  that the sensor drifts in 150 ms plus a sample period a *step*. The estimate stays within the noise, four
+  steps and one unit of the real rest. That's if:
+  - it starts within the noise of the real rest, and no samples are lost,
+  - a step is less than rest may move in 150 ms, and
+  - twice the noise, four steps and one unit add up to less than both end thresholds. **The weakest breaths
+    that calibration accepts don't meet this, and a tired player's may not.** Even slow drift can then
+    press a button.
 - If you go from rest to one faint, steady pressure, for however long, and let go, nothing is pressed.
-  Your next breath is then over once the tube is back at that rest, however slowly it built up. If it
-  took under 150 ms to begin, no button is held at all. This is for a sensor that's noisy but doesn't
-  drift, for a faint pressure that rises and falls in under 150 ms, and for that one next breath. The
-  faint pressure has to be clear, by twice the noise, of its begin threshold and of the nearer end
-  threshold, and the noise has to be under half of that end threshold.
+  Your next breath then ends when you let go of it. If that breath took under 150 ms to begin, letting
+  go doesn't hold a button the other way either. Later breaths aren't covered. That's if:
+  - the estimate starts within the noise of the real rest, and the sensor doesn't drift,
+  - the faint pressure rises and falls in under 150 ms each,
+  - it's clear, by twice the noise, of its begin threshold and of the nearer end threshold, and
+  - the noise is under half of that end threshold.
 
 **Lost rest**
 - The decoder says that rest may be lost after each sample that's `lost_rest_time` or more into one
@@ -210,7 +216,8 @@ are those of the layer that this leaves you in, whatever the caller chooses late
 **Setup and limits**
 - A calibration that finishes always makes a decoder, for the same layers and settings. A decoder is
   refused only for bad settings or layers, or a profile that's unclear or lacks a breath that's bound.
-- A decoder keeps the layers, settings and calibrated limits that it was given.
+- A decoder keeps the layers, settings, strengths and noise that it was given. That it starts from the
+  profile's resting pressure is only tested.
 - A threshold never goes above its calibrated value or below `ease_floor_percent` of it, apart from
   rounding. All of them stay above the calibrated noise, and the hard one stays above the calibrated
   soft breath and no higher than the calibrated hard one.
@@ -218,9 +225,10 @@ are those of the layer that this leaves you in, whatever the caller chooses late
 
 ## What's only tested
 - Held breaths, breaths that turn hard late, that a soft breath isn't pressed sooner than the table
-  says, and how far each breath eases the thresholds. Every press and release is compared with a plain
+  says, and that the thresholds ease as you tire. Every press and release is compared with a plain
   model, for generated layers, choices of layer, timings, strengths and sample periods, and through
   minutes of drift and tiring. A second model checks rest, the thresholds and lost rest at each sample.
+- That drift is followed between the breaths of ordinary play.
 - That your own breaths bring you back to layer 0 with every button up, after generated play through
   generated layers, with the default settings and your calibrated strength.
 - That calibration finishes, when it asks again, and that what it measures is right, with a drifting
