@@ -1,3 +1,4 @@
+import math { tau }
 import ./bindings { Actions, GestureAction }
 import ./player { Player, fresh, soft_and_hard, soft_only }
 import ./sippuff { Decoder }
@@ -389,4 +390,41 @@ test "the rest is measured from 500 ms on" {
   _ = session.blow(0, 500ms)
   _ = session.blow(10, 10ms)
   expect session.give([200], 2s, 300ms) is :done(measured) and measured.noise == 5
+}
+
+// A breath of 0.3 s that then dies away, by a factor of e in each `decay`. That's in seconds.
+type Tremor { depth: F64 = 0.2, hertz: F64 = 8.0, decay: F64 = 0.5 }
+
+fn Session.tremble(edit self, peak: Int, tremor: Tremor, length: Duration) -> Progress {
+  var progress = Progress.rest
+  for i in 0..length / 10ms {
+    t = F64(i) / 100.0
+    smooth = F64(peak) * min(1.0, ((0.3 - t) / tremor.decay).exp())
+    offset = smooth * (1.0 + tremor.depth * (tau * tremor.hertz * t).sin())
+    progress = @blow(offset.round().to_int() else panic("too strong"), 10ms)
+  }
+
+  progress
+}
+
+// Expects the soft and hard puffs, and then the sips, to be within this percentage of these peaks.
+fn expect_strengths(measured: Profile, peaks: [Int], percent: Int) {
+  found = [measured.puff?.soft, measured.puff?.hard, measured.sip?.soft, measured.sip?.hard]
+  for i, peak in peaks {
+    expect found[i] is some(force) and (force - peak.abs()).abs() * 100 <= peak.abs() * percent
+  }
+}
+
+test "a breath that trembles as it dies away counts once" {
+  var session = Session { calibration: Calibration([soft_and_hard], Settings {}) }
+  var progress = session.blow(0, 2500ms)
+  for kind, peak in [400, 1000, -320, -840] {
+    for left in [3, 2, 1] {
+      expect progress == asks(if peak > 0 { :puff } else { :sip }, kind % 2 == 1, left)
+      progress = session.tremble(peak, Tremor {}, 3s)
+    }
+  }
+
+  :done(measured) = progress else panic("it ended with {progress}")
+  expect_strengths(measured, [478, 1196, 383, 1004], percent: 5)
 }

@@ -1,6 +1,7 @@
 """Runs the built daemon on the fake sensor's samples. Its argument is the folder that has both."""
 import fcntl
 import itertools
+import math
 import os
 import random
 import select
@@ -43,6 +44,16 @@ def stay(pressure, seconds):
 
 def breath(rest, offset):
     return stay(rest + offset, 0.2) + stay(rest, 0.6)
+
+
+def trembling(peak):
+    """A breath of 0.3 s that dies away over 3 s, with a tremor of 20% at 8 Hz."""
+    times = [i / 100 for i in range(300)]
+    return [round(2000 + peak * min(1, math.exp((0.3 - t) / 0.5)) * (1 + 0.2 * math.sin(16 * math.pi * t))) for t in times]
+
+
+def rest_until(seconds, pressures):
+    return pressures + stay(2000, seconds - len(pressures) / 100)
 
 
 def calibration(rest):
@@ -167,6 +178,17 @@ class DaemonTest(unittest.TestCase):
         result = run(timed(bumps + calibration(2000) + breath(2000, 12) + breath(2000, 200)))
         self.assertEqual(result.stderr.splitlines(), PROMPTS[:2] + PROMPTS[1:])
         self.assertEqual(events(result.stdout), ["press jump", "release jump"])
+
+    def test_each_trembling_breath_counts_once(self):
+        given = stay(2000, 2.5) + [each for peak in (400, 1000, -320, -840) for each in trembling(peak) * 3]
+        for breaths in range(13):
+            self.assertEqual(run(timed(given[:250 + 300 * breaths])).stderr.splitlines(), PROMPTS[:2 + breaths // 3])
+
+        result = run(timed(rest_until(40, given) + breath(2000, 400) + breath(2000, -320)))
+        self.assertEqual(result.stdout.splitlines(), [
+            "40.400 press jump", "40.440 release jump", "40.920 press crouch", "41.000 release crouch",
+        ])
+        self.assertEqual(result.stderr.splitlines(), PROMPTS)
 
     def test_i_get_out_of_a_button_that_a_jump_of_the_sensor_stuck(self):
         result = run(timed(READY_AT_13_S + stay(1900, 30) + calibration(1900) + stay(1740, 0.2) + stay(1900, 1)))
