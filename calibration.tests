@@ -428,3 +428,45 @@ test "a breath that trembles as it dies away counts once" {
   :done(measured) = progress else panic("it ended with {progress}")
   expect_strengths(measured, [478, 1196, 383, 1004], percent: 5)
 }
+
+type AnySoft = Int where 24 <= it <= 2000
+type DepthPercent = Int where 0 <= it <= 20
+type Hertz = Int where 2 <= it <= 14
+type DecayTenths = Int where 1 <= it <= 10
+type Tenths = Int where 0 <= it <= 20
+
+test "however my breaths tremble and die away, each counts once" (
+  sip: AnySoft,
+  puff: AnySoft,
+  hard_percent: HardPercent,
+  noise: Noise,
+  depth: DepthPercent,
+  hertz: Hertz,
+  decay: DecayTenths,
+  pause: Tenths,
+) {
+  tremor = Tremor { depth: F64(depth) / 100.0, hertz: F64(hertz), decay: F64(decay) / 10.0 }
+  var session = rested(soft_and_hard, noise)
+  var progress = session.blow(0, 500ms)
+  for kind, peak in [puff, puff * hard_percent / 100, -sip, -sip * hard_percent / 100] {
+    for left in [3, 2, 1] {
+      expect progress == asks(if peak > 0 { :puff } else { :sip }, kind % 2 == 1, left)
+
+      // Even the strongest has died away by then.
+      _ = session.tremble(peak, tremor, 300ms + decay * 1s)
+      progress = session.blow(0, 20ms + pause * 100ms)
+    }
+  }
+
+  expect progress is :done(_)
+}
+
+test "after the shortest rest, a breath counts however much weaker it is than the last" (
+  first: Peak,
+  second: Peak,
+) {
+  var session = rested(soft_puff)
+  _ = session.blow(first, 200ms)
+  expect session.blow(0, 10ms) == asks(:puff, false, 2)
+  expect session.bump([second]) == asks(:puff, false, 1)
+}
