@@ -89,8 +89,10 @@
   So a player whose strength halves from one breath to the next has to calibrate again.
 - The first 500 ms of calibration's rest aren't measured, so that a breath can die away. Anything later
   in it counts as noise.
-- Calibration keeps the median of three breaths. A breath counts if it lasts 50 ms and rises by 8 times
-  the noise. Calibration fails after 15 s without one, or if hard isn't 1.5 times soft. A loss of
+- Calibration keeps the median of three breaths. A breath counts if it lasts 50 ms, and rises from the
+  lowest since the last one by 8 times the noise, and to 3 times as far from rest. It's over below a
+  quarter of its peak.
+- Calibration fails after 15 s without one, or if hard isn't 1.5 times soft. A loss of
   samples only restarts the rest or the breath that it cuts into.
 - If the strongest of three breaths is more than four times the middle one, calibration forgets them and
   asks for three more of the same kind, as often as it takes. That comes before the check on hard. It

@@ -107,6 +107,14 @@ It ignores the line while it's calibrating. After "Ready.", it's always in layer
 | 0 | jump | fire | run | reload | crouch | to layer 1 |
 | 1 | latch run | fire | | | menu | to layer 0 |
 
+## How calibration reads a breath
+The samples can't always tell a deep tremor from a new breath. So a breath is counted once it falls below a
+quarter of its peak, and **the next has to reach three times as far from rest as the lowest in between.**
+A tremor of 20% never does that, and a breath after a rest always does. The limits are:
+- A tremor that nears 50% can count as another breath. So can one of 20%, if the sensor has drifted the
+  other way by 7 times its noise, and that hasn't been followed yet.
+- A weak breath that you begin before a strong one has died away may not count.
+
 ## Faint breaths and drift
 The samples can't always tell a faint breath from a drifting sensor. So rest is learned only from
 pressures that are nearer to it than the end thresholds of both directions. That's a quarter of your

@@ -178,6 +178,13 @@ test "a breath isn't over until it's below a quarter of its peak" {
   expect session.blow(49, 10ms) == asks(:puff, false, 2)
 }
 
+test "a breath that begins on another's tail has to reach three times the lowest of that" {
+  (peak, left) = each((120, 1), (119, 2))
+  var session = rested(soft_puff)
+  for offset in [200, 40, peak] { _ = session.blow(offset, 100ms) }
+  expect session.blow(0, 10ms) == asks(:puff, false, left)
+}
+
 test "the rest takes 2 s, and then each breath has 15 s of its own" {
   var session = Session { calibration: Calibration([soft_puff], Settings {}) }
   expect session.blow(0, 2s) == :rest and session.blow(0, 10ms) == asks(:puff, false, 3)
