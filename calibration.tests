@@ -477,3 +477,18 @@ test "after the shortest rest, a breath counts however much weaker it is than th
   expect session.blow(0, 10ms) == asks(:puff, false, 2)
   expect session.bump([second]) == asks(:puff, false, 1)
 }
+
+test "weak sips count after puffs that I let go of slowly" {
+  var session = Session { calibration: Calibration([soft_and_hard], Settings {}) }
+  _ = session.blow(0, 2500ms)
+  for peak in [400, 400, 400, 1000, 1000, 1000] {
+    _ = session.blow(peak, 200ms)
+    for offset in reverse 1..=100 { _ = session.blow(offset, 10ms) }
+  }
+
+  expect session.blow(0, 2s) == asks(:sip, false, 3)
+  expect session.bump([-80, -80, -80]) == asks(:sip, true, 3)
+  :done(measured) = session.bump([-200, -200, -200]) else panic("unfinished")
+  expect (measured.resting - 2000).abs() <= 5
+  expect_strengths(measured, [400, 1000, 80, 200], percent: 10)
+}

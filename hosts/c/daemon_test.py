@@ -190,6 +190,20 @@ class DaemonTest(unittest.TestCase):
         ])
         self.assertEqual(result.stderr.splitlines(), PROMPTS)
 
+    def test_weak_sips_count_after_puffs_that_i_let_go_of_slowly(self):
+        tail = list(range(2100, 2000, -1))
+        given = stay(2000, 2.5) + (stay(2400, 0.2) + tail) * 3 + (stay(3000, 0.2) + tail) * 3 + stay(2000, 2)
+        for sips, peak in enumerate([-80] * 3 + [-200] * 3, start=1):
+            given += breath(2000, peak)
+            self.assertEqual(run(timed(given)).stderr.splitlines(), PROMPTS[:4 + sips // 3])
+
+        given = rest_until(17, given) + breath(2000, -80)
+        self.assertEqual(run(timed(given)).stderr.splitlines(), PROMPTS)
+        for hard_sip in [[1800], breath(2000, -200)]:
+            result = run(timed(given + hard_sip))
+            self.assertEqual(result.stdout.splitlines(), ["17.120 press crouch", "17.200 release crouch"])
+            self.assertEqual(result.stderr.splitlines(), PROMPTS + ["Layer 1."])
+
     def test_i_get_out_of_a_button_that_a_jump_of_the_sensor_stuck(self):
         result = run(timed(READY_AT_13_S + stay(1900, 30) + calibration(1900) + stay(1740, 0.2) + stay(1900, 1)))
         self.assertEqual(result.stdout.splitlines(), [
