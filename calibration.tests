@@ -13,9 +13,9 @@ fn Session.resting(self) -> Int { 2000 + @slope * @now.ms() / 1_000_000 }
 
 fn Session.blow(edit self, offset: Int, length: Duration) -> Progress {
   var progress = Progress.rest
-  for i in 0..length / 10ms {
-    progress =
-      @calibration.push(@now, i32(@resting() + offset + if i % 2 == 0 { @noise } else { -@noise }))
+  for _ in 0..length / 10ms {
+    error = if @now / 10ms % 2 == 0 { @noise } else { -@noise }
+    progress = @calibration.push(@now, i32(@resting() + offset + error))
     @now += 10ms
   }
 
@@ -442,7 +442,7 @@ type Hertz = Int where 2 <= it <= 14
 type DecayTenths = Int where 1 <= it <= 10
 type Tenths = Int where 0 <= it <= 20
 
-test "however my breaths tremble and die away, each counts once" (
+test "however my breaths tremble and die away, each counts once, and rest stays where it is" (
   sip: AnySoft,
   puff: AnySoft,
   hard_percent: HardPercent,
@@ -465,7 +465,8 @@ test "however my breaths tremble and die away, each counts once" (
     }
   }
 
-  expect progress is :done(_)
+  // The very end of such a breath is as slow as drift.
+  expect progress is :done(measured) and (measured.resting - 2000).abs() <= 2 * measured.noise
 }
 
 test "after the shortest rest, a breath counts however much weaker it is than the last" (
@@ -491,4 +492,40 @@ test "weak sips count after puffs that I let go of slowly" {
   :done(measured) = session.bump([-200, -200, -200]) else panic("unfinished")
   expect (measured.resting - 2000).abs() <= 5
   expect_strengths(measured, [400, 1000, 80, 200], percent: 10)
+}
+
+type TailPercent = Int where 1 <= it <= 40
+type UnitsPerSecond = Int where 15 <= it <= 400
+
+// A breath drops to this much of its peak, and then falls evenly, for 5 s at most.
+type Tail { percent: TailPercent, speed: UnitsPerSecond }
+
+fn Session.let_go_slowly(edit self, peak: Int, tail: Tail) {
+  _ = @blow(peak, 200ms)
+  samples = min(peak.abs() * tail.percent / tail.speed, 500)
+  for left in reverse 0..=samples { _ = @blow(peak.sign() * left * tail.speed / 100, 10ms) }
+}
+
+test "however I let go, the profile has my real rest and strengths" (
+  sip: AnySoft,
+  puff: AnySoft,
+  hard_percent: HardPercent,
+  noise: Noise,
+  tails: [Tail; 4],
+  has_stray_puff: Bool,
+  pause: Tenths,
+) {
+  var session = rested(soft_and_hard, noise)
+  peaks = [puff, puff * hard_percent / 100, -sip, -sip * hard_percent / 100]
+  for kind, peak in peaks {
+    if kind == 3 and has_stray_puff { session.let_go_slowly(puff, tails[0]) }
+    for _ in 0..3 {
+      _ = session.blow(0, pause * 100ms)
+      session.let_go_slowly(peak, tails[kind])
+    }
+  }
+
+  :done(measured) = session.blow(0, 10ms) else panic("unfinished")
+  expect measured.resting == 2000
+  expect_strengths(measured, peaks.map(peak => peak.abs() + noise), percent: 0)
 }
