@@ -37,6 +37,8 @@
    choosing another layer.
 10. **Choosing a layer never presses or releases a button by itself.** A choice that's refused, or is of
     the layer that I'm in, changes nothing. If the caller never chooses, only my switches change my layer.
+11. **Calibration counts each of my breaths once, and doesn't take its tail for rest,** within the limits
+    that README.md gives.
 
 ## Other rules
 - A breath begins at half of the soft strength, ends below a quarter of it, and is hard from halfway
@@ -99,7 +101,8 @@
   keeps the earlier kinds, the noise, and the resting pressure as it has followed it so far.
 - Calibration follows drift as play does, with the weakest breath so far in place of the weaker soft
   one, so the profile has the resting pressure as it was at the end. It learns nothing while it waits
-  for a direction's first breath, and can only catch up on a fifth of a soft breath afterward.
+  for a direction's first breath, and can only catch up on a fifth of a soft breath afterward. After a
+  breath either way, the 450 ms start again whenever the pressure has come nearer to rest by more than the noise.
 - A direction that no layer binds isn't calibrated. Its breaths are found by the other's strength.
 - The daemon releases everything `signal_timeout` after the last sample whose time moved, by its own
   clock. Samples that share a time are still read. If they go on after that release, the next one starts

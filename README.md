@@ -115,6 +115,13 @@ A tremor of 20% never does that, and a breath after a rest always does. The limi
   other way by 7 times its noise, and that hasn't been followed yet.
 - A weak breath that you begin before a strong one has died away may not count.
 
+Nor can they always tell a very slow release from drift. So **calibration learns nothing about rest while a
+breath is still falling toward it,** by more than the noise in each 450 ms. The limits are:
+- A release that's slower than that, or that stalls, is taken for drift once it's below a quarter of your
+  weakest breath so far. On a noisy sensor, so can one that's up to three times as fast.
+- Noise hides the very end of a slow release, so rest can be off by a few times the noise.
+- Drift is only followed once a breath has died away, so pause for a second before the next.
+
 ## Faint breaths and drift
 The samples can't always tell a faint breath from a drifting sensor. So rest is learned only from
 pressures that are nearer to it than the end thresholds of both directions. That's a quarter of your

@@ -49,6 +49,8 @@ type Trial {
   direction: Direction,
   peaks: List<Force> = [],
   finder: PeakFinder = :starting,
+  // How far the latest breath has fallen, on its way back to rest.
+  tail: Pressure,
   waiting_since: Duration,
 }
 
@@ -153,13 +155,20 @@ fn rest(
   // A sensor that seems perfectly steady can still flicker by one unit.
   noise = max(spread.radius(), 1)
   profile = Profile { resting: spread.middle(), noise, sip: none, puff: none }
-  next_stage(profile, Baseline(profile.resting), layers, now)
+  next_stage(profile, Baseline(profile.resting), layers, now, pressure)
 }
 
-fn next_stage(profile: Profile, baseline: Baseline, layers: [Bindings], now: Duration) -> Stage {
+fn next_stage(
+  profile: Profile,
+  baseline: Baseline,
+  layers: [Bindings],
+  now: Duration,
+  pressure: Pressure,
+) -> Stage {
   for direction in [Direction.puff, :sip] {
     if not profile.covers(direction, layers) {
-      return :measuring(Trial { profile, baseline, direction, waiting_since: now })
+      trial = Trial { profile, baseline, direction, tail: pressure, waiting_since: now }
+      return :measuring(Trial { ..trial, finder: :waiting(trial.force(pressure)) })
     }
   }
 
@@ -199,7 +208,8 @@ fn measure(
     return :failed(:hard_too_weak(trial.direction))
   }
 
-  next_stage(trial.profile.with_strength(trial.direction, strength), trial.baseline, layers, now)
+  profile = trial.profile.with_strength(trial.direction, strength)
+  next_stage(profile, trial.baseline, layers, now, pressure)
 }
 
 // Learns rest between breaths as a decoder does, since the sensor doesn't wait to start drifting.
@@ -207,14 +217,24 @@ fn Trial.follow_drift(edit self, now: Duration, pressure: Pressure, percent_per_
   // **A held breath isn't taken for rest.**
   claim if @finder is :rising(_, _) { @profile == old @profile }
 
-  soft = @weakest_breath() else return @baseline.disturb()
-  if @finder is :rising(_, _) or (Int(pressure) - @profile.resting).abs() >= soft / 4 {
-    return @baseline.disturb()
+  if @weakest_breath() is some(soft)
+      and @finder is not :rising(_, _)
+      and (Int(pressure) - @profile.resting).abs() < soft / 4
+      and not @is_still_falling(pressure) {
+    @baseline.set_speed(soft, percent_per_second)
+    @baseline.observe(now, pressure)
+    @profile.resting = @baseline.pressure()
+  } else {
+    @baseline.disturb()
+    @tail = pressure
   }
+}
 
-  @baseline.set_speed(soft, percent_per_second)
-  @baseline.observe(now, pressure)
-  @profile.resting = @baseline.pressure()
+// Whether the latest breath's tail has come nearer to rest, by more than the noise. Drift leads
+// away from rest instead.
+fn Trial.is_still_falling(self, pressure: Pressure) -> Bool {
+  @profile.resting < pressure < Int(@tail) - @profile.noise
+    or Int(@tail) + @profile.noise < pressure < @profile.resting
 }
 
 // Returns the best guess so far at the weaker soft breath. There's none before this direction's

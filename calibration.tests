@@ -296,6 +296,15 @@ test "my sip works after a calibration in which the sensor drifted by a unit eac
   expect player.events() == "+5@60120 -5@60200"
 }
 
+// Expects the soft and hard puffs, and then the sips, to be as near to these peaks as `slack`
+// allows.
+fn expect_strengths(measured: Profile, peaks: [Int], slack: fn(Int) -> Int) {
+  found = [measured.puff?.soft, measured.puff?.hard, measured.sip?.soft, measured.sip?.hard]
+  for i, peak in peaks {
+    expect found[i] is some(force) and (force - peak.abs()).abs() <= slack(peak.abs())
+  }
+}
+
 type Soft = Int where 100 <= it <= 2000
 type HardPercent = Int where 220 <= it <= 400
 type Noise = Int where 0 <= it <= 2
@@ -325,10 +334,7 @@ test "whatever my strengths and pace, the profile is true of a drifting sensor a
 
   // A breath ends within a quarter of the soft strength, so this leaves room to spare.
   expect (measured.resting - session.resting()).abs() <= weaker / 10
-  found = [measured.puff?.soft, measured.puff?.hard, measured.sip?.soft, measured.sip?.hard]
-  for i, peak in peaks {
-    expect found[i] is some(force) and (force - peak.abs()).abs() <= peak.abs() / 6
-  }
+  expect_strengths(measured, peaks, peak => peak / 6)
 }
 
 test "a breath that I hold during calibration isn't taken for rest, whichever way it goes" (
@@ -414,14 +420,6 @@ fn Session.tremble(edit self, peak: Int, tremor: Tremor, length: Duration) -> Pr
   progress
 }
 
-// Expects the soft and hard puffs, and then the sips, to be within this percentage of these peaks.
-fn expect_strengths(measured: Profile, peaks: [Int], percent: Int) {
-  found = [measured.puff?.soft, measured.puff?.hard, measured.sip?.soft, measured.sip?.hard]
-  for i, peak in peaks {
-    expect found[i] is some(force) and (force - peak.abs()).abs() * 100 <= peak.abs() * percent
-  }
-}
-
 test "a breath that trembles as it dies away counts once" {
   var session = Session { calibration: Calibration([soft_and_hard], Settings {}) }
   var progress = session.blow(0, 2500ms)
@@ -433,7 +431,7 @@ test "a breath that trembles as it dies away counts once" {
   }
 
   :done(measured) = progress else panic("it ended with {progress}")
-  expect_strengths(measured, [478, 1196, 383, 1004], percent: 5)
+  expect_strengths(measured, [478, 1196, 383, 1004], peak => peak / 20)
 }
 
 type AnySoft = Int where 24 <= it <= 2000
@@ -491,7 +489,7 @@ test "weak sips count after puffs that I let go of slowly" {
   expect session.bump([-80, -80, -80]) == asks(:sip, true, 3)
   :done(measured) = session.bump([-200, -200, -200]) else panic("unfinished")
   expect (measured.resting - 2000).abs() <= 5
-  expect_strengths(measured, [400, 1000, 80, 200], percent: 10)
+  expect_strengths(measured, [400, 1000, 80, 200], peak => peak / 10)
 }
 
 type TailPercent = Int where 1 <= it <= 40
@@ -526,6 +524,19 @@ test "however I let go, the profile has my real rest and strengths" (
   }
 
   :done(measured) = session.blow(0, 10ms) else panic("unfinished")
-  expect measured.resting == 2000
-  expect_strengths(measured, peaks.map(peak => peak.abs() + noise), percent: 0)
+
+  // Noise hides the last of a tail, whose readings overlap those of rest. It also adds to each
+  // peak.
+  expect (measured.resting - 2000).abs() <= 3 * noise
+  expect_strengths(measured, peaks, _ => 4 * noise)
+}
+
+test "a tail is taken for drift if it falls by no more than the noise in 450 ms" {
+  (time_per_unit, is_learned) = each((220ms, false), (240ms, true))
+  var session = rested(soft_puff)
+  _ = session.bump([400])
+  _ = session.blow(400, 200ms)
+  for offset in reverse 0..40 { _ = session.blow(offset, time_per_unit) }
+  expect session.blow(400, 200ms) == asks(:puff, false, 1)
+  expect session.blow(0, 10ms) is :done(measured) and (measured.resting > 2000) == is_learned
 }
