@@ -56,8 +56,8 @@ def rest_until(seconds, pressures):
     return pressures + stay(2000, seconds - len(pressures) / 100)
 
 
-def calibration(rest):
-    return stay(rest, 2.5) + [each for peak in (200, 520, -160, -420) for each in breath(rest, peak) * 3]
+def calibration(rest, peaks=(200, 520, -160, -420)):
+    return stay(rest, 2.5) + [each for peak in peaks for each in breath(rest, peak) * 3]
 
 
 def timed(pressures):
@@ -203,6 +203,15 @@ class DaemonTest(unittest.TestCase):
             result = run(timed(given + hard_sip))
             self.assertEqual(result.stdout.splitlines(), ["17.120 press crouch", "17.200 release crouch"])
             self.assertEqual(result.stderr.splitlines(), PROMPTS + ["Layer 1."])
+
+    def test_the_slowest_drift_presses_nothing_though_my_breaths_are_weak(self):
+        given = rest_until(125, calibration(2000, (10, 30, -10, -30))) + breath(2000, 10) + breath(2000, -10)
+        for sign in [1, -1]:
+            result = run(timed(each + sign * max(0, (i - 1300) // 1000) + i % 3 - 1 for i, each in enumerate(given)))
+            self.assertEqual(result.stdout.splitlines(), [
+                "125.400 press jump", "125.440 release jump", "125.920 press crouch", "126.000 release crouch",
+            ])
+            self.assertEqual(result.stderr.splitlines(), PROMPTS)
 
     def test_i_get_out_of_a_button_that_a_jump_of_the_sensor_stuck(self):
         result = run(timed(READY_AT_13_S + stay(1900, 30) + calibration(1900) + stay(1740, 0.2) + stay(1900, 1)))
