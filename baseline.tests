@@ -1,5 +1,5 @@
 import ./player { Player, soft_and_hard, soft_only }
-import ./sippuff { Direction, Event, Settings }
+import ./sippuff { Decoder, Direction, Event, Profile, Settings, Strength }
 
 test "play goes on while the sensor drifts by more than a hard breath" {
   slope = each(-1, 1)
@@ -213,6 +213,49 @@ test "whatever my strengths, a faint, steady pressure presses nothing and leaves
       }
     }
   }
+}
+
+type Noise = Int where 1 <= it <= 4
+type Sign = Int where -1 <= it <= 1
+
+// For this many samples and one more, the sensor reads low, true or high by all of its noise.
+type Stray { sign: Sign, length: Count }
+type Strays = List<Stray> where 1 <= it.size <= 6
+
+test "however weak or tired I am, and whatever the noise does, slow drift presses nothing" (
+  noise: Noise,
+  above_weakest: [Count; 2],
+  weak_breaths: Count,
+  toward: Direction,
+  strays: Strays,
+) {
+  weakest = 8 * noise
+  profile = Profile {
+    resting: 2000,
+    noise: u32(noise),
+    sip: Strength { soft: u32(weakest + above_weakest[0]), hard: none },
+    puff: Strength { soft: u32(weakest + above_weakest[1]), hard: none },
+  }
+
+  var player = Player { decoder: Decoder(profile, [soft_only], Settings { ease_floor_percent: 0 }) }
+  player.rest(10ms)
+  for _ in 0..weak_breaths {
+    player.give(Direction.all.map(way => sign(way) * player.decoder.thresholds(way).begin))
+  }
+
+  _ = player.events()
+  errors = strays.flat_map(stray => List.filled(stray.length + 1, stray.sign * noise))
+  for i in 0..8000 {
+    if i % 1000 == 0 { player.resting += sign(toward) }
+    player.blow(errors[i % errors.size], 10ms)
+  }
+
+  expect player.events().is_empty()
+  expect (player.decoder.resting_pressure() - player.resting).abs() <= noise
+
+  began = player.now.ms()
+  player.give([-weakest - above_weakest[0], weakest + above_weakest[1]])
+  expect player.events() == "+5@{began} -5@{began + 200} +1@{began + 800} -1@{began + 1000}"
 }
 
 // The rest of these are the limits that README.md gives.

@@ -337,6 +337,23 @@ test "whatever my strengths and pace, the profile is true of a drifting sensor a
   expect_strengths(measured, peaks, peak => peak / 6)
 }
 
+type AboveWeakest = Int where 0 <= it <= 8
+
+test "however weak my breaths, calibration follows a unit of drift in 10 s" (
+  above_weakest: AboveWeakest,
+  noise: Noise,
+  pause: PauseTenths,
+) {
+  calibration = Calibration([soft_and_hard], Settings {})
+  var session = Session { calibration, noise, slope: each(100, -100) }
+  _ = session.blow(0, 2s)
+
+  // This still rises by 8 times the noise if the sensor has just drifted a unit the other way.
+  soft = 8 * max(noise, 1) + 1 + above_weakest
+  expect session.give([soft, 3 * soft, -soft, -3 * soft], pause * 100ms, 200ms) is :done(measured)
+    and (measured.resting - session.resting()).abs() <= 1
+}
+
 test "a breath that I hold during calibration isn't taken for rest, whichever way it goes" (
   sip: Soft,
   puff: Soft,

@@ -138,7 +138,8 @@ spec fn Drift.is_as_described(self) -> Bool {
 // **Slow drift is followed,** however far it goes and however often it turns. If a resting sensor
 // drifts no faster than rest may move, nothing is pressed, and the estimate is never further off
 // than the noise, four steps of the drift and one unit. That has to leave room for the noise inside
-// both end thresholds.
+// both end thresholds. **However weak or tired I am,** it does if the noise is as calibrated, and a
+// step is under a quarter of a unit.
 fn slow_drift_is_followed(
   edit decoder: Decoder,
   drift: Drift,
@@ -155,6 +156,7 @@ fn slow_drift_is_followed(
     and distance(high * 1024, drift.levels[0]) <= drift.noise
   proved require drift.step <= decoder.tube.allowed_step(decoder.recognizer.settings) - 2
   proved require error + drift.noise < 1024 * decoder.nearer_end()
+    or (drift.noise <= 1024 * decoder.given.profile.noise and 4 * drift.step < 1024)
   claim result
   claim distance(decoder.resting_pressure() * 1024, drift.levels[drift.levels.size - 1]) <= error
 

@@ -375,6 +375,16 @@ test "the rule on drift applies to a noisy sensor that drifts at 99% of the limi
   expect (player.decoder.resting_pressure() - 2000).abs() > 50
 }
 
+test "the rule on slow drift applies to the weakest player" {
+  var player = Player.with_strengths(sip: 32, puff: 32)
+  player.rest(10ms)
+  levels = List.filled_by(1200, i => 2000 * 1024 + i * 8)
+  samples = next_samples(player, List.filled_by(1200, i => i * 8 / 1024 + i * 5 % 7 - 3))
+  drift = Drift { samples, levels, noise: 4 * 1024, period: 10ms, step: 15 * 8 }
+  expect slow_drift_is_followed(edit player.decoder, drift, 2000, 2000)
+  expect player.decoder.resting_pressure() >= 2008
+}
+
 test "the rule on a breath's edges applies to a puff that's faint for 150 ms at each end" {
   var player = Player(soft_only)
   player.rest(1s)
