@@ -27,7 +27,7 @@
      threshold, rest can be carried across that threshold, and my next breath the other way then sticks.
    - Easing doesn't wait. If I give a weak breath straight after letting go, it can bring an end threshold
      inside the real rest before that's learned again, and a later breath then sticks.
-7. **Slow drift is followed,** upward and downward.
+7. **Slow drift is followed,** upward and downward, and presses nothing, however weak or tired I am.
 8. **I can get out of a stuck button alone.** If one sticks and I do nothing, the sample daemon lets it up
    within 30 s, and I can calibrate and play again without anyone's help. One that's latched isn't stuck,
    and has no time limit.
@@ -42,7 +42,8 @@
 
 ## Other rules
 - A breath begins at half of the soft strength, ends below a quarter of it, and is hard from halfway
-  between the soft and hard strengths.
+  between the soft and hard strengths. However weak or tired I am, the end threshold is at least twice the
+  noise plus 2, and the begin threshold at least 4 times the noise plus 2.
 - With hard unbound in my layer, a hard breath is a soft one, and acts at once if nothing else makes it wait.
 - A hard or held gesture that has the soft gesture's action doesn't make a soft breath wait. A double
   that has it acts just as if doubled weren't bound, so its two breaths are two gestures. Pressing a button
@@ -86,7 +87,7 @@
   moves by at most `drift_percent_per_second` (3%) of the weaker soft breath.
 - Sips and puffs ease separately, by an eighth of the way toward each finished breath, and recover the
   same way. The floor is `ease_floor_percent` (60%). The hard threshold also stops a quarter of the way
-  from the calibrated soft breath to the hard one, and a breath always has to reach 4 times the noise.
+  from the calibrated soft breath to the hard one.
 - A breath that's too weak to register eases nothing, or ordinary breathing would lower the thresholds.
   So a player whose strength halves from one breath to the next has to calibrate again.
 - The first 500 ms of calibration's rest aren't measured, so that a breath can die away. Anything later

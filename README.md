@@ -125,7 +125,7 @@ breath is still falling toward it,** by more than the noise in each 450 ms. The 
 ## Faint breaths and drift
 The samples can't always tell a faint breath from a drifting sensor. So rest is learned only from
 pressures that are nearer to it than the end thresholds of both directions. That's a quarter of your
-weaker soft breath, and less as you tire. For a player, the limits are:
+weaker soft breath, and less as you tire, but at least twice the noise plus 2. For a player, the limits are:
 
 - **A held breath that has faded below both end thresholds counts as rest.** Its button has come up by
   then. When you let go, nothing is pressed, and the real rest is learned again within seconds.
@@ -210,9 +210,9 @@ that you're then in reads the whole breath, whatever the caller chooses later.
   steps and one unit of the real rest. That's if:
   - it starts within the noise of the real rest, and no samples are lost,
   - a step is less than rest may move in 150 ms, and
-  - twice the noise, four steps and one unit add up to less than both end thresholds. **The weakest breaths
-    that calibration accepts don't meet this, and a tired player's may not.** Even slow drift can then
-    press a button.
+  - twice the noise, four steps and one unit add up to less than both end thresholds. **However weak or
+    tired you are, they do** if a step is under a quarter of a unit, and the noise, with the sensor's
+    rounding, is no more than calibration measured.
 - If you go from rest to one faint, steady pressure, for however long, and let go, nothing is pressed.
   Your next breath then ends when you let go of it. If that breath took under 150 ms to begin, letting
   go doesn't hold a button the other way either. Later breaths aren't covered. That's if:
@@ -234,8 +234,8 @@ that you're then in reads the whole breath, whatever the caller chooses later.
 - A decoder keeps the layers, settings, strengths and noise that it was given. That it starts from the
   profile's resting pressure is only tested.
 - A threshold never goes above its calibrated value or below `ease_floor_percent` of it, apart from
-  rounding. All of them stay above the calibrated noise, and the hard one stays above the calibrated
-  soft breath and no higher than the calibrated hard one.
+  rounding. All of them stay above twice the calibrated noise plus 1, and the hard one stays above the
+  calibrated soft breath and no higher than the calibrated hard one.
 - The library doesn't panic. Running out of memory would still abort.
 
 ## What's only tested
@@ -243,7 +243,8 @@ that you're then in reads the whole breath, whatever the caller chooses later.
   says, and that the thresholds ease as you tire. Every press and release is compared with a plain
   model, for generated layers, choices of layer, timings, strengths and sample periods, and through
   minutes of drift and tiring. A second model checks rest, the thresholds and lost rest at each sample.
-- That drift is followed between the breaths of ordinary play.
+- That drift is followed between the breaths of ordinary play, and for the weakest players when it comes
+  a whole unit at a time, once in 10 s.
 - That your own breaths bring you back to layer 0 with every button up, after generated play through
   generated layers, with the default settings and your calibrated strength.
 - That calibration finishes, when it asks again, and that what it measures is right, with a drifting

@@ -4,6 +4,7 @@ must not panic
 
 import ./baseline { Baseline }
 import ./bindings { Bindings, Direction }
+import ./effort { end_threshold }
 import ./layers { BadLayers, find_fault }
 import ./peaks { PeakFinder }
 import ./profile { Force, Pressure, Profile, Strength, weakest_hard, weakest_soft }
@@ -219,7 +220,7 @@ fn Trial.follow_drift(edit self, now: Duration, pressure: Pressure, percent_per_
 
   if @weakest_breath() is some(soft)
       and @finder is not :rising(_, _)
-      and (Int(pressure) - @profile.resting).abs() < soft / 4
+      and (Int(pressure) - @profile.resting).abs() < end_threshold(soft, @profile.noise)
       and not @is_still_falling(pressure) {
     @baseline.set_speed(soft, percent_per_second)
     @baseline.observe(now, pressure)

@@ -1,7 +1,7 @@
 // Sets the thresholds for one direction from the player's strength, and eases them as it fades.
 must not panic
 
-import ./profile { Force, Strength, weakest_soft }
+import ./profile { Force, Strength }
 
 // Distances from the resting pressure, in the sensor's units.
 pub data Thresholds {
@@ -12,6 +12,11 @@ pub data Thresholds {
   // It's hard when it reaches this. It's none if no hard breath was measured.
   hard: Int?,
 }
+
+// Returns the end threshold for this soft breath. Rest is only learned from inside it, so it has
+// room for a reading that's off by the noise, an estimate that's off by as much the other way, and
+// one unit of drift.
+pub fn end_threshold(soft: Force, noise: Force) -> Int { max(Int(soft) / 4, 2 * Int(noise) + 2) }
 
 const full_vigor = 1000
 
@@ -37,16 +42,19 @@ pub fn Effort.new(strength: Strength, noise: Force, floor_percent: u8) -> Effort
 
 pub fn Effort.thresholds(self) -> Thresholds {
   spec strength = @limits.strength
+  spec noise = @limits.noise
 
   // **Easing stays within its limits.** No threshold rises, or falls below the player's floor.
-  claim is_eased(result.begin, strength.soft / 2, @limits.floor_percent)
-  claim is_eased(result.end, strength.soft / 4, @limits.floor_percent)
+  claim is_eased(result.begin, max(strength.soft / 2, 4 * noise + 2), @limits.floor_percent)
+  claim is_eased(result.end, max(strength.soft / 4, 2 * noise + 2), @limits.floor_percent)
   claim if result.hard is some(threshold) and strength.hard is some(hard) {
     is_eased(threshold, (Int(strength.soft) + hard) / 2, @limits.floor_percent)
   }
 
-  // Noise neither begins a breath nor keeps one going.
-  claim @limits.noise < result.end < result.begin
+  // Noise and a unit of drift neither begin a breath nor keep one going. Nor does noise begin one
+  // again as it ends.
+  claim 2 * noise + 1 < result.end < result.begin
+  claim result.begin - result.end >= 2 * noise
 
   // The calibrated breaths mean what they did.
   claim result.begin <= strength.soft
@@ -56,7 +64,8 @@ pub fn Effort.thresholds(self) -> Thresholds {
   }
 
   soft = @limits.strength.soft
-  soft_now = max(@ease(soft), weakest_soft(@limits.noise))
+  soft_now = @ease(soft)
+  end = end_threshold(u32(soft_now), @limits.noise)
 
   // This stays above a fresh soft breath. Otherwise the soft breaths of a player who has recovered
   // would look like weak hard ones, and keep the thresholds low for good.
@@ -65,7 +74,7 @@ pub fn Effort.thresholds(self) -> Thresholds {
     max(@ease(soft + gap / 2), Int(soft) + gap.ceil_div(4))
   })
 
-  Thresholds { begin: soft_now / 2, end: soft_now / 4, hard }
+  Thresholds { begin: max(soft_now / 2, end + 2 * Int(@limits.noise)), end, hard }
 }
 
 // Whether a threshold is between its first value and that percentage of it, rounded down.

@@ -55,7 +55,20 @@ test "with no floor, the thresholds stop above the noise" {
     _ = button_for(edit player, player.decoder.thresholds(:puff).begin)
   }
 
-  expect player.decoder.thresholds(:puff) == Thresholds { begin: 16, end: 8, hard: 275 }
+  expect player.decoder.thresholds(:puff) == Thresholds { begin: 18, end: 10, hard: 275 }
+}
+
+test "only the weakest players' thresholds are above a half and a quarter of their soft breath" {
+  (soft, noise, begin, end) = each(
+    (8, 1, 6, 4),
+    (15, 1, 7, 4),
+    (16, 1, 8, 4),
+    (20, 1, 10, 5),
+    (32, 4, 18, 10),
+    (40, 4, 20, 10),
+  )
+  effort = Effort(Strength { soft: u32(soft), hard: none }, u32(noise), 60)
+  expect effort.thresholds() == Thresholds { begin, end, hard: none }
 }
 
 test "a player with no hard breath is eased too, and a strong breath counts as a fresh one" {

@@ -9,10 +9,10 @@ import ./sippuff {
 type Side { soft: Int, hard: Int?, noise: Int, floor: Int, vigor: Int = 1000 }
 
 fn Side.thresholds(self) -> Thresholds {
-  soft = max(@soft * @vigor / 1000, 8 * @noise)
+  soft = @soft * @vigor / 1000
   hard = @hard.map(peak => max((@soft + peak) / 2 * @vigor / 1000, (3 * @soft + peak).ceil_div(4)))
 
-  Thresholds { begin: soft / 2, end: soft / 4, hard }
+  Thresholds { begin: max(soft / 2, 4 * @noise + 2), end: max(soft / 4, 2 * @noise + 2), hard }
 }
 
 fn Side.is_hard(self, force: Int) -> Bool { @thresholds().hard is some(hard) and force >= hard }

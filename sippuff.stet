@@ -399,11 +399,13 @@ export fn Decoder.thresholds(self, direction: Direction) -> Thresholds {
   // **Easing stays within its limits,** which are those of the profile that the caller gave.
   spec measured = if direction == :sip { @given.profile.sip } else { @given.profile.puff }
   spec floor = @given.settings.ease_floor_percent
+  spec noise = @given.profile.noise
 
-  claim @given.profile.noise < result.end < result.begin
+  claim 2 * noise + 1 < result.end < result.begin
   claim if measured is some(strength) {
-    strength.soft / 2 * floor / 100 <= result.begin <= strength.soft / 2
-      and strength.soft / 4 * floor / 100 <= result.end <= strength.soft / 4
+    begin = max(strength.soft / 2, 4 * noise + 2)
+    end = max(strength.soft / 4, 2 * noise + 2)
+    begin * floor / 100 <= result.begin <= begin and end * floor / 100 <= result.end <= end
   }
 
   claim if measured is some(strength) and strength.hard is some(hard) {
