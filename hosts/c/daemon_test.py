@@ -213,6 +213,19 @@ class DaemonTest(unittest.TestCase):
             ])
             self.assertEqual(result.stderr.splitlines(), PROMPTS)
 
+    def test_a_spoiled_calibration_starts_again_even_if_samples_are_lost_now_and_then(self):
+        whole = rest_until(2.5, stay(2000, 1) + stay(2200, 0.2)) + breath(2000, 200) * 20
+        lossy = [None if i % 1000 >= 990 else each for i, each in enumerate(whole)]
+        failed = ["No puff came through.", "Rest, and we'll start again."]
+        for given, at in [(whole, 1700), (lossy, 1711)]:
+            self.assertEqual(run(timed(given[:at])).stderr.splitlines(), PROMPTS[:2])
+            self.assertEqual(run(timed(given[:at + 1])).stderr.splitlines(), PROMPTS[:2] + failed)
+
+    def test_an_unplugged_sensor_fails_no_calibration(self):
+        given = stay(2000, 2.5) + stay(None, 60) + stay(2000, 1) + calibration(2000)[250:]
+        self.assertEqual(run(timed(given[:-80])).stderr.splitlines(), PROMPTS[:-1])
+        self.assertEqual(run(timed(given)).stderr.splitlines(), PROMPTS)
+
     def test_i_get_out_of_a_button_that_a_jump_of_the_sensor_stuck(self):
         result = run(timed(READY_AT_13_S + stay(1900, 30) + calibration(1900) + stay(1740, 0.2) + stay(1900, 1)))
         self.assertEqual(result.stdout.splitlines(), [
