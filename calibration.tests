@@ -229,6 +229,40 @@ test "a break in the samples drops only the breath that it cuts into" {
   expect session.blow(0, 100ms) == asks(:puff, false, 2)
 }
 
+type Samples = Int where 1 <= it <= 1400
+type GapTenths = Int where 1 <= it <= 900
+
+// Unbroken samples, after which the clock jumps forward or back.
+type Burst { samples: Samples, gap: GapTenths, goes_back: Bool }
+
+test "however samples are lost, it gives up once it has listened for 15 s without a breath" (
+  kind: Kind,
+  bursts: [Burst; 3],
+) {
+  // The wait begins at the last of these samples.
+  var session = Session { calibration: Calibration([soft_and_hard], Settings {}) }
+  _ = session.blow(0, 2s)
+  asked = session.give([200, 500, -160][..kind], 1s, 200ms)
+
+  var listened = 0s
+  for turn in 0..1500 {
+    burst = bursts[turn % 3]
+    for _ in 0..burst.samples {
+      progress = session.blow(0, 10ms)
+      listened += 10ms
+      if listened == 15s {
+        expect progress == :failed(:no_breath(if kind < 2 { :puff } else { :sip }))
+        return
+      }
+
+      expect progress == asked
+    }
+
+    session.now += burst.gap * if burst.goes_back { -100ms } else { 100ms }
+    expect session.blow(0, 10ms) == asked
+  }
+}
+
 test "it fails at once with nothing to measure, or with bad settings" {
   var unbound = Calibration([Bindings {}], Settings {})
   expect unbound.push(0s, 0) == :failed(:nothing_bound)
