@@ -95,8 +95,9 @@
 - Calibration keeps the median of three breaths. A breath counts if it lasts 50 ms, and rises from the
   lowest since the last one by 8 times the noise, and to 3 times as far from rest. It's over below a
   quarter of its peak.
-- Calibration fails after 15 s without one, or if hard isn't 1.5 times soft. A loss of
-  samples only restarts the rest or the breath that it cuts into.
+- Calibration fails after 15 s without a breath that counts, or if hard isn't 1.5 times soft. A loss of
+  samples only restarts the rest or the breath that it cuts into. It doesn't restart the 15 s, and the time
+  from the sample before it to the one after doesn't count toward them.
 - If the strongest of three breaths is more than four times the middle one, calibration forgets them and
   asks for three more of the same kind, as often as it takes. That comes before the check on hard. It
   keeps the earlier kinds, the noise, and the resting pressure as it has followed it so far.

@@ -110,7 +110,10 @@ export fn Calibration.push(edit self, now: Duration, pressure: Pressure) -> Prog
     @settings.is_valid() and find_fault(@layers) is none and profile.suits(@layers)
   }
 
-  if @last_sample is some(previous) and not @settings.is_continuous(previous, now) { @resume(now) }
+  if @last_sample is some(previous) and not @settings.is_continuous(previous, now) {
+    @resume(previous, now)
+  }
+
   @last_sample = now
 
   match @stage {
@@ -128,12 +131,14 @@ export fn Calibration.push(edit self, now: Duration, pressure: Pressure) -> Prog
   }
 }
 
-// Drops the rest or the breath that a break in the samples cut into.
-fn Calibration.resume(edit self, now: Duration) {
+// Drops the rest or the breath that a break in the samples cut into. The wait for a breath goes on
+// from where it was at the `previous` sample.
+fn Calibration.resume(edit self, previous: Duration, now: Duration) {
   match @stage {
     :resting(_, _) => @stage = :starting
     :measuring(trial) => {
-      var resumed = Trial { ..trial, finder: :starting, waiting_since: now }
+      waited = previous - trial.waiting_since
+      var resumed = Trial { ..trial, finder: :starting, waiting_since: now - waited }
       resumed.baseline.disturb()
       @stage = :measuring(resumed)
     }
