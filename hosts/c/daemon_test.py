@@ -27,6 +27,7 @@ PROMPTS = [
     "Give 3 soft sips.", "Give 3 hard sips.", "Ready.",
 ]
 LOST = "The resting pressure may be lost, so we'll calibrate again."
+UNSENT = "Couldn't send an event."
 
 
 def samples(*gestures):
@@ -117,9 +118,10 @@ def as_file(text):
     return file
 
 
-def run(text):
+def run(text, **options):
+    pipes = dict(stdout=subprocess.PIPE, stderr=subprocess.PIPE)
     with as_file(text) as file:
-        return subprocess.run([f"{BUILT}/daemon"], stdin=file, capture_output=True, text=True, timeout=120)
+        return subprocess.run([f"{BUILT}/daemon"], stdin=file, text=True, **{"timeout": 120, **pipes, **options})
 
 
 def start(**options):
@@ -471,6 +473,47 @@ class DaemonTest(unittest.TestCase):
             daemon.terminate()
             time.sleep(0.1)
             self.assertEqual((events(output.read().lstrip()), daemon.wait()), (["press run", "release run"], 0))
+        signal.alarm(0)
+
+    def test_it_waits_for_a_stalled_controller_that_doesnt_block(self):
+        text = timed(READY_AT_13_S + breath(2000, 520) * 2000)
+        reading, writing = os.pipe()
+        os.set_blocking(writing, False)
+
+        signal.alarm(60)
+        with as_file(text) as file, start(stdin=file, stdout=writing) as daemon, open(reading) as output:
+            while select.select([], [writing], [], 0)[1] and daemon.poll() is None:
+                time.sleep(0.01)
+            os.close(writing)
+            time.sleep(0.3)
+            sent = output.read()
+            self.assertTrue(events(sent) == ["press fire", "release fire"] * 2000, "an event was lost")
+            self.assertEqual((sent.splitlines()[-1], daemon.wait()), ("1612.400 release fire", 0))
+        signal.alarm(0)
+
+    def test_it_fails_if_the_controller_is_full_or_gone(self):
+        reading, writing = os.pipe()
+        os.close(reading)
+        for target in ["/dev/full", writing]:
+            with self.subTest(target), open(target, "w") as controller:
+                result = run(timed(READY_AT_13_S + breath(2000, 520) * 2000), stdout=controller)
+                self.assertEqual((result.stderr.splitlines(), result.returncode), (PROMPTS + [UNSENT], 1))
+
+    def test_messages_that_nobody_reads_leave_no_button_down(self):
+        text = timed(READY_AT_13_S + stay(2520, 0.2)) + "layer 7\n" * 6000
+        expected = "13.000 press fire\n13.290 release fire\n"
+        signal.alarm(60)
+        for is_gone in [False, True]:
+            with self.subTest(is_gone=is_gone), start(stderr=subprocess.PIPE) as daemon:
+                if is_gone:
+                    daemon.stderr.close()
+                daemon.stdin.write(text)
+                daemon.stdin.flush()
+                began = time.monotonic()
+                self.assertEqual(repeat_until(daemon, "", expected, 0.01), expected)
+                self.assertLess(time.monotonic() - began, 1)
+                daemon.terminate()
+                self.assertEqual(daemon.wait(), 0)
         signal.alarm(0)
 
 
