@@ -1,16 +1,20 @@
 """Runs the built daemon on the fake sensor's samples. Its argument is the folder that has both."""
+import contextlib
 import fcntl
 import itertools
 import math
 import os
 import random
+import resource
 import select
 import signal
+import socket
 import subprocess
 import sys
 import tempfile
 import termios
 import time
+import tty
 import unittest
 
 BUILT = sys.argv.pop(1)
@@ -141,6 +145,25 @@ def repeat_until(daemon, lines, expected, pause):
 
 def unread_bytes(pipe):
     return int.from_bytes(fcntl.ioctl(pipe, termios.FIONREAD, bytes(4)), sys.byteorder)
+
+
+@contextlib.contextmanager
+def outlet(kind, is_blocking):
+    """Gives both ends of something that the daemon could be told to write to."""
+    make = {"pipe": os.pipe, "terminal": os.openpty, "socket": lambda: [end.detach() for end in socket.socketpair()]}
+    reading, writing = make[kind]()
+    if kind == "terminal":
+        tty.setraw(writing)
+    os.set_blocking(writing, is_blocking)
+    with open(reading, "rb", 0) as reader, open(writing, "wb", 0) as writer:
+        yield reader, writer
+
+
+OUTLETS = list(itertools.product(["pipe", "terminal", "socket"], [True, False]))
+
+
+def limit_files_to(size):
+    return lambda: resource.setrlimit(resource.RLIMIT_FSIZE, (size, size))
 
 
 class DaemonTest(unittest.TestCase):
@@ -515,6 +538,65 @@ class DaemonTest(unittest.TestCase):
                 daemon.terminate()
                 self.assertEqual(daemon.wait(), 0)
         signal.alarm(0)
+
+    def test_whatever_a_slow_controller_is_it_gets_every_event_once_and_in_order(self):
+        text = timed(READY_AT_13_S + [2520, 2000] * 5000)
+        expected = run(text).stdout.encode()
+        self.assertTrue(events(expected.decode()) == ["press fire", "release fire"] * 5000)
+
+        draw = random.Random(0)
+        signal.alarm(120)
+        for way in OUTLETS:
+            with self.subTest(way), outlet(*way) as (reader, writer), as_file(text) as file:
+                with start(stdin=file, stdout=writer) as daemon:
+                    writer.close()
+                    time.sleep(0.2)
+                    sent = b""
+
+                    # A terminal ends with an error.
+                    with contextlib.suppress(OSError):
+                        while more := reader.read(draw.randint(1, 8000)):
+                            sent += more
+                            time.sleep(draw.uniform(0, 0.003))
+                self.assertTrue(sent == expected, "an event was lost, cut or repeated")
+                self.assertEqual(daemon.returncode, 0)
+        signal.alarm(0)
+
+    def test_wherever_the_controller_fails_so_does_the_daemon(self):
+        text = timed(READY_AT_13_S + breath(2000, 520) + stay(2200, 0.5))
+        expected = run(text).stdout
+        for room in range(len(expected) + 1):
+            with as_file("") as controller:
+                result = run(text, stdout=controller, preexec_fn=limit_files_to(room))
+                controller.seek(0)
+                self.assertEqual(controller.read(), expected[:room])
+            outcome = (PROMPTS, 0) if room == len(expected) else (PROMPTS + [UNSENT], 1)
+            self.assertEqual((result.stderr.splitlines(), result.returncode), outcome)
+
+    def test_whatever_becomes_of_its_messages_the_events_and_the_status_are_the_same(self):
+        # Once the choices have filled any buffer, it goes on to say each other thing that it can.
+        failures = stay(1900, 18) + calibration(1900, (200, 200))
+        pressures = READY_AT_13_S + breath(2000, -420) + stay(1900, 30) + failures + calibration(1900) + [2420]
+        text = with_lines(timed(pressures), (12.5, "\n".join(["layer 7"] * 20_000))) + "oops\n"
+        heard = run(text)
+        self.assertEqual(len(set(heard.stderr.splitlines())), len(PROMPTS) + 7)
+
+        def expect_the_same(**options):
+            result = run(text, timeout=10, **options)
+            self.assertEqual((result.stdout, result.returncode), (heard.stdout, 1))
+
+        for (kind, is_blocking), is_gone in itertools.product(OUTLETS, [False, True]):
+            with self.subTest(kind, is_blocking=is_blocking, is_gone=is_gone), outlet(kind, is_blocking) as (reader, writer):
+                if is_gone:
+                    reader.close()
+                expect_the_same(stderr=writer)
+                self.assertEqual(os.get_blocking(writer.fileno()), is_blocking)
+        with self.subTest("a full device"), open("/dev/full", "w") as log:
+            expect_the_same(stderr=log)
+        with self.subTest("a file at its limit"), as_file("") as log:
+            expect_the_same(stderr=log, preexec_fn=limit_files_to(100))
+        with self.subTest("closed"):
+            expect_the_same(preexec_fn=lambda: os.close(2))
 
 
 unittest.main()
