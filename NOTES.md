@@ -39,6 +39,7 @@
     the layer that I'm in, changes nothing. If the caller never chooses, only my switches change my layer.
 11. **Calibration counts each of my breaths once, and doesn't take its tail for rest,** within the limits
     that README.md gives.
+12. **Every press reaches the controller with its release,** or the sample daemon exits with a failure.
 
 ## Other rules
 - A breath begins at half of the soft strength, ends below a quarter of it, and is hard from halfway

@@ -72,6 +72,11 @@ Two limits are left to your daemon:
 - **A shared button can be released and pressed in one call,** as when a sip runs straight into a puff that
   has the same button. A game that polls once a frame then sees one press.
 
+**The sample daemon waits for a slow controller,** for however long, and even after SIGTERM. If the controller
+fails or goes away, the next event makes it say "Couldn't send an event." and exit with status 1. It can't
+release anything then, so whatever runs it should reset the controller. It never waits for its messages'
+reader, and drops what can't be delivered at once.
+
 ## Latches and layers
 **A latched button stays down while you play others,** with no time limit. Latching it again, from any
 layer, lets it up. A plain press of it ends the latch, and releases and presses it again. Whatever

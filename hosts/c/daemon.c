@@ -3,8 +3,10 @@
 // If the resting pressure may be lost, it calibrates again. A line such as "layer 1" chooses a layer.
 #include <ctype.h>
 #include <errno.h>
+#include <fcntl.h>
 #include <poll.h>
 #include <signal.h>
+#include <stdarg.h>
 #include <stdio.h>
 #include <stdlib.h>
 #include <string.h>
@@ -32,10 +34,27 @@ static const sippuff_Bindings bindings[] = {
 };
 static const sippuff_BindingsSlice layers = {bindings, sizeof bindings / sizeof *bindings};
 
+// ---- Messages ----
+
+// Prints to standard error, and drops whatever that can't take at once, since a release may be due. Asking
+// poll first wouldn't do, because a terminal can have room for only part of a message.
+__attribute__((format(printf, 1, 2))) static void say(const char *format, ...) {
+  int flags = fcntl(STDERR_FILENO, F_GETFL);
+  if (flags < 0 || fcntl(STDERR_FILENO, F_SETFL, flags | O_NONBLOCK) < 0) return;
+
+  va_list arguments;
+  va_start(arguments, format);
+  vdprintf(STDERR_FILENO, format, arguments);
+  va_end(arguments);
+
+  // Other processes, such as the shell, may share these flags.
+  fcntl(STDERR_FILENO, F_SETFL, flags);
+}
+
 // ---- The game's choice of layer ----
 
 static void announce_layer(const sippuff_Decoder *decoder, int before) {
-  if (sippuff_Decoder_layer(decoder) != before) fprintf(stderr, "Layer %d.\n", sippuff_Decoder_layer(decoder));
+  if (sippuff_Decoder_layer(decoder) != before) say("Layer %d.\n", sippuff_Decoder_layer(decoder));
 }
 
 // Returns the layer that a line chooses, or -1 if it's not that kind of line.
@@ -45,7 +64,7 @@ static int parse_choice(const char *line, size_t length) {
 
 static void choose_layer(sippuff_Decoder *decoder, int layer) {
   int before = sippuff_Decoder_layer(decoder);
-  if (!sippuff_Decoder_choose_layer(decoder, layer)) fprintf(stderr, "No layer %d.\n", layer);
+  if (!sippuff_Decoder_choose_layer(decoder, layer)) say("No layer %d.\n", layer);
   announce_layer(decoder, before);
 }
 
@@ -65,13 +84,12 @@ static void stop(int signal_number) {
   is_stopping = 1;
 }
 
-// One that's ignored, as under nohup, stays so. Without SA_RESTART, a signal would drop an event that's
-// waiting for the controller. It still interrupts poll.
+// One that's ignored, as under nohup, stays so.
 static void stop_on(int signal_number) {
   struct sigaction before;
   sigaction(signal_number, NULL, &before);
   if (before.sa_handler == SIG_IGN) return;
-  sigaction(signal_number, &(struct sigaction){.sa_handler = stop, .sa_flags = SA_RESTART}, NULL);
+  sigaction(signal_number, &(struct sigaction){.sa_handler = stop}, NULL);
 }
 
 static Reading parse_sample(const char *line, Sample *sample) {
@@ -128,11 +146,29 @@ static Reading read_sample(Sample *sample, long long due, sippuff_Decoder *decod
 
 // ---- The controller ----
 
+// Waits for as long as the controller takes, even through a signal. Exits if the controller fails.
+static void send_line(const char *line) {
+  while (*line) {
+    ssize_t count = write(STDOUT_FILENO, line, strlen(line));
+    if (count >= 0) {
+      line += count;
+    } else if (errno == EAGAIN) {
+      poll(&(struct pollfd){.fd = STDOUT_FILENO, .events = POLLOUT}, 1, -1);
+    } else if (errno != EINTR) {
+      say("Couldn't send an event.\n");
+      exit(1);
+    }
+  }
+}
+
 // Sends the events, and frees their list.
 static void send_events(sippuff_Duration now, sippuff_EventList events) {
   for (size_t i = 0; i < events.size; i++) {
     sippuff_Event event = events.data[i];
-    printf("%.3f %s %s\n", now / 1e6, event.action == sippuff_Action_press ? "press" : "release", button_names[event.button]);
+    const char *action = event.action == sippuff_Action_press ? "press" : "release";
+    char line[64];
+    snprintf(line, sizeof line, "%.3f %s %s\n", now / 1e6, action, button_names[event.button]);
+    send_line(line);
   }
   sippuff_drop_EventList(&events);
 }
@@ -141,11 +177,11 @@ static void send_events(sippuff_Duration now, sippuff_EventList events) {
 
 static void explain(sippuff_CalibrationProblem problem) {
   if (problem.kind == sippuff_CalibrationProblem_no_breath) {
-    fprintf(stderr, "No %s came through.\n", direction_names[problem.no_breath]);
+    say("No %s came through.\n", direction_names[problem.no_breath]);
   } else if (problem.kind == sippuff_CalibrationProblem_hard_too_weak) {
-    fprintf(stderr, "The hard %ss were too like the soft ones.\n", direction_names[problem.hard_too_weak]);
+    say("The hard %ss were too like the soft ones.\n", direction_names[problem.hard_too_weak]);
   } else {
-    fprintf(stderr, "The bindings or the settings are wrong.\n");
+    say("The bindings or the settings are wrong.\n");
     exit(1);
   }
 }
@@ -154,7 +190,7 @@ static void explain(sippuff_CalibrationProblem problem) {
 static Reading calibrate(const sippuff_Settings *settings, sippuff_Profile *profile) {
   sippuff_Calibration calibration;
   sippuff_Calibration_new(layers, settings, &calibration);
-  fprintf(stderr, "Rest, with the tube in your mouth.\n");
+  say("Rest, with the tube in your mouth.\n");
 
   Sample sample;
   Reading reading;
@@ -167,12 +203,12 @@ static Reading calibrate(const sippuff_Settings *settings, sippuff_Profile *prof
     } else if (progress.kind == sippuff_Progress_breathe) {
       sippuff_Request request = progress.breathe;
       if (request.breaths_left > breaths_left) {
-        fprintf(stderr, "Give %d %s %ss.\n", (int)request.breaths_left, request.is_hard ? "hard" : "soft", direction_names[request.direction]);
+        say("Give %d %s %ss.\n", (int)request.breaths_left, request.is_hard ? "hard" : "soft", direction_names[request.direction]);
       }
       breaths_left = request.breaths_left;
     } else if (progress.kind == sippuff_Progress_failed) {
       explain(progress.failed);
-      fprintf(stderr, "Rest, and we'll start again.\n");
+      say("Rest, and we'll start again.\n");
       sippuff_drop_Calibration(&calibration);
       sippuff_Calibration_new(layers, settings, &calibration);
       breaths_left = 0;
@@ -188,7 +224,7 @@ static Reading play(const sippuff_Settings *settings, const sippuff_Profile *pro
   sippuff_DecoderOrBadSetup made = sippuff_Decoder_new(profile, layers, settings);
   if (made.kind != sippuff_DecoderOrBadSetup_ok) abort();  // A finished calibration is proved to make a decoder.
   sippuff_Decoder *decoder = &made.ok;
-  fprintf(stderr, "Ready.\n");
+  say("Ready.\n");
 
   Sample sample = {0};
   Reading reading;
@@ -218,7 +254,11 @@ static Reading play(const sippuff_Settings *settings, const sippuff_Profile *pro
 }
 
 int main(void) {
-  setvbuf(stdout, NULL, _IOLBF, 0);
+  // A write could otherwise end or suspend the daemon with a button down.
+  signal(SIGPIPE, SIG_IGN);
+  signal(SIGTTOU, SIG_IGN);
+  signal(SIGXFSZ, SIG_IGN);
+
   stop_on(SIGHUP);
   stop_on(SIGINT);
   stop_on(SIGQUIT);
@@ -228,8 +268,8 @@ int main(void) {
   sippuff_Profile profile;
   Reading reading;
   while ((reading = calibrate(&settings, &profile)) == SAMPLED && (reading = play(&settings, &profile)) == SAMPLED) {
-    fprintf(stderr, "The resting pressure may be lost, so we'll calibrate again.\n");
+    say("The resting pressure may be lost, so we'll calibrate again.\n");
   }
-  if (reading == BROKEN) fprintf(stderr, "Couldn't read a sample.\n");
+  if (reading == BROKEN) say("Couldn't read a sample.\n");
   return reading == BROKEN;
 }

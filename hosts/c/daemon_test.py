@@ -162,6 +162,13 @@ def outlet(kind, is_blocking):
 OUTLETS = list(itertools.product(["pipe", "terminal", "socket"], [True, False]))
 
 
+def stop_at_each_write(pipe):
+    """Has this process sent SIGSTOP whenever the pipe's reading end gets more."""
+    fcntl.fcntl(pipe, fcntl.F_SETOWN, os.getpid())
+    fcntl.fcntl(pipe, fcntl.F_SETSIG, signal.SIGSTOP)
+    fcntl.fcntl(pipe, fcntl.F_SETFL, os.O_ASYNC)
+
+
 def limit_files_to(size):
     return lambda: resource.setrlimit(resource.RLIMIT_FSIZE, (size, size))
 
@@ -313,16 +320,15 @@ class DaemonTest(unittest.TestCase):
             text = timed(READY_AT_13_S + stay(2200, 1) + [2000])
             text = with_lines(text, (13.5, "\n".join(["layer 1"] * copies)))
 
-            # Saying "Layer 1." has to wait for room in its pipe, for longer than the signal timeout.
-            reading, writing = os.pipe()
-            os.write(writing, b"\n" * (fcntl.fcntl(writing, fcntl.F_GETPIPE_SZ) - len("\n".join(PROMPTS)) - 1))
-
-            with as_file(text) as file, start(stdin=file, stderr=writing) as daemon, open(reading) as said:
-                os.close(writing)
-                self.assertEqual(daemon.stdout.readline(), "13.400 press run\n")
-                time.sleep(0.3)
-                self.assertEqual(said.read().lstrip().splitlines(), PROMPTS + ["Layer 1."])
-                self.assertEqual(daemon.stdout.read(), f"{released} release run\n")
+            # Each message stops the daemon, as a busy machine might. "Layer 1." does for longer than the signal timeout.
+            with as_file(text) as file, outlet("pipe", True) as (reader, writer):
+                with start(stdin=file, stderr=writer, preexec_fn=lambda: stop_at_each_write(reader)) as daemon:
+                    for message in PROMPTS + ["Layer 1."]:
+                        os.waitpid(daemon.pid, os.WUNTRACED)
+                        time.sleep(0.3 if message == "Layer 1." else 0)
+                        daemon.send_signal(signal.SIGCONT)
+                    self.assertEqual(daemon.stdout.read(), f"13.400 press run\n{released} release run\n")
+                self.assertEqual(reader.read(4096).decode().splitlines(), PROMPTS + ["Layer 1."])
         signal.alarm(0)
 
     def test_too_tired_for_a_hard_sip_i_leave_layer_1_by_holding_a_breath(self):
