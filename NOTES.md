@@ -1,13 +1,9 @@
 # Notes
 
 ## Open questions
-- **Should a gesture that's still undecided when the caller chooses a layer be dropped?** Here it isn't.
-  The layer in which its breath began still reads it, so I can get one action of the old layer after the
-  choice. If that's a switch, it takes me out of the chosen layer. Reading it by the new layer could make
-  a hard puff soft, and dropping it would lose one, and rule 2 forbids both.
-- **Should a double still count if the caller chooses a layer between its two breaths?** Here it doesn't,
-  since the second breath begins in the new layer. The first does the old layer's soft action, and the
-  second is a gesture of its own.
+- **Which players are weak enough to have their thresholds raised for the sake of drift?** Here it's those
+  whose soft breath, as eased, is under 8 times the noise plus 8, so 8 to 15 with a noise of 1. For each of
+  them, some pattern of noise would otherwise let one unit of drift stop rest from being learned.
 
 ## Rules that always hold
 1. **No button sticks.** Every press gets exactly one release, latched or not, even when samples stop arriving.
@@ -63,7 +59,7 @@
   A loss of samples drops a switch that's still waiting, like any undecided gesture.
 - The caller can choose any layer that exists, at any time, and I'm in it at once. That changes nothing
   else. A gesture that's under way waits for as long as it would have, even for a double, which it can
-  still become if the caller chooses its layer again in time.
+  still become if the caller chooses its layer again in time. It finishes in its old layer.
 - There are one to eight layers. One is bad if it has a switch to one that doesn't exist, or no series of
   switches leads to it from layer 0, or none leads back. The refusal names the lowest. Bad settings are
   reported before bad layers, and those before a bad profile or nothing being bound. A layer whose only way
@@ -97,8 +93,8 @@
   lowest since the last one by 8 times the noise, and to 3 times as far from rest. It's over below a
   quarter of its peak.
 - Calibration fails after 15 s without a breath that counts, or if hard isn't 1.5 times soft. A loss of
-  samples only restarts the rest or the breath that it cuts into. It doesn't restart the 15 s, and the time
-  from the sample before it to the one after doesn't count toward them.
+  samples only restarts the rest or the breath that it cuts into. It doesn't restart the 15 s, and the
+  time from the sample before it to the one after doesn't count toward them.
 - If the strongest of three breaths is more than four times the middle one, calibration forgets them and
   asks for three more of the same kind, as often as it takes. That comes before the check on hard. It
   keeps the earlier kinds, the noise, and the resting pressure as it has followed it so far.

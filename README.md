@@ -75,7 +75,11 @@ Two limits are left to your daemon:
 **The sample daemon waits for a slow controller,** for however long, and even after SIGTERM. If the controller
 fails or goes away, the next event makes it say "Couldn't send an event." and exit with status 1. It can't
 release anything then, so whatever runs it should reset the controller. It never waits for its messages'
-reader, and drops what can't be delivered at once.
+reader, and drops what can't be delivered at once. Its limits are:
+- It releases everything on SIGHUP, SIGINT, SIGQUIT and SIGTERM. Another signal that ends or suspends it,
+  such as Ctrl-Z's, can leave a button down.
+- A line that ends in CR LF ends it, and some damaged lines, such as `13500000-2000` or one with a NUL
+  byte, are played as samples.
 
 ## Latches and layers
 **A latched button stays down while you play others,** with no time limit. Latching it again, from any
@@ -101,7 +105,8 @@ that's bound, so **give each layer a way out that you can still manage when you'
 **If you're too tired for a layer's only way out,** such as a hard breath, hold any breath that still
 registers for 30 s, and let go at the prompt. The sample daemon releases everything and calibrates again to
 the strength that you have now, and you're then in layer 0. That breath first does whatever it's bound to,
-and calibration still needs hard breaths that are 1.5 times your soft ones. Or the caller can choose a layer.
+and calibration still needs hard breaths that are 1.5 times your soft ones. **If you can't give those, it
+fails every time, and you can't play on.** Or the caller can choose a layer.
 
 The sample daemon takes a line such as `layer 1` among its samples, with one space and one digit. It says
 "Layer 1." or "Layer 0." when that or a switch changes your layer, and "No layer 7." if there's no such layer.
@@ -111,6 +116,14 @@ It ignores the line while it's calibrating. After "Ready.", it's always in layer
 |-|-|-|-|-|-|-|
 | 0 | jump | fire | run | reload | crouch | to layer 1 |
 | 1 | latch run | fire | | | menu | to layer 0 |
+
+## If your hard breaths keep falling short
+**Give a few gentle soft breaths the same way, and then try again.** They have to be weaker than the ones
+that you calibrated with, and still register. Each does its soft action, and eases the hard threshold too.
+Just repeating the hard breath may never help, since one that's too strong to be soft eases nothing.
+
+Easing stops at 60%, or sooner if your hard breath was near your soft one. At 1.5 times soft, a hard breath
+always needs 75% of its strength. If that's too much, hold a breath for 30 s to calibrate again, as above.
 
 ## How calibration reads a breath
 The samples can't always tell a deep tremor from a new breath. So a breath is counted once it falls below a
@@ -126,6 +139,13 @@ breath is still falling toward it,** by more than the noise in each 450 ms. The 
   weakest breath so far. On a noisy sensor, so can one that's up to three times as fast.
 - Noise hides the very end of a slow release, so rest can be off by a few times the noise.
 - Drift is only followed once a breath has died away, so pause for a second before the next.
+
+Calibration has three other limits:
+- **You have half a second to let go when you're asked to rest.** Any later, and it can ignore your breaths
+  for 15 s before it starts again.
+- **Drift isn't followed before your first puff, or your first sip.** If you're slow to start while the
+  sensor drifts fast, rest can already be lost at "Ready."
+- **The rest needs 2 s without a loss of samples.** With losses more often than that, it never ends.
 
 ## Faint breaths and drift
 The samples can't always tell a faint breath from a drifting sensor. So rest is learned only from
@@ -144,13 +164,17 @@ weaker soft breath, and less as you tire, but at least twice the noise plus 2. F
   threshold can be learned a little too far, and your next breath the other way then keeps its button
   down. One whose readings reach the begin threshold is a breath.
 - **Drift is only followed in pauses of half a second or more.** If the sensor moves by an end threshold
-  during a long hold, or a long run of quick breaths, a button can stay down.
+  during a long hold, or a long run of quick breaths, a button can stay down. Pauses that are only just
+  long enough follow it slowly, so take one of a few seconds now and then.
+- **A sensor that jumps by less than it takes to begin a breath can hide your soft breaths the other way,**
+  and no prompt comes. Give one breath the way that still works, and wait for the prompt.
+- **A rebound is a breath.** If the pressure swings past rest as you let go, it can do the other way's action.
 
 ## If a button sticks
 **Do nothing until the prompt comes.** Within 30 s, the sample daemon releases everything, says why, and
 calibrates again with its usual prompts. Then you can play on. A breath the other way can start the 30 s
-again. This is the way out of the last four limits above, and of a sensor that jumps. A latched button
-isn't stuck, so waiting doesn't let it up.
+again. This is the way out of each limit above that keeps a button down, and of a sensor that jumps. A
+latched button isn't stuck, so waiting doesn't let it up.
 
 The samples can't tell a stuck button from a long hold, so **a real hold of 30 s is cut short too, and you
 have to let go when you're asked to rest.** If you don't, your hold is measured as rest. That calibration
@@ -252,11 +276,12 @@ that you're then in reads the whole breath, whatever the caller chooses later.
   a whole unit at a time, once in 10 s.
 - That your own breaths bring you back to layer 0 with every button up, after generated play through
   generated layers, with the default settings and your calibrated strength.
-- That calibration finishes, when it asks again, and that what it measures is right, with a drifting
-  sensor too.
-- The five limits under "Faint breaths and drift", and the two that are left to your daemon.
+- That calibration finishes, when it asks again or gives up, that it counts each breath once, and that what
+  it measures is right. That's with drift, lost samples, and breaths that tremble or die away slowly too.
+- The first five limits under "Faint breaths and drift", and the two that are left to your daemon.
 - The C daemon, with two simulated hours of play, a sensor that stops or whose clock freezes, the
-  signals that end it, its "layer" lines, and getting back to play after seven ways of losing rest.
+  signals that end it, its "layer" lines, getting back to play after seven ways of losing rest, and a
+  controller or a reader of messages that's slow, full or gone.
 
 The only checks at run time are on the arguments that C passes, such as a time's range.
 

@@ -87,6 +87,14 @@ test "a hard puff that falls short doesn't raise the thresholds" {
   expect player.decoder.thresholds(:puff) == before
 }
 
+test "hard puffs that keep falling short count again after a few gentle soft ones" {
+  (soft, expected) = each((200, "+1"), (130, "+2"))
+  var player = Player(soft_and_hard)
+  for _ in 0..100 { expect button_for(edit player, 325) == "+1" }
+  for _ in 0..3 { expect button_for(edit player, soft) == "+1" }
+  expect button_for(edit player, 325) == expected
+}
+
 test "a breath is judged by its peak, and not by its start or its end" {
   var player = Player(soft_and_hard)
   for offset in [110, 200, 60, 0] { player.blow(offset, 200ms) }
