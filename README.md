@@ -167,7 +167,7 @@ weaker soft breath, and less as you tire, but at least twice the noise plus 2. F
   during a long hold, or a long run of quick breaths, a button can stay down. Pauses that are only just
   long enough follow it slowly, so take one of a few seconds now and then.
 - **A sensor that jumps by less than it takes to begin a breath can hide your soft breaths the other way,**
-  and no prompt comes. Give one breath the way that still works, and wait for the prompt.
+  and no prompt comes. Hold a breath that still works for 30 s, to calibrate again.
 - **A rebound is a breath.** If the pressure swings past rest as you let go, it can do the other way's action.
 
 ## If a button sticks
