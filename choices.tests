@@ -67,6 +67,27 @@ test "the caller may choose the layer that I'm in before every sample" {
   expect player.events() == "+1@1120 -1@1200"
 }
 
+test "a caller that chooses layer 0 before every sample undoes my switch" {
+  (is_choosing, expected, last_layer) =
+    each((true, "L1@1000 L0@1010 +1@1800 -1@2000", 0), (false, "L1@1000 +3@1800 -3@2000", 1))
+
+  var player = Player.rested(
+    [
+      Bindings { puff: Actions { soft: :press(1) }, sip: Actions { soft: :switch_to(1) } },
+      Bindings { puff: Actions { soft: :press(3) }, sip: Actions { soft: :switch_to(0) } },
+    ],
+    0s,
+  )
+
+  breaths = [-160, 200].flat_map(peak => List.filled(20, peak) + List.filled(60, 0))
+  for offset in List.filled(100, 0) + breaths {
+    if is_choosing { expect player.choose(0) }
+    player.blow(offset, 10ms)
+  }
+
+  expect player.events() == expected and player.decoder.layer() == last_layer
+}
+
 test "a choice needs no sample before it, and doesn't put off the deadline" {
   var player = Player.rested(three_layers, 0s)
   expect player.choose(2) and player.decoder.deadline() is none

@@ -1,5 +1,5 @@
 import ./player { Player, soft_and_hard }
-import ./sippuff { Settings }
+import ./sippuff { Actions, Bindings, Decoder, Profile, Settings }
 
 const calibrated = Thresholds { begin: 100, end: 50, hard: 350 }
 
@@ -47,6 +47,25 @@ test "ever weaker breaths stop at the floor" {
   }
 
   expect player.decoder.thresholds(:sip) == Thresholds { begin: 48, end: 24, hard: 220 }
+}
+
+test "a hard puff of 1.5 times my soft one always needs 75% of its strength" {
+  profile = Profile {
+    resting: 2000,
+    noise: 4,
+    sip: Strength { soft: 160, hard: 420 },
+    puff: Strength { soft: 200, hard: 300 },
+  }
+
+  puffs = Bindings { puff: Actions { soft: :press(1), hard: :press(2) } }
+  var player = Player { decoder: Decoder(profile, [puffs], Settings {}) }
+  player.rest(1s)
+  player.give(List.filled(40, 120))
+  _ = player.events()
+
+  player.give([224, 225])
+  expect player.events() == "+1@33120 -1@33200 +2@33800 -2@34000"
+  expect player.decoder.thresholds(:puff).hard == 225
 }
 
 test "with no floor, the thresholds stop above the noise" {

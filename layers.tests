@@ -1,6 +1,6 @@
 import ./bindings { Actions, GestureAction }
 import ./player { Player, fresh }
-import ./sippuff { Calibration, Decoder, Profile, Settings, Strength }
+import ./sippuff { BadSetup, Calibration, CalibrationProblem, Decoder, Profile, Settings, Strength }
 
 // Each layer has only a soft sip, which switches to its target.
 fn chain(targets: [Layer]) -> List<Bindings> {
@@ -32,6 +32,26 @@ test "layers that could trap me are refused, by the lowest bad one" {
       expect Decoder(fresh, chain(targets), Settings {}) succeeds
     }
   }
+}
+
+test "bad settings are reported first, then bad layers, and then a bad profile or nothing bound" {
+  (count, settings, refusal, problem) = each<(Int, Settings, BadSetup, CalibrationProblem)>(
+    (2, Settings { min_press: 0s }, :bad_settings, :bad_settings),
+    (2, Settings {}, :bad_layers(:bad_layer(1)), :bad_layers(:bad_layer(1))),
+    (1, Settings {}, :bad_profile, :nothing_bound),
+  )
+
+  unbound = List.filled(count, Bindings {})
+  profile = Profile {
+    resting: 2000,
+    noise: 0,
+    sip: Strength { soft: 160, hard: 420 },
+    puff: Strength { soft: 200, hard: 520 },
+  }
+
+  expect Decoder(profile, unbound, settings) fails found and found == refusal
+  var calibration = Calibration(unbound, settings)
+  expect calibration.push(0s, 2000) == :failed(problem)
 }
 
 type Number = u8 where it <= 8
