@@ -604,5 +604,52 @@ class DaemonTest(unittest.TestCase):
         with self.subTest("closed"):
             expect_the_same(preexec_fn=lambda: os.close(2))
 
+    def test_a_rebound_is_a_breath(self):
+        fire = ["13.000 press fire", "13.200 release fire"]
+        for rebound, expected in [(1920, fire + ["13.230 press crouch", "13.270 release crouch"]), (1921, fire)]:
+            result = run(timed(READY_AT_13_S + stay(2520, 0.2) + stay(rebound, 0.03) + stay(2000, 1)))
+            self.assertEqual(result.stdout.splitlines(), expected)
+
+    def test_a_small_jump_hides_my_soft_sips_until_i_hold_a_breath_to_calibrate_again(self):
+        hidden = READY_AT_13_S + stay(2090, 1) + breath(2090, -160) * 50
+        result = run(timed(hidden))
+        self.assertEqual((result.stdout, result.stderr.splitlines()), ("", PROMPTS))
+
+        result = run(timed(hidden + stay(2290, 30.01) + calibration(2090) + breath(2090, -160)))
+        self.assertEqual(result.stdout.splitlines(), [
+            "54.400 press run", "84.000 release run", "96.230 press crouch", "96.310 release crouch",
+        ])
+        self.assertEqual(result.stderr.splitlines(), PROMPTS + [LOST] + PROMPTS)
+
+    def test_the_rest_never_ends_if_samples_are_lost_every_2_s(self):
+        lossy = (stay(2000, 2) + stay(None, 0.1)) * 30
+        for given, said in [(lossy, PROMPTS[:1]), (stay(2000, 2.01), PROMPTS[:2])]:
+            result = run(timed(given))
+            self.assertEqual((result.stdout, result.stderr.splitlines()), ("", said))
+
+    def test_a_controller_that_has_gone_is_only_noticed_at_the_next_event(self):
+        for pressures, outcome in [(stay(2000, 1), (PROMPTS, 0)), ([2520], (PROMPTS + [UNSENT], 1))]:
+            with outlet("pipe", True) as (reader, writer):
+                reader.close()
+                result = run(timed(READY_AT_13_S + pressures), stdout=writer)
+            self.assertEqual((result.stderr.splitlines(), result.returncode), outcome)
+
+    def test_sigttou_doesnt_suspend_it(self):
+        # The system would discard the signal if the daemon's process group were an orphan, as ours may be.
+        def in_its_own_group():
+            os.setpgrp()
+            signal.signal(signal.SIGTTOU, signal.SIG_DFL)
+
+        signal.alarm(60)
+        with start(preexec_fn=in_its_own_group) as daemon:
+            daemon.stdin.write(timed(READY_AT_13_S + stay(2520, 0.2)))
+            daemon.stdin.flush()
+            self.assertEqual(daemon.stdout.readline(), "13.000 press fire\n")
+            daemon.send_signal(signal.SIGTTOU)
+            self.assertEqual(daemon.stdout.readline(), "13.290 release fire\n")
+            daemon.stdin.close()
+            self.assertEqual((daemon.stdout.read(), daemon.wait()), ("", 0))
+        signal.alarm(0)
+
 
 unittest.main()
