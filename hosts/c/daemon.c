@@ -51,31 +51,7 @@ __attribute__((format(printf, 1, 2))) static void say(const char *format, ...) {
   fcntl(STDERR_FILENO, F_SETFL, flags);
 }
 
-// ---- The game's choice of layer ----
-
-static void announce_layer(const sippuff_Decoder *decoder, int before) {
-  if (sippuff_Decoder_layer(decoder) != before) say("Layer %d.\n", sippuff_Decoder_layer(decoder));
-}
-
-// Returns the layer that a line chooses, or -1 if it's not that kind of line.
-static int parse_choice(const char *line, size_t length) {
-  return length == 7 && !memcmp(line, "layer ", 6) && isdigit((unsigned char)line[6]) ? line[6] - '0' : -1;
-}
-
-static void choose_layer(sippuff_Decoder *decoder, int layer) {
-  int before = sippuff_Decoder_layer(decoder);
-  if (!sippuff_Decoder_choose_layer(decoder, layer)) say("No layer %d.\n", layer);
-  announce_layer(decoder, before);
-}
-
-// ---- The sensor ----
-
-typedef struct {
-  sippuff_Duration at;
-  int32_t pressure;
-} Sample;
-
-typedef enum { SAMPLED, TIMED_OUT, ENDED, BROKEN } Reading;
+// ---- Signals ----
 
 static volatile sig_atomic_t is_stopping;
 
@@ -92,15 +68,96 @@ static void stop_on(int signal_number) {
   sigaction(signal_number, &(struct sigaction){.sa_handler = stop}, NULL);
 }
 
-static Reading parse_sample(const char *line, Sample *sample) {
+// ---- Lines of input ----
+
+// A line's length includes its newline.
+enum { LONGEST_LINE = 64, READ_SIZE = 4096 };
+
+typedef struct {
+  enum { OPEN, ENDED, BROKEN } state;
+  // The bytes from `next` up to `filled` have been read, and haven't been taken yet.
+  char buffer[LONGEST_LINE + READ_SIZE];
+  size_t next, filled;
+} Input;
+
+typedef struct {
+  sippuff_Duration at;
+  int32_t pressure;
+} Sample;
+
+typedef struct {
+  enum { NO_LINE, SAMPLE, CHOICE, BAD_LINE } kind;
+  union {
+    Sample sample;
+    int layer;
+  };
+} Line;
+
+enum { FOREVER = -1 };
+
+static bool should_read(const Input *input) {
+  return input->state == OPEN && !is_stopping;
+}
+
+static inline Line parse_line(const char *text, size_t length) {
+  if (length == 7 && !memcmp(text, "layer ", 6) && isdigit((unsigned char)text[6])) {
+    return (Line){CHOICE, .layer = text[6] - '0'};
+  }
+
   char *middle, *end;
-  long long at = strtoll(line, &middle, 10), pressure = strtoll(middle, &end, 10);
+  long long at = strtoll(text, &middle, 10), pressure = strtoll(middle, &end, 10);
+  if (end == middle || *end || pressure < INT32_MIN || pressure > INT32_MAX) return (Line){.kind = BAD_LINE};
 
   // The library stops the process if it's given a time that's outside the range of a Duration.
-  if (end == middle || *end || at < 0 || at > 1LL << 60 || pressure < INT32_MIN || pressure > INT32_MAX) return BROKEN;
-  *sample = (Sample){at, (int32_t)pressure};
-  return SAMPLED;
+  if (at < 0 || at > 1LL << 60) return (Line){.kind = BAD_LINE};
+  return (Line){SAMPLE, .sample = {at, (int32_t)pressure}};
 }
+
+// Takes the next line from what has been read, and never waits. Returns NO_LINE if there's no whole one.
+static inline Line take_line(Input *input) {
+  char *text = input->buffer + input->next;
+  size_t left = input->filled - input->next;
+  char *newline = memchr(text, '\n', left < LONGEST_LINE ? left : LONGEST_LINE);
+  if (!newline) return (Line){.kind = left > LONGEST_LINE ? BAD_LINE : NO_LINE};
+
+  size_t length = (size_t)(newline - text);
+  input->next += length + 1;
+  *newline = '\0';
+  return parse_line(text, length);
+}
+
+// Call this only after NO_LINE, when at most the start of a line is left. Returns false if the wait runs out.
+static bool read_more(Input *input, int wait_ms) {
+  input->filled -= input->next;
+  memmove(input->buffer, input->buffer + input->next, input->filled);
+  input->next = 0;
+
+  int ready = poll(&(struct pollfd){.fd = STDIN_FILENO, .events = POLLIN}, 1, wait_ms);
+  if (ready == 0) return false;
+
+  ssize_t count = ready < 0 ? -1 : read(STDIN_FILENO, input->buffer + input->filled, READ_SIZE);
+  if (count > 0) {
+    input->filled += (size_t)count;
+  } else if (count == 0) {
+    input->state = input->filled == 0 ? ENDED : BROKEN;
+  } else if (errno != EINTR) {
+    input->state = BROKEN;
+  }
+  return true;
+}
+
+// ---- The deadline ----
+
+// Keeps the decoder's deadline by our own clock, since the sensor's may freeze. Only a sample with a new time
+// puts it off. Other input may come too fast for any wait to run out, so it expires in three ways:
+// - A wait for input runs out.
+// - It's due, and a sample repeats the latest one's time.
+// - It's due, and one last read finds no sample. That read is for a sample that's just behind a choice.
+typedef struct {
+  enum { OFF, RUNNING, ON_LAST_READ, EXPIRED } state;
+  long long due_us;
+  sippuff_Duration latest_sample;
+} Watchdog;
 
 static long long monotonic_us(void) {
   struct timespec now;
@@ -108,40 +165,26 @@ static long long monotonic_us(void) {
   return now.tv_sec * 1000000LL + now.tv_nsec / 1000;
 }
 
-// Waits for a whole sample until `monotonic_us` reaches `due`, or forever if that's negative. Any choice
-// of layer that comes meanwhile goes to the decoder, or is ignored if that's NULL.
-static Reading read_sample(Sample *sample, long long due, sippuff_Decoder *decoder) {
-  static char buffer[4096], line[64];
-  static size_t next, filled, length;
-
-  bool was_due = false;
-  while (!is_stopping) {
-    while (next < filled) {
-      char byte = buffer[next++];
-      if (length == sizeof line) return BROKEN;
-      line[length++] = byte == '\n' ? '\0' : byte;
-      if (byte == '\n') {
-        int layer = parse_choice(line, length - 1);
-        length = 0;
-        if (layer < 0) return parse_sample(line, sample);
-        if (decoder) choose_layer(decoder, layer);
-      }
-    }
-
-    // Choices may come too fast for a wait to run out. One more read finds a sample that's just behind one.
-    if (was_due) return TIMED_OUT;
-    long long left_ms = (due - monotonic_us() + 999) / 1000;
-    int wait_ms = due < 0 ? -1 : left_ms < 0 ? 0 : (int)left_ms;
-    was_due = wait_ms == 0;
-    int ready = poll(&(struct pollfd){.fd = STDIN_FILENO, .events = POLLIN}, 1, wait_ms);
-    if (ready == 0) return TIMED_OUT;
-    ssize_t count = ready < 0 ? -1 : read(STDIN_FILENO, buffer, sizeof buffer);
-    if (count < 0 && errno == EINTR) continue;
-    if (count <= 0) return count == 0 && length == 0 ? ENDED : BROKEN;
-    next = 0;
-    filled = (size_t)count;
+// Call this after sending a sample's events, so that a wait for the controller isn't blamed on the sensor.
+static void note_sample(Watchdog *watchdog, sippuff_Duration at, sippuff_Duration timeout) {
+  if (watchdog->state == OFF || at != watchdog->latest_sample) {
+    *watchdog = (Watchdog){RUNNING, monotonic_us() + timeout, at};
+  } else if (monotonic_us() >= watchdog->due_us) {
+    watchdog->state = EXPIRED;
   }
-  return ENDED;
+}
+
+// Reads more input, unless the watchdog expires first.
+static void read_in_time(Watchdog *watchdog, Input *input) {
+  if (watchdog->state == OFF) {
+    read_more(input, FOREVER);
+  } else if (watchdog->state == ON_LAST_READ) {
+    watchdog->state = EXPIRED;
+  } else {
+    long long left_ms = (watchdog->due_us - monotonic_us() + 999) / 1000;
+    if (left_ms <= 0) watchdog->state = ON_LAST_READ;
+    if (!read_more(input, left_ms > 0 ? (int)left_ms : 0)) watchdog->state = EXPIRED;
+  }
 }
 
 // ---- The controller ----
@@ -173,7 +216,7 @@ static void send_events(sippuff_Duration now, sippuff_EventList events) {
   sippuff_drop_EventList(&events);
 }
 
-// ---- Calibrating and playing ----
+// ---- Calibrating ----
 
 static void explain(sippuff_CalibrationProblem problem) {
   if (problem.kind == sippuff_CalibrationProblem_no_breath) {
@@ -186,20 +229,34 @@ static void explain(sippuff_CalibrationProblem problem) {
   }
 }
 
-// Starts again after each failure. Returns SAMPLED once there's a profile, or else why input stopped.
-static Reading calibrate(const sippuff_Settings *settings, sippuff_Profile *profile) {
+// Waits for the next sample, and ignores any choice of layer. Returns false if input stops first.
+static bool await_sample(Input *input, Sample *sample) {
+  while (should_read(input)) {
+    Line line = take_line(input);
+    switch (line.kind) {
+      case SAMPLE: *sample = line.sample; return true;
+      case CHOICE: break;
+      case NO_LINE: read_more(input, FOREVER); break;
+      case BAD_LINE: input->state = BROKEN; break;
+    }
+  }
+  return false;
+}
+
+// Starts again after each failure. Returns true once there's a profile, or false if input stops first.
+static bool calibrate(Input *input, const sippuff_Settings *settings, sippuff_Profile *profile) {
   sippuff_Calibration calibration;
   sippuff_Calibration_new(layers, settings, &calibration);
   say("Rest, with the tube in your mouth.\n");
 
   Sample sample;
-  Reading reading;
+  bool has_profile = false;
   int64_t breaths_left = 0;
-  while ((reading = read_sample(&sample, -1, NULL)) == SAMPLED) {
+  while (!has_profile && await_sample(input, &sample)) {
     sippuff_Progress progress = sippuff_Calibration_push(&calibration, sample.at, sample.pressure);
     if (progress.kind == sippuff_Progress_done) {
       *profile = progress.done;
-      break;
+      has_profile = true;
     } else if (progress.kind == sippuff_Progress_breathe) {
       sippuff_Request request = progress.breathe;
       if (request.breaths_left > breaths_left) {
@@ -216,41 +273,62 @@ static Reading calibrate(const sippuff_Settings *settings, sippuff_Profile *prof
   }
 
   sippuff_drop_Calibration(&calibration);
-  return reading;
+  return has_profile;
 }
 
-// Returns SAMPLED if rest may be lost, or else why input stopped. Every button is up by then.
-static Reading play(const sippuff_Settings *settings, const sippuff_Profile *profile) {
+// ---- Playing ----
+
+static void announce_layer(const sippuff_Decoder *decoder, int before) {
+  if (sippuff_Decoder_layer(decoder) != before) say("Layer %d.\n", sippuff_Decoder_layer(decoder));
+}
+
+static void choose_layer(sippuff_Decoder *decoder, int layer) {
+  int before = sippuff_Decoder_layer(decoder);
+  if (!sippuff_Decoder_choose_layer(decoder, layer)) say("No layer %d.\n", layer);
+  announce_layer(decoder, before);
+}
+
+static void play_sample(sippuff_Decoder *decoder, Sample sample) {
+  int before = sippuff_Decoder_layer(decoder);
+  send_events(sample.at, sippuff_Decoder_push(decoder, sample.at, sample.pressure));
+  announce_layer(decoder, before);
+}
+
+typedef enum { INPUT_STOPPED, REST_MAY_BE_LOST } Ending;
+
+// Plays for as long as it can, and returns why it ended. Every button is up by then.
+static Ending play(Input *input, const sippuff_Settings *settings, const sippuff_Profile *profile) {
   sippuff_DecoderOrBadSetup made = sippuff_Decoder_new(profile, layers, settings);
   if (made.kind != sippuff_DecoderOrBadSetup_ok) abort();  // A finished calibration is proved to make a decoder.
   sippuff_Decoder *decoder = &made.ok;
   say("Ready.\n");
 
-  Sample sample = {0};
-  Reading reading;
-  long long due = 0;  // The decoder's deadline, by our own clock, since the sensor's may freeze.
-  do {
-    sippuff_DurationOrNone deadline = sippuff_Decoder_deadline(decoder);
-    sippuff_Duration previous = sample.at;
-    reading = read_sample(&sample, deadline.is_some ? due : -1, decoder);
-    if (reading == SAMPLED) {
-      int layer = sippuff_Decoder_layer(decoder);
-      send_events(sample.at, sippuff_Decoder_push(decoder, sample.at, sample.pressure));
-      announce_layer(decoder, layer);
-
-      // A sample that repeats a time puts nothing off, even if they come too fast for a wait to run out.
-      if (!deadline.is_some || sample.at != previous) {
-        due = monotonic_us() + settings->signal_timeout;
-      } else if (monotonic_us() >= due) {
-        reading = TIMED_OUT;
-      }
+  Watchdog watchdog = {.state = OFF};
+  bool may_have_lost_rest = false;
+  while (!may_have_lost_rest && should_read(input)) {
+    Line line = take_line(input);
+    switch (line.kind) {
+      case SAMPLE:
+        play_sample(decoder, line.sample);
+        note_sample(&watchdog, line.sample.at, settings->signal_timeout);
+        may_have_lost_rest = sippuff_Decoder_may_have_lost_rest(decoder);
+        break;
+      case CHOICE: choose_layer(decoder, line.layer); break;
+      case NO_LINE: read_in_time(&watchdog, input); break;
+      case BAD_LINE: input->state = BROKEN; break;
     }
-    if (reading == TIMED_OUT) send_events(deadline.value, sippuff_Decoder_tick(decoder, deadline.value));
-  } while ((reading == SAMPLED || reading == TIMED_OUT) && !sippuff_Decoder_may_have_lost_rest(decoder));
 
-  send_events(sample.at, sippuff_Decoder_release_all(decoder));
+    // The watchdog only runs between a push and a tick, so the decoder has a deadline.
+    if (watchdog.state == EXPIRED) {
+      sippuff_Duration deadline = sippuff_Decoder_deadline(decoder).value;
+      send_events(deadline, sippuff_Decoder_tick(decoder, deadline));
+      watchdog.state = OFF;
+    }
+  }
+
+  send_events(watchdog.latest_sample, sippuff_Decoder_release_all(decoder));
   sippuff_drop_Decoder(decoder);
-  return reading;
+  return may_have_lost_rest ? REST_MAY_BE_LOST : INPUT_STOPPED;
 }
 
 int main(void) {
@@ -266,10 +344,11 @@ int main(void) {
 
   sippuff_Settings settings = sippuff_Settings_defaults();
   sippuff_Profile profile;
-  Reading reading;
-  while ((reading = calibrate(&settings, &profile)) == SAMPLED && (reading = play(&settings, &profile)) == SAMPLED) {
+  Input input = {.state = OPEN};
+  while (calibrate(&input, &settings, &profile)) {
+    if (play(&input, &settings, &profile) == INPUT_STOPPED) break;
     say("The resting pressure may be lost, so we'll calibrate again.\n");
   }
-  if (reading == BROKEN) say("Couldn't read a sample.\n");
-  return reading == BROKEN;
+  if (input.state == BROKEN) say("Couldn't read a sample.\n");
+  return input.state == BROKEN;
 }
