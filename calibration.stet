@@ -42,16 +42,35 @@ pub type Progress =
   | done(Profile)
   | failed(CalibrationProblem)  // Tell the player why, and begin a new calibration.
 
-// The measuring of one kind of breath. It's the hard one if the profile has that direction's soft.
+// What has been found out so far. The resting pressure is a baseline, since it goes on drifting.
+type Findings { baseline: Baseline, noise: Force, sip: Strength? = none, puff: Strength? = none }
+
+fn Findings.profile(self) -> Profile {
+  Profile { resting: @baseline.pressure(), noise: @noise, sip: @sip, puff: @puff }
+}
+
+fn Findings.with_strength(self, direction: Direction, strength: Strength) -> Findings {
+  match direction {
+    :sip => Findings { ..self, sip: strength }
+    :puff => Findings { ..self, puff: strength }
+  }
+}
+
+// Returns how far a pressure is from rest, or 0 if it's in the other direction.
+fn Findings.force(self, direction: Direction, pressure: Pressure) -> Force {
+  offset = Int(pressure) - @baseline.pressure()
+  u32(max(if direction == :puff { offset } else { -offset }, 0))
+}
+
+// The measuring of one kind of breath. It's the hard one if that direction's soft has been found.
 type Trial {
-  profile: Profile,
-  // This keeps the profile's resting pressure up to date.
-  baseline: Baseline,
+  findings: Findings,
   direction: Direction,
   peaks: List<Force> = [],
-  finder: PeakFinder = :starting,
-  // How far the latest breath has fallen, on its way back to rest.
-  tail: Pressure,
+  finder: PeakFinder,
+  // The latest reading that wasn't learned as rest, for any reason. At first, it's the one at which
+  // the trial began.
+  last_unlearned: Pressure,
   waiting_since: Duration,
 }
 
@@ -78,8 +97,8 @@ pub type Calibration {
 
 // Whether all that it has measured, and the breath that it's measuring, stand out from the noise.
 spec fn Trial.is_sound(self) -> Bool {
-  least = 8 * @profile.noise
-  @profile.is_clear()
+  least = 8 * @findings.noise
+  @findings.profile().is_clear()
     and (every peak in @peaks { peak >= least })
     and if @finder is :rising(_, peak) { peak >= least }
 }
@@ -116,10 +135,12 @@ export fn Calibration.push(edit self, now: Duration, pressure: Pressure) -> Prog
 
   @last_sample = now
 
-  match @stage {
+  match edit @stage {
     :starting => @stage = :resting(now, none)
     :resting(began, spread) => @stage = rest(began, spread, now, pressure, @layers)
-    :measuring(trial) => @stage = measure(trial, now, pressure, @layers, @settings)
+    :measuring(trial) => if measure(edit trial, now, pressure, @layers, @settings) is some(next) {
+      @stage = next
+    }
     :done(_) | :failed(_) => {}
   }
 
@@ -139,7 +160,7 @@ fn Calibration.resume(edit self, previous: Duration, now: Duration) {
     :measuring(trial) => {
       waited = previous - trial.waiting_since
       var resumed = Trial { ..trial, finder: :starting, waiting_since: now - waited }
-      resumed.baseline.disturb()
+      resumed.findings.baseline.disturb()
       @stage = :measuring(resumed)
     }
     :starting | :done(_) | :failed(_) => {}
@@ -160,106 +181,114 @@ fn rest(
 
   // A sensor that seems perfectly steady can still flicker by one unit.
   noise = max(spread.radius(), 1)
-  profile = Profile { resting: spread.middle(), noise, sip: none, puff: none }
-  next_stage(profile, Baseline(profile.resting), layers, now, pressure)
+  next_stage(Findings { baseline: Baseline(spread.middle()), noise }, layers, now, pressure)
 }
 
-fn next_stage(
-  profile: Profile,
-  baseline: Baseline,
-  layers: [Bindings],
-  now: Duration,
-  pressure: Pressure,
-) -> Stage {
+// Moves on to the next breath that any layer needs, given the sample that ended the stage before.
+fn next_stage(findings: Findings, layers: [Bindings], now: Duration, pressure: Pressure) -> Stage {
+  profile = findings.profile()
   for direction in [Direction.puff, :sip] {
     if not profile.covers(direction, layers) {
-      trial = Trial { profile, baseline, direction, tail: pressure, waiting_since: now }
-      return :measuring(Trial { ..trial, finder: :waiting(trial.force(pressure)) })
+      return :measuring(Trial(findings, direction, now, pressure))
     }
   }
 
   :done(profile)
 }
 
+fn Trial.new(findings: Findings, direction: Direction, now: Duration, pressure: Pressure) -> Trial {
+  // This sample is the first trough, so that a breath that begins at the very next one counts.
+  finder = PeakFinder.waiting(findings.force(direction, pressure))
+  Trial { findings, direction, finder, last_unlearned: pressure, waiting_since: now }
+}
+
+// Gives a trial its next sample. Returns the stage that follows, or none if the trial goes on.
 fn measure(
-  take trial: Trial,
+  edit trial: Trial,
   now: Duration,
   pressure: Pressure,
   layers: [Bindings],
   settings: Settings,
-) -> Stage {
-  if trial.finder.push(now, trial.force(pressure), weakest_soft(trial.profile.noise))
-      is some(peak) {
-    trial.peaks.push(peak)
-    trial.waiting_since = now
-  }
-
+) -> Stage? {
+  trial.count_breath(now, pressure)
   trial.follow_drift(now, pressure, settings.drift_percent_per_second)
-
-  if now - trial.waiting_since >= patience { return :failed(:no_breath(trial.direction)) }
-  [first, second, third] = trial.peaks else return :measuring(trial)
-
-  // One slip in three doesn't spoil the median.
-  peak = max(min(first, second), min(max(first, second), third))
-  if max(max(first, second), third) > widest_ratio * Int(peak) {
-    return :measuring(Trial { ..trial, peaks: [] })
-  }
-
-  strength = match trial.profile.measured(trial.direction) {
-    some(earlier) => Strength { ..earlier, hard: peak }
-    none => Strength { soft: peak, hard: none }
-  }
-
-  if strength.hard is some(hard) and hard < weakest_hard(strength.soft) {
-    return :failed(:hard_too_weak(trial.direction))
-  }
-
-  profile = trial.profile.with_strength(trial.direction, strength)
-  next_stage(profile, trial.baseline, layers, now, pressure)
+  if trial.is_out_of_patience(now) { return :failed(:no_breath(trial.direction)) }
+  if trial.peaks.size < breaths_per_request { return none }
+  conclude(trial, layers, now, pressure)
 }
+
+// Returns what follows a trial that has all of its breaths. If they're too unlike, it asks again.
+fn conclude(trial: Trial, layers: [Bindings], now: Duration, pressure: Pressure) -> Stage {
+  peak = typical_peak(trial.peaks) else return :measuring(Trial { ..trial, peaks: [] })
+  strength = trial.strength_with(peak) else return :failed(:hard_too_weak(trial.direction))
+  next_stage(trial.findings.with_strength(trial.direction, strength), layers, now, pressure)
+}
+
+// Returns the median, which one slip doesn't spoil, or none unless there are three alike enough.
+fn typical_peak(peaks: [Force]) -> Force? {
+  [first, second, third] = peaks else return none
+  median = max(min(first, second), min(max(first, second), third))
+  strongest = max(max(first, second), third)
+  if strongest > widest_ratio * Int(median) { none } else { median }
+}
+
+// Returns its direction's strength, with this peak as the breath that it measured. That's none if
+// it's a hard breath, and too like the soft one.
+fn Trial.strength_with(self, peak: Force) -> Strength? {
+  soft = @known_soft() else return Strength { soft: peak, hard: none }
+  if peak < weakest_hard(soft) { none } else { Strength { soft, hard: peak } }
+}
+
+// Returns its direction's soft breath, or none if that's the one that it's measuring.
+fn Trial.known_soft(self) -> Force? { @findings.profile().measured(@direction)?.soft }
+
+// Counts a breath if this sample ends one, and then begins the wait for the next.
+fn Trial.count_breath(edit self, now: Duration, pressure: Pressure) {
+  force = @findings.force(@direction, pressure)
+  peak = @finder.push(now, force, weakest_soft(@findings.noise)) else return
+  @peaks.push(peak)
+  @waiting_since = now
+}
+
+fn Trial.is_out_of_patience(self, now: Duration) -> Bool { now - @waiting_since >= patience }
 
 // Learns rest between breaths as a decoder does, since the sensor doesn't wait to start drifting.
 fn Trial.follow_drift(edit self, now: Duration, pressure: Pressure, percent_per_second: u8) {
   // **A held breath isn't taken for rest.**
-  claim if @finder is :rising(_, _) { @profile == old @profile }
+  claim if @finder is :rising(_, _) { @findings.profile() == (old @findings).profile() }
 
+  offset = Int(pressure) - @findings.baseline.pressure()
   if @weakest_breath() is some(soft)
       and @finder is not :rising(_, _)
-      and (Int(pressure) - @profile.resting).abs() < end_threshold(soft, @profile.noise)
+      and offset.abs() < end_threshold(soft, @findings.noise)
       and not @is_still_falling(pressure) {
-    @baseline.set_speed(soft, percent_per_second)
-    @baseline.observe(now, pressure)
-    @profile.resting = @baseline.pressure()
+    @findings.baseline.set_speed(soft, percent_per_second)
+    @findings.baseline.observe(now, pressure)
   } else {
-    @baseline.disturb()
-    @tail = pressure
+    @findings.baseline.disturb()
+    @last_unlearned = pressure
   }
 }
 
-// Whether the latest breath's tail has come nearer to rest, by more than the noise. Drift leads
-// away from rest instead.
+// Whether a reading is between rest and the last one that wasn't learned, and more than the noise
+// from that. A breath's tail falls toward rest like this, while drift leads away from it.
 fn Trial.is_still_falling(self, pressure: Pressure) -> Bool {
-  @profile.resting < pressure < Int(@tail) - @profile.noise
-    or Int(@tail) + @profile.noise < pressure < @profile.resting
+  resting = @findings.baseline.pressure()
+  resting < pressure < Int(@last_unlearned) - @findings.noise
+    or Int(@last_unlearned) + @findings.noise < pressure < resting
 }
 
 // Returns the best guess so far at the weaker soft breath. There's none before this direction's
 // first breath, since that may be far weaker than the other's.
 fn Trial.weakest_breath(self) -> Force? {
-  if @peaks.is_empty() and @profile.measured(@direction) is none { return none }
-  [@profile.sip?.soft, @profile.puff?.soft, @peaks.min()].filter_map(force => force).min()
-}
-
-// Returns how far a pressure is from rest, or 0 if it's in the other direction.
-fn Trial.force(self, pressure: Pressure) -> Force {
-  offset = Int(pressure) - @profile.resting
-  u32(max(if @direction == :puff { offset } else { -offset }, 0))
+  if @peaks.is_empty() and @known_soft() is none { return none }
+  [@findings.sip?.soft, @findings.puff?.soft, @peaks.min()].filter_map(force => force).min()
 }
 
 fn Trial.request(self) -> Request {
   Request {
     direction: @direction,
-    is_hard: @profile.measured(@direction) is not none,
+    is_hard: @known_soft() is not none,
     breaths_left: breaths_per_request - @peaks.size,
   }
 }

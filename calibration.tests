@@ -199,6 +199,12 @@ test "the rest takes 2 s, and then each breath has 15 s of its own" {
   expect session.breathe([200]) == :failed(:no_breath(:puff))
 }
 
+test "a breath counts if it begins at the first sample after the prompt" {
+  var session = Session { calibration: Calibration([soft_puff], Settings {}) }
+  expect session.blow(0, 2s) == :rest and session.blow(0, 10ms) == asks(:puff, false, 3)
+  expect session.bump([200]) == asks(:puff, false, 2)
+}
+
 test "it gives up when no breath comes, or one never ends" {
   var session = rested(soft_only)
   _ = session.breathe([200, 200, 200])

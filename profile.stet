@@ -40,13 +40,6 @@ pub fn Profile.measured(self, direction: Direction) -> Strength? {
   }
 }
 
-pub fn Profile.with_strength(self, direction: Direction, strength: Strength) -> Profile {
-  match direction {
-    :sip => Profile { ..self, sip: strength }
-    :puff => Profile { ..self, puff: strength }
-  }
-}
-
 // Returns the strength to judge a direction by, or none if the profile is unusable. One that wasn't
 // measured goes by the other, since a breath that presses nothing still mustn't be taken for rest.
 pub fn Profile.strength(self, direction: Direction) -> Strength? {
