@@ -1,9 +1,9 @@
-import ./player { Player, soft_and_hard, soft_only }
+import ./player { Player, Stretch, fresh, offsets_of, soft_and_hard, soft_breaths, soft_only }
 import ./sippuff { Decoder, Direction, Event, Profile, Settings, Strength }
 
 test "play goes on while the sensor drifts by more than a hard breath" {
   slope = each(-1, 1)
-  var player = Player(soft_and_hard)
+  var player = Player(fresh, [soft_and_hard]).ready_at_0()
   for _ in 0..200 {
     player.resting += 3 * slope
     player.rest(2s)
@@ -16,7 +16,7 @@ test "play goes on while the sensor drifts by more than a hard breath" {
 }
 
 test "a breath that's held for ten minutes isn't learned, even as it sags" {
-  var player = Player(soft_only)
+  var player = Player(fresh, [soft_only]).ready_at_0()
   for offset in [200, 150, 100, 60, 50] { player.blow(offset, 2m) }
   expect player.decoder.resting_pressure() == 2000
   player.rest(1s)
@@ -24,13 +24,13 @@ test "a breath that's held for ten minutes isn't learned, even as it sags" {
 }
 
 test "a breath that's too weak to press anything isn't learned" {
-  var player = Player(soft_only)
+  var player = Player(fresh, [soft_only]).ready_at_0()
   player.blow(each(40, 49, 50, 99, -40, -79), 1m)
   expect player.decoder.resting_pressure() == 2000 and player.events().is_empty()
 }
 
 test "a breath that's held across a loss of samples isn't learned" {
-  var player = Player(soft_only)
+  var player = Player(fresh, [soft_only]).ready_at_0()
   player.blow(200, 1s)
   player.tick(5s)
   player.blow(200, 1m)
@@ -38,7 +38,7 @@ test "a breath that's held across a loss of samples isn't learned" {
 }
 
 test "the faint start and end of a breath aren't learned" {
-  var player = Player(soft_only, Settings { drift_percent_per_second: 100 })
+  var player = Player(fresh, [soft_only], Settings { drift_percent_per_second: 100 }).ready_at_0()
   player.rest(1s + each(0..15) * 10ms)
 
   // Only its being brief keeps 39 from being learned.
@@ -53,7 +53,7 @@ test "the faint start and end of a breath aren't learned" {
 }
 
 test "a puff that takes five seconds to build up still registers" {
-  var player = Player(soft_only)
+  var player = Player(fresh, [soft_only]).ready_at_0()
   player.rest(1s)
   for offset in 0..200 by 2 { player.blow(offset, 50ms) }
   expect player.log.size == 1 and player.decoder.resting_pressure() <= 2006
@@ -62,7 +62,8 @@ test "a puff that takes five seconds to build up still registers" {
 test "the resting pressure moves no faster than its limit" {
   // 3% of the soft sip is 4.8 a second, and the first 0.3 s teach it nothing.
   (percent, expected) = each((u8(0), 2000), (u8(3), 2022), (u8(100), 2039))
-  var player = Player(soft_only, Settings { drift_percent_per_second: percent })
+  var player =
+    Player(fresh, [soft_only], Settings { drift_percent_per_second: percent }).ready_at_0()
   player.blow(39, 5s)
   expect player.decoder.resting_pressure() == expected
 }
@@ -75,43 +76,34 @@ test "an estimate that's below zero or at the sensor's limit is exact" {
   expect baseline.pressure() == pressure
 }
 
-// Does what `blow` does, and expects the resting pressure to be right at every sample.
-fn blow_unlearned(edit player: Player, offset: Int, length: Duration) {
-  for _ in 0..length / 10ms {
+// Does what `blow_each` does, and expects the resting pressure to be right at every sample.
+fn blow_unlearned(edit player: Player, stretches: [Stretch]) {
+  for offset in offsets_of(stretches) {
     player.blow(offset, 10ms)
     expect player.decoder.resting_pressure() == player.resting
   }
 }
 
 test "letting go of a puff that has faded doesn't press the sip's button" {
-  var player = Player.with_strengths(sip: 100, puff: 300)
-  for (offset, length) in [(0, 1s), (300, 2s), (60, 20s), (0, 60s)] {
-    blow_unlearned(edit player, offset, length)
-  }
-
+  var player = Player(soft_breaths(sip: 100, puff: 300), [soft_only])
+  blow_unlearned(edit player, [(0, 1s), (300, 2s), (60, 20s), (0, 60s)])
   expect player.events() == "+1@1000 -1@3000"
 }
 
 test "letting go of a sip that has faded doesn't press the puff's button" {
-  var player = Player.with_strengths(sip: 300, puff: 100)
-  for (offset, length) in [(0, 1s), (-300, 2s), (-60, 20s), (0, 60s)] {
-    blow_unlearned(edit player, offset, length)
-  }
-
+  var player = Player(soft_breaths(sip: 300, puff: 100), [soft_only])
+  blow_unlearned(edit player, [(0, 1s), (-300, 2s), (-60, 20s), (0, 60s)])
   expect player.events() == "+5@1000 -5@3000"
 }
 
 test "a sip's button comes up after a faint, steady puff" {
-  var player = Player.with_strengths(sip: 160, puff: 200)
-  for (offset, length) in [(0, 1s), (45, 20s), (0, 60s), (-160, 200ms), (0, 60s)] {
-    player.blow(offset, length)
-  }
-
+  var player = Player(soft_breaths(sip: 160, puff: 200), [soft_only])
+  player.blow_each([(0, 1s), (45, 20s), (0, 60s), (-160, 200ms), (0, 60s)])
   expect player.events() == "+5@81000 -5@81200"
 }
 
 test "a pressure that's just inside both end thresholds is learned, and so is the way back" {
-  var player = Player.with_strengths(sip: 100, puff: 300)
+  var player = Player(soft_breaths(sip: 100, puff: 300), [soft_only])
   player.rest(1s)
   player.blow(24, 20s)
   expect player.decoder.resting_pressure() == 2024
@@ -120,34 +112,27 @@ test "a pressure that's just inside both end thresholds is learned, and so is th
 }
 
 test "a pressure that's as far off as the other direction's end threshold isn't learned" {
-  var player = Player.with_strengths(sip: 100, puff: 300)
-  for (offset, length) in [(0, 1s), (25, 20s), (0, 20s)] {
-    blow_unlearned(edit player, offset, length)
-  }
-
+  var player = Player(soft_breaths(sip: 100, puff: 300), [soft_only])
+  blow_unlearned(edit player, [(0, 1s), (25, 20s), (0, 20s)])
   expect player.events().is_empty()
 }
 
 test "easing narrows what's learned as rest" {
-  var player = Player.with_strengths(sip: 200, puff: 200)
-  blow_unlearned(edit player, 0, 1s)
+  var player = Player(soft_breaths(sip: 200, puff: 200), [soft_only])
+  blow_unlearned(edit player, [(0, 1s)])
   for second in 1..=60 {
-    blow_unlearned(edit player, -120, 200ms)
-    blow_unlearned(edit player, 0, 800ms)
+    blow_unlearned(edit player, [(-120, 200ms), (0, 800ms)])
     expect player.events() == "+5@{second * 1000} -5@{second * 1000 + 200}"
   }
 
   expect player.decoder.thresholds(:sip).end == 30
-  for (offset, length) in [(40, 20s), (0, 10s), (-120, 200ms), (0, 10s)] {
-    blow_unlearned(edit player, offset, length)
-  }
-
+  blow_unlearned(edit player, [(40, 20s), (0, 10s), (-120, 200ms), (0, 10s)])
   expect player.events() == "+5@91000 -5@91200"
 }
 
 test "slow drift is followed both ways when puffs are stronger than sips" {
   slope = each(1, -1)
-  var player = Player.with_strengths(sip: 100, puff: 300)
+  var player = Player(soft_breaths(sip: 100, puff: 300), [soft_only])
   for drift in 0..=300 { player.blow(drift * slope, 1s) }
   player.resting += 300 * slope
   player.rest(2s)
@@ -165,7 +150,7 @@ type Count = Int where 0 <= it <= 20
 type Side { soft: Soft, weak_breaths: Count }
 
 fn tired_player(sip: Side, puff: Side, settings: Settings) -> Player {
-  var player = Player.with_strengths(sip.soft, puff.soft, settings)
+  var player = Player(soft_breaths(sip.soft, puff.soft), [soft_only], settings)
   player.rest(10ms)
   for (direction, side) in [(Direction.sip, sip), (Direction.puff, puff)] {
     for _ in 0..side.weak_breaths {
@@ -237,7 +222,7 @@ test "however weak or tired I am, and whatever the noise does, slow drift presse
     puff: Strength { soft: u32(weakest + above_weakest[1]), hard: none },
   }
 
-  var player = Player { decoder: Decoder(profile, [soft_only], Settings { ease_floor_percent: 0 }) }
+  var player = Player(profile, [soft_only], Settings { ease_floor_percent: 0 })
   player.rest(10ms)
   for _ in 0..weak_breaths {
     player.give(Direction.all.map(way => sign(way) * player.decoder.thresholds(way).begin))
@@ -261,8 +246,8 @@ test "however weak or tired I am, and whatever the noise does, slow drift presse
 // The rest of these are the limits that README.md gives.
 
 test "a held breath that fades below both end thresholds counts as rest" {
-  var player = Player.with_strengths(sip: 100, puff: 300)
-  for (offset, length) in [(0, 1s), (300, 2s), (24, 20s)] { player.blow(offset, length) }
+  var player = Player(soft_breaths(sip: 100, puff: 300), [soft_only])
+  player.blow_each([(0, 1s), (300, 2s), (24, 20s)])
   expect player.decoder.resting_pressure() == 2024
   player.rest(20s)
   expect player.decoder.resting_pressure() == 2000 and player.events() == "+1@1000 -1@3000"
@@ -270,7 +255,7 @@ test "a held breath that fades below both end thresholds counts as rest" {
 
 test "a puff that rises by small steps is taken for drift, and letting go looks like a sip" {
   (step, after_letting_go, after_a_sip) = each((10, "", "+5@90000"), (20, "+5@30000", ""))
-  var player = Player.with_strengths(sip: 100, puff: 300)
+  var player = Player(soft_breaths(sip: 100, puff: 300), [soft_only])
   for steps in 1..=3 { player.blow(steps * step, 10s) }
   player.rest(1m)
   expect player.events() == after_letting_go
@@ -285,7 +270,7 @@ test "a puff that rises by small steps is taken for drift, and letting go looks 
 
 test "easing can strand a faint pressure that was learned, unless I pause after letting go" {
   (pause, expected) = each((0s, "+5@30000"), (1s, "+5@31000 -5@31200"))
-  var player = Player.with_strengths(sip: 160, puff: 200)
+  var player = Player(soft_breaths(sip: 160, puff: 200), [soft_only])
   player.blow(39, 20s)
   player.rest(pause)
   began = player.now.ms()
@@ -301,17 +286,14 @@ test "easing can strand a faint pressure that was learned, unless I pause after 
 test "noise can carry a faint pressure across the end threshold, and then my next breath sticks" {
   // Both readings are within 1 of a steady pressure of 39, and the sip's end threshold is 40.
   (later, expected) = each((39, "+5@81000 -5@81200"), (40, "+5@81000"))
-  var player = Player.with_strengths(sip: 160, puff: 200)
-  for (offset, length) in [(0, 1s), (39, 10s), (later, 10s), (0, 1m), (-160, 200ms), (0, 1m)] {
-    player.blow(offset, length)
-  }
-
+  var player = Player(soft_breaths(sip: 160, puff: 200), [soft_only])
+  player.blow_each([(0, 1s), (39, 10s), (later, 10s), (0, 1m), (-160, 200ms), (0, 1m)])
   expect player.events() == expected
 }
 
 test "drift isn't followed while I play without a pause, and in the end a button stays down" {
   (pause, last_event) = each((400ms, "+5@"), (800ms, "-5@"))
-  var player = Player(soft_only)
+  var player = Player(fresh, [soft_only]).ready_at_0()
   player.rest(1s)
   while player.now < 1m {
     player.resting = 2000 - player.now / 1s

@@ -329,7 +329,8 @@ test "my sip works after a calibration in which the sensor drifted by a unit eac
   _ = session.blow(0, 2s)
   :done(measured) = session.give([300, 700, -100, -300], pause, 400ms) else panic("unfinished")
 
-  var player = Player { decoder: Decoder(measured, [soft_and_hard], Settings {}), now: session.now }
+  var player = Player(measured, [soft_and_hard])
+  player.now = session.now
   session.rest_in_play(edit player, 1m - player.now)
   player.blow(-100, 200ms)
   session.rest_in_play(edit player, 1m)

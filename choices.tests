@@ -1,5 +1,5 @@
 // Layers that the caller chooses.
-import ./player { Player }
+import ./player { Player, breaths_of, offsets_of, stronger_hard }
 import ./sippuff { Actions, Bindings }
 
 const three_layers = [
@@ -15,7 +15,7 @@ const three_layers = [
 ]
 
 test "I'm in a chosen layer at once, though no switch leads straight there" {
-  var player = Player.rested(three_layers, 900ms)
+  var player = Player(stronger_hard, three_layers).rested_until(900ms)
   expect player.choose(2) and player.decoder.layer() == 2
   player.rest(100ms)
   player.give([200, -160, 200])
@@ -23,7 +23,7 @@ test "I'm in a chosen layer at once, though no switch leads straight there" {
 }
 
 test "a latch outlasts the caller's choices" {
-  var player = Player.rested(three_layers)
+  var player = Player(stronger_hard, three_layers).rested_until(1s)
   for (offset, layer) in [(520, u8(1)), (200, 2)] {
     player.blow(offset, 200ms)
     player.rest(300ms)
@@ -38,7 +38,7 @@ test "a latch outlasts the caller's choices" {
 }
 
 test "a button that I'm holding comes up when it would have" {
-  var player = Player.rested(three_layers)
+  var player = Player(stronger_hard, three_layers).rested_until(1s)
   player.blow(200, 500ms)
   expect player.choose(1)
   player.blow(200, 500ms)
@@ -48,7 +48,7 @@ test "a button that I'm holding comes up when it would have" {
 }
 
 test "a layer that doesn't exist is refused" {
-  var player = Player.rested(three_layers)
+  var player = Player(stronger_hard, three_layers).rested_until(1s)
   player.blow(-160, 200ms)
   player.rest(300ms)
   expect not player.choose(3) and not player.choose(255)
@@ -58,8 +58,8 @@ test "a layer that doesn't exist is refused" {
 }
 
 test "the caller may choose the layer that I'm in before every sample" {
-  var player = Player.rested(three_layers, 0s)
-  for offset in List.filled(100, 0) + List.filled(20, 200) + List.filled(60, 0) {
+  var player = Player(stronger_hard, three_layers)
+  for offset in offsets_of([(0, 1s)] + breaths_of([200])) {
     expect player.choose(0)
     player.blow(offset, 10ms)
   }
@@ -71,16 +71,12 @@ test "a caller that chooses layer 0 before every sample undoes my switch" {
   (is_choosing, expected, last_layer) =
     each((true, "L1@1000 L0@1010 +1@1800 -1@2000", 0), (false, "L1@1000 +3@1800 -3@2000", 1))
 
-  var player = Player.rested(
-    [
-      Bindings { puff: Actions { soft: :press(1) }, sip: Actions { soft: :switch_to(1) } },
-      Bindings { puff: Actions { soft: :press(3) }, sip: Actions { soft: :switch_to(0) } },
-    ],
-    0s,
-  )
+  var player = Player(stronger_hard, [
+    Bindings { puff: Actions { soft: :press(1) }, sip: Actions { soft: :switch_to(1) } },
+    Bindings { puff: Actions { soft: :press(3) }, sip: Actions { soft: :switch_to(0) } },
+  ])
 
-  breaths = [-160, 200].flat_map(peak => List.filled(20, peak) + List.filled(60, 0))
-  for offset in List.filled(100, 0) + breaths {
+  for offset in offsets_of([(0, 1s)] + breaths_of([-160, 200])) {
     if is_choosing { expect player.choose(0) }
     player.blow(offset, 10ms)
   }
@@ -89,7 +85,7 @@ test "a caller that chooses layer 0 before every sample undoes my switch" {
 }
 
 test "a choice needs no sample before it, and doesn't put off the deadline" {
-  var player = Player.rested(three_layers, 0s)
+  var player = Player(stronger_hard, three_layers)
   expect player.choose(2) and player.decoder.deadline() is none
   player.rest(1s)
   player.give([520])
@@ -105,7 +101,7 @@ test "a choice needs no sample before it, and doesn't put off the deadline" {
 
 test "a breath that's undecided at a choice is read by the layer in which it began" {
   (offset, expected) = each((520, "+2@1050"), (200, "+1@1120 -1@1250"), (0, "+1@1050 -1@1090"))
-  var player = Player.rested(three_layers)
+  var player = Player(stronger_hard, three_layers).rested_until(1s)
   player.blow(200, 50ms)
   expect player.choose(1)
   player.give([offset, 200])
@@ -125,7 +121,7 @@ const doubles = [
 ]
 
 test "a double's two breaths have to begin in the same layer" {
-  var player = Player.rested(doubles)
+  var player = Player(stronger_hard, doubles).rested_until(1s)
   player.blow(200, 100ms)
   player.rest(50ms)
   (layer, then, offset, expected) = each(
@@ -144,7 +140,7 @@ test "a double's two breaths have to begin in the same layer" {
 }
 
 test "a switch that's undecided at a choice still happens" {
-  var player = Player.rested(doubles)
+  var player = Player(stronger_hard, doubles).rested_until(1s)
   player.blow(-160, 50ms)
   expect player.choose(1)
   player.give([-160])

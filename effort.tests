@@ -1,5 +1,5 @@
-import ./player { Player, soft_and_hard }
-import ./sippuff { Actions, Bindings, Decoder, Profile, Settings }
+import ./player { Player, fresh, soft_and_hard, stronger_hard }
+import ./sippuff { Actions, Bindings, Profile, Settings }
 
 const calibrated = Thresholds { begin: 100, end: 50, hard: 350 }
 
@@ -24,24 +24,24 @@ fn misread(edit player: Player, percents: [Int]) -> Int {
 const tiring = List.filled_by(45, i => 100 - i)
 
 test "a player who tires is still understood, and wouldn't be without easing" {
-  var eased = Player(soft_and_hard)
+  var eased = Player(fresh, [soft_and_hard]).ready_at_0()
   expect misread(edit eased, tiring) == 0
   expect eased.decoder.thresholds(:sip) == Thresholds { begin: 80, end: 40, hard: 280 }
 
-  var fixed = Player(soft_and_hard, Settings { ease_floor_percent: 100 })
+  var fixed = Player(fresh, [soft_and_hard], Settings { ease_floor_percent: 100 }).ready_at_0()
   expect misread(edit fixed, tiring) == 14
   expect fixed.decoder.thresholds(:puff) == calibrated
 }
 
 test "a player who comes back rested is understood at once, and the thresholds recover" {
-  var player = Player(soft_and_hard)
+  var player = Player(fresh, [soft_and_hard]).ready_at_0()
   _ = misread(edit player, tiring)
   expect misread(edit player, List.filled(25, 100)) == 0
   expect player.decoder.thresholds(:puff) == calibrated
 }
 
 test "ever weaker breaths stop at the floor" {
-  var player = Player(soft_and_hard)
+  var player = Player(fresh, [soft_and_hard]).ready_at_0()
   for _ in 0..60 {
     _ = button_for(edit player, -player.decoder.thresholds(:sip).begin)
   }
@@ -50,16 +50,9 @@ test "ever weaker breaths stop at the floor" {
 }
 
 test "a hard puff of 1.5 times my soft one always needs 75% of its strength" {
-  profile = Profile {
-    resting: 2000,
-    noise: 4,
-    sip: Strength { soft: 160, hard: 420 },
-    puff: Strength { soft: 200, hard: 300 },
-  }
-
+  profile = Profile { ..stronger_hard, puff: Strength { soft: 200, hard: 300 } }
   puffs = Bindings { puff: Actions { soft: :press(1), hard: :press(2) } }
-  var player = Player { decoder: Decoder(profile, [puffs], Settings {}) }
-  player.rest(1s)
+  var player = Player(profile, [puffs]).rested_until(1s)
   player.give(List.filled(40, 120))
   _ = player.events()
 
@@ -69,7 +62,7 @@ test "a hard puff of 1.5 times my soft one always needs 75% of its strength" {
 }
 
 test "with no floor, the thresholds stop above the noise" {
-  var player = Player(soft_and_hard, Settings { ease_floor_percent: 0 })
+  var player = Player(fresh, [soft_and_hard], Settings { ease_floor_percent: 0 }).ready_at_0()
   for _ in 0..60 {
     _ = button_for(edit player, player.decoder.thresholds(:puff).begin)
   }
@@ -99,7 +92,7 @@ test "a player with no hard breath is eased too, and a strong breath counts as a
 }
 
 test "a hard puff that falls short doesn't raise the thresholds" {
-  var player = Player(soft_and_hard)
+  var player = Player(fresh, [soft_and_hard]).ready_at_0()
   _ = misread(edit player, tiring)
   before = player.decoder.thresholds(:puff)
   for _ in 0..10 { expect button_for(edit player, 270) == "+1" }
@@ -108,20 +101,20 @@ test "a hard puff that falls short doesn't raise the thresholds" {
 
 test "hard puffs that keep falling short count again after a few gentle soft ones" {
   (soft, expected) = each((200, "+1"), (130, "+2"))
-  var player = Player(soft_and_hard)
+  var player = Player(fresh, [soft_and_hard]).ready_at_0()
   for _ in 0..100 { expect button_for(edit player, 325) == "+1" }
   for _ in 0..3 { expect button_for(edit player, soft) == "+1" }
   expect button_for(edit player, 325) == expected
 }
 
 test "a breath is judged by its peak, and not by its start or its end" {
-  var player = Player(soft_and_hard)
+  var player = Player(fresh, [soft_and_hard]).ready_at_0()
   for offset in [110, 200, 60, 0] { player.blow(offset, 200ms) }
   expect player.decoder.thresholds(:puff) == calibrated
 }
 
 test "a breath that a loss of samples cuts short teaches nothing" {
-  var player = Player(soft_and_hard)
+  var player = Player(fresh, [soft_and_hard]).ready_at_0()
   player.blow(110, 20ms)
   player.tick(1s)
   player.rest(100ms)
@@ -129,7 +122,7 @@ test "a breath that a loss of samples cuts short teaches nothing" {
 }
 
 test "a breath that's too weak to register eases nothing" {
-  var player = Player(soft_and_hard)
+  var player = Player(fresh, [soft_and_hard]).ready_at_0()
   for _ in 0..20 { expect button_for(edit player, 99).is_empty() }
   expect player.decoder.thresholds(:puff) == calibrated
 }

@@ -1,5 +1,5 @@
 // Buttons that stay down after their breath.
-import ./player { Player }
+import ./player { Player, stronger_hard }
 import ./sippuff { Actions, Bindings, Event }
 
 const two_latches = Bindings {
@@ -8,7 +8,9 @@ const two_latches = Bindings {
 }
 
 test "two latches of a button aren't rivals, and a quick second one waits for the shortest press" {
-  var player = Player.rested([Bindings { puff: Actions { soft: :latch(1), hard: :latch(1) } }])
+  var player = Player(stronger_hard, [
+    Bindings { puff: Actions { soft: :latch(1), hard: :latch(1) } },
+  ]).rested_until(1s)
   for offset in [200, 0, 200] { player.blow(offset, 10ms) }
   expect not player.decoder.is_latched(1)
   player.blow(200, 190ms)
@@ -17,13 +19,15 @@ test "two latches of a button aren't rivals, and a quick second one waits for th
 }
 
 test "pressing a button and latching it are rivals" {
-  var player = Player.rested([Bindings { puff: Actions { soft: :latch(1), hard: :press(1) } }])
+  var player = Player(stronger_hard, [
+    Bindings { puff: Actions { soft: :latch(1), hard: :press(1) } },
+  ]).rested_until(1s)
   player.give([200])
   expect player.events() == "+1@1120" and player.decoder.is_latched(1)
 }
 
 test "a plain press ends its own button's latch, and no other" {
-  var player = Player.rested([two_latches])
+  var player = Player(stronger_hard, [two_latches]).rested_until(1s)
   player.give([-160, 520, 200])
   expect player.events() == "+1@1000 +2@1800 -1@2720 +1@2720 -1@2800"
   expect not player.decoder.is_latched(1) and player.decoder.is_latched(2)
@@ -33,7 +37,7 @@ test "latching a button that's down but not latched presses it again" {
   (offsets, expected) =
     each(([200, 0, -160], "+1@1010 -1@1020 +1@1020"), ([200, -160, 0], "+1@1010 -1@1010 +1@1010"))
 
-  var player = Player.rested([two_latches])
+  var player = Player(stronger_hard, [two_latches]).rested_until(1s)
   for offset in offsets { player.blow(offset, 10ms) }
   player.rest(1s)
   expect player.events() == expected
@@ -41,7 +45,7 @@ test "latching a button that's down but not latched presses it again" {
 
 test "a breath that latches does nothing more, and begins no double" {
   puff = Actions { soft: :press(1), hard: :latch(2), held: :press(3), doubled: :press(4) }
-  var player = Player.rested([Bindings { puff }])
+  var player = Player(stronger_hard, [Bindings { puff }]).rested_until(1s)
   length = each(50ms, 1s)
   player.blow(520, 10ms)
   player.blow(200, length)
@@ -51,7 +55,7 @@ test "a breath that latches does nothing more, and begins no double" {
 }
 
 test "a breath that latches is still a breath, so rest may be lost if it never ends" {
-  var player = Player.rested([two_latches])
+  var player = Player(stronger_hard, [two_latches]).rested_until(1s)
   player.blow(-160, 30s)
   expect not player.decoder.may_have_lost_rest()
   player.blow(-160, 10ms)
@@ -62,7 +66,7 @@ type Loss = late_sample | early_sample | tick
 
 test "a loss of samples ends every latch" {
   (loss, at) = each((Loss.late_sample, 3000), (:early_sample, 2000), (:tick, 2690))
-  var player = Player.rested([two_latches])
+  var player = Player(stronger_hard, [two_latches]).rested_until(1s)
   player.give([-160, 520])
   if loss == :tick { player.tick(at * 1ms) } else { player.now = at * 1ms }
   player.rest(10ms)
@@ -72,7 +76,7 @@ test "a loss of samples ends every latch" {
 }
 
 test "so does releasing everything" {
-  var player = Player.rested([two_latches])
+  var player = Player(stronger_hard, [two_latches]).rested_until(1s)
   player.give([520])
   expect player.decoder.release_all() == [Event { action: :release, button: 2 }]
   expect not player.decoder.is_latched(2)

@@ -1,5 +1,5 @@
 import ./bindings { Actions, GestureAction }
-import ./player { Player, fresh }
+import ./player { Player, fresh, stronger_hard }
 import ./sippuff { BadSetup, Calibration, CalibrationProblem, Decoder, Profile, Settings, Strength }
 
 // Each layer has only a soft sip, which switches to its target.
@@ -42,13 +42,7 @@ test "bad settings are reported first, then bad layers, and then a bad profile o
   )
 
   unbound = List.filled(count, Bindings {})
-  profile = Profile {
-    resting: 2000,
-    noise: 0,
-    sip: Strength { soft: 160, hard: 420 },
-    puff: Strength { soft: 200, hard: 520 },
-  }
-
+  profile = Profile { ..stronger_hard, noise: 0 }
   expect Decoder(profile, unbound, settings) fails found and found == refusal
   var calibration = Calibration(unbound, settings)
   expect calibration.push(0s, 2000) == :failed(problem)
@@ -121,7 +115,7 @@ const two_layers = [
 ]
 
 test "a latch lasts for a minute while I play, drift is followed, and rest is never lost" {
-  var player = Player.rested(two_layers)
+  var player = Player(stronger_hard, two_layers).rested_until(1s)
   expect not player.decoder.is_latched(2)
   player.blow(520, 200ms)
   player.resting = 2020
@@ -138,21 +132,21 @@ test "a latch lasts for a minute while I play, drift is followed, and rest is ne
 }
 
 test "a sip that switches does nothing more, and only my current layer makes me wait" {
-  var player = Player.rested(two_layers)
-  for (offset, length) in [(-160, 200ms), (-420, 800ms), (0, 1s)] { player.blow(offset, length) }
+  var player = Player(stronger_hard, two_layers).rested_until(1s)
+  player.blow_each([(-160, 200ms), (-420, 800ms), (0, 1s)])
   player.give([200, -420, -160, 200])
   expect player.events() == "L1@1000 +2@3000 -2@3200 +6@3800 -6@4000 L0@4720 +1@5520 -1@5600"
 }
 
 test "a latch outlasts a switch, and a plain press in the other layer ends it" {
-  var player = Player.rested(two_layers)
+  var player = Player(stronger_hard, two_layers).rested_until(1s)
   player.give([520, -160, 200, -160, 520])
   expect player.events() == "+2@1000 L1@1800 -2@2600 +2@2600 -2@2800 L0@3520 +2@4200"
   expect player.decoder.is_latched(2)
 }
 
 test "a loss of samples ends my latch, and leaves me in my layer" {
-  var player = Player.rested(two_layers)
+  var player = Player(stronger_hard, two_layers).rested_until(1s)
   player.give([520, -160])
   released = each(2690, 3000)
   if released < 3000 { player.tick(released * 1ms) }
@@ -178,7 +172,7 @@ test "a switch waits for a double, and a breath that ends the wait is in the new
     ([0, 0, -160], ""),  // One sample switches there and back.
   )
 
-  var player = Player.rested(waiting_switch)
+  var player = Player(stronger_hard, waiting_switch).rested_until(1s)
   player.blow(-160, 100ms)
   for offset in offsets { player.blow(offset, 100ms) }
   player.rest(600ms)
@@ -187,13 +181,13 @@ test "a switch waits for a double, and a breath that ends the wait is in the new
 
 test "a double that has the soft switch is two gestures, and the second is in the new layer" {
   there = Bindings { puff: Actions { soft: :switch_to(1), doubled: :switch_to(1) } }
-  var player = Player.rested([there, waiting_switch[1]])
+  var player = Player(stronger_hard, [there, waiting_switch[1]]).rested_until(1s)
   for offset in [200, 0, 200, 0] { player.blow(offset, 100ms) }
   expect player.events() == "L1@1000 +3@1200 -3@1300"
 }
 
 test "a loss of samples drops a switch that's waiting" {
-  var player = Player.rested(waiting_switch)
+  var player = Player(stronger_hard, waiting_switch).rested_until(1s)
   player.blow(-160, 100ms)
   player.rest(each(0ms, 50ms))
   player.tick(2s)

@@ -9,6 +9,21 @@ pub const fresh = Profile {
   puff: Strength { soft: 200, hard: 500 },
 }
 
+// Its hard breaths are 20 stronger, so a puff is hard from 360 and a sip from 290.
+pub const stronger_hard = Profile {
+  ..fresh,
+  sip: Strength { soft: 160, hard: 420 },
+  puff: Strength { soft: 200, hard: 520 },
+}
+
+pub fn soft_breaths(sip: u32, puff: u32) -> Profile {
+  Profile {
+    ..fresh,
+    sip: Strength { soft: sip, hard: none },
+    puff: Strength { soft: puff, hard: none },
+  }
+}
+
 pub const soft_only = Bindings {
   puff: Actions { soft: :press(1) },
   sip: Actions { soft: :press(5) },
@@ -17,6 +32,19 @@ pub const soft_only = Bindings {
 pub const soft_and_hard = Bindings {
   puff: Actions { soft: :press(1), hard: :press(2) },
   sip: Actions { soft: :press(5), hard: :press(6) },
+}
+
+// The pressure stays this far from rest, for this long. A sip is negative.
+pub type Stretch = (Int, Duration)
+
+// Returns each sample's distance from rest, with a sample every 10 ms.
+pub fn offsets_of(stretches: [Stretch]) -> List<Int> {
+  stretches.flat_map(((offset, length)) => List.filled(length / 10ms, offset))
+}
+
+// To give a breath is to hold its peak for 0.2 s, and then rest for 0.6 s.
+pub fn breaths_of(peaks: [Int]) -> List<Stretch> {
+  peaks.flat_map(peak => [(peak, 200ms), (0, 600ms)])
 }
 
 pub data Player {
@@ -28,35 +56,24 @@ pub data Player {
   log: List<Text> = [],
 }
 
-// The decoder has seen one sample at rest, and the next is at 0 ms.
-pub fn Player.new(bindings: Bindings, settings: Settings = Settings {}) -> Player {
-  var decoder = Decoder(fresh, [bindings], settings)
-  _ = decoder.push(-10ms, 2000)
-  Player { decoder }
+// The decoder has seen no sample, and the first is at 0 ms.
+pub fn Player.new(
+  profile: Profile,
+  layers: [Bindings],
+  settings: Settings = Settings {},
+) -> Player {
+  Player { decoder: Decoder(profile, layers, settings) }
 }
 
-// Has only soft breaths, of these strengths. The decoder's first sample is at 0 ms.
-pub fn Player.with_strengths(sip: u32, puff: u32, settings: Settings = Settings {}) -> Player {
-  profile = Profile {
-    ..fresh,
-    sip: Strength { soft: sip, hard: none },
-    puff: Strength { soft: puff, hard: none },
-  }
-
-  Player { decoder: Decoder(profile, [soft_only], settings) }
+// Gives a new player's decoder one sample at rest beforehand, so that a breath at 0 ms counts.
+pub fn Player.ready_at_0(take self) -> Player {
+  _ = @decoder.push(-10ms, i32(@resting))
+  self
 }
 
-// Has hard breaths of 420 and 520, and has been at rest from 0 ms for this long.
-pub fn Player.rested(layers: [Bindings], length: Duration = 1s) -> Player {
-  profile = Profile {
-    ..fresh,
-    sip: Strength { soft: 160, hard: 420 },
-    puff: Strength { soft: 200, hard: 520 },
-  }
-
-  var player = Player { decoder: Decoder(profile, layers, Settings {}) }
-  player.rest(length)
-  player
+pub fn Player.rested_until(take self, time: Duration) -> Player {
+  @rest(time - @now)
+  self
 }
 
 // Keeps the pressure this far from rest, with a sample every 10 ms. A sip is negative.
@@ -69,13 +86,11 @@ pub fn Player.blow(edit self, offset: Int, length: Duration) {
 
 pub fn Player.rest(edit self, length: Duration) { @blow(0, length) }
 
-// Holds each offset for 0.2 s, and then rests for 0.6 s.
-pub fn Player.give(edit self, offsets: [Int]) {
-  for offset in offsets {
-    @blow(offset, 200ms)
-    @rest(600ms)
-  }
+pub fn Player.blow_each(edit self, stretches: [Stretch]) {
+  for offset in offsets_of(stretches) { @blow(offset, 10ms) }
 }
+
+pub fn Player.give(edit self, peaks: [Int]) { @blow_each(breaths_of(peaks)) }
 
 pub fn Player.tick(edit self, now: Duration) {
   @now = now

@@ -1,7 +1,7 @@
-import ./player { Player, fresh, soft_and_hard, soft_only }
+import ./player { Player, fresh, soft_and_hard, soft_breaths, soft_only, stronger_hard }
 
 test "a button is down for as long as the breath lasts" {
-  var player = Player(soft_only)
+  var player = Player(fresh, [soft_only]).ready_at_0()
   player.blow(200, 300ms)
   player.blow(-160, 100ms)
   player.rest(100ms)
@@ -9,28 +9,26 @@ test "a button is down for as long as the breath lasts" {
 }
 
 test "a breath begins at one threshold and ends below a lower one" {
-  var player = Player(soft_only, Settings { ease_floor_percent: 100 })
+  var player = Player(fresh, [soft_only], Settings { ease_floor_percent: 100 }).ready_at_0()
   for offset in [99, 100, 50, 120, 49, 99] { player.blow(offset, 100ms) }
   expect player.events() == "+1@100 -1@400"
 }
 
 test "a hard puff doesn't press soft on its way up or down" {
-  var player = Player(soft_and_hard)
+  var player = Player(fresh, [soft_and_hard]).ready_at_0()
   for offset in [120, 250, 349, 350, 500, 300, 200, 120, 60, 0] { player.blow(offset, 30ms) }
   expect player.events() == "+2@90 -2@270"
 }
 
 test "a puff doesn't wait for a double that has the same button" {
-  var player = Player(Bindings { puff: Actions { soft: :press(1), doubled: :press(1) } })
-  for (offset, length) in [(0, 1s), (200, 150ms), (0, 100ms), (200, 150ms), (0, 1s)] {
-    player.blow(offset, length)
-  }
-
+  var player =
+    Player(fresh, [Bindings { puff: Actions { soft: :press(1), doubled: :press(1) } }]).ready_at_0()
+  player.blow_each([(0, 1s), (200, 150ms), (0, 100ms), (200, 150ms), (0, 1s)])
   expect player.events() == "+1@1000 -1@1150 +1@1250 -1@1400"
 }
 
 test "a brief breath is still down long enough for a game to see" {
-  var player = Player(soft_and_hard)
+  var player = Player(fresh, [soft_and_hard]).ready_at_0()
   player.blow(200, 20ms)
   player.blow(-400, 10ms)
   player.rest(100ms)
@@ -38,24 +36,22 @@ test "a brief breath is still down long enough for a game to see" {
 }
 
 test "one bad reading can press a button, or split a hard puff so that its tail presses soft" {
-  var player = Player(soft_and_hard)
-  for (offset, length) in [(500, 10ms), (0, 90ms), (500, 100ms), (0, 10ms), (200, 200ms)] {
-    player.blow(offset, length)
-  }
-
+  var player = Player(fresh, [soft_and_hard]).ready_at_0()
+  player.blow_each([(500, 10ms), (0, 90ms), (500, 100ms), (0, 10ms), (200, 200ms)])
   expect player.events() == "+2@0 -2@40 +2@100 -2@200 +1@330"
 }
 
 test "a button that both directions share can be released and pressed in one call" {
-  var player =
-    Player(Bindings { sip: Actions { soft: :press(1) }, puff: Actions { soft: :press(1) } })
+  var player = Player(fresh, [
+    Bindings { sip: Actions { soft: :press(1) }, puff: Actions { soft: :press(1) } },
+  ]).ready_at_0()
   player.blow(-160, 100ms)
   player.blow(200, 100ms)
   expect player.events() == "+1@0 -1@100 +1@100"
 }
 
 test "when samples stop, the button comes up at the deadline, once" {
-  var player = Player(soft_only)
+  var player = Player(fresh, [soft_only]).ready_at_0()
   player.blow(200, 50ms)
   expect player.decoder.deadline() == 140ms
   for now in [30ms, 139ms, 140ms, 500ms] { player.tick(now) }
@@ -65,7 +61,7 @@ test "when samples stop, the button comes up at the deadline, once" {
 }
 
 test "a late sample releases the button even if nobody ticked" {
-  var player = Player(soft_only)
+  var player = Player(fresh, [soft_only]).ready_at_0()
   player.blow(200, 50ms)
   player.now = 140ms
   player.blow(200, 50ms)
@@ -73,7 +69,7 @@ test "a late sample releases the button even if nobody ticked" {
 }
 
 test "a clock that's set back releases the button, and play goes on" {
-  var player = Player(soft_only)
+  var player = Player(fresh, [soft_only]).ready_at_0()
   player.blow(200, 50ms)
   if each(true, false) { player.tick(-5s) } else { player.now = -5s }
   player.rest(100ms)
@@ -83,14 +79,14 @@ test "a clock that's set back releases the button, and play goes on" {
 
 test "a tick that's a whole timeout before the latest sample counts as a loss" {
   (now, expected) = each((-59ms, "+1@0"), (-60ms, "+1@0 -1@-60"))
-  var player = Player(soft_only)
+  var player = Player(fresh, [soft_only]).ready_at_0()
   player.blow(200, 50ms)
   player.tick(now)
   expect player.events() == expected
 }
 
 test "the tail of a hard puff isn't soft when samples come back" {
-  var player = Player(soft_and_hard)
+  var player = Player(fresh, [soft_and_hard]).ready_at_0()
   player.blow(500, 50ms)
   player.tick(200ms)
   player.blow(200, 300ms)
@@ -100,7 +96,8 @@ test "the tail of a hard puff isn't soft when samples come back" {
 }
 
 test "a gesture that's undecided when samples stop presses nothing later" {
-  var player = Player(Bindings { puff: Actions { soft: :press(1), doubled: :press(4) } })
+  var player =
+    Player(fresh, [Bindings { puff: Actions { soft: :press(1), doubled: :press(4) } }]).ready_at_0()
   player.blow(200, 50ms)
   player.rest(each(0ms, 50ms))
   player.tick(5s)
@@ -115,7 +112,7 @@ test "a breath that's under way at the first sample presses nothing" {
 }
 
 test "the tube counts as at rest below its own side's end threshold, even where that isn't learned" {
-  var player = Player(soft_only)
+  var player = Player(fresh, [soft_only]).ready_at_0()
   player.tick(1s)
   player.blow(50, 1s)
   expect player.decoder.is_waiting_for_rest()
@@ -208,14 +205,24 @@ const every_gesture = Bindings {
 test "the rules in proved.stet apply to an ordinary puff" {
   samples = [2120, 2250, 2400, 2500, 2200, 2000, 2000, 2200]
   timed = List.filled_by(samples.size, i => Sample { at: i * 10ms, pressure: i32(samples[i]) })
-  expect hard_breath_presses_only_hard(Player(soft_and_hard).decoder, :puff, timed[..3], timed[3..])
+  expect hard_breath_presses_only_hard(
+    Player(fresh, [soft_and_hard]).ready_at_0().decoder,
+    :puff,
+    timed[..3],
+    timed[3..],
+  )
   for bindings in [
     soft_only,
     Bindings {
       puff: Actions { soft: :press(1), hard: :press(1), held: :press(1), doubled: :press(1) },
     },
   ] {
-    expect lone_button_is_pressed_at_once(Player(bindings).decoder, :puff, :press(1), timed[0])
+    expect lone_button_is_pressed_at_once(
+      Player(fresh, [bindings]).ready_at_0().decoder,
+      :puff,
+      :press(1),
+      timed[0],
+    )
   }
 }
 
@@ -228,7 +235,7 @@ test "the hard rule applies whatever came just before" {
     (200, 190ms, "+4@240"),           // The hard puff completes a double.
   )
 
-  var player = Player(every_gesture)
+  var player = Player(fresh, [every_gesture]).ready_at_0()
   player.blow(offset, 50ms)
   player.rest(pause)
   samples = next_samples(player, [120, 250, 400, 500, 200, 0, 0, 200])
@@ -239,13 +246,13 @@ test "the hard rule applies whatever came just before" {
 }
 
 test "the hard rule applies to a puff that settles one switch and makes another" {
-  var player = Player.rested([
+  var player = Player(stronger_hard, [
     Bindings {
       puff: Actions { soft: :press(1) },
       sip: Actions { soft: :switch_to(1), doubled: :press(8) },
     },
     Bindings { puff: Actions { soft: :latch(3), hard: :switch_to(0) } },
-  ])
+  ]).rested_until(1s)
 
   player.blow(-160, 50ms)
   player.rest(50ms)
@@ -259,10 +266,10 @@ test "the hard rule applies to a puff that settles one switch and makes another"
 }
 
 test "the rules on hard and soft breaths apply whenever the caller chooses a layer" {
-  player = Player.rested([
+  player = Player(stronger_hard, [
     Bindings { ..every_gesture, sip: Actions { soft: :switch_to(1) } },
     Bindings { puff: Actions { soft: :press(9) }, sip: Actions { soft: :switch_to(0) } },
-  ])
+  ]).rested_until(1s)
 
   var hard = next_samples(player, [120, 250, 400, 200, 0, 0, 200])
   var soft = next_samples(player, [120, 200, 200, 0, 0, 0, 200])
@@ -274,7 +281,7 @@ test "the rules on hard and soft breaths apply whenever the caller chooses a lay
 }
 
 test "the rule on a broken breath applies after a tick that found the deadline passed" {
-  var player = Player(soft_and_hard)
+  var player = Player(fresh, [soft_and_hard]).ready_at_0()
   player.blow(200, 20ms)
   var tail = next_samples(player, [250, 500, 200, 60])
   tail[0].ticks = [110ms]
@@ -282,7 +289,7 @@ test "the rule on a broken breath applies after a tick that found the deadline p
 }
 
 test "the rule on a soft breath applies whatever follows it" {
-  player = Player(each(soft_only, soft_and_hard, every_gesture))
+  player = Player(fresh, [each(soft_only, soft_and_hard, every_gesture)]).ready_at_0()
   length = each(3, 20, 40)
   next = List.filled(each(1, 19, 20), 0) + [each(0, 200, -160)]
   samples = next_samples(player, List.filled(length, 200) + next)
@@ -296,7 +303,7 @@ test "the rule on a soft breath applies whatever follows it" {
 
 test "the rules on lost rest apply to a sensor that jumps, during play or before it" {
   settings = Settings { lost_rest_time: each(some(1s), none) }
-  var player = Player(soft_only, settings)
+  var player = Player(fresh, [soft_only], settings).ready_at_0()
   samples = next_samples(player, List.filled(150, -100))
   expect long_breath_is_reported(player.decoder, :sip, samples)
   expect long_wait_is_reported(Decoder(fresh, [soft_only], settings), samples)
@@ -306,7 +313,7 @@ test "the rules on lost rest apply to a sensor that jumps, during play or before
 }
 
 test "the rule on a button that stays down applies to a sensor that jumps" {
-  var player = Player(soft_only, Settings { lost_rest_time: 1s })
+  var player = Player(fresh, [soft_only], Settings { lost_rest_time: 1s }).ready_at_0()
   player.blow(-100, 10ms)
   expect lasting_press_is_reported(player.decoder, next_samples(player, List.filled(150, -100)))
 }
@@ -325,7 +332,7 @@ test "the rule on faint pressures applies to a player who has been resting" {
     (-71, 4),
   )
 
-  var player = Player(soft_only)
+  var player = Player(fresh, [soft_only]).ready_at_0()
   player.rest(1s)
   build_up = each(0, 15, 400)
   stretches = [
@@ -358,7 +365,7 @@ test "the rule on faint pressures applies to a player who has been resting" {
 }
 
 test "the limit on rest's speed applies to a pressure that pulls it all the way" {
-  var player = Player(soft_only)
+  var player = Player(fresh, [soft_only]).ready_at_0()
   rest_moves_within_its_limit(edit player.decoder, next_samples(player, List.filled(500, 39)))
   expect player.decoder.resting_pressure() == 2022
 }
@@ -366,7 +373,7 @@ test "the limit on rest's speed applies to a pressure that pulls it all the way"
 test "the rule on drift applies to a noisy sensor that drifts at 99% of the limit" {
   // The limit is 4.8 units a second, and this is 49/1024 of a unit every 10 ms.
   slope = each(49, -49)
-  var player = Player(soft_only)
+  var player = Player(fresh, [soft_only]).ready_at_0()
   levels = List.filled_by(1200, i => 2000 * 1024 + i * slope)
   offsets = List.filled_by(1200, i => i * slope / 1024 + i * 5 % 7 - 3)
   samples = next_samples(player, offsets)
@@ -376,7 +383,7 @@ test "the rule on drift applies to a noisy sensor that drifts at 99% of the limi
 }
 
 test "the rule on slow drift applies to the weakest player" {
-  var player = Player.with_strengths(sip: 32, puff: 32)
+  var player = Player(soft_breaths(sip: 32, puff: 32), [soft_only])
   player.rest(10ms)
   levels = List.filled_by(1200, i => 2000 * 1024 + i * 8)
   samples = next_samples(player, List.filled_by(1200, i => i * 8 / 1024 + i * 5 % 7 - 3))
@@ -386,7 +393,7 @@ test "the rule on slow drift applies to the weakest player" {
 }
 
 test "the rule on a breath's edges applies to a puff that's faint for 150 ms at each end" {
-  var player = Player(soft_only)
+  var player = Player(fresh, [soft_only]).ready_at_0()
   player.rest(1s)
   faint = List.filled(15, 39)
   samples = next_samples(player, faint + List.filled(20, 200) + faint + List.filled(100, 0))

@@ -1,29 +1,27 @@
 // When the decoder says that rest may be lost.
-import ./player { Player }
+import ./player { Player, Stretch, fresh, offsets_of, soft_breaths, soft_only }
 import ./sippuff { Actions, Bindings }
 
 fn new_player(settings: Settings = Settings {}) -> Player {
-  Player.with_strengths(sip: 160, puff: 200, settings)
+  Player(soft_breaths(sip: 160, puff: 200), [soft_only], settings)
 }
 
-// Keeps up each offset for its time, and returns the times of the first and the last sample of each
-// stretch in which the decoder says that rest may be lost.
-fn warnings(edit player: Player, holds: [(Int, Duration)]) -> List<(Duration, Duration)> {
-  var stretches = List<(Duration, Duration)>()
-  for (offset, length) in holds {
-    for _ in 0..length / 10ms {
-      at = player.now
-      player.blow(offset, 10ms)
-      if not player.decoder.may_have_lost_rest() { continue }
-      if edit stretches.last() is some(last) and last.1 == at - 10ms {
-        last.1 = at
-      } else {
-        stretches.push((at, at))
-      }
+// Does what `blow_each` does, and returns the times of the first and the last sample of each period
+// in which the decoder says that rest may be lost.
+fn warnings(edit player: Player, stretches: [Stretch]) -> List<(Duration, Duration)> {
+  var periods = List<(Duration, Duration)>()
+  for offset in offsets_of(stretches) {
+    at = player.now
+    player.blow(offset, 10ms)
+    if not player.decoder.may_have_lost_rest() { continue }
+    if edit periods.last() is some(last) and last.1 == at - 10ms {
+      last.1 = at
+    } else {
+      periods.push((at, at))
     }
   }
 
-  stretches
+  periods
 }
 
 test "rest may be lost from 30 s into a breath until it ends, and nothing else changes" {
@@ -46,7 +44,7 @@ test "it's said of either direction, bound or not, after the time that was set" 
     Bindings { puff: Actions { soft: :press(1) } },
     Bindings { sip: Actions { hard: :press(6) } },
   )
-  var player = Player(bindings, Settings { lost_rest_time: 2s })
+  var player = Player(fresh, [bindings], Settings { lost_rest_time: 2s }).ready_at_0()
   expect warnings(edit player, [(each(200, -160), 3s), (0, 1s)]) == [(2s, 2990ms)]
 }
 
