@@ -147,13 +147,13 @@ type Percent = u8 where it <= 100
 type Count = Int where 0 <= it <= 20
 
 // One direction of a player, who has tired by giving some breaths that only just registered.
-type Side { soft: Soft, weak_breaths: Count }
+type Fatigue { soft: Soft, weak_breaths: Count }
 
-fn tired_player(sip: Side, puff: Side, settings: Settings) -> Player {
+fn tired_player(sip: Fatigue, puff: Fatigue, settings: Settings) -> Player {
   var player = Player(soft_breaths(sip.soft, puff.soft), [soft_only], settings)
   player.rest(10ms)
-  for (direction, side) in [(Direction.sip, sip), (Direction.puff, puff)] {
-    for _ in 0..side.weak_breaths {
+  for (direction, fatigue) in [(Direction.sip, sip), (Direction.puff, puff)] {
+    for _ in 0..fatigue.weak_breaths {
       player.blow(sign(direction) * player.decoder.thresholds(direction).begin, 50ms)
       player.rest(50ms)
     }
@@ -172,8 +172,8 @@ fn button(direction: Direction) -> Int {
 }
 
 test "whatever my strengths, a faint, steady pressure presses nothing and leaves nothing stuck" (
-  sip: Side,
-  puff: Side,
+  sip: Fatigue,
+  puff: Fatigue,
   drift_percent_per_second: Percent,
   seconds: Count,
   pause: Count,

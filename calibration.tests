@@ -1,6 +1,6 @@
 import math { tau }
 import ./bindings { Actions, GestureAction }
-import ./player { Player, fresh, soft_and_hard, soft_only }
+import ./player { Player, breaths_of, fresh, offsets_of, soft_and_hard, soft_only }
 import ./sippuff { Decoder }
 
 const soft_puff = Bindings { puff: Actions { soft: :press(1) } }
@@ -11,9 +11,10 @@ type Session { calibration: Calibration, noise: Int = 0, slope: Int = 0, now: Du
 
 fn Session.resting(self) -> Int { 2000 + @slope * @now.ms() / 1_000_000 }
 
-fn Session.blow(edit self, offset: Int, length: Duration) -> Progress {
+// Gives a sample at each distance from rest, 10 ms apart, and returns the progress after the last.
+fn Session.play(edit self, offsets: [Int]) -> Progress {
   var progress = Progress.rest
-  for _ in 0..length / 10ms {
+  for offset in offsets {
     error = if @now / 10ms % 2 == 0 { @noise } else { -@noise }
     progress = @calibration.push(@now, i32(@resting() + offset + error))
     @now += 10ms
@@ -22,12 +23,64 @@ fn Session.blow(edit self, offset: Int, length: Duration) -> Progress {
   progress
 }
 
-fn Session.breathe(edit self, peaks: [Int]) -> Progress {
+fn Session.blow(edit self, offset: Int, length: Duration) -> Progress {
+  @play(offsets_of([(offset, length)]))
+}
+
+// These are the same breaths that `Player.give` gives.
+fn Session.give(edit self, peaks: [Int]) -> Progress { @play(offsets_of(breaths_of(peaks))) }
+
+// Each breath rises and falls in steps of 100 ms, with as long a rest on each side.
+fn Session.give_gradually(edit self, peaks: [Int]) -> Progress {
   for peak in peaks {
     for offset in [0, peak / 2, peak, peak / 2, peak / 5] { _ = @blow(offset, 100ms) }
   }
 
   @blow(0, 100ms)
+}
+
+// Each breath has a pause before it, and the last is followed by one sample at rest.
+fn Session.give_three_of_each(
+  edit self,
+  peaks: [Int],
+  pause: Duration,
+  length: Duration,
+) -> Progress {
+  for peak in peaks {
+    for _ in 0..3 {
+      _ = @blow(0, pause)
+      _ = @blow(peak, length)
+    }
+  }
+
+  @blow(0, 10ms)
+}
+
+// A breath of 0.3 s that then dies away, by a factor of e in each `decay`. That's in seconds.
+type Tremor { depth: F64 = 0.2, hertz: F64 = 8.0, decay: F64 = 0.5 }
+
+fn Session.give_trembling(edit self, peak: Int, tremor: Tremor, length: Duration) -> Progress {
+  var progress = Progress.rest
+  for i in 0..length / 10ms {
+    t = F64(i) / 100.0
+    smooth = F64(peak) * min(1.0, ((0.3 - t) / tremor.decay).exp())
+    offset = smooth * (1.0 + tremor.depth * (tau * tremor.hertz * t).sin())
+    progress = @blow(offset.round().to_int() else panic("too strong"), 10ms)
+  }
+
+  progress
+}
+
+type TailPercent = Int where 1 <= it <= 40
+type UnitsPerSecond = Int where 15 <= it <= 400
+
+// A breath drops to this much of its peak, and then falls evenly, for 5 s at most.
+type Tail { percent: TailPercent, speed: UnitsPerSecond }
+
+fn Session.give_with_tail(edit self, peak: Int, tail: Tail) {
+  _ = @blow(peak, 200ms)
+  samples = min(peak.abs() * tail.percent / tail.speed, 500)
+  for left in reverse 0..=samples { _ = @blow(peak.sign() * left * tail.speed / 100, 10ms) }
 }
 
 fn rested(bindings: Bindings, noise: Int = 0) -> Session {
@@ -47,38 +100,27 @@ fn soft_puff_of(soft: Force) -> Progress {
 
 test "it asks for three of each breath, and keeps each median" {
   var session = rested(soft_and_hard, noise: 4)
-  expect session.breathe([196]) == asks(:puff, false, 2)
-  expect session.breathe([700, 150]) == asks(:puff, true, 3)
-  expect session.breathe([100, 520, 496]) == asks(:sip, false, 3)
-  expect session.breathe([-170, -156, -140]) == asks(:sip, true, 3)
-  expect session.breathe([-396, -396, -396]) == :done(fresh)
-  expect session.breathe([300]) == :done(fresh)
-}
-
-// Holds each offset for 0.2 s, and then rests for 0.6 s.
-fn Session.bump(edit self, offsets: [Int]) -> Progress {
-  var progress = Progress.rest
-  for offset in offsets {
-    _ = @blow(offset, 200ms)
-    progress = @blow(0, 600ms)
-  }
-
-  progress
+  expect session.give_gradually([196]) == asks(:puff, false, 2)
+  expect session.give_gradually([700, 150]) == asks(:puff, true, 3)
+  expect session.give_gradually([100, 520, 496]) == asks(:sip, false, 3)
+  expect session.give_gradually([-170, -156, -140]) == asks(:sip, true, 3)
+  expect session.give_gradually([-396, -396, -396]) == :done(fresh)
+  expect session.give_gradually([300]) == :done(fresh)
 }
 
 test "two stray bumps don't become my soft puff" {
   bump = each(12, 49)
   var session = Session { calibration: Calibration([soft_puff], Settings {}) }
   _ = session.blow(0, 2500ms)
-  expect session.bump([bump, bump, 200]) == asks(:puff, false, 3)
-  expect session.bump([200, 200, 200]) == soft_puff_of(200)
+  expect session.give([bump, bump, 200]) == asks(:puff, false, 3)
+  expect session.give([200, 200, 200]) == soft_puff_of(200)
 }
 
 test "three breaths will do if the strongest is at most four times the middle one" {
   (weakest, middle, strongest) = each((50, 50, 200), (12, 200, 200), (12, 12, 12))
   var session = Session { calibration: Calibration([soft_puff], Settings {}) }
   _ = session.blow(0, 2500ms)
-  expect session.bump([weakest, middle, strongest]) == soft_puff_of(u32(middle))
+  expect session.give([weakest, middle, strongest]) == soft_puff_of(u32(middle))
 }
 
 type Peak = Int where 8 <= it <= 900
@@ -92,15 +134,15 @@ test "no strength is kept that's under a quarter of a breath I gave, and asking 
   direction: Direction = if kind < 2 { :puff } else { :sip }
   is_hard = kind % 2 == 1
   var session = rested(soft_and_hard)
-  for peak in usual[..kind] { _ = session.bump([peak, peak, peak]) }
+  for peak in usual[..kind] { _ = session.give([peak, peak, peak]) }
 
   is_asked_again =
-    session.bump(peaks.map(peak => peak * usual[kind].sign())) == asks(direction, is_hard, 3)
+    session.give(peaks.map(peak => peak * usual[kind].sign())) == asks(direction, is_hard, 3)
   sorted = peaks.sorted()
   expect is_asked_again == (sorted[2] > 4 * sorted[1])
 
   for peak in usual[if is_asked_again { kind } else { kind + 1 }..] {
-    _ = session.bump([peak, peak, peak])
+    _ = session.give([peak, peak, peak])
   }
 
   progress = session.blow(0, 10ms)
@@ -116,7 +158,7 @@ test "no strength is kept that's under a quarter of a breath I gave, and asking 
 
 test "it asks only for what's bound" {
   var session = rested(Bindings { sip: Actions { held: :press(1) } })
-  expect session.breathe([-90, -90, -90]) == :done(Profile {
+  expect session.give_gradually([-90, -90, -90]) == :done(Profile {
     resting: 2000,
     noise: 1,
     sip: Strength { soft: 90, hard: none },
@@ -129,9 +171,9 @@ test "it asks for each breath that any layer needs, in the usual order" {
   back = Bindings { sip: Actions { hard: :switch_to(0) } }
   var session = Session { calibration: Calibration([there, back], Settings {}) }
   expect session.blow(0, 2500ms) == asks(:puff, false, 3)
-  expect session.bump([200, 200, 200]) == asks(:sip, false, 3)
-  expect session.bump([-160, -160, -160]) == asks(:sip, true, 3)
-  expect session.bump([-420, -420, -420]) == :done(Profile {
+  expect session.give([200, 200, 200]) == asks(:sip, false, 3)
+  expect session.give([-160, -160, -160]) == asks(:sip, true, 3)
+  expect session.give([-420, -420, -420]) == :done(Profile {
     resting: 2000,
     noise: 1,
     sip: Strength { soft: 160, hard: 420 },
@@ -142,7 +184,7 @@ test "it asks for each breath that any layer needs, in the usual order" {
 test "a knock, a breath the wrong way and one that's lost in the noise don't count" {
   var session = rested(soft_puff, noise: 4)
   _ = session.blow(900, 40ms)
-  expect session.breathe([-300, 27]) == asks(:puff, false, 3)
+  expect session.give_gradually([-300, 27]) == asks(:puff, false, 3)
 }
 
 test "a little drift after the rest doesn't stop it" {
@@ -153,13 +195,13 @@ test "a little drift after the rest doesn't stop it" {
 
 test "hard breaths that are too like the soft ones are refused" {
   var session = rested(soft_and_hard)
-  expect session.breathe([200, 200, 200, 299, 299, 299]) == :failed(:hard_too_weak(:puff))
+  expect session.give_gradually([200, 200, 200, 299, 299, 299]) == :failed(:hard_too_weak(:puff))
 }
 
 test "hard breaths of exactly 1.5 times the soft ones will do" {
   bindings = Bindings { puff: Actions { soft: :press(1), hard: :press(2) } }
   var session = rested(bindings)
-  expect session.breathe([200, 200, 200, 300, 300, 300]) is :done(profile)
+  expect session.give_gradually([200, 200, 200, 300, 300, 300]) is :done(profile)
     and profile.puff == Strength { soft: 200, hard: 300 }
 }
 
@@ -196,18 +238,18 @@ test "the rest takes 2 s, and then each breath has 15 s of its own" {
 
   expect session.blow(0, 14990ms) == asks(:puff, false, 1)
   expect session.blow(0, 10ms) == :failed(:no_breath(:puff))
-  expect session.breathe([200]) == :failed(:no_breath(:puff))
+  expect session.give_gradually([200]) == :failed(:no_breath(:puff))
 }
 
 test "a breath counts if it begins at the first sample after the prompt" {
   var session = Session { calibration: Calibration([soft_puff], Settings {}) }
   expect session.blow(0, 2s) == :rest and session.blow(0, 10ms) == asks(:puff, false, 3)
-  expect session.bump([200]) == asks(:puff, false, 2)
+  expect session.give([200]) == asks(:puff, false, 2)
 }
 
 test "it gives up when no breath comes, or one never ends" {
   var session = rested(soft_only)
-  _ = session.breathe([200, 200, 200])
+  _ = session.give_gradually([200, 200, 200])
   offset = each(0, -200)
   expect session.blow(offset, 14s) == asks(:sip, false, 3)
   expect session.blow(offset, 1s) == :failed(:no_breath(:sip))
@@ -215,7 +257,7 @@ test "it gives up when no breath comes, or one never ends" {
 
 test "a breath during the rest ends in a failure, and not in a bad profile" {
   var session = Session { calibration: Calibration([soft_puff], Settings {}) }
-  expect session.breathe(List.filled(40, 200)) == :failed(:no_breath(:puff))
+  expect session.give_gradually(List.filled(40, 200)) == :failed(:no_breath(:puff))
 }
 
 test "a break in the samples starts the rest again" {
@@ -223,12 +265,12 @@ test "a break in the samples starts the rest again" {
   _ = session.blow(500, 1s)
   session.now += each(5s, -5s)
   expect session.blow(0, 2s) == :rest
-  expect session.breathe([200, 200, 200]) == soft_puff_of(200)
+  expect session.give_gradually([200, 200, 200]) == soft_puff_of(200)
 }
 
 test "a break in the samples drops only the breath that it cuts into" {
   var session = rested(soft_puff)
-  _ = session.breathe([200])
+  _ = session.give_gradually([200])
   _ = session.blow(200, 100ms)
   session.now += 1m
   _ = session.blow(200, 100ms)
@@ -248,7 +290,7 @@ test "however samples are lost, it gives up once it has listened for 15 s withou
   // The wait begins at the last of these samples.
   var session = Session { calibration: Calibration([soft_and_hard], Settings {}) }
   _ = session.blow(0, 2s)
-  asked = session.give([200, 500, -160][..kind], 1s, 200ms)
+  asked = session.give_three_of_each([200, 500, -160][..kind], 1s, 200ms)
 
   var listened = 0s
   for turn in 0..1500 {
@@ -294,25 +336,13 @@ test "whatever the player does, a finished profile makes a decoder" (
   var session = rested(bindings)
   for _ in 0..3 {
     for peak in peaks {
-      _ = session.breathe([peak, peak, peak, -Int(peak), -Int(peak), -Int(peak)])
+      _ = session.give_gradually([peak, peak, peak, -Int(peak), -Int(peak), -Int(peak)])
     }
   }
 
   if session.blow(0, 10ms) is :done(profile) {
     expect Decoder(profile, [bindings], Settings {}) succeeds
   }
-}
-
-// Gives three of each breath, with a pause before each.
-fn Session.give(edit self, peaks: [Int], pause: Duration, length: Duration) -> Progress {
-  for peak in peaks {
-    for _ in 0..3 {
-      _ = @blow(0, pause)
-      _ = @blow(peak, length)
-    }
-  }
-
-  @blow(0, 10ms)
 }
 
 // Has the player rest while the sensor goes on drifting.
@@ -327,7 +357,8 @@ test "my sip works after a calibration in which the sensor drifted by a unit eac
   pause = each(2s, 2500ms)
   var session = Session { calibration: Calibration([soft_and_hard], Settings {}), slope: -1000 }
   _ = session.blow(0, 2s)
-  :done(measured) = session.give([300, 700, -100, -300], pause, 400ms) else panic("unfinished")
+  :done(measured) =
+    session.give_three_of_each([300, 700, -100, -300], pause, 400ms) else panic("unfinished")
 
   var player = Player(measured, [soft_and_hard])
   player.now = session.now
@@ -370,7 +401,7 @@ test "whatever my strengths and pace, the profile is true of a drifting sensor a
   var session = Session { calibration, noise, slope: weaker * slope }
   _ = session.blow(0, 2s + first_wait * 1s)
   peaks = [puff, puff * hard_percent / 100, -sip, -sip * hard_percent / 100]
-  progress = session.give(peaks, pause * 100ms, length * 100ms)
+  progress = session.give_three_of_each(peaks, pause * 100ms, length * 100ms)
   :done(measured) = progress else panic("it ended with {progress}")
 
   // A breath ends within a quarter of the soft strength, so this leaves room to spare.
@@ -391,7 +422,8 @@ test "however weak my breaths, calibration follows a unit of drift in 10 s" (
 
   // This still rises by 8 times the noise if the sensor has just drifted a unit the other way.
   soft = 8 * max(noise, 1) + 1 + above_weakest
-  expect session.give([soft, 3 * soft, -soft, -3 * soft], pause * 100ms, 200ms) is :done(measured)
+  expect session.give_three_of_each([soft, 3 * soft, -soft, -3 * soft], pause * 100ms, 200ms)
+      is :done(measured)
     and (measured.resting - session.resting()).abs() <= 1
 }
 
@@ -401,11 +433,11 @@ test "a breath that I hold during calibration isn't taken for rest, whichever wa
   noise: Noise,
 ) {
   var session = rested(soft_only, noise)
-  _ = session.give([puff], 1s, 10s)
+  _ = session.give_three_of_each([puff], 1s, 10s)
 
   // This isn't the way that was asked for.
   _ = session.blow(puff, 3s)
-  expect session.give([-sip], 1s, 10s) == :done(Profile {
+  expect session.give_three_of_each([-sip], 1s, 10s) == :done(Profile {
     resting: 2000,
     noise: u32(max(noise, 1)),
     sip: Strength { soft: u32(sip + noise), hard: none },
@@ -433,9 +465,9 @@ test "calibration learns rest from as near and as fast as a decoder does" {
 
 test "a faint puff that lingers before my first sip isn't learned, though my sips are much weaker" {
   var session = rested(soft_only)
-  _ = session.give([300], 1s, 300ms)
+  _ = session.give_three_of_each([300], 1s, 300ms)
   _ = session.blow(60, 10s)
-  expect session.give([-100], 1s, 300ms) is :done(measured)
+  expect session.give_three_of_each([-100], 1s, 300ms) is :done(measured)
     and measured.resting == 2000
     and measured.sip?.soft == 100
 }
@@ -452,30 +484,15 @@ test "nothing that I blow before I've had time to heed the prompt to rest gets i
   }
 
   peaks = [200, 500, -160, -400]
-  expected = still.give(peaks, 2s, 300ms)
-  expect expected is :done(_) and late.give(peaks, 2s, 300ms) == expected
+  expected = still.give_three_of_each(peaks, 2s, 300ms)
+  expect expected is :done(_) and late.give_three_of_each(peaks, 2s, 300ms) == expected
 }
 
 test "the rest is measured from 500 ms on" {
   var session = Session { calibration: Calibration([soft_puff], Settings {}) }
   _ = session.blow(0, 500ms)
   _ = session.blow(10, 10ms)
-  expect session.give([200], 2s, 300ms) is :done(measured) and measured.noise == 5
-}
-
-// A breath of 0.3 s that then dies away, by a factor of e in each `decay`. That's in seconds.
-type Tremor { depth: F64 = 0.2, hertz: F64 = 8.0, decay: F64 = 0.5 }
-
-fn Session.tremble(edit self, peak: Int, tremor: Tremor, length: Duration) -> Progress {
-  var progress = Progress.rest
-  for i in 0..length / 10ms {
-    t = F64(i) / 100.0
-    smooth = F64(peak) * min(1.0, ((0.3 - t) / tremor.decay).exp())
-    offset = smooth * (1.0 + tremor.depth * (tau * tremor.hertz * t).sin())
-    progress = @blow(offset.round().to_int() else panic("too strong"), 10ms)
-  }
-
-  progress
+  expect session.give_three_of_each([200], 2s, 300ms) is :done(measured) and measured.noise == 5
 }
 
 test "a breath that trembles as it dies away counts once" {
@@ -484,7 +501,7 @@ test "a breath that trembles as it dies away counts once" {
   for kind, peak in [400, 1000, -320, -840] {
     for left in [3, 2, 1] {
       expect progress == asks(if peak > 0 { :puff } else { :sip }, kind % 2 == 1, left)
-      progress = session.tremble(peak, Tremor {}, 3s)
+      progress = session.give_trembling(peak, Tremor {}, 3s)
     }
   }
 
@@ -516,7 +533,7 @@ test "however my breaths tremble and die away, each counts once, and rest stays 
       expect progress == asks(if peak > 0 { :puff } else { :sip }, kind % 2 == 1, left)
 
       // Even the strongest has died away by then.
-      _ = session.tremble(peak, tremor, 300ms + decay * 1s)
+      _ = session.give_trembling(peak, tremor, 300ms + decay * 1s)
       progress = session.blow(0, 20ms + pause * 100ms)
     }
   }
@@ -532,7 +549,7 @@ test "after the shortest rest, a breath counts however much weaker it is than th
   var session = rested(soft_puff)
   _ = session.blow(first, 200ms)
   expect session.blow(0, 10ms) == asks(:puff, false, 2)
-  expect session.bump([second]) == asks(:puff, false, 1)
+  expect session.give([second]) == asks(:puff, false, 1)
 }
 
 test "weak sips count after puffs that I let go of slowly" {
@@ -544,22 +561,10 @@ test "weak sips count after puffs that I let go of slowly" {
   }
 
   expect session.blow(0, 2s) == asks(:sip, false, 3)
-  expect session.bump([-80, -80, -80]) == asks(:sip, true, 3)
-  :done(measured) = session.bump([-200, -200, -200]) else panic("unfinished")
+  expect session.give([-80, -80, -80]) == asks(:sip, true, 3)
+  :done(measured) = session.give([-200, -200, -200]) else panic("unfinished")
   expect (measured.resting - 2000).abs() <= 5
   expect_strengths(measured, [400, 1000, 80, 200], peak => peak / 10)
-}
-
-type TailPercent = Int where 1 <= it <= 40
-type UnitsPerSecond = Int where 15 <= it <= 400
-
-// A breath drops to this much of its peak, and then falls evenly, for 5 s at most.
-type Tail { percent: TailPercent, speed: UnitsPerSecond }
-
-fn Session.let_go_slowly(edit self, peak: Int, tail: Tail) {
-  _ = @blow(peak, 200ms)
-  samples = min(peak.abs() * tail.percent / tail.speed, 500)
-  for left in reverse 0..=samples { _ = @blow(peak.sign() * left * tail.speed / 100, 10ms) }
 }
 
 test "however I let go, the profile has my real rest and strengths" (
@@ -574,10 +579,10 @@ test "however I let go, the profile has my real rest and strengths" (
   var session = rested(soft_and_hard, noise)
   peaks = [puff, puff * hard_percent / 100, -sip, -sip * hard_percent / 100]
   for kind, peak in peaks {
-    if kind == 3 and has_stray_puff { session.let_go_slowly(puff, tails[0]) }
+    if kind == 3 and has_stray_puff { session.give_with_tail(puff, tails[0]) }
     for _ in 0..3 {
       _ = session.blow(0, pause * 100ms)
-      session.let_go_slowly(peak, tails[kind])
+      session.give_with_tail(peak, tails[kind])
     }
   }
 
@@ -592,7 +597,7 @@ test "however I let go, the profile has my real rest and strengths" (
 test "a tail is taken for drift if it falls by no more than the noise in 450 ms" {
   (time_per_unit, is_learned) = each((220ms, false), (240ms, true))
   var session = rested(soft_puff)
-  _ = session.bump([400])
+  _ = session.give([400])
   _ = session.blow(400, 200ms)
   for offset in reverse 0..40 { _ = session.blow(offset, time_per_unit) }
   expect session.blow(400, 200ms) == asks(:puff, false, 1)

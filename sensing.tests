@@ -153,9 +153,9 @@ type Period = Int where 0 <= it <= 9
 type Hundredths = Int where 1 <= it <= 60
 
 // How far its breaths are above the weakest that are allowed.
-type Lungs { soft: Extra, hard: Extra? }
+type Headroom { soft: Extra, hard: Extra? }
 
-fn Lungs.strength(self, noise: u32) -> Strength {
+fn Headroom.strength(self, noise: u32) -> Strength {
   soft = 8 * noise + @soft
   Strength { soft, hard: @hard.map(extra => soft + soft.ceil_div(2) + extra) }
 }
@@ -165,7 +165,7 @@ fn side_of(strength: Strength, noise: u32, floor: Percent) -> Side {
 }
 
 test "rest, the thresholds and each event are the model's, for pressures that hug the thresholds" (
-  lungs: [Lungs; 2],
+  headroom: [Headroom; 2],
   noise: Noise,
   resting: i16,
   drift_percent_per_second: Percent,
@@ -174,7 +174,7 @@ test "rest, the thresholds and each event are the model's, for pressures that hu
   periods: [Period; 3],
   runs: Runs,
 ) {
-  (sip, puff) = (lungs[0].strength(noise), lungs[1].strength(noise))
+  (sip, puff) = (headroom[0].strength(noise), headroom[1].strength(noise))
   lost_rest_time = lost_after.map(hundredths => hundredths * 10ms)
   settings = Settings { drift_percent_per_second, ease_floor_percent, lost_rest_time }
   bindings = Bindings {
