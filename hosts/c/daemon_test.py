@@ -32,6 +32,9 @@ PROMPTS = [
 ]
 LOST = "The resting pressure may be lost, so we'll calibrate again."
 UNSENT = "Couldn't send an event."
+USUAL_PEAKS = (200, 520, -160, -420)
+PERIOD_US = 10_000
+FAKE_SENSOR_PERIOD_US = 5_000
 
 
 def samples(*gestures):
@@ -39,12 +42,21 @@ def samples(*gestures):
 
 
 def samples_until_mid_breath():
-    """The last of these is well into a held puff."""
-    return "".join(samples("held-puff").splitlines(keepends=True)[:-240])
+    """These stop 1 s into a held puff, of which the fake sensor has 0.5 s more, and then a pause of 0.7 s."""
+    lines = samples("held-puff").splitlines(keepends=True)
+    return "".join(lines[:-samples_in(0.5 + 0.7, FAKE_SENSOR_PERIOD_US)])
 
 
-def stay(pressure, seconds):
-    return [pressure] * round(seconds * 100)
+def samples_in(seconds, period_us=PERIOD_US):
+    return round(seconds * (1_000_000 / period_us))
+
+
+def stay(pressure, seconds, period_us=PERIOD_US):
+    return [pressure] * samples_in(seconds, period_us)
+
+
+def before(seconds, pressures):
+    return pressures[:samples_in(seconds)]
 
 
 def breath(rest, offset):
@@ -53,7 +65,7 @@ def breath(rest, offset):
 
 def trembling(peak):
     """A breath of 0.3 s that dies away over 3 s, with a tremor of 20% at 8 Hz."""
-    times = [i / 100 for i in range(300)]
+    times = [i / 100 for i in range(samples_in(3))]
     return [round(2000 + peak * min(1, math.exp((0.3 - t) / 0.5)) * (1 + 0.2 * math.sin(16 * math.pi * t))) for t in times]
 
 
@@ -61,13 +73,17 @@ def rest_until(seconds, pressures):
     return pressures + stay(2000, seconds - len(pressures) / 100)
 
 
-def calibration(rest, peaks=(200, 520, -160, -420)):
-    return stay(rest, 2.5) + [each for peak in peaks for each in breath(rest, peak) * 3]
+def calibration_breaths(rest, peaks=USUAL_PEAKS):
+    return [each for peak in peaks for each in breath(rest, peak) * 3]
 
 
-def timed(pressures):
-    """Gives them 10 ms apart, from time 0. A None is a sample that's lost."""
-    return "".join(f"{i * 10_000} {each}\n" for i, each in enumerate(pressures) if each is not None)
+def calibration(rest, peaks=USUAL_PEAKS):
+    return stay(rest, 2.5) + calibration_breaths(rest, peaks)
+
+
+def timed(pressures, period_us=PERIOD_US):
+    """Gives them a period apart, from time 0. A None is a sample that's lost."""
+    return "".join(f"{i * period_us} {each}\n" for i, each in enumerate(pressures) if each is not None)
 
 
 def with_lines(text, *extra):
@@ -128,9 +144,30 @@ def run(text, **options):
         return subprocess.run([f"{BUILT}/daemon"], stdin=file, text=True, **{"timeout": 120, **pipes, **options})
 
 
-def start(**options):
+def send(daemon, text):
+    daemon.stdin.write(text)
+    daemon.stdin.flush()
+
+
+@contextlib.contextmanager
+def running(text="", **options):
+    """Starts the daemon, sends it the text and leaves its input open. After a minute, it's killed and the test fails."""
     pipes = dict(stdin=subprocess.PIPE, stdout=subprocess.PIPE, stderr=subprocess.DEVNULL)
-    return subprocess.Popen([f"{BUILT}/daemon"], text=True, cwd=BUILT, **{**pipes, **options})
+    daemon = subprocess.Popen([f"{BUILT}/daemon"], text=True, cwd=BUILT, **{**pipes, **options})
+
+    def give_up(*_):
+        daemon.kill()
+        raise AssertionError("the daemon was still running after a minute")
+
+    signal.signal(signal.SIGALRM, give_up)
+    signal.alarm(60)
+    try:
+        with daemon:
+            if text:
+                send(daemon, text)
+            yield daemon
+    finally:
+        signal.alarm(0)
 
 
 def repeat_until(daemon, lines, expected, pause):
@@ -183,7 +220,7 @@ class DaemonTest(unittest.TestCase):
         self.assertGreater(float(result.stdout.splitlines()[-1].split()[0]), 7200)
 
     def test_a_failed_calibration_starts_again(self):
-        silence = "".join(f"{i * 5000} 2000\n" for i in range(3500))
+        silence = timed(stay(2000, 17.5, FAKE_SENSOR_PERIOD_US), FAKE_SENSOR_PERIOD_US)
         result = run(silence + samples("hard-sip", "sip"))
         self.assertEqual(result.stderr.splitlines(), [
             "Rest, with the tube in your mouth.", "Give 3 soft puffs.", "No puff came through.",
@@ -193,12 +230,15 @@ class DaemonTest(unittest.TestCase):
         self.assertEqual(events(result.stdout), ["press menu", "release menu"])
 
     def test_the_breath_that_fails_a_calibration_doesnt_spoil_the_next(self):
-        def puff(peak):
-            return [0] * 200 + [peak] * 60 + [round(peak * 0.92**i) for i in range(80)]
+        period = FAKE_SENSOR_PERIOD_US
 
-        offsets = [0] * 400 + puff(200) * 3 + puff(280) * 3
-        offsets += [int(line.split()[1]) - 2000 for line in samples("puff").splitlines()]
-        result = run("".join(f"{i * 5000} {2000 + offset}\n" for i, offset in enumerate(offsets)))
+        def puff(peak):
+            tail = [2000 + round(peak * 0.92**i) for i in range(samples_in(0.4, period))]
+            return stay(2000, 1, period) + stay(2000 + peak, 0.3, period) + tail
+
+        pressures = stay(2000, 2, period) + puff(200) * 3 + puff(280) * 3
+        pressures += [int(line.split()[1]) for line in samples("puff").splitlines()]
+        result = run(timed(pressures, period))
         self.assertEqual(result.stderr.splitlines()[3:], [
             "The hard puffs were too like the soft ones.", "Rest, and we'll start again.",
             "Give 3 soft puffs.", "Give 3 hard puffs.", "Give 3 soft sips.", "Give 3 hard sips.", "Ready.",
@@ -214,7 +254,7 @@ class DaemonTest(unittest.TestCase):
     def test_each_trembling_breath_counts_once(self):
         given = stay(2000, 2.5) + [each for peak in (400, 1000, -320, -840) for each in trembling(peak) * 3]
         for breaths in range(13):
-            self.assertEqual(run(timed(given[:250 + 300 * breaths])).stderr.splitlines(), PROMPTS[:2 + breaths // 3])
+            self.assertEqual(run(timed(before(2.5 + 3 * breaths, given))).stderr.splitlines(), PROMPTS[:2 + breaths // 3])
 
         result = run(timed(rest_until(40, given) + breath(2000, 400) + breath(2000, -320)))
         self.assertEqual(result.stdout.splitlines(), [
@@ -238,8 +278,9 @@ class DaemonTest(unittest.TestCase):
 
     def test_the_slowest_drift_presses_nothing_though_my_breaths_are_weak(self):
         given = rest_until(125, calibration(2000, (10, 30, -10, -30))) + breath(2000, 10) + breath(2000, -10)
+        drift = [max(0, (i - samples_in(13)) // samples_in(10)) for i in range(len(given))]
         for sign in [1, -1]:
-            result = run(timed(each + sign * max(0, (i - 1300) // 1000) + i % 3 - 1 for i, each in enumerate(given)))
+            result = run(timed(each + sign * drift[i] + i % 3 - 1 for i, each in enumerate(given)))
             self.assertEqual(result.stdout.splitlines(), [
                 "125.400 press jump", "125.440 release jump", "125.920 press crouch", "126.000 release crouch",
             ])
@@ -247,15 +288,16 @@ class DaemonTest(unittest.TestCase):
 
     def test_a_spoiled_calibration_starts_again_even_if_samples_are_lost_now_and_then(self):
         whole = rest_until(2.5, stay(2000, 1) + stay(2200, 0.2)) + breath(2000, 200) * 20
-        lossy = [None if i % 1000 >= 990 else each for i, each in enumerate(whole)]
+        lossy = [None if i % samples_in(10) >= samples_in(9.9) else each for i, each in enumerate(whole)]
         failed = ["No puff came through.", "Rest, and we'll start again."]
-        for given, at in [(whole, 1700), (lossy, 1711)]:
-            self.assertEqual(run(timed(given[:at])).stderr.splitlines(), PROMPTS[:2])
-            self.assertEqual(run(timed(given[:at + 1])).stderr.splitlines(), PROMPTS[:2] + failed)
+        for given, fails_at in [(whole, 17), (lossy, 17.11)]:
+            self.assertEqual(run(timed(before(fails_at, given))).stderr.splitlines(), PROMPTS[:2])
+            self.assertEqual(run(timed(before(fails_at + 0.01, given))).stderr.splitlines(), PROMPTS[:2] + failed)
 
     def test_an_unplugged_sensor_fails_no_calibration(self):
-        given = stay(2000, 2.5) + stay(None, 60) + stay(2000, 1) + calibration(2000)[250:]
-        self.assertEqual(run(timed(given[:-80])).stderr.splitlines(), PROMPTS[:-1])
+        given = stay(2000, 2.5) + stay(None, 60) + stay(2000, 1) + calibration_breaths(2000)
+        but_for_the_last_sip = given[:-len(breath(2000, -420))]
+        self.assertEqual(run(timed(but_for_the_last_sip)).stderr.splitlines(), PROMPTS[:-1])
         self.assertEqual(run(timed(given)).stderr.splitlines(), PROMPTS)
 
     def test_i_get_out_of_a_button_that_a_jump_of_the_sensor_stuck(self):
@@ -303,36 +345,30 @@ class DaemonTest(unittest.TestCase):
 
     def test_choices_dont_put_off_the_release_however_fast_they_come(self):
         expected = "13.400 press run\n13.590 release run\n"
-        signal.alarm(60)
         for lines, (copies, pause) in itertools.product(
             ["layer 0\n", "layer 7\n", "layer 1\nlayer 0\n"], [(1, 0.016), (4000, 0)],
         ):
-            with self.subTest(lines=lines, copies=copies), start() as daemon:
-                daemon.stdin.write(timed(READY_AT_13_S + stay(2200, 0.5)))
-                daemon.stdin.flush()
+            with self.subTest(lines=lines, copies=copies), running(timed(READY_AT_13_S + stay(2200, 0.5))) as daemon:
                 self.assertEqual(repeat_until(daemon, lines * copies, expected, pause), expected)
-        signal.alarm(0)
 
     def test_once_the_release_is_due_a_sample_only_counts_if_one_more_read_finds_it(self):
         # A read takes 512 of these lines, and a file never keeps the daemon waiting.
-        signal.alarm(60)
         for copies, released in [(1, "14.000"), (500, "14.000"), (5000, "13.590")]:
             text = timed(READY_AT_13_S + stay(2200, 1) + [2000])
             text = with_lines(text, (13.5, "\n".join(["layer 1"] * copies)))
 
             # Each message stops the daemon, as a busy machine might. "Layer 1." does for longer than the signal timeout.
             with as_file(text) as file, outlet("pipe", True) as (reader, writer):
-                with start(stdin=file, stderr=writer, preexec_fn=lambda: stop_at_each_write(reader)) as daemon:
+                with running(stdin=file, stderr=writer, preexec_fn=lambda: stop_at_each_write(reader)) as daemon:
                     for message in PROMPTS + ["Layer 1."]:
                         os.waitpid(daemon.pid, os.WUNTRACED)
                         time.sleep(0.3 if message == "Layer 1." else 0)
                         daemon.send_signal(signal.SIGCONT)
                     self.assertEqual(daemon.stdout.read(), f"13.400 press run\n{released} release run\n")
                 self.assertEqual(reader.read(4096).decode().splitlines(), PROMPTS + ["Layer 1."])
-        signal.alarm(0)
 
     def test_too_tired_for_a_hard_sip_i_leave_layer_1_by_holding_a_breath(self):
-        tired = stay(2000, 2.5) + [each for peak in (80, 160, -70, -140) for each in breath(2000, peak) * 3]
+        tired = calibration(2000, (80, 160, -70, -140))
         holding = READY_AT_13_S + breath(2000, -420) + breath(2000, -140) + stay(2110, 30.01)
         result = run(timed(holding + tired + breath(2000, -70)))
         self.assertEqual(result.stderr.splitlines(), PROMPTS + ["Layer 1.", LOST] + PROMPTS)
@@ -363,7 +399,7 @@ class DaemonTest(unittest.TestCase):
                 for _ in range(3):
                     if not run(timed(pressures)).stderr.endswith(PROMPTS[1] + "\n"):
                         pressures += stay(rest, 1)
-                pressures += calibration(rest)[250:] + breath(rest, 200) + breath(rest, -160)
+                pressures += calibration_breaths(rest) + breath(rest, 200) + breath(rest, -160)
                 played = run(timed(pressures))
                 self.assertLessEqual(longest_press_ms(played.stdout), 30_000)
                 self.assertEqual(
@@ -383,21 +419,14 @@ class DaemonTest(unittest.TestCase):
         self.assertLess(len(text), 65536)
         last_time = int(text.splitlines()[-1].split()[0]) / 1e6
 
-        signal.alarm(60)
-        with start() as daemon:
-            daemon.stdin.write(text)
-            daemon.stdin.flush()
+        with running(text) as daemon:
             self.assertEqual(events(daemon.stdout.readline()), ["press run"])
             self.assertEqual(daemon.stdout.readline(), f"{last_time + 0.1:.3f} release run\n")
             daemon.stdin.close()
             self.assertEqual((daemon.stdout.read(), daemon.wait()), ("", 0))
-        signal.alarm(0)
 
     def test_stray_bytes_that_make_no_sample_dont_put_off_the_release(self):
-        signal.alarm(60)
-        with start() as daemon:
-            daemon.stdin.write(samples_until_mid_breath())
-            daemon.stdin.flush()
+        with running(samples_until_mid_breath()) as daemon:
             sent = os.read(daemon.stdout.fileno(), 100).decode()
             for _ in range(60):
                 os.write(daemon.stdin.fileno(), b"0")
@@ -406,18 +435,14 @@ class DaemonTest(unittest.TestCase):
                 if "release" in sent:
                     break
             self.assertEqual(events(sent), ["press run", "release run"])
-        signal.alarm(0)
 
     def test_a_tap_comes_up_when_the_sensors_clock_freezes(self):
         expected = "13.060 press crouch\n13.160 release crouch\n"
-        signal.alarm(60)
-        with start() as daemon:
+        with running() as daemon:
             began = time.monotonic()
-            daemon.stdin.write(timed(READY_AT_13_S + stay(1840, 0.06) + [2000]))
-            daemon.stdin.flush()
+            send(daemon, timed(READY_AT_13_S + stay(1840, 0.06) + [2000]))
             self.assertEqual(repeat_until(daemon, "13060000 2000\n", expected, 0.01), expected)
             self.assertGreaterEqual(time.monotonic() - began, 0.1)
-        signal.alarm(0)
 
     def test_no_button_outlasts_a_frozen_clock_whatever_is_down_and_however_the_samples_come(self):
         lead_ins = [
@@ -428,14 +453,11 @@ class DaemonTest(unittest.TestCase):
             ("menu", breath(2000, -420) + stay(1840, 0.2)),
             ("run", breath(2000, -420) + breath(2000, 200)),
         ]
-        signal.alarm(120)
         for (button, lead_in), (copies, pause) in itertools.product(lead_ins, [(1, 0.07), (3, 0), (2000, 0)]):
-            with self.subTest(button=button, copies=copies), start() as daemon:
-                text = timed(READY_AT_13_S + lead_in)
-                frozen, pressure = map(int, text.splitlines()[-1].split())
-                expected = run(text).stdout.splitlines()[0] + f"\n{frozen / 1e6 + 0.1:.3f} release {button}\n"
-                daemon.stdin.write(text)
-                daemon.stdin.flush()
+            text = timed(READY_AT_13_S + lead_in)
+            frozen, pressure = map(int, text.splitlines()[-1].split())
+            expected = run(text).stdout.splitlines()[0] + f"\n{frozen / 1e6 + 0.1:.3f} release {button}\n"
+            with self.subTest(button=button, copies=copies), running(text) as daemon:
                 noisy = f"{frozen} {pressure - 1}\n{frozen} {pressure + 1}\n" * copies
                 self.assertEqual(repeat_until(daemon, noisy, expected, pause), expected)
 
@@ -446,7 +468,6 @@ class DaemonTest(unittest.TestCase):
                 expected = f"{frozen / 1e6:.3f} press fire\n{frozen / 1e6 + 0.1:.3f} release fire\n"
                 os.write(daemon.stdin.fileno(), f"{frozen} 2000\n{frozen} 2520\n".encode())
                 self.assertEqual(repeat_until(daemon, f"{frozen} 2520\n" * copies, expected, pause), expected)
-        signal.alarm(0)
 
     def test_samples_that_share_a_time_cut_no_hold_short_even_if_the_controller_is_slow(self):
         text = "".join(line * 3 for line in timed(READY_AT_13_S + stay(2200, 1) + [2000]).splitlines(keepends=True))
@@ -455,34 +476,25 @@ class DaemonTest(unittest.TestCase):
         reading, writing = os.pipe()
         os.write(writing, b"\n" * fcntl.fcntl(writing, fcntl.F_GETPIPE_SZ))
 
-        signal.alarm(60)
-        with as_file(text) as file, start(stdin=file, stdout=writing), open(reading) as output:
+        with as_file(text) as file, running(stdin=file, stdout=writing), open(reading) as output:
             os.close(writing)
             time.sleep(0.3)
             self.assertEqual(output.read().lstrip(), "13.400 press run\n14.000 release run\n")
-        signal.alarm(0)
 
     def test_each_signal_that_asks_it_to_stop_releases(self):
-        signal.alarm(60)
+        text = samples_until_mid_breath()
         for number in [signal.SIGINT, signal.SIGTERM, signal.SIGHUP, signal.SIGQUIT]:
-            with self.subTest(number.name), start(preexec_fn=lambda: signal.signal(number, signal.SIG_DFL)) as daemon:
-                daemon.stdin.write(samples_until_mid_breath())
-                daemon.stdin.flush()
+            with self.subTest(number.name), running(text, preexec_fn=lambda: signal.signal(number, signal.SIG_DFL)) as daemon:
                 self.assertEqual(events(daemon.stdout.readline()), ["press run"])
                 daemon.send_signal(number)
                 self.assertEqual((events(daemon.stdout.read()), daemon.wait()), (["release run"], 0))
-        signal.alarm(0)
 
     def test_it_plays_on_through_a_hangup_under_nohup(self):
-        signal.alarm(60)
-        with start(preexec_fn=lambda: signal.signal(signal.SIGHUP, signal.SIG_IGN)) as daemon:
-            daemon.stdin.write(samples_until_mid_breath())
-            daemon.stdin.flush()
+        with running(samples_until_mid_breath(), preexec_fn=lambda: signal.signal(signal.SIGHUP, signal.SIG_IGN)) as daemon:
             self.assertEqual(events(daemon.stdout.readline()), ["press run"])
             daemon.send_signal(signal.SIGHUP)
             self.assertEqual(events(daemon.stdout.readline()), ["release run"])
             self.assertEqual(events(daemon.communicate("0 2000\n5000 2600\n")[0]), ["press fire", "release fire"])
-        signal.alarm(0)
 
     def test_a_release_that_waits_for_the_controller_outlasts_a_signal(self):
         text = samples("held-puff")
@@ -493,8 +505,7 @@ class DaemonTest(unittest.TestCase):
         capacity = fcntl.fcntl(writing, fcntl.F_GETPIPE_SZ)
         os.write(writing, b"\n" * (capacity - len(press)))
 
-        signal.alarm(60)
-        with as_file(text) as file, start(stdin=file, stdout=writing) as daemon, open(reading) as output:
+        with as_file(text) as file, running(stdin=file, stdout=writing) as daemon, open(reading) as output:
             os.close(writing)
             while unread_bytes(reading) < capacity:
                 time.sleep(0.01)
@@ -502,15 +513,13 @@ class DaemonTest(unittest.TestCase):
             daemon.terminate()
             time.sleep(0.1)
             self.assertEqual((events(output.read().lstrip()), daemon.wait()), (["press run", "release run"], 0))
-        signal.alarm(0)
 
     def test_it_waits_for_a_stalled_controller_that_doesnt_block(self):
         text = timed(READY_AT_13_S + breath(2000, 520) * 2000)
         reading, writing = os.pipe()
         os.set_blocking(writing, False)
 
-        signal.alarm(60)
-        with as_file(text) as file, start(stdin=file, stdout=writing) as daemon, open(reading) as output:
+        with as_file(text) as file, running(stdin=file, stdout=writing) as daemon, open(reading) as output:
             while select.select([], [writing], [], 0)[1] and daemon.poll() is None:
                 time.sleep(0.01)
             os.close(writing)
@@ -518,7 +527,6 @@ class DaemonTest(unittest.TestCase):
             sent = output.read()
             self.assertTrue(events(sent) == ["press fire", "release fire"] * 2000, "an event was lost")
             self.assertEqual((sent.splitlines()[-1], daemon.wait()), ("1612.400 release fire", 0))
-        signal.alarm(0)
 
     def test_it_fails_if_the_controller_is_full_or_gone(self):
         reading, writing = os.pipe()
@@ -531,19 +539,16 @@ class DaemonTest(unittest.TestCase):
     def test_messages_that_nobody_reads_leave_no_button_down(self):
         text = timed(READY_AT_13_S + stay(2520, 0.2)) + "layer 7\n" * 6000
         expected = "13.000 press fire\n13.290 release fire\n"
-        signal.alarm(60)
         for is_gone in [False, True]:
-            with self.subTest(is_gone=is_gone), start(stderr=subprocess.PIPE) as daemon:
+            with self.subTest(is_gone=is_gone), running(stderr=subprocess.PIPE) as daemon:
                 if is_gone:
                     daemon.stderr.close()
-                daemon.stdin.write(text)
-                daemon.stdin.flush()
+                send(daemon, text)
                 began = time.monotonic()
                 self.assertEqual(repeat_until(daemon, "", expected, 0.01), expected)
                 self.assertLess(time.monotonic() - began, 1)
                 daemon.terminate()
                 self.assertEqual(daemon.wait(), 0)
-        signal.alarm(0)
 
     def test_whatever_a_slow_controller_is_it_gets_every_event_once_and_in_order(self):
         text = timed(READY_AT_13_S + [2520, 2000] * 5000)
@@ -551,10 +556,9 @@ class DaemonTest(unittest.TestCase):
         self.assertTrue(events(expected.decode()) == ["press fire", "release fire"] * 5000)
 
         draw = random.Random(0)
-        signal.alarm(120)
         for way in OUTLETS:
             with self.subTest(way), outlet(*way) as (reader, writer), as_file(text) as file:
-                with start(stdin=file, stdout=writer) as daemon:
+                with running(stdin=file, stdout=writer) as daemon:
                     writer.close()
                     time.sleep(0.2)
                     sent = b""
@@ -566,7 +570,6 @@ class DaemonTest(unittest.TestCase):
                             time.sleep(draw.uniform(0, 0.003))
                 self.assertTrue(sent == expected, "an event was lost, cut or repeated")
                 self.assertEqual(daemon.returncode, 0)
-        signal.alarm(0)
 
     def test_wherever_the_controller_fails_so_does_the_daemon(self):
         text = timed(READY_AT_13_S + breath(2000, 520) + stay(2200, 0.5))
@@ -640,16 +643,12 @@ class DaemonTest(unittest.TestCase):
             os.setpgrp()
             signal.signal(signal.SIGTTOU, signal.SIG_DFL)
 
-        signal.alarm(60)
-        with start(preexec_fn=in_its_own_group) as daemon:
-            daemon.stdin.write(timed(READY_AT_13_S + stay(2520, 0.2)))
-            daemon.stdin.flush()
+        with running(timed(READY_AT_13_S + stay(2520, 0.2)), preexec_fn=in_its_own_group) as daemon:
             self.assertEqual(daemon.stdout.readline(), "13.000 press fire\n")
             daemon.send_signal(signal.SIGTTOU)
             self.assertEqual(daemon.stdout.readline(), "13.290 release fire\n")
             daemon.stdin.close()
             self.assertEqual((daemon.stdout.read(), daemon.wait()), ("", 0))
-        signal.alarm(0)
 
 
 unittest.main()
