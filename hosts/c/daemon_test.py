@@ -37,6 +37,8 @@ PERIOD_US = 10_000
 FAKE_SENSOR_PERIOD_US = 5_000
 
 
+# ---- Making its input ----
+
 def samples(*gestures):
     return subprocess.check_output([f"{BUILT}/fake_sensor", *gestures], text=True)
 
@@ -97,22 +99,6 @@ def with_lines(text, *extra):
 READY_AT_13_S = calibration(2000) + stay(2000, 0.9)
 
 
-def events(output):
-    return [line.split(" ", 1)[1] for line in output.splitlines()]
-
-
-def longest_press_ms(output):
-    pressed_at, longest = {}, 0
-    for at, action, button in map(str.split, output.splitlines()):
-        ms = round(float(at) * 1000)
-        if action == "press":
-            pressed_at[button] = ms
-        else:
-            longest = max(longest, ms - pressed_at.pop(button))
-    assert not pressed_at
-    return longest
-
-
 def ways_to_lose_rest(draw, rest):
     """Each has the pressures that lead there from `rest`, and where the sensor then rests."""
     sign = draw.choice([1, -1])
@@ -129,6 +115,26 @@ def ways_to_lose_rest(draw, rest):
         "a breath that crept up": ([rest - sign * (i // 50) for i in range(draw.randint(5500, 9000))], rest),
     }
 
+
+# ---- Reading its events ----
+
+def events(output):
+    return [line.split(" ", 1)[1] for line in output.splitlines()]
+
+
+def longest_press_ms(output):
+    pressed_at, longest = {}, 0
+    for at, action, button in map(str.split, output.splitlines()):
+        ms = round(float(at) * 1000)
+        if action == "press":
+            pressed_at[button] = ms
+        else:
+            longest = max(longest, ms - pressed_at.pop(button))
+    assert not pressed_at
+    return longest
+
+
+# ---- Running it ----
 
 def as_file(text):
     """A pipe could run dry on a busy machine, which the daemon would rightly take as a lost sensor."""
@@ -180,6 +186,8 @@ def repeat_until(daemon, lines, expected, pause):
     return sent
 
 
+# ---- Outputs that are slow, full or gone ----
+
 def unread_bytes(pipe):
     return int.from_bytes(fcntl.ioctl(pipe, termios.FIONREAD, bytes(4)), sys.byteorder)
 
@@ -210,15 +218,7 @@ def limit_files_to(size):
     return lambda: resource.setrlimit(resource.RLIMIT_FSIZE, (size, size))
 
 
-class DaemonTest(unittest.TestCase):
-    def test_two_hours_of_drift_and_tiring(self):
-        result = run(samples(*[gesture for gesture, _ in ROUND] * 650))
-        expected = [event for _, its_events in ROUND for event in its_events] * 650
-        self.assertEqual(result.stderr.splitlines(), PROMPTS + ["Layer 1.", "Layer 0."] * 650)
-        self.assertEqual(result.returncode, 0)
-        self.assertTrue(events(result.stdout) == expected, "a gesture was misread")
-        self.assertGreater(float(result.stdout.splitlines()[-1].split()[0]), 7200)
-
+class CalibrationTest(unittest.TestCase):
     def test_a_failed_calibration_starts_again(self):
         silence = timed(stay(2000, 17.5, FAKE_SENSOR_PERIOD_US), FAKE_SENSOR_PERIOD_US)
         result = run(silence + samples("hard-sip", "sip"))
@@ -276,16 +276,6 @@ class DaemonTest(unittest.TestCase):
             self.assertEqual(result.stdout.splitlines(), ["17.120 press crouch", "17.200 release crouch"])
             self.assertEqual(result.stderr.splitlines(), PROMPTS + ["Layer 1."])
 
-    def test_the_slowest_drift_presses_nothing_though_my_breaths_are_weak(self):
-        given = rest_until(125, calibration(2000, (10, 30, -10, -30))) + breath(2000, 10) + breath(2000, -10)
-        drift = [max(0, (i - samples_in(13)) // samples_in(10)) for i in range(len(given))]
-        for sign in [1, -1]:
-            result = run(timed(each + sign * drift[i] + i % 3 - 1 for i, each in enumerate(given)))
-            self.assertEqual(result.stdout.splitlines(), [
-                "125.400 press jump", "125.440 release jump", "125.920 press crouch", "126.000 release crouch",
-            ])
-            self.assertEqual(result.stderr.splitlines(), PROMPTS)
-
     def test_a_spoiled_calibration_starts_again_even_if_samples_are_lost_now_and_then(self):
         whole = rest_until(2.5, stay(2000, 1) + stay(2200, 0.2)) + breath(2000, 200) * 20
         lossy = [None if i % samples_in(10) >= samples_in(9.9) else each for i, each in enumerate(whole)]
@@ -300,25 +290,40 @@ class DaemonTest(unittest.TestCase):
         self.assertEqual(run(timed(but_for_the_last_sip)).stderr.splitlines(), PROMPTS[:-1])
         self.assertEqual(run(timed(given)).stderr.splitlines(), PROMPTS)
 
-    def test_i_get_out_of_a_button_that_a_jump_of_the_sensor_stuck(self):
-        result = run(timed(READY_AT_13_S + stay(1900, 30) + calibration(1900) + stay(1740, 0.2) + stay(1900, 1)))
-        self.assertEqual(result.stdout.splitlines(), [
-            "13.120 press crouch", "43.000 release crouch", "55.220 press crouch", "55.300 release crouch",
-        ])
-        self.assertEqual((result.stderr.splitlines(), result.returncode), (PROMPTS + [LOST] + PROMPTS, 0))
+    def test_the_rest_never_ends_if_samples_are_lost_every_2_s(self):
+        lossy = (stay(2000, 2) + stay(None, 0.1)) * 30
+        for given, said in [(lossy, PROMPTS[:1]), (stay(2000, 2.01), PROMPTS[:2])]:
+            result = run(timed(given))
+            self.assertEqual((result.stdout, result.stderr.splitlines()), ("", said))
 
-    def test_calibrating_again_ends_my_latch_and_takes_me_to_layer_0(self):
-        self.assertEqual(run(timed(READY_AT_13_S)).stderr.splitlines(), PROMPTS)
-        self.assertEqual(run(timed(READY_AT_13_S + [1580])).stderr.splitlines(), PROMPTS + ["Layer 1."])
 
-        latched = READY_AT_13_S + breath(2000, -420) + breath(2000, 200) + stay(2000, 45.4)
-        result = run(timed(latched + breath(2000, 520) + stay(1900, 30) + calibration(1900) + breath(1900, -160)))
-        self.assertEqual(result.stdout.splitlines(), [
-            "13.920 press run", "60.000 press fire", "60.200 release fire", "60.920 press menu",
-            "90.800 release run", "90.800 release menu", "103.020 press crouch", "103.100 release crouch",
-        ])
-        self.assertEqual(result.stderr.splitlines(), PROMPTS + ["Layer 1.", LOST] + PROMPTS)
+class PlayTest(unittest.TestCase):
+    def test_two_hours_of_drift_and_tiring(self):
+        result = run(samples(*[gesture for gesture, _ in ROUND] * 650))
+        expected = [event for _, its_events in ROUND for event in its_events] * 650
+        self.assertEqual(result.stderr.splitlines(), PROMPTS + ["Layer 1.", "Layer 0."] * 650)
+        self.assertEqual(result.returncode, 0)
+        self.assertTrue(events(result.stdout) == expected, "a gesture was misread")
+        self.assertGreater(float(result.stdout.splitlines()[-1].split()[0]), 7200)
 
+    def test_the_slowest_drift_presses_nothing_though_my_breaths_are_weak(self):
+        given = rest_until(125, calibration(2000, (10, 30, -10, -30))) + breath(2000, 10) + breath(2000, -10)
+        drift = [max(0, (i - samples_in(13)) // samples_in(10)) for i in range(len(given))]
+        for sign in [1, -1]:
+            result = run(timed(each + sign * drift[i] + i % 3 - 1 for i, each in enumerate(given)))
+            self.assertEqual(result.stdout.splitlines(), [
+                "125.400 press jump", "125.440 release jump", "125.920 press crouch", "126.000 release crouch",
+            ])
+            self.assertEqual(result.stderr.splitlines(), PROMPTS)
+
+    def test_a_rebound_is_a_breath(self):
+        fire = ["13.000 press fire", "13.200 release fire"]
+        for rebound, expected in [(1920, fire + ["13.230 press crouch", "13.270 release crouch"]), (1921, fire)]:
+            result = run(timed(READY_AT_13_S + stay(2520, 0.2) + stay(rebound, 0.03) + stay(2000, 1)))
+            self.assertEqual(result.stdout.splitlines(), expected)
+
+
+class LayerTest(unittest.TestCase):
     def test_the_game_chooses_my_layer(self):
         text = timed(READY_AT_13_S + [each for peak in (200, -160, -420, -160) for each in breath(2000, peak)])
         result = run(with_lines(text, (5, "layer 1"), (12.5, "layer 1"), (12.5, "layer 1"), (13.5, "layer 7")))
@@ -334,38 +339,17 @@ class DaemonTest(unittest.TestCase):
         plain, chosen = run(text), run(with_lines(text, *itertools.product([1, 5, 44, 50], ["layer 1", "layer 9"])))
         self.assertEqual((chosen.stdout, chosen.stderr, chosen.returncode), (plain.stdout, plain.stderr, 0))
 
-    def test_a_line_that_is_nearly_a_choice_ends_it(self):
-        text = timed(READY_AT_13_S + stay(2200, 1))
-        for line in ["layer", "layer ", "layer1", "layer  1", "layer\t1", "layer 01", "layer 12", "layer -1",
-                     "layer x", "layer 1 ", "layer 1\r", "layer 1\0", " layer 1", "Layer 1"]:
-            for seconds, expected in [(5, ""), (13.5, "13.400 press run\n13.490 release run\n")]:
-                result = run(with_lines(text, (seconds, line)))
-                self.assertEqual((result.stdout, result.returncode), (expected, 1), repr(line))
-                self.assertEqual(result.stderr.splitlines()[-1], "Couldn't read a sample.")
+    def test_calibrating_again_ends_my_latch_and_takes_me_to_layer_0(self):
+        self.assertEqual(run(timed(READY_AT_13_S)).stderr.splitlines(), PROMPTS)
+        self.assertEqual(run(timed(READY_AT_13_S + [1580])).stderr.splitlines(), PROMPTS + ["Layer 1."])
 
-    def test_choices_dont_put_off_the_release_however_fast_they_come(self):
-        expected = "13.400 press run\n13.590 release run\n"
-        for lines, (copies, pause) in itertools.product(
-            ["layer 0\n", "layer 7\n", "layer 1\nlayer 0\n"], [(1, 0.016), (4000, 0)],
-        ):
-            with self.subTest(lines=lines, copies=copies), running(timed(READY_AT_13_S + stay(2200, 0.5))) as daemon:
-                self.assertEqual(repeat_until(daemon, lines * copies, expected, pause), expected)
-
-    def test_once_the_release_is_due_a_sample_only_counts_if_one_more_read_finds_it(self):
-        # A read takes 512 of these lines, and a file never keeps the daemon waiting.
-        for copies, released in [(1, "14.000"), (500, "14.000"), (5000, "13.590")]:
-            text = timed(READY_AT_13_S + stay(2200, 1) + [2000])
-            text = with_lines(text, (13.5, "\n".join(["layer 1"] * copies)))
-
-            # Each message stops the daemon, as a busy machine might. "Layer 1." does for longer than the signal timeout.
-            with as_file(text) as file, outlet("pipe", True) as (reader, writer):
-                with running(stdin=file, stderr=writer, preexec_fn=lambda: stop_at_each_write(reader)) as daemon:
-                    for message in PROMPTS + ["Layer 1."]:
-                        os.waitpid(daemon.pid, os.WUNTRACED)
-                        time.sleep(0.3 if message == "Layer 1." else 0)
-                        daemon.send_signal(signal.SIGCONT)
-                    self.assertEqual(daemon.stdout.read(), f"13.400 press run\n{released} release run\n")
-                self.assertEqual(reader.read(4096).decode().splitlines(), PROMPTS + ["Layer 1."])
+        latched = READY_AT_13_S + breath(2000, -420) + breath(2000, 200) + stay(2000, 45.4)
+        result = run(timed(latched + breath(2000, 520) + stay(1900, 30) + calibration(1900) + breath(1900, -160)))
+        self.assertEqual(result.stdout.splitlines(), [
+            "13.920 press run", "60.000 press fire", "60.200 release fire", "60.920 press menu",
+            "90.800 release run", "90.800 release menu", "103.020 press crouch", "103.100 release crouch",
+        ])
+        self.assertEqual(result.stderr.splitlines(), PROMPTS + ["Layer 1.", LOST] + PROMPTS)
 
     def test_too_tired_for_a_hard_sip_i_leave_layer_1_by_holding_a_breath(self):
         tired = calibration(2000, (80, 160, -70, -140))
@@ -375,6 +359,26 @@ class DaemonTest(unittest.TestCase):
         self.assertEqual(events(result.stdout), [
             "press menu", "release menu", "press run", "release run", "press crouch", "release crouch",
         ])
+
+
+class LostRestTest(unittest.TestCase):
+    def test_i_get_out_of_a_button_that_a_jump_of_the_sensor_stuck(self):
+        result = run(timed(READY_AT_13_S + stay(1900, 30) + calibration(1900) + stay(1740, 0.2) + stay(1900, 1)))
+        self.assertEqual(result.stdout.splitlines(), [
+            "13.120 press crouch", "43.000 release crouch", "55.220 press crouch", "55.300 release crouch",
+        ])
+        self.assertEqual((result.stderr.splitlines(), result.returncode), (PROMPTS + [LOST] + PROMPTS, 0))
+
+    def test_a_small_jump_hides_my_soft_sips_until_i_hold_a_breath_to_calibrate_again(self):
+        hidden = READY_AT_13_S + stay(2090, 1) + breath(2090, -160) * 50
+        result = run(timed(hidden))
+        self.assertEqual((result.stdout, result.stderr.splitlines()), ("", PROMPTS))
+
+        result = run(timed(hidden + stay(2290, 30.01) + calibration(2090) + breath(2090, -160)))
+        self.assertEqual(result.stdout.splitlines(), [
+            "54.400 press run", "84.000 release run", "96.230 press crouch", "96.310 release crouch",
+        ])
+        self.assertEqual(result.stderr.splitlines(), PROMPTS + [LOST] + PROMPTS)
 
     def test_i_can_play_again_even_if_i_was_still_holding_when_asked_to_rest(self):
         holding = READY_AT_13_S + stay(2200, 35) + stay(2000, 12)
@@ -408,11 +412,24 @@ class DaemonTest(unittest.TestCase):
                     f"after {way}, seed {seed}",
                 )
 
+
+class InputTest(unittest.TestCase):
     def test_the_end_of_input_or_a_bad_line_releases(self):
         for tail, code in [("", 0), ("oops\n", 1), ("5\n", 1), ("5 6", 1), ("9" * 30 + " 0\n", 1), ("0" * 99, 1)]:
             result = run(samples_until_mid_breath() + tail)
             self.assertEqual((events(result.stdout), result.returncode), (["press run", "release run"], code))
 
+    def test_a_line_that_is_nearly_a_choice_ends_it(self):
+        text = timed(READY_AT_13_S + stay(2200, 1))
+        for line in ["layer", "layer ", "layer1", "layer  1", "layer\t1", "layer 01", "layer 12", "layer -1",
+                     "layer x", "layer 1 ", "layer 1\r", "layer 1\0", " layer 1", "Layer 1"]:
+            for seconds, expected in [(5, ""), (13.5, "13.400 press run\n13.490 release run\n")]:
+                result = run(with_lines(text, (seconds, line)))
+                self.assertEqual((result.stdout, result.returncode), (expected, 1), repr(line))
+                self.assertEqual(result.stderr.splitlines()[-1], "Couldn't read a sample.")
+
+
+class DeadlineTest(unittest.TestCase):
     def test_a_sensor_that_goes_silent_releases(self):
         # These fit in a pipe's buffer, so they're all written before the daemon has to wait.
         text = samples_until_mid_breath()
@@ -435,6 +452,30 @@ class DaemonTest(unittest.TestCase):
                 if "release" in sent:
                     break
             self.assertEqual(events(sent), ["press run", "release run"])
+
+    def test_choices_dont_put_off_the_release_however_fast_they_come(self):
+        expected = "13.400 press run\n13.590 release run\n"
+        for lines, (copies, pause) in itertools.product(
+            ["layer 0\n", "layer 7\n", "layer 1\nlayer 0\n"], [(1, 0.016), (4000, 0)],
+        ):
+            with self.subTest(lines=lines, copies=copies), running(timed(READY_AT_13_S + stay(2200, 0.5))) as daemon:
+                self.assertEqual(repeat_until(daemon, lines * copies, expected, pause), expected)
+
+    def test_once_the_release_is_due_a_sample_only_counts_if_one_more_read_finds_it(self):
+        # A read takes 512 of these lines, and a file never keeps the daemon waiting.
+        for copies, released in [(1, "14.000"), (500, "14.000"), (5000, "13.590")]:
+            text = timed(READY_AT_13_S + stay(2200, 1) + [2000])
+            text = with_lines(text, (13.5, "\n".join(["layer 1"] * copies)))
+
+            # Each message stops the daemon, as a busy machine might. "Layer 1." does for longer than the signal timeout.
+            with as_file(text) as file, outlet("pipe", True) as (reader, writer):
+                with running(stdin=file, stderr=writer, preexec_fn=lambda: stop_at_each_write(reader)) as daemon:
+                    for message in PROMPTS + ["Layer 1."]:
+                        os.waitpid(daemon.pid, os.WUNTRACED)
+                        time.sleep(0.3 if message == "Layer 1." else 0)
+                        daemon.send_signal(signal.SIGCONT)
+                    self.assertEqual(daemon.stdout.read(), f"13.400 press run\n{released} release run\n")
+                self.assertEqual(reader.read(4096).decode().splitlines(), PROMPTS + ["Layer 1."])
 
     def test_a_tap_comes_up_when_the_sensors_clock_freezes(self):
         expected = "13.060 press crouch\n13.160 release crouch\n"
@@ -481,6 +522,8 @@ class DaemonTest(unittest.TestCase):
             time.sleep(0.3)
             self.assertEqual(output.read().lstrip(), "13.400 press run\n14.000 release run\n")
 
+
+class SignalTest(unittest.TestCase):
     def test_each_signal_that_asks_it_to_stop_releases(self):
         text = samples_until_mid_breath()
         for number in [signal.SIGINT, signal.SIGTERM, signal.SIGHUP, signal.SIGQUIT]:
@@ -490,11 +533,25 @@ class DaemonTest(unittest.TestCase):
                 self.assertEqual((events(daemon.stdout.read()), daemon.wait()), (["release run"], 0))
 
     def test_it_plays_on_through_a_hangup_under_nohup(self):
-        with running(samples_until_mid_breath(), preexec_fn=lambda: signal.signal(signal.SIGHUP, signal.SIG_IGN)) as daemon:
+        text = samples_until_mid_breath()
+        with running(text, preexec_fn=lambda: signal.signal(signal.SIGHUP, signal.SIG_IGN)) as daemon:
             self.assertEqual(events(daemon.stdout.readline()), ["press run"])
             daemon.send_signal(signal.SIGHUP)
             self.assertEqual(events(daemon.stdout.readline()), ["release run"])
             self.assertEqual(events(daemon.communicate("0 2000\n5000 2600\n")[0]), ["press fire", "release fire"])
+
+    def test_sigttou_doesnt_suspend_it(self):
+        # The system would discard the signal if the daemon's process group were an orphan, as ours may be.
+        def in_its_own_group():
+            os.setpgrp()
+            signal.signal(signal.SIGTTOU, signal.SIG_DFL)
+
+        with running(timed(READY_AT_13_S + stay(2520, 0.2)), preexec_fn=in_its_own_group) as daemon:
+            self.assertEqual(daemon.stdout.readline(), "13.000 press fire\n")
+            daemon.send_signal(signal.SIGTTOU)
+            self.assertEqual(daemon.stdout.readline(), "13.290 release fire\n")
+            daemon.stdin.close()
+            self.assertEqual((daemon.stdout.read(), daemon.wait()), ("", 0))
 
     def test_a_release_that_waits_for_the_controller_outlasts_a_signal(self):
         text = samples("held-puff")
@@ -514,6 +571,8 @@ class DaemonTest(unittest.TestCase):
             time.sleep(0.1)
             self.assertEqual((events(output.read().lstrip()), daemon.wait()), (["press run", "release run"], 0))
 
+
+class ControllerTest(unittest.TestCase):
     def test_it_waits_for_a_stalled_controller_that_doesnt_block(self):
         text = timed(READY_AT_13_S + breath(2000, 520) * 2000)
         reading, writing = os.pipe()
@@ -527,28 +586,6 @@ class DaemonTest(unittest.TestCase):
             sent = output.read()
             self.assertTrue(events(sent) == ["press fire", "release fire"] * 2000, "an event was lost")
             self.assertEqual((sent.splitlines()[-1], daemon.wait()), ("1612.400 release fire", 0))
-
-    def test_it_fails_if_the_controller_is_full_or_gone(self):
-        reading, writing = os.pipe()
-        os.close(reading)
-        for target in ["/dev/full", writing]:
-            with self.subTest(target), open(target, "w") as controller:
-                result = run(timed(READY_AT_13_S + breath(2000, 520) * 2000), stdout=controller)
-                self.assertEqual((result.stderr.splitlines(), result.returncode), (PROMPTS + [UNSENT], 1))
-
-    def test_messages_that_nobody_reads_leave_no_button_down(self):
-        text = timed(READY_AT_13_S + stay(2520, 0.2)) + "layer 7\n" * 6000
-        expected = "13.000 press fire\n13.290 release fire\n"
-        for is_gone in [False, True]:
-            with self.subTest(is_gone=is_gone), running(stderr=subprocess.PIPE) as daemon:
-                if is_gone:
-                    daemon.stderr.close()
-                send(daemon, text)
-                began = time.monotonic()
-                self.assertEqual(repeat_until(daemon, "", expected, 0.01), expected)
-                self.assertLess(time.monotonic() - began, 1)
-                daemon.terminate()
-                self.assertEqual(daemon.wait(), 0)
 
     def test_whatever_a_slow_controller_is_it_gets_every_event_once_and_in_order(self):
         text = timed(READY_AT_13_S + [2520, 2000] * 5000)
@@ -571,6 +608,14 @@ class DaemonTest(unittest.TestCase):
                 self.assertTrue(sent == expected, "an event was lost, cut or repeated")
                 self.assertEqual(daemon.returncode, 0)
 
+    def test_it_fails_if_the_controller_is_full_or_gone(self):
+        reading, writing = os.pipe()
+        os.close(reading)
+        for target in ["/dev/full", writing]:
+            with self.subTest(target), open(target, "w") as controller:
+                result = run(timed(READY_AT_13_S + breath(2000, 520) * 2000), stdout=controller)
+                self.assertEqual((result.stderr.splitlines(), result.returncode), (PROMPTS + [UNSENT], 1))
+
     def test_wherever_the_controller_fails_so_does_the_daemon(self):
         text = timed(READY_AT_13_S + breath(2000, 520) + stay(2200, 0.5))
         expected = run(text).stdout
@@ -581,6 +626,29 @@ class DaemonTest(unittest.TestCase):
                 self.assertEqual(controller.read(), expected[:room])
             outcome = (PROMPTS, 0) if room == len(expected) else (PROMPTS + [UNSENT], 1)
             self.assertEqual((result.stderr.splitlines(), result.returncode), outcome)
+
+    def test_a_controller_that_has_gone_is_only_noticed_at_the_next_event(self):
+        for pressures, outcome in [(stay(2000, 1), (PROMPTS, 0)), ([2520], (PROMPTS + [UNSENT], 1))]:
+            with outlet("pipe", True) as (reader, writer):
+                reader.close()
+                result = run(timed(READY_AT_13_S + pressures), stdout=writer)
+            self.assertEqual((result.stderr.splitlines(), result.returncode), outcome)
+
+
+class MessageTest(unittest.TestCase):
+    def test_messages_that_nobody_reads_leave_no_button_down(self):
+        text = timed(READY_AT_13_S + stay(2520, 0.2)) + "layer 7\n" * 6000
+        expected = "13.000 press fire\n13.290 release fire\n"
+        for is_gone in [False, True]:
+            with self.subTest(is_gone=is_gone), running(stderr=subprocess.PIPE) as daemon:
+                if is_gone:
+                    daemon.stderr.close()
+                send(daemon, text)
+                began = time.monotonic()
+                self.assertEqual(repeat_until(daemon, "", expected, 0.01), expected)
+                self.assertLess(time.monotonic() - began, 1)
+                daemon.terminate()
+                self.assertEqual(daemon.wait(), 0)
 
     def test_whatever_becomes_of_its_messages_the_events_and_the_status_are_the_same(self):
         # Once the choices have filled any buffer, it goes on to say each other thing that it can.
@@ -606,49 +674,6 @@ class DaemonTest(unittest.TestCase):
             expect_the_same(stderr=log, preexec_fn=limit_files_to(100))
         with self.subTest("closed"):
             expect_the_same(preexec_fn=lambda: os.close(2))
-
-    def test_a_rebound_is_a_breath(self):
-        fire = ["13.000 press fire", "13.200 release fire"]
-        for rebound, expected in [(1920, fire + ["13.230 press crouch", "13.270 release crouch"]), (1921, fire)]:
-            result = run(timed(READY_AT_13_S + stay(2520, 0.2) + stay(rebound, 0.03) + stay(2000, 1)))
-            self.assertEqual(result.stdout.splitlines(), expected)
-
-    def test_a_small_jump_hides_my_soft_sips_until_i_hold_a_breath_to_calibrate_again(self):
-        hidden = READY_AT_13_S + stay(2090, 1) + breath(2090, -160) * 50
-        result = run(timed(hidden))
-        self.assertEqual((result.stdout, result.stderr.splitlines()), ("", PROMPTS))
-
-        result = run(timed(hidden + stay(2290, 30.01) + calibration(2090) + breath(2090, -160)))
-        self.assertEqual(result.stdout.splitlines(), [
-            "54.400 press run", "84.000 release run", "96.230 press crouch", "96.310 release crouch",
-        ])
-        self.assertEqual(result.stderr.splitlines(), PROMPTS + [LOST] + PROMPTS)
-
-    def test_the_rest_never_ends_if_samples_are_lost_every_2_s(self):
-        lossy = (stay(2000, 2) + stay(None, 0.1)) * 30
-        for given, said in [(lossy, PROMPTS[:1]), (stay(2000, 2.01), PROMPTS[:2])]:
-            result = run(timed(given))
-            self.assertEqual((result.stdout, result.stderr.splitlines()), ("", said))
-
-    def test_a_controller_that_has_gone_is_only_noticed_at_the_next_event(self):
-        for pressures, outcome in [(stay(2000, 1), (PROMPTS, 0)), ([2520], (PROMPTS + [UNSENT], 1))]:
-            with outlet("pipe", True) as (reader, writer):
-                reader.close()
-                result = run(timed(READY_AT_13_S + pressures), stdout=writer)
-            self.assertEqual((result.stderr.splitlines(), result.returncode), outcome)
-
-    def test_sigttou_doesnt_suspend_it(self):
-        # The system would discard the signal if the daemon's process group were an orphan, as ours may be.
-        def in_its_own_group():
-            os.setpgrp()
-            signal.signal(signal.SIGTTOU, signal.SIG_DFL)
-
-        with running(timed(READY_AT_13_S + stay(2520, 0.2)), preexec_fn=in_its_own_group) as daemon:
-            self.assertEqual(daemon.stdout.readline(), "13.000 press fire\n")
-            daemon.send_signal(signal.SIGTTOU)
-            self.assertEqual(daemon.stdout.readline(), "13.290 release fire\n")
-            daemon.stdin.close()
-            self.assertEqual((daemon.stdout.read(), daemon.wait()), ("", 0))
 
 
 unittest.main()
