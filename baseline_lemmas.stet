@@ -1,4 +1,4 @@
-// What the proofs in proved_rest.stet need to know about a baseline's private fields.
+// What the proofs about rest and faint pressures need to know about a baseline's private fields.
 part of baseline
 
 // Whether the estimate is in this range, and stays there for 150 ms after `since`, whatever comes.

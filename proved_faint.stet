@@ -196,7 +196,3 @@ fn faint_pressure_leaves_nothing_stuck(
     not decoder.is_breathing(direction)
   }
 }
-
-fn Decoder.is_breathing(self, direction: Direction) -> Bool {
-  @tube.state is :breathing(current, _) and current == direction
-}

@@ -1,8 +1,6 @@
 // Rules about the resting pressure that take several samples to state.
 part of sippuff
 
-spec fn Sample.micros_since(self, earlier: Sample) -> Int { @at.micros() - earlier.at.micros() }
-
 // **Rest moves no faster than its limit,** whatever is blown and however samples are lost. It moves
 // in steps, so it can be ahead by 150 ms, and by one unit of rounding.
 fn rest_moves_within_its_limit(edit decoder: Decoder, samples: [Sample]) {
@@ -43,11 +41,6 @@ fn rest_moves_within_its_limit(edit decoder: Decoder, samples: [Sample]) {
   prove step * 100_000 <= weaker * percent * 1024 * 150
   prove moves * 150_000 <= span
   prove (moves * 150_000) * (step * 100_000) <= span * (weaker * percent * 1024 * 150)
-}
-
-// Whether they all come in the 150 ms from the first.
-spec fn is_brief(samples: [Sample]) -> Bool {
-  every sample in samples { 0 <= sample.micros_since(samples[0]) < 150_000 }
 }
 
 // **My held breath isn't taken for rest,** and nor are its edges. The tube rests between `low` and

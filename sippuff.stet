@@ -5,7 +5,8 @@ pub module
 // A crash could leave a button down, and the player can't reach over to restart anything.
 must not panic
 
-part playing, proved, proved_faint, proved_lost, proved_rest
+part buttons, playing, terms
+part proved_faint, proved_gestures, proved_lost, proved_rest, proved_setup
 
 import ./baseline { distance }
 import ./bindings
@@ -186,7 +187,7 @@ export fn Decoder.push(edit self, now: Duration, pressure: Pressure) -> List<Eve
     @resting_pressure() == resting
   }
 
-  // The rules in proved.stet build on this.
+  // The rules in the proved_*.stet files build on this.
   spec is_lost = old @last_sample is not none and not is_in_time
   spec outcome = (old self).outcome(now, pressure, is_lost)
 
@@ -219,85 +220,6 @@ export fn Decoder.push(edit self, now: Duration, pressure: Pressure) -> List<Eve
   until = now + @recognizer.settings.min_press
   events.append(update_buttons(edit @pad, decisions, @recognizer.held_button(), now, until))
   events
-}
-
-// Releases the buttons that are due, and then does a sample's actions.
-fn update_buttons(
-  edit buttons: Pad,
-  decisions: Decisions,
-  held: Button?,
-  now: Duration,
-  until: Duration,
-) -> List<Event> {
-  claim buttons.history == old buttons.history + result
-  claim pad.pressed(result) == all_presses_of(decisions, old buttons)
-  claim every button: Button {
-    buttons.is_latched(button) == is_latched_after(decisions, button, old buttons)
-  }
-
-  claim every button, press in buttons.down {
-    if result.has(Event { action: :press, button }) {
-      press.until == until
-    } else {
-      (old buttons.down).get(button)?.until == press.until
-        and (now < press.until or press.is_latched or held == button)
-    }
-  }
-
-  claim every button, press in old buttons.down {
-    if now < press.until and now < until { buttons.down.has(button) }
-  }
-
-  claim every event in result {
-    if event.action == :press and now < until { buttons.down.has(event.button) }
-  }
-
-  var events = buttons.release_due(now, held)
-  prove pad.pressed(events) == []
-  if decisions.ended is some(action) { events.append(perform(edit buttons, action, now, until)) }
-  if decisions.current is some(action) { events.append(perform(edit buttons, action, now, until)) }
-  events
-}
-
-// Does an action to the buttons. One that it presses stays down at least until `until`.
-fn perform(
-  edit buttons: Pad,
-  action: GestureAction,
-  now: Duration,
-  until: Duration,
-) -> List<Event> {
-  claim every button: Button {
-    buttons.is_latched(button) == leaves_latched(action, button, (old buttons).is_latched(button))
-  }
-
-  claim every button, press in buttons.down {
-    if result.has(Event { action: :press, button }) {
-      press.until == until
-    } else {
-      (old buttons.down).get(button) is some(earlier)
-        and earlier.until == press.until
-        and (now < press.until or earlier == press)
-    }
-  }
-
-  claim every button, press in old buttons.down {
-    if now < press.until and now < until {
-      buttons.down.get(button) is some(later) and now < later.until
-    }
-  }
-
-  claim pad.pressed(result)
-    == presses_of(action, action is :latch(button) and (old buttons).is_latched(button))
-
-  claim every event in result {
-    if event.action == :press { buttons.down.get(event.button)?.until == until }
-  }
-
-  match action {
-    :press(button) => buttons.press(button, until)
-    :latch(button) => buttons.toggle_latch(button, now, until)
-    :switch_to(_) => []
-  }
 }
 
 // Returns when to call `tick` if no sample has come by then, or none if there's no need to.

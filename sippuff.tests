@@ -202,7 +202,7 @@ const every_gesture = Bindings {
 }
 
 // A rule whose conditions nothing could meet would be proved too.
-test "the rules in proved.stet apply to an ordinary puff" {
+test "the rules on a hard breath and a lone action apply to an ordinary puff" {
   samples = [2120, 2250, 2400, 2500, 2200, 2000, 2000, 2200]
   timed = List.filled_by(samples.size, i => Sample { at: i * 10ms, pressure: i32(samples[i]) })
   expect hard_breath_presses_only_hard(

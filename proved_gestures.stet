@@ -1,23 +1,6 @@
-// Rules that take several samples to state. Each function plays them through the real decoder, and
-// returns whether the rule held.
+// The rules on which action a breath does, and when. Each function plays samples through the real
+// decoder, and returns whether its rule held.
 part of sippuff
-
-// Whether the samples are the start of one unbroken breath. It can come from rest, or straight from
-// a breath the other way.
-spec fn Decoder.is_breath(self, direction: Direction, samples: [Sample]) -> Bool {
-  thresholds = @thresholds(direction)
-  is_new = match @tube.state {
-    :between_breaths => true
-    :breathing(current, _) => current != direction
-    :unsettled => false
-  }
-
-  is_new
-    and @last_sample is some(previous)
-    and is_unbroken(samples, previous, @recognizer.settings)
-    and @force(direction, samples[0].pressure) >= thresholds.begin
-    and every sample in samples { @force(direction, sample.pressure) >= thresholds.end }
-}
 
 // Whether a breath that begins at `now` is the second of a double.
 fn Decoder.completes_double(self, direction: Direction, now: Duration) -> Bool {
@@ -264,39 +247,4 @@ fn soft_breath_is_pressed_in_the_end(
   }
 
   true
-}
-
-// **A finished calibration makes a decoder,** whatever the samples were.
-fn finished_calibration_makes_a_decoder(
-  layers: [Bindings],
-  settings: Settings,
-  samples: [Sample],
-) -> Bool {
-  claim result
-
-  var session = Calibration(layers, settings)
-  for sample in samples {
-    if session.push(sample.at, sample.pressure) is :done(measured) {
-      _ = Decoder(measured, layers, settings) catch _ { return false }
-    }
-  }
-
-  true
-}
-
-// Calibration and the decoder both refuse bad layers from the start, and say what's wrong.
-fn bad_layers_are_refused(
-  measured: Profile,
-  layers: [Bindings],
-  settings: Settings,
-  sample: Sample,
-) -> Bool {
-  claim result
-
-  if not settings.is_valid() { return true }  // That's reported first.
-  fault = find_fault(layers) else return true
-  var session = Calibration(layers, settings)
-  if session.push(sample.at, sample.pressure) != :failed(:bad_layers(fault)) { return false }
-  _ = Decoder(measured, layers, settings) catch refusal { return refusal == :bad_layers(fault) }
-  false
 }
