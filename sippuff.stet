@@ -5,8 +5,10 @@ pub module
 // A crash could leave a button down, and the player can't reach over to restart anything.
 must not panic
 
-part buttons, playing, terms
-part proved_faint, proved_gestures, proved_lost, proved_rest, proved_setup
+part buttons, terms
+
+// These state the rules that take several samples.
+part conditions, playing, proved_faint, proved_gestures, proved_lost, proved_rest, proved_setup
 
 import ./baseline { distance }
 import ./bindings

@@ -1,6 +1,6 @@
 // When the decoder says that rest may be lost.
 import ./player { Player, Stretch, fresh, offsets_of, soft_breaths, soft_only }
-import ./sippuff { Actions, Bindings }
+import ./sippuff { Actions, Bindings, Settings }
 
 fn new_player(settings: Settings = Settings {}) -> Player {
   Player(soft_breaths(sip: 160, puff: 200), [soft_only], settings)
