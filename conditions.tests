@@ -20,7 +20,7 @@ const every_gesture = Bindings {
 test "the rules on a hard breath and a lone action apply to an ordinary puff" {
   samples = [2120, 2250, 2400, 2500, 2200, 2000, 2000, 2200]
   timed = List.filled_by(samples.size, i => Sample { at: i * 10ms, pressure: i32(samples[i]) })
-  expect hard_breath_presses_only_hard(
+  expect hard_breath_is_not_also_soft(
     Player(fresh, [soft_and_hard]).ready_at_0().decoder,
     :puff,
     timed[..3],
@@ -32,7 +32,7 @@ test "the rules on a hard breath and a lone action apply to an ordinary puff" {
       puff: Actions { soft: :press(1), hard: :press(1), held: :press(1), doubled: :press(1) },
     },
   ] {
-    expect lone_button_is_pressed_at_once(
+    expect lone_action_is_done_at_once(
       Player(fresh, [bindings]).ready_at_0().decoder,
       :puff,
       :press(1),
@@ -54,7 +54,7 @@ test "the hard rule applies whatever came just before" {
   player.blow(offset, 50ms)
   player.rest(pause)
   samples = next_samples(player, [120, 250, 400, 500, 200, 0, 0, 200])
-  expect hard_breath_presses_only_hard(player.decoder, :puff, samples[..3], samples[3..])
+  expect hard_breath_is_not_also_soft(player.decoder, :puff, samples[..3], samples[3..])
 
   for rising in [120, 250, 400] { player.blow(rising, 10ms) }
   expect player.events() == expected
@@ -73,7 +73,7 @@ test "the hard rule applies to a puff that settles one switch and makes another"
   player.rest(50ms)
   offsets = [120, 250, 400, 500, 200, 0, 0]
   samples = next_samples(player, offsets)
-  expect hard_breath_presses_only_hard(player.decoder, :puff, samples[..3], samples[3..])
+  expect hard_breath_is_not_also_soft(player.decoder, :puff, samples[..3], samples[3..])
 
   for offset in offsets { player.blow(offset, 10ms) }
   player.rest(1s)
@@ -91,8 +91,8 @@ test "the rules on hard and soft breaths apply whenever the caller chooses a lay
   at = each(0..7)
   hard[at].choices = [1, 7]
   soft[at].choices = [1, 7]
-  expect hard_breath_presses_only_hard(player.decoder, :puff, hard[..3], hard[3..])
-  expect soft_breath_is_pressed_in_the_end(player.decoder, :puff, soft[..3], soft[3..])
+  expect hard_breath_is_not_also_soft(player.decoder, :puff, hard[..3], hard[3..])
+  expect soft_action_is_done_in_the_end(player.decoder, :puff, soft[..3], soft[3..])
 }
 
 test "the rule on a broken breath applies after a tick that found the deadline passed" {
@@ -108,12 +108,7 @@ test "the rule on a soft breath applies whatever follows it" {
   length = each(3, 20, 40)
   next = List.filled(each(1, 19, 20), 0) + [each(0, 200, -160)]
   samples = next_samples(player, List.filled(length, 200) + next)
-  expect soft_breath_is_pressed_in_the_end(
-    player.decoder,
-    :puff,
-    samples[..length],
-    samples[length..],
-  )
+  expect soft_action_is_done_in_the_end(player.decoder, :puff, samples[..length], samples[length..])
 }
 
 test "the rules on lost rest apply to a sensor that jumps, during play or before it" {

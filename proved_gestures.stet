@@ -36,7 +36,7 @@ fn Decoder.actions_for(self, direction: Direction, now: Duration) -> Actions {
 // Whatever samples and ticks come `after`, nothing more is done until the next breath begins, even
 // if the action was a switch. Here and in the other rules, the caller may choose any layers between
 // any two samples.
-fn hard_breath_presses_only_hard(
+fn hard_breath_is_not_also_soft(
   take decoder: Decoder,
   direction: Direction,
   rise: [Sample],
@@ -136,7 +136,7 @@ fn broken_breath_presses_nothing(
 
 // **No needless wait.** If a direction has a soft action, and no gesture there has another, a
 // breath's first sample does it.
-fn lone_button_is_pressed_at_once(
+fn lone_action_is_done_at_once(
   take decoder: Decoder,
   direction: Direction,
   action: GestureAction,
@@ -160,7 +160,7 @@ fn lone_button_is_pressed_at_once(
 // done the soft action, once, as soon as the `pause` after it rules out a double. If a second
 // breath in the same layer does make a double, that action is done instead. A double that has the
 // soft action counts as unbound.
-fn soft_breath_is_pressed_in_the_end(
+fn soft_action_is_done_in_the_end(
   take decoder: Decoder,
   direction: Direction,
   breath: [Sample],

@@ -147,7 +147,8 @@ fn slow_drift_is_followed(
   proved require decoder.is_resting_at(low, high)
   proved require distance(low * 1024, drift.levels[0]) <= drift.noise
     and distance(high * 1024, drift.levels[0]) <= drift.noise
-  proved require drift.step <= decoder.tube.allowed_step(decoder.recognizer.settings) - 2
+  proved require drift.step
+    <= decoder.tube.allowed_step(decoder.recognizer.settings) - step_rounding
   proved require error + drift.noise < 1024 * decoder.nearer_end()
     or (drift.noise <= 1024 * decoder.given.profile.noise and 4 * drift.step < 1024)
   claim result

@@ -19,7 +19,7 @@ import ./layers { find_fault }
 import ./pad { Pad }
 import ./profile
 import ./settings
-import ./tube { Tube }
+import ./tube { Tube, step_rounding }
 
 pub type Action = pad.Action
 pub type Actions = bindings.Actions
@@ -87,8 +87,7 @@ pub type Decoder {
   claim if @tube.began is some(began) { @last_sample is some(latest) and began <= latest }
   claim if @last_sample is none { @tube.state is :unsettled }
   claim @recognizer.settings.is_valid()
-  // The player's choices and limits stay what they were given as. `claim every method` could say
-  // that too, but the C header lists such a claim as not proved.
+  // The player's choices and limits stay what they were given as.
   claim @recognizer.layers == @given.layers and @recognizer.settings == @given.settings
   claim @tube.is_made_from(@given.profile, @given.settings)
 
@@ -97,21 +96,6 @@ export fn Decoder.new(profile: Profile, layers: [Bindings], settings: Settings) 
   claim succeeds == (settings.is_valid() and find_fault(layers) is none and profile.suits(layers))
   claim if succeeds { result.given == Setup { profile, layers, settings } }
   claim if succeeds { result.pad.history == [] and result.layer() == 0 }
-  claim if succeeds {
-    result.recognizer.layers == layers and result.recognizer.settings == settings
-  }
-
-  claim if succeeds {
-    every direction: Direction {
-      if profile.measured(direction) is some(strength) {
-        result.tube.effort(direction).limits == effort.Limits {
-          strength,
-          noise: profile.noise,
-          floor_percent: settings.ease_floor_percent,
-        }
-      }
-    }
-  }
 
   if not settings.is_valid() { fail :bad_settings }
   if find_fault(layers) is some(fault) { fail :bad_layers(fault) }

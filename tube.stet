@@ -30,7 +30,7 @@ pub spec fn Tube.is_made_from(self, profile: Profile, settings: Settings) -> Boo
     and (profile.puff else profile.sip) == @puff.limits.strength
     and @sip.limits.noise == @puff.limits.noise == profile.noise
     and @sip.limits.floor_percent == @puff.limits.floor_percent == settings.ease_floor_percent
-    and 0 <= @allowed_step(settings) - @baseline.max_step <= 2
+    and 0 <= @allowed_step(settings) - @baseline.max_step <= step_rounding
 }
 
 // How far the settings let the resting pressure move in 150 ms, in 1024ths of the sensor's unit.
@@ -38,6 +38,10 @@ pub spec fn Tube.allowed_step(self, settings: Settings) -> Int {
   weaker = min(@sip.limits.strength.soft, @puff.limits.strength.soft)
   weaker * settings.drift_percent_per_second * 1024 * 150 / (100 * 1000)
 }
+
+// How far the baseline's real step can fall short of `allowed_step`. That rounds down once, and
+// `Baseline.set_speed` does so twice: for the speed in each second, and then for the step.
+pub const step_rounding = 1
 
 // Returns none if the profile is unusable.
 pub fn Tube.from_profile(profile: Profile, settings: Settings) -> Tube? {

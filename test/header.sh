@@ -1,5 +1,6 @@
 #!/bin/sh
-# Releases the library for C, and checks that its header lists every claim as proved.
+# Releases the library for C, and checks that its header lists every claim as proved. It would list
+# a `claim every method` as not proved, which is why Decoder's claims use its `given` field instead.
 set -eu
 
 work=$(mktemp -d)
