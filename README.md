@@ -1,19 +1,37 @@
 # Sip and Puff Decoder
-A library that turns a mouth tube's pressure samples into game button presses. Your C daemon keeps
-the sensor, the clock and the virtual controller. The library calibrates, tells soft, hard, held and
-doubled breaths apart, follows the sensor's drift, and eases its thresholds as the player tires.
-A gesture can press a button, latch one, or switch to another layer of bindings, and your daemon can
-choose the layer too.
+This library lets a player who can't use their hands play games by sipping and puffing on a mouth tube. A C
+program gives it the tube's pressure samples, and gets back button presses and releases. After a short
+calibration, the library tells soft, hard, held and doubled breaths apart. It follows the sensor's drift, and
+eases its thresholds as the player tires.
+
+- [Try it](#try-it) runs the sample daemon on a simulated sensor.
+- [For the player](#for-the-player) says how to play, and what to do when you're tired or a button sticks.
+- [For the C programmer](#for-the-c-programmer) says how to call the library.
+- [Limits](#limits) lists what can go wrong, for each of those readers.
+- [What's proved](#whats-proved) and [What's only tested](#whats-only-tested) say how each rule is checked.
+
+On this page, "you" is always the player, and "the caller" is the C program.
 
 ## Try it
+These commands build the library, the sample daemon and a fake sensor, and need `stet` and a C compiler. The
+first prints a report on the proofs and tests, which ends with "release: passed."
 ```sh
 stet release sippuff.stet --lib c -o dist/c
 cc -O2 -iquote dist/c hosts/c/daemon.c dist/c/libsippuff.a -pthread -o dist/daemon
 cc -O2 hosts/c/fake_sensor.c -lm -o dist/fake_sensor
+```
+The fake sensor acts as a player who calibrates, and then makes the gestures that it's given.
+```sh
 dist/fake_sensor puff hard-puff held-puff double-puff hard-sip puff hard-puff puff | dist/daemon
 ```
-After the calibration's prompts, that prints:
+The daemon prints its messages on standard error, and each event with its time in seconds on standard output.
 ```
+Rest, with the tube in your mouth.
+Give 3 soft puffs.
+Give 3 hard puffs.
+Give 3 soft sips.
+Give 3 hard sips.
+Ready.
 13.880 press jump
 13.920 release jump
 14.430 press fire
@@ -29,29 +47,18 @@ Layer 1.
 21.440 release run
 ```
 
-## Call it
-Start from [hosts/c/daemon.c](hosts/c/daemon.c). The generated sippuff.h documents each call.
+## For the player
 
-1. **Bind** any of the eight gestures in each of one to eight layers, and take `sippuff_Settings_defaults()`.
-   A `GestureAction` presses or latches one of your own button codes, or switches to a layer.
-2. **Calibrate.** Give each sample to `sippuff_Calibration_push`, and show the prompt that it returns.
-   It asks for 2 s of rest, and then for three of each breath that any layer needs. If the strongest
-   of three is more than four times the middle one, it asks for that kind again. Three stray bumps that
-   are alike still pass for breaths. It ends with a `Profile`, which is plain data that you can save.
-3. **Play.** Give each sample to `sippuff_Decoder_push`. Send the events that it returns, in order,
-   and free them with `sippuff_drop_EventList`. To show the player where they are, ask
-   `sippuff_Decoder_layer` and `sippuff_Decoder_is_latched`. To put them in a layer, call
-   `sippuff_Decoder_choose_layer` at any time. It returns false if there's no such layer.
-4. **If no sample has come by `sippuff_Decoder_deadline`, call `sippuff_Decoder_tick`.** The library
-   has no clock, so this is how a dead sensor's button comes up. Go by your own clock, and don't let a
-   sample that repeats the previous one's time put that off, or a frozen clock will keep a button down.
-5. **After each sample, ask `sippuff_Decoder_may_have_lost_rest`.** It's true once one breath, or one wait
-   for the tube to come to rest, has lasted for `lost_rest_time` (30 s, or none for never). The decoder
-   does nothing about that itself, so send what `sippuff_Decoder_release_all` returns, and calibrate again.
-6. **Before you stop,** send what `sippuff_Decoder_release_all` returns.
+### Calibrating
+Follow the prompts. You're asked to rest for 2 s, and then to give three of each breath that your bindings
+need. Let each one die away, and pause for a second before the next. Your hard breaths have to be at least
+1.5 times as strong as your soft ones. If the strongest of three is more than four times the middle one,
+you're asked for that kind again.
 
-A pressure is any 32-bit number that a puff raises. Times are microseconds on one clock, such as
-`CLOCK_MONOTONIC`. One beyond ±2^60 aborts the process. Use each handle from one thread at a time.
+### Gestures
+A sip or a puff can be soft, hard, held or doubled, which makes eight gestures. Each can be bound to an
+action, which presses a button, latches one, or switches to another layer of bindings. The times here are
+the default settings.
 
 | Gesture | Its action happens |
 |-|-|
@@ -60,97 +67,129 @@ A pressure is any 32-bit number that a puff raises. Times are microseconds on on
 | Doubled | As a second breath begins, within `double_gap` (200 ms) of a short one that did nothing. |
 | Soft | At once if it has no rival. With hard bound, after `decision_window` (120 ms). With held or doubled bound, when those are ruled out. |
 
-Only the layer in which the breath began counts. A gesture that has the soft one's action is no rival, and
-a double that has it counts as unbound. Pressing a button and latching it are different actions.
+A soft breath only waits for a rival, which is a gesture with a different action in the layer where the
+breath began. A double that has the soft action counts as unbound. Pressing a button and latching it are
+different actions.
 
 A pressed button stays down until its breath ends, and for at least `min_press` (40 ms). Everything is
-released after `signal_timeout` (100 ms) without a sample. [NOTES.md](NOTES.md) has the finer rules.
+released after `signal_timeout` (100 ms) without a sample.
 
-Two limits are left to your daemon:
-- **One bad reading counts.** A single sample can do an action, or split a hard puff in two so that its
-  tail counts as soft. If your sensor gives such readings, drop them before you push.
-- **A shared button can be released and pressed in one call,** as when a sip runs straight into a puff that
-  has the same button. A game that polls once a frame then sees one press.
-
-**The sample daemon waits for a slow controller,** for however long, and even after SIGTERM. If the controller
-fails or goes away, the next event makes it say "Couldn't send an event." and exit with status 1. It can't
-release anything then, so whatever runs it should reset the controller. It never waits for its messages'
-reader, and drops what can't be delivered at once. Its limits are:
-- It releases everything on SIGHUP, SIGINT, SIGQUIT and SIGTERM. Another signal that ends or suspends it,
-  such as Ctrl-Z's, can leave a button down.
-- A line that ends in CR LF ends it, and some damaged lines, such as `13500000-2000` or one with a NUL
-  byte, are played as samples.
-
-## Latches and layers
+### Latches and layers
 **A latched button stays down while you play others,** with no time limit. Latching it again, from any
 layer, lets it up. A plain press of it ends the latch, and releases and presses it again. Whatever
 releases everything, such as a loss of samples, ends every latch.
 
 **Each layer is a whole set of bindings,** and play begins in layer 0. Only a switch or the caller's choice
 changes the layer, and both leave latched buttons down. A breath is read by the layer in which it began, and
-does one action at most.
-
-**The caller can put you in any layer that exists,** as when the game opens its menu. You're in it at once,
-and no button goes down or comes up for that. Choosing the layer that you're in changes nothing.
-- A gesture that's still undecided finishes in its old layer, so one action of that layer can come after
-  the choice. If it's a switch, it takes you out of the chosen layer.
-- If the layer changes between the two breaths of a double, they're two gestures, each in its own layer.
-- A caller that chooses one fixed layer every frame undoes each of your switches. To leave those to you,
-  it should only choose when the game's state changes.
-
-Calibration and the decoder both refuse, with `bad_layers`, a layer that switches to one that doesn't
-exist, or that switches don't lead to from layer 0 and back. They take it that you can make every gesture
-that's bound, so **give each layer a way out that you can still manage when you're tired.**
-
-**If you're too tired for a layer's only way out,** such as a hard breath, hold any breath that still
-registers for 30 s, and let go at the prompt. The sample daemon releases everything and calibrates again to
-the strength that you have now, and you're then in layer 0. That breath first does whatever it's bound to,
-and calibration still needs hard breaths that are 1.5 times your soft ones. **If you can't give those, it
-fails every time, and you can't play on.** Or the caller can choose a layer.
-
-The sample daemon takes a line such as `layer 1` among its samples, with one space and one digit. It says
-"Layer 1." or "Layer 0." when that or a switch changes your layer, and "No layer 7." if there's no such layer.
-It ignores the line while it's calibrating. After "Ready.", it's always in layer 0.
+does one action at most. The sample daemon has these two layers:
 
 | Layer | Soft puff | Hard puff | Held puff | Doubled puff | Soft sip | Hard sip |
 |-|-|-|-|-|-|-|
 | 0 | jump | fire | run | reload | crouch | to layer 1 |
 | 1 | latch run | fire | | | menu | to layer 0 |
 
-## If your hard breaths keep falling short
+**The caller can put you in any layer that exists,** as when the game opens its menu. You're in it at once,
+and no button goes down or comes up for that. Choosing the layer that you're in changes nothing.
+- A gesture that's still undecided finishes in its old layer, so one action of that layer can come after
+  the choice. If it's a switch, it takes you out of the chosen layer.
+- If the layer changes between the two breaths of a double, they're two gestures, each in its own layer.
+
+### If your hard breaths keep falling short
 **Give a few gentle soft breaths the same way, and then try again.** They have to be weaker than the ones
 that you calibrated with, and still register. Each does its soft action, and eases the hard threshold too.
 Just repeating the hard breath may never help, since one that's too strong to be soft eases nothing.
 
 Easing stops at 60%, or sooner if your hard breath was near your soft one. At 1.5 times soft, a hard breath
-always needs 75% of its strength. If that's too much, hold a breath for 30 s to calibrate again, as above.
+always needs 75% of its strength.
 
-## How calibration reads a breath
+**If that's too much, or you're too tired for a layer's only way out,** hold any breath that still registers
+for 30 s, and let go at the prompt. The sample daemon releases everything and calibrates again to the
+strength that you have now, and you're then in layer 0. That breath first does whatever it's bound to, and
+calibration still needs hard breaths that are 1.5 times your soft ones. **If you can't give those, it fails
+every time, and you can't play on.** The other way out of a layer is for the caller to choose one.
+
+### If a button sticks
+**Do nothing until the prompt comes.** Within 30 s, the sample daemon releases everything, says why, and
+calibrates again with its usual prompts. Then you can play on. A breath the other way can start the 30 s
+again. This is the way out whenever a faint breath, drift or a jump of the sensor keeps a button down. A
+latched button isn't stuck, so waiting doesn't let it up.
+
+## For the C programmer
+
+### Calling the library
+The caller keeps the sensor, the clock and the virtual controller. Start from the sample daemon, which is
+[hosts/c/daemon.c](hosts/c/daemon.c). The generated dist/c/sippuff.h documents each call, and
+[NOTES.md](NOTES.md) has the finer rules.
+
+1. **Bind** any of the eight [gestures](#gestures) in each of one to eight layers, and take
+   `sippuff_Settings_defaults()`. A `GestureAction` presses or latches one of the caller's own button codes,
+   or switches to a layer.
+2. **Calibrate.** Give each sample to `sippuff_Calibration_push`, and show the prompt that it returns. It
+   ends with a `Profile`, which is plain data that can be saved. If it fails, say why and begin a new one.
+3. **Play.** Give the profile to `sippuff_Decoder_new`, and each sample to `sippuff_Decoder_push`. Send the
+   events that it returns, in order, and free them with `sippuff_drop_EventList`.
+4. **If no sample has come by `sippuff_Decoder_deadline`, call `sippuff_Decoder_tick`.** The library
+   has no clock, so this is how a dead sensor's button comes up. Go by the caller's own clock, and don't let
+   a sample that repeats the previous one's time put that off, or a frozen clock will keep a button down.
+5. **After each sample, ask `sippuff_Decoder_may_have_lost_rest`.** It's true once one breath, or one wait
+   for the tube to come to rest, has lasted for `lost_rest_time` (30 s, or none for never). The decoder
+   does nothing about that itself, so send what `sippuff_Decoder_release_all` returns, and calibrate again.
+6. **Before stopping,** send what `sippuff_Decoder_release_all` returns.
+
+A pressure is any 32-bit number that a puff raises. Times are microseconds on one clock, such as
+`CLOCK_MONOTONIC`.
+
+### Setting up and choosing layers
+Calibration and the decoder both refuse, with `bad_layers`, a layer that switches to one that doesn't
+exist, or that switches don't lead to from layer 0 and back. They take it that the player can make every
+gesture that's bound, so **give each layer a way out that a tired player can still manage.**
+
+To show the player where they are, ask `sippuff_Decoder_layer` and `sippuff_Decoder_is_latched`. To put them
+in a layer, call `sippuff_Decoder_choose_layer` at any time. It returns false if there's no such layer.
+Choosing one fixed layer every frame undoes each of the player's switches, so to leave those to the player,
+only choose when the game's state changes.
+
+### The sample daemon
+The daemon reads a line "MICROSECONDS PRESSURE" from standard input for each sample, and its controller is
+standard output.
+
+It takes a line such as `layer 1` among its samples, with one space and one digit. It says "Layer 1." or
+"Layer 0." when that or a switch changes the layer, and "No layer 7." if there's no such layer. It ignores
+the line while it's calibrating. After "Ready.", it's always in layer 0.
+
+**It waits for a slow controller,** for however long, and even after SIGTERM. It never waits for its
+messages' reader, and drops what can't be delivered at once.
+
+## Limits
+All of the samples so far have been simulated. The defaults haven't been tried with a real sensor or player.
+
+### For the player: calibration
+- **You have half a second to let go when you're asked to rest.** If you take longer, calibration can ignore
+  your breaths for 15 s before it starts again.
+- **The rest needs 2 s without a loss of samples.** With losses more often than that, it never ends.
+- **Drift isn't followed before your first puff, or your first sip.** If you're slow to start while the
+  sensor drifts fast, rest can already be lost at "Ready."
+- **Three stray bumps that are alike pass for breaths.**
+
 The samples can't always tell a deep tremor from a new breath. So a breath is counted once it falls below a
 quarter of its peak, and **the next has to reach three times as far from rest as the lowest in between.**
-A tremor of 20% never does that, and a breath after a rest always does. The limits are:
+A tremor of 20% never does that, and a breath after a rest always does.
 - A tremor that nears 50% can count as another breath. So can one of 20%, if the sensor has drifted the
   other way by 7 times its noise, and that hasn't been followed yet.
 - A weak breath that you begin before a strong one has died away may not count.
 
 Nor can they always tell a very slow release from drift. So **calibration learns nothing about rest while a
-breath is still falling toward it,** by more than the noise in each 450 ms. The limits are:
+breath is still falling toward it,** by more than the noise in each 450 ms.
 - A release that's slower than that, or that stalls, is taken for drift once it's below a quarter of your
   weakest breath so far. On a noisy sensor, so can one that's up to three times as fast.
 - Noise hides the very end of a slow release, so rest can be off by a few times the noise.
 - Drift is only followed once a breath has died away, so pause for a second before the next.
 
-Calibration has three other limits:
-- **You have half a second to let go when you're asked to rest.** Any later, and it can ignore your breaths
-  for 15 s before it starts again.
-- **Drift isn't followed before your first puff, or your first sip.** If you're slow to start while the
-  sensor drifts fast, rest can already be lost at "Ready."
-- **The rest needs 2 s without a loss of samples.** With losses more often than that, it never ends.
-
-## Faint breaths and drift
-The samples can't always tell a faint breath from a drifting sensor. So rest is learned only from
-pressures that are nearer to it than the end thresholds of both directions. That's a quarter of your
-weaker soft breath, and less as you tire, but at least twice the noise plus 2. For a player, the limits are:
+### For the player: faint breaths and drift
+The samples can't always tell a faint breath from a drifting sensor. So the resting pressure, or rest, is
+learned only from pressures that are nearer to it than the end thresholds of both directions, below which a
+breath is over. That's a quarter of your weaker soft breath, and less as you tire, but at least twice the
+noise plus 2.
 
 - **A held breath that has faded below both end thresholds counts as rest.** Its button has come up by
   then. When you let go, nothing is pressed, and the real rest is learned again within seconds.
@@ -170,26 +209,37 @@ weaker soft breath, and less as you tire, but at least twice the noise plus 2. F
   and no prompt comes. Hold a breath that still works for 30 s, to calibrate again.
 - **A rebound is a breath.** If the pressure swings past rest as you let go, it can do the other way's action.
 
-## If a button sticks
-**Do nothing until the prompt comes.** Within 30 s, the sample daemon releases everything, says why, and
-calibrates again with its usual prompts. Then you can play on. A breath the other way can start the 30 s
-again. This is the way out of each limit above that keeps a button down, and of a sensor that jumps. A
-latched button isn't stuck, so waiting doesn't let it up.
-
-The samples can't tell a stuck button from a long hold, so **a real hold of 30 s is cut short too, and you
-have to let go when you're asked to rest.** If you don't, your hold is measured as rest. That calibration
-will most likely fail for want of a breath, and the next one then begins by itself.
-
-This has two limits:
+### For the player: tiring, long holds and stuck buttons
+- **Easing has a floor, and calibrating again still needs hard breaths.**
+  [The advice above](#if-your-hard-breaths-keep-falling-short) says how strong they have to be.
+- **A real hold of 30 s is cut short,** since the samples can't tell it from a stuck button. You have to let
+  go when you're asked to rest, or your hold is measured as rest. That calibration will most likely fail for
+  want of a breath, and the next one then begins by itself.
 - **A loss of samples starts the 30 s again.** If the sensor has moved and also loses samples at least
   every 30 s, no button stays down, but you can't play and the daemon never calibrates again.
-- **A clock that crawls isn't noticed,** though one that stands still is. A tap's 40 ms and the 30 s then
-  take that much longer too.
+
+### For the C programmer: the library
+- **One bad reading counts.** A single sample can do an action, or split a hard puff in two so that its
+  tail counts as soft. If the sensor gives such readings, drop them before they're pushed.
+- **A shared button can be released and pressed in one call,** as when a sip runs straight into a puff that
+  has the same button. A game that polls once a frame then sees one press.
+- **A time beyond ±2^60 aborts the process.**
+- **Only one thread at a time may use each handle.**
+
+### For the C programmer: the sample daemon
+- **It can't release anything if the controller fails or goes away.** The next event makes it say "Couldn't
+  send an event." and exit with status 1, so whatever runs it should reset the controller.
+- **It only releases everything on four signals,** which are SIGHUP, SIGINT, SIGQUIT and SIGTERM. Another
+  that ends or suspends it, such as Ctrl-Z's, can leave a button down.
+- **A line that ends in CR LF ends it.**
+- **Some damaged lines are played as samples,** such as `13500000-2000` or one with a NUL byte.
+- **A sensor's clock that crawls isn't noticed,** though one that stands still is. A tap's 40 ms and a stuck
+  button's 30 s then take that much longer too.
 
 ## What's proved
 Unless a rule gives a limit, it holds for any profile, layers and settings, provided that C calls as its
 header says. Ticks, and the caller's choices of layer, can come between any two samples. The rules that
-take several samples to state are in proved*.stet. Nothing is proved about the sample daemon.
+take several samples to state are in the proved_*.stet files. Nothing is proved about the sample daemon.
 
 A "breath" here is what the library takes for one, measured from its own estimate of rest. If that estimate
 is wrong, the rules still hold, yet a button can go down by itself, or stay down after you let go.
@@ -268,6 +318,7 @@ that you're then in reads the whole breath, whatever the caller chooses later.
 - The library doesn't panic. Running out of memory would still abort.
 
 ## What's only tested
+These things have tests, and no proof:
 - Held breaths, breaths that turn hard late, that a soft breath isn't pressed sooner than the table
   says, and that the thresholds ease as you tire. Every press and release is compared with a plain
   model, for generated layers, choices of layer, timings, strengths and sample periods, and through
@@ -278,11 +329,13 @@ that you're then in reads the whole breath, whatever the caller chooses later.
   generated layers, with the default settings and your calibrated strength.
 - That calibration finishes, when it asks again or gives up, that it counts each breath once, and that what
   it measures is right. That's with drift, lost samples, and breaths that tremble or die away slowly too.
-- The first five limits under "Faint breaths and drift", and the two that are left to your daemon.
+- What happens at each limit on faint breaths and drift: a held breath that fades, a breath that creeps up,
+  weak breaths straight after a faint one, noise at the end threshold, drift during play with no pauses, a
+  small jump of the sensor, and a rebound.
+- What one bad reading does, and that a shared button can be released and pressed in one call.
+- Which refusal comes first when the settings, the layers and the profile are all bad.
 - The C daemon, with two simulated hours of play, a sensor that stops or whose clock freezes, the
-  signals that end it, its "layer" lines, getting back to play after seven ways of losing rest, and a
-  controller or a reader of messages that's slow, full or gone.
+  signals that end it, SIGTTOU, its "layer" lines, getting back to play after seven ways of losing rest, and
+  a controller or a reader of messages that's slow, full or gone.
 
 The only checks at run time are on the arguments that C passes, such as a time's range.
-
-All of the samples are simulated. The defaults haven't been tried with a real sensor or player.

@@ -243,7 +243,7 @@ test "however weak or tired I am, and whatever the noise does, slow drift presse
   expect player.events() == "+5@{began} -5@{began + 200} +1@{began + 800} -1@{began + 1000}"
 }
 
-// The rest of these are the limits that README.md gives.
+// The rest of these are among the limits that README.md gives on faint breaths and drift.
 
 test "a held breath that fades below both end thresholds counts as rest" {
   var player = Player(soft_breaths(sip: 100, puff: 300), [soft_only])
